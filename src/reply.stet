@@ -1,0 +1,19 @@
+// What the server says. A reply is any number of indented lines, and then one that begins with OK
+// or ERR.
+
+pub data Reply { details: List<Text> = [], summary: Text }
+
+pub type Reason =
+  | unknown  // There's no such command.
+  | usage    // The command's arguments are malformed or out of range.
+
+// A refused command changes nothing.
+pub data Refusal { reason: Reason, message: Text }
+
+pub fn Refusal.new(reason: Reason, take message: Text) -> Refusal { Refusal { reason, message } }
+
+pub fn Reply.wire_text(self) -> Text {
+  "{@details.map(line => "  {line}\n").join("")}OK {@summary}\n"
+}
+
+pub fn Refusal.wire_text(self) -> Text { "ERR {@reason.name}: {@message}\n" }

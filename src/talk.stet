@@ -1,0 +1,65 @@
+// Handles one connection: it reads each line, runs it, and sends the reply.
+import net
+import tasks
+import server/listener
+import ./protocol { Command }
+import ./reply { Refusal, Reply }
+import ./units { metres, tonnes }
+
+// This has room for a loading table with a row for every centimetre.
+const max_line_size = 8_192
+
+pub const options: listener.Options = listener.Options {
+  idle_timeout: 30m,
+  request_read_timeout: 5m,
+  shutdown_timeout: 4s,
+  files_per_connection: 0,
+  memory_per_connection: 64 << 10,
+  limits: tasks.Limits { cpu: :per_slice(10s), memory: 16 << 20 },
+}
+
+const greeting = "OK Barge Load and Clearance, in metres and tonnes. HELP lists the commands.\n"
+
+pub fn handle_connection(edit connection: listener.Connection) {
+  connection.send(greeting)
+  var has_sent_command = false
+  loop {
+    connection.mark_idle()  // A shutdown doesn't wait for a connection that is between requests.
+    line = connection.read_line(max_line_size)
+    if line.trim().is_empty() { continue }
+
+    command = protocol.parse(line) catch refusal {
+      connection.send(refusal.wire_text())
+
+      // A client that begins this way may be speaking another protocol. Later on it's a typing
+      // mistake, which shouldn't cost a skipper all that they've entered.
+      if refusal.reason is :unknown and not has_sent_command { return }
+      has_sent_command = true
+      continue
+    }
+
+    has_sent_command = true
+    connection.send(respond(command).wire_text())
+    if command is :quit { return }
+  }
+}
+
+fn respond(command: Command) -> Reply {
+  match command {
+    :table(loading) => {
+      empty = metres(loading.empty_draught())
+      Reply { summary: "draws {empty} empty, and carries up to {tonnes(loading.capacity())}" }
+    }
+    :help => Reply { details: protocol.help(), summary: "numbers take up to three decimals" }
+    :quit => Reply { summary: "goodbye" }
+  }
+}
+
+// The listener calls this whenever a connection ends, unless handle_connection returned normally.
+pub fn send_goodbye(socket: net.Conn, reason: listener.EndReason) {
+  match reason {
+    :full => _ = Net.write(socket, "ERR busy: try again later\n")
+    :too_long => _ = Net.write(socket, "ERR long: a line may have {max_line_size} bytes\n")
+    :draining | :idle | :stopped(_) | :closed | :aborted => {}
+  }
+}
