@@ -1,29 +1,41 @@
-// barge --listen HOST:PORT
+// barge --listen HOST:PORT --chart FILE
 //
 // Tells a skipper how much a barge can carry past shallows and under bridges. README.md describes
 // the dialogue.
 
 import cli
+import io
 import net
 import system
 import tasks
+import server/config
 import server/listener
+import ./chart { Chart }
+import ./chart_file
 import ./talk
 
 data Options is cli.Cli {
   listen: net.Address,  // where skippers connect
+  chart: cli.File,      // the voyages, with their routes and obstacles
 }
 
-// The exit code is 2 for a bad option, and 1 for any other failure.
+fn read_chart(file: cli.File) -> Chart {
+  chart_file.parse(io.read_text(file.path())) catch chart_file.Mistake(mistake) {
+    fail config.exit_error(2, "{file}, line {mistake.line_number}: {mistake.message}")
+  }
+}
+
+// The exit code is 2 for a bad option or a mistake in the chart, and 1 for any other failure.
 fn main() {
   system.private_file_modes()  // so that this machine's other users can't read what it saves
-  Options { listen: address } = cli.read<Options>("barge")
+  Options { listen: address, chart: file } = cli.read<Options>("barge")
+  waterways = read_chart(file)
   has_listened = listener.serve(
     address.host,
     address.port,
     talk.options,
     port => Console.line("listening on {address.line_with_port(port)}"),
-    connection => talk.handle_connection(edit connection),
+    connection => talk.handle_connection(edit connection, waterways),
     talk.send_goodbye,
   )
   if not has_listened { tasks.quit(1) }

@@ -1,10 +1,13 @@
 // These tests run the real main on a simulated network, disk and clock.
 import server/scenarios { checkpoint, send_sigterm, write_bytes }
+import ./samples
 
 with scenarios
 
+const settings = ["--listen", "127.0.0.1:8090", "--chart", "chart.txt"]
+
 fn with_server(scenario: fn()) {
-  scenarios.run(main, settings: ["--listen", "127.0.0.1:8090"], scenario)
+  scenarios.run(main, settings: settings, files: [("chart.txt", samples.chart_text)], scenario)
 }
 
 // Sends a line on the named connection, which stays open. Returns the reply without any greeting.
@@ -24,6 +27,17 @@ test "the server greets a skipper, and takes a loading table" {
       == "OK draws 0.60 m empty, and carries up to 1000 t"
     expect send("ann", "TABLE 0.6=0").starts_with("ERR usage: TABLE <draught>=<tonnes>")
     expect write_bytes("ann", "QUIT\n", 1s).is_closed()
+  })
+}
+
+test "the chart's voyages are listed with their berths" {
+  with_server(() => {
+    expect send("ann", "VOYAGES") == """
+        zandhaven-veendorp, route river: zandhaven, molenkade, graanwerf, veendorp
+        zandhaven-veendorp, route canal: zandhaven, sluiskade, veendorp
+        zandhaven-oudestad, route town: zandhaven, oudestad
+      OK 2 voyages
+      """
   })
 }
 

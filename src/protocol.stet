@@ -5,6 +5,7 @@ import ./units { parse_metres, parse_tonnes }
 
 pub table Verb | arguments: Str           | purpose: Str {
   table        | "<draught>=<tonnes> ..." | "the loading table, rising from 0 t to the full load"
+  voyages      | ""                       | "list the voyages and their routes"
   help         | ""                       | "list the commands"
   quit         | ""                       | "close the connection"
 }
@@ -13,7 +14,7 @@ pub fn Verb.usage(self) -> Text {
   "{"{@name.upper_ascii()} {@arguments}".trim_end()} - {@purpose}"
 }
 
-pub type Command = table(LoadingTable) | help | quit
+pub type Command = table(LoadingTable) | voyages | help | quit
 
 pub fn parse(line: [u8]) -> Command {
   text = line.utf8_lossy().lower_ascii()
@@ -26,6 +27,7 @@ pub fn parse(line: [u8]) -> Command {
 fn parse_arguments(verb: Verb, arguments: [Str]) -> Command? {
   match (verb, arguments) {
     (:table, _) => :table(try parse_table(arguments))
+    (:voyages, []) => :voyages
     (:help, []) => :help
     (:quit, []) => :quit
     else => none

@@ -2,6 +2,7 @@
 import net
 import tasks
 import server/listener
+import ./chart { Chart }
 import ./protocol { Command }
 import ./reply { Refusal, Reply }
 import ./units { metres, tonnes }
@@ -20,7 +21,7 @@ pub const options: listener.Options = listener.Options {
 
 const greeting = "OK Barge Load and Clearance, in metres and tonnes. HELP lists the commands.\n"
 
-pub fn handle_connection(edit connection: listener.Connection) {
+pub fn handle_connection(edit connection: listener.Connection, waterways: Chart) {
   connection.send(greeting)
   var has_sent_command = false
   loop {
@@ -39,16 +40,20 @@ pub fn handle_connection(edit connection: listener.Connection) {
     }
 
     has_sent_command = true
-    connection.send(respond(command).wire_text())
+    connection.send(respond(waterways, command).wire_text())
     if command is :quit { return }
   }
 }
 
-fn respond(command: Command) -> Reply {
+fn respond(waterways: Chart, command: Command) -> Reply {
   match command {
     :table(loading) => {
       empty = metres(loading.empty_draught())
       Reply { summary: "draws {empty} empty, and carries up to {tonnes(loading.capacity())}" }
+    }
+    :voyages => Reply {
+      details: waterways.voyages.values().flat_map(voyage => voyage.describe_routes()),
+      summary: waterways.voyages.size.with_noun("voyage", "voyages"),
     }
     :help => Reply { details: protocol.help(), summary: "numbers take up to three decimals" }
     :quit => Reply { summary: "goodbye" }

@@ -1,5 +1,6 @@
 expect parse_tonnes("250") == 250_000 and parse_tonnes("0.001") == 1
 expect parse_metres("2.5") == 2_500 and parse_metres("1000") == 1_000_000
+expect parse_reading("-0.4") == -400 and parse_reading("-1000.001") is none
 expect tonnes(0) == "0 t" and tonnes(100_000) == "100 t" and tonnes(37_330) == "37.33 t"
 expect metres(0) == "0.00 m" and metres(-300) == "-0.30 m" and metres(2_505) == "2.505 m"
 

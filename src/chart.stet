@@ -1,0 +1,35 @@
+// The waterways that the server knows. They're read from a file at startup, and never change.
+import ./units { Millimetres, Name, Reading }
+
+// A shallow, a bridge or a lock. Each has a depth, since a boat that's ballasted down to pass
+// under a bridge can touch the bed there too.
+pub data Obstacle {
+  name: Name,
+  gauge: Name,
+  charted_level: Reading,  // The depth and the headroom were measured with the gauge at this.
+  depth: Millimetres,
+  headroom: Millimetres? = none,  // This is none under open sky.
+  max_length: Millimetres? = none,
+  max_beam: Millimetres? = none,
+}
+
+// The stretch from one berth to the next. A berth is where a boat can wait, unload or pump
+// ballast, so its weight stays the same for a whole leg.
+pub data Leg { from: Name, to: Name, obstacles: List<Obstacle> }
+
+pub data Route { name: Name, legs: List<Leg> } where legs.size >= 1
+
+// All of a voyage's routes begin at the same berth, and end at the same berth.
+pub data Voyage { name: Name, routes: List<Route> }
+
+pub data Chart { voyages: Map<Name, Voyage> }
+
+pub fn Route.origin(self) -> Name { @legs[0].from }
+
+pub fn Route.destination(self) -> Name { @legs[@legs.size - 1].to }
+
+pub fn Route.berths(self) -> List<Name> { @legs.map(leg => leg.from) + [@destination()] }
+
+pub fn Voyage.describe_routes(self) -> List<Text> {
+  @routes.map(route => "{@name}, route {route.name}: {route.berths().join(", ")}")
+}
