@@ -27,3 +27,105 @@ pub fn LoadingTable.of(take rows: List<Row>) -> LoadingTable? {
 pub fn LoadingTable.capacity(self) -> Kilograms { @rows[@rows.size - 1].weight }
 
 pub fn LoadingTable.empty_draught(self) -> Millimetres { @rows[0].draught }
+
+// ## Draught
+
+// The exact draught isn't a whole number of millimetres, so these two compare it without dividing.
+pub spec fn LoadingTable.draws_at_most(self, weight: Int, draught: Int) -> Bool {
+  0 <= weight <= @capacity() and @excess(weight, draught) <= 0
+}
+
+pub spec fn LoadingTable.draws_at_least(self, weight: Int, draught: Int) -> Bool {
+  0 <= weight <= @capacity() and @excess(weight, draught) >= 0
+}
+
+// How much deeper than `draught` the boat lies, times the difference in weight of the two rows
+// that it's between.
+spec fn LoadingTable.excess(self, weight: Int, draught: Int) -> Int {
+  lighter = @rows[@row_after(weight) - 1]
+  heavier = @rows[@row_after(weight)]
+  (weight - lighter.weight) * (heavier.draught - lighter.draught)
+    - (draught - lighter.draught) * (heavier.weight - lighter.weight)
+}
+
+spec fn LoadingTable.row_after(self, weight: Int) -> Int {
+  opaque
+
+  claim 1 <= result < @rows.size
+  claim if 0 <= weight <= @capacity() { @rows[result - 1].weight <= weight <= @rows[result].weight }
+
+  @rows.partition_point(row => row.weight < weight).clamp(1, @rows.size - 1)
+}
+
+// Returns the most weight that keeps the boat within a draught, or none if it's too deep when
+// empty.
+pub fn LoadingTable.heaviest_within(self, draught: Int) -> Kilograms? {
+  claim if result is some(most) { most <= @capacity() }
+  claim every weight: Int {
+    @draws_at_most(weight, draught) == (result is some(most) and 0 <= weight <= most)
+  }
+
+  deeper = @rows.partition_point(row => row.draught <= draught)
+  if deeper == 0 { return none }
+  if deeper == @rows.size { return @capacity() }
+  lighter = @rows[deeper - 1]
+  heavier = @rows[deeper]
+  added = (draught - lighter.draught) * (heavier.weight - lighter.weight)
+  limit = lighter.weight + added.floor_div(heavier.draught - lighter.draught)
+  prove lighter.weight <= limit < heavier.weight
+  prove every weight in 0..=@capacity() {
+    (@excess(weight, draught) <= 0) == (weight <= limit)
+  } by {
+    compare_outside(self, weight, draught)
+    cases @row_after(weight) < deeper
+    cases @row_after(weight) == deeper
+  }
+
+  limit
+}
+
+// Returns the least weight that sinks the boat to a draught, or none if a full load doesn't.
+pub fn LoadingTable.lightest_reaching(self, draught: Int) -> Kilograms? {
+  claim if result is some(least) { least <= @capacity() }
+  claim every weight: Int {
+    @draws_at_least(weight, draught) == (result is some(least) and least <= weight <= @capacity())
+  }
+
+  deeper = @rows.partition_point(row => row.draught < draught)
+  if deeper == 0 { return 0 }
+  if deeper == @rows.size { return none }
+  lighter = @rows[deeper - 1]
+  heavier = @rows[deeper]
+  added = (draught - lighter.draught) * (heavier.weight - lighter.weight)
+  limit = lighter.weight + added.ceil_div(heavier.draught - lighter.draught)
+  prove lighter.weight < limit <= heavier.weight
+  prove every weight in 0..=@capacity() {
+    (@excess(weight, draught) >= 0) == (weight >= limit)
+  } by {
+    compare_outside(self, weight, draught)
+    cases @row_after(weight) < deeper
+    cases @row_after(weight) == deeper
+  }
+
+  limit
+}
+
+// A weight's draught lies between those of the rows on either side of it.
+proof fn compare_outside(loading: LoadingTable, weight: Int, draught: Int) {
+  require 0 <= weight <= loading.capacity()
+
+  spec lighter = loading.rows[loading.row_after(weight) - 1]
+  spec heavier = loading.rows[loading.row_after(weight)]
+  spec excess = loading.excess(weight, draught)
+
+  claim if draught < lighter.draught { excess > 0 }
+  claim if draught == lighter.draught {
+    excess >= 0 and (excess == 0) == (weight == lighter.weight)
+  }
+
+  claim if draught == heavier.draught {
+    excess <= 0 and (excess == 0) == (weight == heavier.weight)
+  }
+
+  claim if draught > heavier.draught { excess < 0 }
+}

@@ -10,3 +10,20 @@ test "a table starts with the empty boat, and both of its columns rise" {
   expect table_of([(600, 0), (1_000, 200), (1_200, 200)]) is none
   expect table_of([(600, 0), (2_500, 900), (1_000, 200)]) is none
 }
+
+test "a weight between two rows is rounded toward safety" {
+  loading = table_of([(600, 0), (900, 1_000), (1_600, 3_000)]) else panic("that's a table")
+
+  // A millimetre is 3 1/3 kg up to the second row, and 2 6/7 kg after it.
+  expect loading.heaviest_within(601) == 3 and loading.lightest_reaching(601) == 4
+  expect loading.heaviest_within(901) == 1_002 and loading.lightest_reaching(901) == 1_003
+  expect loading.heaviest_within(900) == 1_000 and loading.lightest_reaching(900) == 1_000
+}
+
+test "the table is never extended past its ends" {
+  loading = table_of([(600, 0), (1_600, 3_000)]) else panic("that's a table")
+  expect loading.heaviest_within(599) is none and loading.heaviest_within(600) == 0
+  expect loading.heaviest_within(9_000) == 3_000
+  expect loading.lightest_reaching(-5) == 0 and loading.lightest_reaching(600) == 0
+  expect loading.lightest_reaching(1_600) == 3_000 and loading.lightest_reaching(1_601) is none
+}
