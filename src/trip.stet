@@ -1,0 +1,48 @@
+// All that's known about the way ahead, apart from the load.
+import ./boat { Boat }
+import ./chart { Leg }
+import ./levels { Levels }
+import ./units { Kilograms, Name }
+
+// The cargo that's to be unloaded at each berth.
+pub type Drops = Map<Name, Kilograms>
+
+pub type Trip {
+  pub readonly boat: Boat,
+  pub readonly levels: Levels,
+  pub readonly legs: List<Leg>,
+  pub readonly drops: Drops,
+}
+  // No delivery is left out.
+  claim every berth, _ in @drops {
+    any leg in @legs { leg.from == berth }
+  }
+
+pub data MissedStop { berth: Name }
+
+pub fn Trip.new(
+  take boat: Boat,
+  take levels: Levels,
+  take legs: List<Leg>,
+  take drops: Drops,
+) -> Trip {
+  for berth, _ in drops {
+    if not legs.any(leg => leg.from == berth) { fail MissedStop { berth } }
+  }
+
+  Trip { boat, levels, legs, drops }
+}
+
+pub fn Trip.drop_before(self, leg: Leg) -> Kilograms { @drops.get(leg.from) else 0 }
+
+// How much has been unloaded by the time the boat has begun this many legs.
+pub spec fn Trip.unloaded(self, count: Int) -> Int {
+  require 0 <= count <= @legs.size
+
+  @legs[..count].sum(leg => @drops.get(leg.from) else 0)
+}
+
+// Returns each gauge on the way, once.
+pub fn Trip.gauges(self) -> List<Name> {
+  Set.of(@legs.flat_map(leg => leg.obstacles.map(obstacle => obstacle.gauge))).keys()
+}
