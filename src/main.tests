@@ -13,18 +13,17 @@ fn with_server(scenario: fn()) {
 // Sends a line on the named connection, which stays open. Returns the reply without any greeting.
 fn send(connection: Str, line: Str) -> Text {
   reply = write_bytes(connection, "{line}\n", 10s).bytes().utf8_lossy()
-  if reply.starts_with("OK Barge") {
-    reply.cut('\n').1?.trim_end() else ""
-  } else {
-    reply.trim_end()
-  }
+  if not reply.starts_with("  Barge") { return reply.trim_end() }
+  reply.lines()[2..].join("\n")
 }
 
 test "the server greets a skipper, and takes a loading table" {
   with_server(() => {
-    expect write_bytes("ann", "", 1s).bytes().starts_with("OK Barge Load and Clearance")
-    expect send("ann", "\r\nTable 0.6=0 2.6=1000\r")
-      == "OK draws 0.60 m empty, and carries up to 1000 t"
+    expect write_bytes("ann", "", 1s).bytes().starts_with("  Barge Load and Clearance")
+    expect send("ann", "\r\nTable 0.6=0 2.6=1000\r") == """
+        table: 2 rows, draws 0.60 m empty, carries 1000 t
+      OK next: HULL <length> <beam> - the boat's size
+      """
     expect send("ann", "TABLE 0.6=0").starts_with("ERR usage: TABLE <draught>=<tonnes>")
     expect write_bytes("ann", "QUIT\n", 1s).is_closed()
   })

@@ -1,11 +1,17 @@
 // Parses a line into a command. Upper and lower case mean the same.
+import ./boat { AirDraught, Hull, Margins }
 import ./loading { LoadingTable, Row }
 import ./reply { Refusal }
-import ./units { parse_metres, parse_tonnes }
+import ./units { Kilograms, parse_metres, parse_tonnes }
 
 pub table Verb | arguments: Str           | purpose: Str {
   table        | "<draught>=<tonnes> ..." | "the loading table, rising from 0 t to the full load"
+  hull         | "<length> <beam>"        | "the boat's size"
+  height       | "<raised> [<lowered>]"   | "the empty boat's air draught, wheelhouse up and down"
+  tanks        | "<tonnes>"               | "the most ballast that it can take, or 0"
+  margins      | "<above> <below>"        | "the room to keep at every obstacle"
   voyages      | ""                       | "list the voyages and their routes"
+  show         | ""                       | "what you've entered"
   help         | ""                       | "list the commands"
   quit         | ""                       | "close the connection"
 }
@@ -14,7 +20,14 @@ pub fn Verb.usage(self) -> Text {
   "{"{@name.upper_ascii()} {@arguments}".trim_end()} - {@purpose}"
 }
 
-pub type Command = table(LoadingTable) | voyages | help | quit
+pub type BoatEntry =
+  | table(LoadingTable)
+  | hull(Hull)
+  | height(AirDraught)
+  | tanks(Kilograms)
+  | margins(Margins)
+
+pub type Command = boat(BoatEntry) | voyages | show | help | quit
 
 pub fn parse(line: [u8]) -> Command {
   text = line.utf8_lossy().lower_ascii()
@@ -26,8 +39,16 @@ pub fn parse(line: [u8]) -> Command {
 
 fn parse_arguments(verb: Verb, arguments: [Str]) -> Command? {
   match (verb, arguments) {
-    (:table, _) => :table(try parse_table(arguments))
+    (:table, _) => :boat(:table(try parse_table(arguments)))
+    (:hull, [length, beam]) => :boat(:hull(try parse_hull(length, beam)))
+    (:height, [fixed]) => :boat(:height(try parse_air_draught(fixed, fixed)))
+    (:height, [raised, lowered]) => :boat(:height(try parse_air_draught(raised, lowered)))
+    (:tanks, [weight]) => :boat(:tanks(try parse_tonnes(weight)))
+    (:margins, [above, below]) => {
+      :boat(:margins(Margins { above: try parse_metres(above), below: try parse_metres(below) }))
+    }
     (:voyages, []) => :voyages
+    (:show, []) => :show
     (:help, []) => :help
     (:quit, []) => :quit
     else => none
@@ -42,6 +63,18 @@ fn parse_table(words: [Str]) -> LoadingTable? {
   }
 
   LoadingTable.of(rows)
+}
+
+fn parse_hull(length_word: Str, beam_word: Str) -> Hull? {
+  length = try parse_metres(length_word)
+  beam = try parse_metres(beam_word)
+  if length > 0 and beam > 0 { Hull { length, beam } } else { none }
+}
+
+fn parse_air_draught(raised_word: Str, lowered_word: Str) -> AirDraught? {
+  raised = try parse_metres(raised_word)
+  lowered = try parse_metres(lowered_word)
+  if 0 < lowered <= raised { AirDraught { raised, lowered } } else { none }
 }
 
 pub fn help() -> List<Text> { Verb.all.map(verb => verb.usage()) }

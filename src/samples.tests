@@ -1,8 +1,11 @@
 // What the tests of several modules share.
 import ./boat { AirDraught, Boat, Hull, Margins }
-import ./chart { Leg, Obstacle }
+import ./chart { Chart, Leg, Obstacle }
+import ./chart_file
 import ./levels { Level, Levels }
 import ./loading { LoadingTable, Row }
+import ./protocol
+import ./session { Session }
 import ./units { Millimetres, Name, Reading }
 
 pub const chart_text: [u8] = embed "../sample.chart"
@@ -37,4 +40,26 @@ pub fn water(low: Reading, high: Reading) -> Levels {
   var levels = Levels()
   levels["g"] = Level { low, high, given_at: Moment.epoch() }
   levels
+}
+
+// The lines that enter that barge.
+pub const boat_lines = [
+  "TABLE 0.6=0 2.6=1000",
+  "HULL 67 8.2",
+  "HEIGHT 6.5 4.5",
+  "TANKS 200",
+  "MARGINS 0.3 0.2",
+]
+
+pub fn sample_chart() -> Chart {
+  chart_file.parse(chart_text.utf8_lossy()) catch _ { panic("the sample chart has a mistake") }
+}
+
+// Returns the reply to a line, without going through a connection.
+pub fn say(edit skipper: Session, line: Str) -> Text {
+  answer = skipper.run(sample_chart(), protocol.parse(line)).wire_text() catch refusal {
+    refusal.wire_text()
+  }
+
+  answer.trim_end()
 }

@@ -3,9 +3,8 @@ import net
 import tasks
 import server/listener
 import ./chart { Chart }
-import ./protocol { Command }
-import ./reply { Refusal, Reply }
-import ./units { metres, tonnes }
+import ./protocol
+import ./session { Session }
 
 // This has room for a loading table with a row for every centimetre.
 const max_line_size = 8_192
@@ -19,10 +18,9 @@ pub const options: listener.Options = listener.Options {
   limits: tasks.Limits { cpu: :per_slice(10s), memory: 16 << 20 },
 }
 
-const greeting = "OK Barge Load and Clearance, in metres and tonnes. HELP lists the commands.\n"
-
 pub fn handle_connection(edit connection: listener.Connection, waterways: Chart) {
-  connection.send(greeting)
+  var dialogue = Session()
+  connection.send(dialogue.greeting().wire_text())
   var has_sent_command = false
   loop {
     connection.mark_idle()  // A shutdown doesn't wait for a connection that is between requests.
@@ -40,23 +38,8 @@ pub fn handle_connection(edit connection: listener.Connection, waterways: Chart)
     }
 
     has_sent_command = true
-    connection.send(respond(waterways, command).wire_text())
+    connection.send(dialogue.run(waterways, command).wire_text())
     if command is :quit { return }
-  }
-}
-
-fn respond(waterways: Chart, command: Command) -> Reply {
-  match command {
-    :table(loading) => {
-      empty = metres(loading.empty_draught())
-      Reply { summary: "draws {empty} empty, and carries up to {tonnes(loading.capacity())}" }
-    }
-    :voyages => Reply {
-      details: waterways.voyages.values().flat_map(voyage => voyage.describe_routes()),
-      summary: waterways.voyages.size.with_noun("voyage", "voyages"),
-    }
-    :help => Reply { details: protocol.help(), summary: "numbers take up to three decimals" }
-    :quit => Reply { summary: "goodbye" }
   }
 }
 
