@@ -15,7 +15,7 @@ test "ballast lowers the least cargo, and doesn't raise the most" {
 test "ballast can be changed at a berth, but not between two" {
   bar = shallow("bar", 1_400)  // It allows 300 t.
   low = bridge("low", 4_000)   // It needs 400 t.
-  expect range_of([leg_of("a", [bar, low], "c")]) fails :conflict(_, _)
+  expect range_of([leg_of("a", [bar, low], "c")]) fails :squeezed(_, _)
 
   range = range_of([leg_of("a", [bar], "b"), leg_of("b", [low], "c")])
   expect (range.least.weight, range.most.weight) == (200_000, 300_000)

@@ -30,6 +30,19 @@ pub fn Route.destination(self) -> Name { @legs[@legs.size - 1].to }
 
 pub fn Route.berths(self) -> List<Name> { @legs.map(leg => leg.from) + [@destination()] }
 
+pub fn Route.stops_on_the_way_at(self, berth: Name) -> Bool {
+  @legs[1..].any(leg => leg.from == berth)
+}
+
+// Returns each gauge that these legs depend on, once.
+pub fn gauges_on(legs: [Leg]) -> List<Name> {
+  Set.of(legs.flat_map(leg => leg.obstacles.map(obstacle => obstacle.gauge))).keys()
+}
+
+pub fn Voyage.gauges(self) -> List<Name> {
+  Set.of(@routes.flat_map(route => gauges_on(route.legs))).keys()
+}
+
 pub fn Voyage.describe_routes(self) -> List<Text> {
   @routes.map(route => "{@name}, route {route.name}: {route.berths().join(", ")}")
 }

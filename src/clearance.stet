@@ -1,7 +1,7 @@
 // What it means to clear an obstacle, and the weights with which a boat clears a whole leg.
 import ./boat { Boat, Wheelhouse }
 import ./chart { Leg, Obstacle }
-import ./levels { Level, Levels }
+import ./levels { Forecast, Levels }
 import ./units { Kilograms, Name }
 
 // ## The rule
@@ -14,7 +14,7 @@ pub spec fn is_clear(
   weight: Int,
   wheelhouse: Wheelhouse,
 ) -> Bool {
-  level = levels.get(obstacle.gauge) else return false
+  level = levels.get(obstacle.gauge)?.forecast else return false
   if obstacle.max_length is some(length) and boat.hull.length > length { return false }
   if obstacle.max_beam is some(beam) and boat.hull.beam > beam { return false }
 
@@ -44,10 +44,12 @@ pub spec fn clears_leg(boat: Boat, levels: Levels, leg: Leg, weight: Int) -> Boo
 // Why no weight will do.
 pub type Blockage =
   | no_level(gauge: Name)
-  | too_large(place: Name)               // The hull is too long or too wide.
-  | too_shallow(place: Name)             // Even the empty boat lies too deep.
-  | too_low(place: Name)                 // Even the fully loaded boat is too tall.
-  | conflict(least: Limit, most: Limit)  // One place needs more weight than another allows.
+  | too_large(place: Name)    // The hull is too long or too wide.
+  | too_shallow(place: Name)  // Even the empty boat lies too deep.
+  | too_low(place: Name)      // Even the fully loaded boat is too tall.
+  // On one leg, a bridge needs more weight than a bed allows.
+  | squeezed(least: Limit, most: Limit)
+  | conflict(least: Limit, most: Limit)  // One leg needs more cargo than another allows.
 
 pub type Cause = bed | headroom | full_load | empty_hold
 
@@ -59,12 +61,17 @@ pub fn fits(boat: Boat, obstacle: Obstacle) -> Bool {
 }
 
 // The greatest draught that keeps the margin below.
-pub fn draught_allowed(boat: Boat, obstacle: Obstacle, level: Level) -> Int {
+pub fn draught_allowed(boat: Boat, obstacle: Obstacle, level: Forecast) -> Int {
   obstacle.depth + (level.low - obstacle.charted_level) - boat.margins.below
 }
 
 // The least draught that keeps the margin above. Under open sky, any will do.
-pub fn draught_needed(boat: Boat, obstacle: Obstacle, level: Level, wheelhouse: Wheelhouse) -> Int {
+pub fn draught_needed(
+  boat: Boat,
+  obstacle: Obstacle,
+  level: Forecast,
+  wheelhouse: Wheelhouse,
+) -> Int {
   headroom = obstacle.headroom else return 0
   boat.height(wheelhouse) + boat.margins.above - (headroom - (level.high - obstacle.charted_level))
 }
@@ -83,7 +90,7 @@ pub fn weights_at(
   }
 
   if not fits(boat, obstacle) { fail Blockage.too_large(obstacle.name) }
-  level = levels.get(obstacle.gauge) else fail Blockage.no_level(obstacle.gauge)
+  level = levels.get(obstacle.gauge)?.forecast else fail Blockage.no_level(obstacle.gauge)
   most = boat.loading.heaviest_within(draught_allowed(boat, obstacle, level))
     else fail Blockage.too_shallow(obstacle.name)
   least = boat.loading.lightest_reaching(draught_needed(boat, obstacle, level, wheelhouse))
@@ -140,6 +147,6 @@ pub fn weight_window(boat: Boat, levels: Levels, leg: Leg) -> Window {
     }
   }
 
-  if least.weight > most.weight { fail Blockage.conflict(least, most) }
+  if least.weight > most.weight { fail Blockage.squeezed(least, most) }
   Window { least, most }
 }

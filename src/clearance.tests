@@ -28,7 +28,7 @@ test "a forecast's low end counts for the bed, and its high end for a bridge" {
 
 test "the bed under a bridge counts too" {
   expect window_for([Obstacle { ..bridge("low", 4_000), depth: 1_600 }]).most.weight == 400_000
-  expect window_for([Obstacle { ..bridge("low", 4_000), depth: 1_599 }]) fails :conflict(_, _)
+  expect window_for([Obstacle { ..bridge("low", 4_000), depth: 1_599 }]) fails :squeezed(_, _)
 }
 
 test "a leg that no weight clears says why" {

@@ -1,9 +1,14 @@
 // What a skipper has entered before confirming a load. It belongs to one connection.
 import ./boat { AirDraught, Boat, Hull, Margins }
+import ./cargo
+import ./chart { Chart, Route, Voyage }
+import ./clearance { Blockage }
+import ./levels { Forecast, Levels, set_level }
 import ./loading { LoadingTable }
 import ./protocol { BoatEntry, Verb }
 import ./reply { Refusal, Reply }
-import ./units { Kilograms }
+import ./trip { Drops, MissedStop, Trip, set_drop }
+import ./units { Kilograms, Name }
 import ./wording
 
 // Nothing about the boat has a default, so the skipper has to give every part.
@@ -13,26 +18,34 @@ pub type Inquiry {
   air_draught: AirDraught? = none,
   tanks: Kilograms? = none,
   margins: Margins? = none,
+  voyage: Voyage? = none,
+  levels: Levels = Map(),
+  drops: Drops = Map(),
 }
 
 pub fn Inquiry.new() -> Inquiry { Inquiry {} }
 
-data Missing { verb: Verb }
+fn missing(verb: Verb) -> Refusal { Refusal(:missing, verb.usage()) }
 
 fn Inquiry.boat(self) -> Boat {
   Boat {
-    loading: @loading else fail Missing { verb: :table },
-    hull: @hull else fail Missing { verb: :hull },
-    air_draught: @air_draught else fail Missing { verb: :height },
-    tanks: @tanks else fail Missing { verb: :tanks },
-    margins: @margins else fail Missing { verb: :margins },
+    loading: @loading else fail missing(:table),
+    hull: @hull else fail missing(:hull),
+    air_draught: @air_draught else fail missing(:height),
+    tanks: @tanks else fail missing(:tanks),
+    margins: @margins else fail missing(:margins),
   }
 }
 
 // Asks for the first thing that's still needed.
 pub fn Inquiry.prompt(self) -> Text {
-  _ = @boat() catch missing { return "next: {missing.verb.usage()}" }
-  "next: {Verb.voyages.usage()}"
+  _ = @boat() catch refusal { return "next: {refusal.message}" }
+  voyage = @voyage else return "next: {Verb.voyage.usage()}"
+  if voyage.gauges().first_where(gauge => not @levels.has(gauge)) is some(gauge) {
+    return "next: LEVEL {gauge} <low> [<high>] - the water level to expect"
+  }
+
+  "next: RANGE, or first {Verb.unload.usage()}"
 }
 
 pub fn Inquiry.enter(edit self, entry: BoatEntry) -> Reply {
@@ -47,6 +60,56 @@ pub fn Inquiry.enter(edit self, entry: BoatEntry) -> Reply {
   Reply { details: [wording.boat_entry(entry)], summary: @prompt() }
 }
 
+pub fn Inquiry.select(edit self, waterways: Chart, name: Name) -> Reply {
+  voyage = waterways.voyages.get(name) else fail Refusal(:name, "VOYAGES doesn't list {name}")
+  var details = voyage.describe_routes()
+  if @voyage?.name != name and not @drops.is_empty() {
+    @drops.clear()
+    details.push("the unloading for the other voyage is canceled")
+  }
+
+  @voyage = voyage
+  Reply { details, summary: @prompt() }
+}
+
+pub fn Inquiry.expect_level(edit self, gauge: Name, forecast: Forecast?, now: Moment) -> Reply {
+  voyage = @voyage else fail missing(:voyage)
+  if not voyage.gauges().has(gauge) {
+    fail Refusal(:name, "{gauge} isn't a gauge on this voyage, and SHOW lists them")
+  }
+
+  set_level(edit @levels, gauge, forecast, now)
+  Reply { details: [wording.level(@levels, gauge)], summary: @prompt() }
+}
+
+pub fn Inquiry.plan_unloading(edit self, berth: Name, weight: Kilograms) -> Reply {
+  voyage = @voyage else fail missing(:voyage)
+  if not voyage.routes.any(route => route.stops_on_the_way_at(berth)) {
+    fail Refusal(:name, "{berth} isn't a berth between this voyage's ends")
+  }
+
+  set_drop(edit @drops, berth, weight)
+  Reply { details: [wording.unloading(berth, weight)], summary: @prompt() }
+}
+
+pub fn Inquiry.ranges(self) -> Reply {
+  vessel = @boat()
+  voyage = @voyage else fail missing(:voyage)
+  Reply {
+    details: voyage.routes.map(route => "{route.name}: {@describe_range(vessel, route)}"),
+    summary: voyage.routes.size.with_noun("route", "routes"),
+  }
+}
+
+fn Inquiry.describe_range(self, vessel: Boat, route: Route) -> Text {
+  wording.range(cargo.cargo_range(Trip(vessel, @levels, route.legs, @drops))) catch e {
+    match e {
+      MissedStop(stop) => "no range: it doesn't call at {stop.berth} to unload"
+      Blockage(blockage) => "no range: {wording.blockage(blockage)}"
+    }
+  }
+}
+
 pub fn Inquiry.show(self) -> Reply {
   var entries = List<BoatEntry>()
   if @loading is some(loading) { entries.push(:table(loading)) }
@@ -55,5 +118,12 @@ pub fn Inquiry.show(self) -> Reply {
   if @tanks is some(tanks) { entries.push(:tanks(tanks)) }
   if @margins is some(margins) { entries.push(:margins(margins)) }
 
-  Reply { details: entries.map(entry => wording.boat_entry(entry)), summary: @prompt() }
+  var details = entries.map(entry => wording.boat_entry(entry))
+  if @voyage is some(voyage) {
+    details.append(voyage.describe_routes())
+    for gauge in voyage.gauges() { details.push(wording.level(@levels, gauge)) }
+  }
+
+  for berth, weight in @drops { details.push(wording.unloading(berth, weight)) }
+  Reply { details, summary: @prompt() }
 }

@@ -1,4 +1,4 @@
-import ./samples { boat_lines, say }
+import ./samples { boat_lines, say, voyage_lines }
 import ./session { Session }
 
 test "the dialogue asks for each part of the boat in turn" {
@@ -10,6 +10,9 @@ test "the dialogue asks for each part of the boat in turn" {
     ("HULL 67 8.2", "HEIGHT"),
     ("HEIGHT 6.5", "TANKS"),
     ("TANKS 0", "VOYAGE"),
+    ("VOYAGE zandhaven-oudestad", "LEVEL bovenrijn"),
+    ("LEVEL bovenrijn 7", "LEVEL stad"),
+    ("LEVEL stad 0.4 0.6", "RANGE"),
   ] {
     expect say(edit skipper, line).contains("\nOK next: {next}")
   }
@@ -29,4 +32,75 @@ test "a later entry replaces an earlier one, and a refused one doesn't" {
     "  tanks: 150.5 t",
     "  margins: 0.30 m above, 0.20 m below",
   ]
+}
+
+// Returns the replies to RANGE for the river and for the canal, after these further lines.
+fn ranges_after(lines: [Text]) -> (Text, Text) {
+  var skipper = Session()
+  for line in boat_lines + voyage_lines + lines {
+    expect not say(edit skipper, line).starts_with("ERR")
+  }
+
+  answer = say(edit skipper, "RANGE")
+  (answer.lines()[0].trim_prefix("  river: "), answer.lines()[1].trim_prefix("  canal: "))
+}
+
+test "each route has its own range, whose limits name their places" {
+  (river, canal) = ranges_after([])
+  expect river == "from 50 t (headroom at kerkbrug) to 800 t (depth at veengat)"
+  expect canal == "from 0 t (empty hold leaving zandhaven) to 900 t (depth at oostsluis)"
+}
+
+test "a fixed wheelhouse, smaller tanks and unloading each change the range" {
+  expect ranges_after(["HEIGHT 6.5"]).1.starts_with("from 450 t (headroom at kanaalbrug)")
+  expect ranges_after(["TANKS 0"]).0.starts_with("from 250 t (headroom at kerkbrug)")
+
+  (river, canal) = ranges_after(["UNLOAD graanwerf 150", "LEVEL bovenrijn 6.8 7.1"])
+  expect river == "from 200 t (headroom at kerkbrug) to 900 t (depth at zandplaat)"
+  expect canal == "no range: it doesn't call at graanwerf to unload"
+  expect ranges_after(["UNLOAD graanwerf 150", "UNLOAD graanwerf 0"]) == ranges_after([])
+}
+
+test "limits that fall between two kilograms are rounded inward" {
+  // The exact limits are 50.333… t and 801.066… t.
+  expect ranges_after(["TABLE 0.6=0 2.1=751 2.6=1001.333"]).0
+    == "from 50.334 t (headroom at kerkbrug) to 801.066 t (depth at veengat)"
+}
+
+test "a route with an unknown level has no range, and the others still do" {
+  (river, canal) = ranges_after(["LEVEL molenwaal unknown"])
+  expect river == "no range: the level at molenwaal is unknown"
+  expect canal.starts_with("from 0 t")
+}
+
+test "a route that no cargo can take says which places are at odds" {
+  expect ranges_after(["LEVEL bovenrijn 5.05"]).0
+    == "no range: the cargo has to be at least 50 t (headroom at kerkbrug) and at most 25 t (depth at zandplaat)"
+  expect ranges_after(["LEVEL veenmeer -1 0.2"]).0.ends_with(
+    "on board has to be at least 550 t (headroom at kerkbrug) and at most 500 t (depth at veengat)"
+  )
+  expect ranges_after(["HULL 71 8"]).1 == "no range: the boat is too long or too wide for oostsluis"
+}
+
+test "an entry that's out of turn, or names something that isn't on the voyage, is refused" {
+  var skipper = Session()
+  expect say(edit skipper, "RANGE").starts_with("ERR missing: TABLE")
+  expect say(edit skipper, "LEVEL kanaal 1").starts_with("ERR missing: VOYAGE")
+
+  for line in boat_lines + voyage_lines { _ = say(edit skipper, line) }
+  for line in [
+    "VOYAGE x", "LEVEL stad 1", "UNLOAD zandhaven 1", "UNLOAD veendorp 1", "UNLOAD kerkbrug 1",
+  ] {
+    expect say(edit skipper, line).starts_with("ERR name: ")
+  }
+
+  expect say(edit skipper, "LEVEL kanaal 2 1").starts_with("ERR usage: LEVEL")
+}
+
+test "selecting another voyage cancels the unloading, and selecting the same one doesn't" {
+  var skipper = Session()
+  for line in voyage_lines + ["UNLOAD molenkade 5", voyage_lines[0]] { _ = say(edit skipper, line) }
+  expect say(edit skipper, "SHOW").contains("unload at molenkade: 5 t")
+  expect say(edit skipper, "VOYAGE zandhaven-oudestad").contains("canceled")
+  expect not say(edit skipper, "SHOW").contains("unload at")
 }

@@ -1,8 +1,9 @@
 // Parses a line into a command. Upper and lower case mean the same.
 import ./boat { AirDraught, Hull, Margins }
+import ./levels { Forecast }
 import ./loading { LoadingTable, Row }
 import ./reply { Refusal }
-import ./units { Kilograms, parse_metres, parse_tonnes }
+import ./units { Kilograms, Name, parse_metres, parse_reading, parse_tonnes }
 
 pub table Verb | arguments: Str           | purpose: Str {
   table        | "<draught>=<tonnes> ..." | "the loading table, rising from 0 t to the full load"
@@ -11,6 +12,10 @@ pub table Verb | arguments: Str           | purpose: Str {
   tanks        | "<tonnes>"               | "the most ballast that it can take, or 0"
   margins      | "<above> <below>"        | "the room to keep at every obstacle"
   voyages      | ""                       | "list the voyages and their routes"
+  voyage       | "<name>"                 | "select one that VOYAGES lists"
+  level        | "<gauge> <low> [<high>]" | "the water level to expect, or `unknown`"
+  unload       | "<berth> <tonnes>"       | "cargo to leave on the way, or 0"
+  range        | ""                       | "the cargo that each route allows"
   show         | ""                       | "what you've entered"
   help         | ""                       | "list the commands"
   quit         | ""                       | "close the connection"
@@ -27,7 +32,16 @@ pub type BoatEntry =
   | tanks(Kilograms)
   | margins(Margins)
 
-pub type Command = boat(BoatEntry) | voyages | show | help | quit
+pub type Command =
+  | boat(BoatEntry)
+  | voyages
+  | voyage(Name)
+  | level(gauge: Name, forecast: Forecast?)
+  | unload(berth: Name, weight: Kilograms)
+  | range
+  | show
+  | help
+  | quit
 
 pub fn parse(line: [u8]) -> Command {
   text = line.utf8_lossy().lower_ascii()
@@ -48,6 +62,12 @@ fn parse_arguments(verb: Verb, arguments: [Str]) -> Command? {
       :boat(:margins(Margins { above: try parse_metres(above), below: try parse_metres(below) }))
     }
     (:voyages, []) => :voyages
+    (:voyage, [name]) => :voyage(try Name.of(name))
+    (:level, [gauge, "unknown"]) => :level(try Name.of(gauge), none)
+    (:level, [gauge, exact]) => :level(try Name.of(gauge), try parse_forecast(exact, exact))
+    (:level, [gauge, low, high]) => :level(try Name.of(gauge), try parse_forecast(low, high))
+    (:unload, [berth, weight]) => :unload(try Name.of(berth), try parse_tonnes(weight))
+    (:range, []) => :range
     (:show, []) => :show
     (:help, []) => :help
     (:quit, []) => :quit
@@ -75,6 +95,12 @@ fn parse_air_draught(raised_word: Str, lowered_word: Str) -> AirDraught? {
   raised = try parse_metres(raised_word)
   lowered = try parse_metres(lowered_word)
   if 0 < lowered <= raised { AirDraught { raised, lowered } } else { none }
+}
+
+fn parse_forecast(low_word: Str, high_word: Str) -> Forecast? {
+  low = try parse_reading(low_word)
+  high = try parse_reading(high_word)
+  if low <= high { Forecast { low, high } } else { none }
 }
 
 pub fn help() -> List<Text> { Verb.all.map(verb => verb.usage()) }

@@ -6,6 +6,8 @@ pub data Reply { details: List<Text> = [], summary: Text }
 pub type Reason =
   | unknown  // There's no such command.
   | usage    // The command's arguments are malformed or out of range.
+  | name     // It names something that isn't on the chart, or isn't on this voyage.
+  | missing  // Something else has to be entered first.
 
 // A refused command changes nothing.
 pub data Refusal { reason: Reason, message: Text }

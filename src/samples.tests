@@ -2,7 +2,7 @@
 import ./boat { AirDraught, Boat, Hull, Margins }
 import ./chart { Chart, Leg, Obstacle }
 import ./chart_file
-import ./levels { Level, Levels }
+import ./levels { Forecast, Level, Levels }
 import ./loading { LoadingTable, Row }
 import ./protocol
 import ./session { Session }
@@ -38,17 +38,26 @@ pub fn leg_of(from: Name, obstacles: List<Obstacle>, to: Name) -> Leg {
 // The level at the one gauge that those obstacles use.
 pub fn water(low: Reading, high: Reading) -> Levels {
   var levels = Levels()
-  levels["g"] = Level { low, high, given_at: Moment.epoch() }
+  levels["g"] = Level { forecast: Forecast { low, high }, given_at: Moment.epoch() }
   levels
 }
 
 // The lines that enter that barge.
-pub const boat_lines = [
+pub const boat_lines: List<Text> = [
   "TABLE 0.6=0 2.6=1000",
   "HULL 67 8.2",
   "HEIGHT 6.5 4.5",
   "TANKS 200",
   "MARGINS 0.3 0.2",
+]
+
+// The lines that select the sample chart's first voyage, with each gauge at its charted level.
+pub const voyage_lines: List<Text> = [
+  "VOYAGE zandhaven-veendorp",
+  "LEVEL bovenrijn 7",
+  "LEVEL molenwaal 3",
+  "LEVEL veenmeer -0.4",
+  "LEVEL kanaal 1",
 ]
 
 pub fn sample_chart() -> Chart {

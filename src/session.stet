@@ -22,6 +22,10 @@ pub fn Session.run(edit self, waterways: Chart, command: Command) -> Reply {
       details: waterways.voyages.values().flat_map(voyage => voyage.describe_routes()),
       summary: waterways.voyages.size.with_noun("voyage", "voyages"),
     }
+    :voyage(name) => @inquiry.select(waterways, name)
+    :level(gauge, forecast) => @inquiry.expect_level(gauge, forecast, Clock.now())
+    :unload(berth, weight) => @inquiry.plan_unloading(berth, weight)
+    :range => @inquiry.ranges()
     :show => @inquiry.show()
     :help => Reply { details: protocol.help(), summary: "numbers take up to three decimals" }
     :quit => Reply { summary: "goodbye" }

@@ -38,7 +38,8 @@ pub fn handle_connection(edit connection: listener.Connection, waterways: Chart)
     }
 
     has_sent_command = true
-    connection.send(dialogue.run(waterways, command).wire_text())
+    answer = dialogue.run(waterways, command).wire_text() catch refusal { refusal.wire_text() }
+    connection.send(answer)
     if command is :quit { return }
   }
 }

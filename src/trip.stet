@@ -7,6 +7,10 @@ import ./units { Kilograms, Name }
 // The cargo that's to be unloaded at each berth.
 pub type Drops = Map<Name, Kilograms>
 
+pub fn set_drop(edit drops: Drops, berth: Name, weight: Kilograms) {
+  if weight == 0 { _ = drops.swap_remove(berth) } else { drops[berth] = weight }
+}
+
 pub type Trip {
   pub readonly boat: Boat,
   pub readonly levels: Levels,
@@ -40,9 +44,4 @@ pub spec fn Trip.unloaded(self, count: Int) -> Int {
   require 0 <= count <= @legs.size
 
   @legs[..count].sum(leg => @drops.get(leg.from) else 0)
-}
-
-// Returns each gauge on the way, once.
-pub fn Trip.gauges(self) -> List<Name> {
-  Set.of(@legs.flat_map(leg => leg.obstacles.map(obstacle => obstacle.gauge))).keys()
 }

@@ -1,6 +1,8 @@
 // Puts entries and results into words. It decides nothing.
+import ./clearance { Blockage, Limit, Window }
+import ./levels { Levels }
 import ./protocol { BoatEntry }
-import ./units { metres, tonnes }
+import ./units { Kilograms, Name, metres, tonnes }
 
 pub fn boat_entry(entry: BoatEntry) -> Text {
   match entry {
@@ -14,5 +16,42 @@ pub fn boat_entry(entry: BoatEntry) -> Text {
     }
     :tanks(tanks) => "tanks: {tonnes(tanks)}"
     :margins(margins) => "margins: {metres(margins.above)} above, {metres(margins.below)} below"
+  }
+}
+
+pub fn level(levels: Levels, gauge: Name) -> Text {
+  forecast = levels.get(gauge)?.forecast else return "level at {gauge}: unknown"
+  if forecast.low == forecast.high { return "level at {gauge}: {metres(forecast.low)}" }
+  "level at {gauge}: {metres(forecast.low)} to {metres(forecast.high)}"
+}
+
+pub fn unloading(berth: Name, weight: Kilograms) -> Text { "unload at {berth}: {tonnes(weight)}" }
+
+// ## Cargo ranges
+
+pub fn range(window: Window) -> Text { "from {limit(window.least)} to {limit(window.most)}" }
+
+fn limit(bound: Limit) -> Text {
+  cause = match bound.cause {
+    :bed => "depth at"
+    :headroom => "headroom at"
+    :full_load => "full load leaving"
+    :empty_hold => "empty hold leaving"
+  }
+
+  "{tonnes(bound.weight)} ({cause} {bound.place})"
+}
+
+pub fn blockage(reason: Blockage) -> Text {
+  match reason {
+    :no_level(gauge) => "the level at {gauge} is unknown"
+    :too_large(place) => "the boat is too long or too wide for {place}"
+    :too_shallow(place) => "{place} is too shallow even for the empty boat"
+    :too_low(place) => "{place} is too low even for the fully loaded boat"
+    :squeezed(least, most) => {
+      "with no berth between, the weight on board has to be at least {limit(least)} and at most {limit(most)}"
+    }
+    :conflict(least, most) =>
+      "the cargo has to be at least {limit(least)} and at most {limit(most)}"
   }
 }
