@@ -5,6 +5,7 @@ import ./chart { Chart, Route, Voyage }
 import ./clearance { Blockage }
 import ./levels { Forecast, Levels, set_level }
 import ./loading { LoadingTable }
+import ./plan { Load }
 import ./protocol { BoatEntry, Verb }
 import ./reply { Refusal, Reply }
 import ./trip { Drops, MissedStop, Trip, set_drop }
@@ -97,7 +98,7 @@ pub fn Inquiry.ranges(self) -> Reply {
   voyage = @voyage else fail missing(:voyage)
   Reply {
     details: voyage.routes.map(route => "{route.name}: {@describe_range(vessel, route)}"),
-    summary: voyage.routes.size.with_noun("route", "routes"),
+    summary: "next: {Verb.plan.usage()}",
   }
 }
 
@@ -107,6 +108,29 @@ fn Inquiry.describe_range(self, vessel: Boat, route: Route) -> Text {
       MissedStop(stop) => "no range: it doesn't call at {stop.berth} to unload"
       Blockage(blockage) => "no range: {wording.blockage(blockage)}"
     }
+  }
+}
+
+fn Inquiry.trip_by(self, name: Name) -> Trip {
+  vessel = @boat()
+  voyage = @voyage else fail missing(:voyage)
+  route = voyage.routes.first_where(each => each.name == name)
+    else fail Refusal(:name, "{name} isn't a route of this voyage")
+  Trip(vessel, @levels, route.legs, @drops) catch stop {
+    fail Refusal(:load, "{name} doesn't call at {stop.berth} to unload")
+  }
+}
+
+pub fn Inquiry.preview(self, route: Name, load: Load) -> Reply {
+  trip = @trip_by(route)
+  plan.check_load(trip.boat, trip.drops, load)
+  Reply {
+    details: wording.steps(trip, plan.steps_for(trip, load)),
+    summary: if plan.is_approved(trip, load) {
+      "this load keeps your margins"
+    } else {
+      "this load can't be confirmed"
+    },
   }
 }
 

@@ -34,14 +34,19 @@ test "a later entry replaces an earlier one, and a refused one doesn't" {
   ]
 }
 
-// Returns the replies to RANGE for the river and for the canal, after these further lines.
-fn ranges_after(lines: [Text]) -> (Text, Text) {
+// Returns the reply to a request, after the sample boat and voyage and these further lines.
+fn answer_after(lines: [Text], request: Str) -> Text {
   var skipper = Session()
   for line in boat_lines + voyage_lines + lines {
     expect not say(edit skipper, line).starts_with("ERR")
   }
 
-  answer = say(edit skipper, "RANGE")
+  say(edit skipper, request)
+}
+
+// Returns the range for the river, and for the canal.
+fn ranges_after(lines: [Text]) -> (Text, Text) {
+  answer = answer_after(lines, "RANGE")
   (answer.lines()[0].trim_prefix("  river: "), answer.lines()[1].trim_prefix("  canal: "))
 }
 
@@ -103,4 +108,35 @@ test "selecting another voyage cancels the unloading, and selecting the same one
   expect say(edit skipper, "SHOW").contains("unload at molenkade: 5 t")
   expect say(edit skipper, "VOYAGE zandhaven-oudestad").contains("canceled")
   expect not say(edit skipper, "SHOW").contains("unload at")
+}
+
+test "a plan gives each leg's unloading, ballast and wheelhouse" {
+  expect answer_after(["UNLOAD graanwerf 150"], "PLAN river 250 0") == """
+      zandhaven to molenkade: cargo 250 t, keep ballast between 0 t and 200 t
+      molenkade to graanwerf: cargo 250 t, keep ballast between 0 t and 200 t
+      graanwerf to veendorp: unload 150 t, cargo 100 t, take in ballast to between 150 t and 200 t, lower the wheelhouse for kerkbrug
+    OK this load keeps your margins
+    """
+  expect answer_after([], "PLAN river 750 100").contains("pump out ballast to between 0 t and 50 t")
+}
+
+test "a kilogram outside the range can't be confirmed" {
+  for cargo in ["50", "800"] {
+    expect answer_after([], "PLAN river {cargo} 0").ends_with("margins")
+  }
+
+  for cargo in ["49.999", "800.001"] {
+    answer = answer_after([], "PLAN river {cargo} 0")
+    expect answer.contains("wait at graanwerf") and answer.ends_with("can't be confirmed")
+  }
+}
+
+test "a load that makes no sense is refused" {
+  expect answer_after([], "PLAN sea 1 0") == "ERR name: sea isn't a route of this voyage"
+  expect answer_after([], "PLAN river 1001 0") == "ERR load: the loading table ends at 1000 t"
+  expect answer_after([], "PLAN river 500 201") == "ERR load: the tanks hold 200 t"
+  expect answer_after(["UNLOAD molenkade 9"], "PLAN river 8 0")
+    == "ERR load: 9 t to unload is more than 8 t of cargo"
+  expect answer_after(["UNLOAD molenkade 9"], "PLAN canal 500 0")
+    == "ERR load: canal doesn't call at molenkade to unload"
 }

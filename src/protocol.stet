@@ -2,23 +2,25 @@
 import ./boat { AirDraught, Hull, Margins }
 import ./levels { Forecast }
 import ./loading { LoadingTable, Row }
+import ./plan { Load }
 import ./reply { Refusal }
 import ./units { Kilograms, Name, parse_metres, parse_reading, parse_tonnes }
 
-pub table Verb | arguments: Str           | purpose: Str {
-  table        | "<draught>=<tonnes> ..." | "the loading table, rising from 0 t to the full load"
-  hull         | "<length> <beam>"        | "the boat's size"
-  height       | "<raised> [<lowered>]"   | "the empty boat's air draught, wheelhouse up and down"
-  tanks        | "<tonnes>"               | "the most ballast that it can take, or 0"
-  margins      | "<above> <below>"        | "the room to keep at every obstacle"
-  voyages      | ""                       | "list the voyages and their routes"
-  voyage       | "<name>"                 | "select one that VOYAGES lists"
-  level        | "<gauge> <low> [<high>]" | "the water level to expect, or `unknown`"
-  unload       | "<berth> <tonnes>"       | "cargo to leave on the way, or 0"
-  range        | ""                       | "the cargo that each route allows"
-  show         | ""                       | "what you've entered"
-  help         | ""                       | "list the commands"
-  quit         | ""                       | "close the connection"
+pub table Verb | arguments: Str              | purpose: Str {
+  table        | "<draught>=<tonnes> ..."    | "the loading table, rising from 0 t to the full load"
+  hull         | "<length> <beam>"           | "the boat's size"
+  height       | "<raised> [<lowered>]"      | "the empty boat's air draught, wheelhouse up and down"
+  tanks        | "<tonnes>"                  | "the most ballast that it can take, or 0"
+  margins      | "<above> <below>"           | "the room to keep at every obstacle"
+  voyages      | ""                          | "list the voyages and their routes"
+  voyage       | "<name>"                    | "select one that VOYAGES lists"
+  level        | "<gauge> <low> [<high>]"    | "the water level to expect, or `unknown`"
+  unload       | "<berth> <tonnes>"          | "cargo to leave on the way, or 0"
+  range        | ""                          | "the cargo that each route allows"
+  plan         | "<route> <cargo> <ballast>" | "how to sail with this on board"
+  show         | ""                          | "what you've entered"
+  help         | ""                          | "list the commands"
+  quit         | ""                          | "close the connection"
 }
 
 pub fn Verb.usage(self) -> Text {
@@ -39,6 +41,7 @@ pub type Command =
   | level(gauge: Name, forecast: Forecast?)
   | unload(berth: Name, weight: Kilograms)
   | range
+  | plan(route: Name, load: Load)
   | show
   | help
   | quit
@@ -68,6 +71,7 @@ fn parse_arguments(verb: Verb, arguments: [Str]) -> Command? {
     (:level, [gauge, low, high]) => :level(try Name.of(gauge), try parse_forecast(low, high))
     (:unload, [berth, weight]) => :unload(try Name.of(berth), try parse_tonnes(weight))
     (:range, []) => :range
+    (:plan, [route, cargo, ballast]) => :plan(try Name.of(route), try parse_load(cargo, ballast))
     (:show, []) => :show
     (:help, []) => :help
     (:quit, []) => :quit
@@ -101,6 +105,10 @@ fn parse_forecast(low_word: Str, high_word: Str) -> Forecast? {
   low = try parse_reading(low_word)
   high = try parse_reading(high_word)
   if low <= high { Forecast { low, high } } else { none }
+}
+
+fn parse_load(cargo: Str, ballast: Str) -> Load? {
+  Load { cargo: try parse_tonnes(cargo), ballast: try parse_tonnes(ballast) }
 }
 
 pub fn help() -> List<Text> { Verb.all.map(verb => verb.usage()) }

@@ -8,6 +8,7 @@ pub type Reason =
   | usage    // The command's arguments are malformed or out of range.
   | name     // It names something that isn't on the chart, or isn't on this voyage.
   | missing  // Something else has to be entered first.
+  | load     // The boat can't hold that, or it doesn't agree with the unloading.
 
 // A refused command changes nothing.
 pub data Refusal { reason: Reason, message: Text }

@@ -26,6 +26,7 @@ pub fn Session.run(edit self, waterways: Chart, command: Command) -> Reply {
     :level(gauge, forecast) => @inquiry.expect_level(gauge, forecast, Clock.now())
     :unload(berth, weight) => @inquiry.plan_unloading(berth, weight)
     :range => @inquiry.ranges()
+    :plan(route, load) => @inquiry.preview(route, load)
     :show => @inquiry.show()
     :help => Reply { details: protocol.help(), summary: "numbers take up to three decimals" }
     :quit => Reply { summary: "goodbye" }

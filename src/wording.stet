@@ -1,7 +1,9 @@
 // Puts entries and results into words. It decides nothing.
 import ./clearance { Blockage, Limit, Window }
 import ./levels { Levels }
+import ./plan { Setting, Step }
 import ./protocol { BoatEntry }
+import ./trip { Trip }
 import ./units { Kilograms, Name, metres, tonnes }
 
 pub fn boat_entry(entry: BoatEntry) -> Text {
@@ -54,4 +56,35 @@ pub fn blockage(reason: Blockage) -> Text {
     :conflict(least, most) =>
       "the cargo has to be at least {limit(least)} and at most {limit(most)}"
   }
+}
+
+// ## Plans
+
+pub fn steps(trip: Trip, planned: [Step]) -> List<Text> {
+  var lines = List<Text>()
+  for i, step in planned {
+    leg = trip.legs[i]
+    drop = trip.drop_before(leg)
+    unload = if drop > 0 { "unload {tonnes(drop)}, " } else { "" }
+    action = match step.setting {
+      some(setting) => "{ballast(step.ballast, setting)}{wheelhouse(setting)}"
+      none => "wait at {leg.from}"
+    }
+
+    lines.push("{leg.from} to {leg.to}: {unload}cargo {tonnes(step.cargo)}, {action}")
+  }
+
+  lines
+}
+
+fn ballast(on_board: Kilograms, setting: Setting) -> Text {
+  allowed = "between {tonnes(setting.least_ballast)} and {tonnes(setting.most_ballast)}"
+  if on_board < setting.least_ballast { return "take in ballast to {allowed}" }
+  if on_board > setting.most_ballast { return "pump out ballast to {allowed}" }
+  "keep ballast {allowed}"
+}
+
+fn wheelhouse(setting: Setting) -> Text {
+  if setting.lower_at.is_empty() { return "" }
+  ", lower the wheelhouse for {setting.lower_at.join(" and ")}"
 }

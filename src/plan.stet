@@ -1,0 +1,149 @@
+// How to sail a trip with a given load: the ballast for each leg, and where to lower the
+// wheelhouse.
+import ./boat { Boat }
+import ./cargo { can_carry, can_sail }
+import ./chart { Leg, Obstacle }
+import ./clearance { clears_leg, is_clear, weight_window, weights_at }
+import ./levels { Levels }
+import ./reply { Refusal }
+import ./trip { Drops, Trip }
+import ./units { Kilograms, Name, tonnes }
+
+pub data Load { cargo: Kilograms, ballast: Kilograms }
+
+// Refuses a load that makes no sense at any water level. Too much cargo and ballast together isn't
+// refused, since the ballast can be pumped out.
+pub fn check_load(boat: Boat, drops: Drops, load: Load) {
+  capacity = boat.loading.capacity()
+  if load.cargo > capacity {
+    fail Refusal(:load, "the loading table ends at {tonnes(capacity)}")
+  }
+
+  if load.ballast > boat.tanks { fail Refusal(:load, "the tanks hold {tonnes(boat.tanks)}") }
+
+  to_unload = drops.values().sum(weight => Int(weight))
+  if to_unload > load.cargo {
+    fail Refusal(:load, "{tonnes(to_unload)} to unload is more than {tonnes(load.cargo)} of cargo")
+  }
+}
+
+// Any ballast in this range will do, if the wheelhouse is lowered at the places listed.
+pub data Setting { least_ballast: Kilograms, most_ballast: Kilograms, lower_at: List<Name> }
+  where least_ballast <= most_ballast
+
+pub spec fn keeps_margins(
+  boat: Boat,
+  levels: Levels,
+  leg: Leg,
+  weight: Int,
+  lower_at: [Name],
+) -> Bool {
+  0 <= weight <= boat.loading.capacity() and every obstacle in leg.obstacles {
+    is_clear(
+      boat,
+      levels,
+      obstacle,
+      weight,
+      if lower_at.has(obstacle.name) { :lowered } else { :raised },
+    )
+  }
+}
+
+pub spec fn is_safe(setting: Setting, boat: Boat, levels: Levels, leg: Leg, cargo: Int) -> Bool {
+  setting.most_ballast <= boat.tanks
+    and every ballast in setting.least_ballast..=setting.most_ballast {
+      keeps_margins(boat, levels, leg, cargo + ballast, setting.lower_at)
+    }
+}
+
+fn clears_raised(boat: Boat, levels: Levels, obstacle: Obstacle, least: Int, most: Int) -> Bool {
+  claim if result {
+    every weight in least..=most { is_clear(boat, levels, obstacle, weight, :raised) }
+  }
+
+  (lightest, heaviest) = weights_at(boat, levels, obstacle, :raised) catch _ { return false }
+  lightest <= least and most <= heaviest
+}
+
+// Returns none if no ballast gets this cargo through the leg.
+pub fn setting_for(boat: Boat, levels: Levels, leg: Leg, cargo: Int) -> Setting? {
+  claim (result is not none) == can_sail(boat, levels, leg, cargo)
+  claim if result is some(setting) { is_safe(setting, boat, levels, leg, cargo) }
+
+  // The range leaves out no ballast that would do.
+  claim if result is some(setting) {
+    every ballast in 0..=boat.tanks {
+      if clears_leg(boat, levels, leg, cargo + ballast) {
+        setting.least_ballast <= ballast <= setting.most_ballast
+      }
+    }
+  }
+
+  if cargo < 0 { return none }
+  window = weight_window(boat, levels, leg) catch _ { return none }
+  least = max(window.least.weight, cargo)
+  most = min(window.most.weight, cargo + boat.tanks)
+  if least > most { return none }
+  prove clears_leg(boat, levels, leg, cargo + (least - cargo))
+
+  var lower_at = List<Name>()
+  for done, obstacle in leg.obstacles {
+    invariant every i in 0..done {
+      lower_at.has(leg.obstacles[i].name) or every weight in least..=most {
+        is_clear(boat, levels, leg.obstacles[i], weight, :raised)
+      }
+    }
+
+    if not clears_raised(boat, levels, obstacle, least, most) { lower_at.push(obstacle.name) }
+  }
+
+  Setting { least_ballast: least - cargo, most_ballast: most - cargo, lower_at }
+}
+
+pub data Step {
+  cargo: Int,          // what's left after unloading at the start of the leg
+  ballast: Kilograms,  // what the boat comes with, if it has pumped no more than it had to
+  setting: Setting?,   // With none, the boat has to wait at the start of the leg.
+}
+
+// Returns a step for each leg.
+pub fn steps_for(trip: Trip, load: Load) -> List<Step> {
+  claim result.size == trip.legs.size
+  claim every i, step in result { is_right(step, trip, i, load.cargo - trip.unloaded(i + 1)) }
+
+  var steps = List<Step>(), cargo: Int = load.cargo, ballast = load.ballast
+  for done, leg in trip.legs {
+    invariant steps.size == done and cargo == load.cargo - trip.unloaded(done)
+    invariant every i, step in steps { is_right(step, trip, i, load.cargo - trip.unloaded(i + 1)) }
+
+    cargo -= trip.drop_before(leg)
+    setting = setting_for(trip.boat, trip.levels, leg, cargo)
+    steps.push(Step { cargo, ballast, setting })
+    if setting is some(range) {
+      ballast = ballast.clamp(range.least_ballast, range.most_ballast)
+    }
+  }
+
+  steps
+}
+
+spec fn is_right(step: Step, trip: Trip, at: Int, cargo: Int) -> Bool {
+  0 <= at < trip.legs.size and step.cargo == cargo and match step.setting {
+    some(setting) => can_sail(trip.boat, trip.levels, trip.legs[at], cargo)
+      and is_safe(setting, trip.boat, trip.levels, trip.legs[at], cargo)
+    none => not can_sail(trip.boat, trip.levels, trip.legs[at], cargo)
+  }
+}
+
+pub fn is_approved(trip: Trip, load: Load) -> Bool {
+  claim result == can_carry(trip, load.cargo)
+
+  // A gauge with no level is never taken to be favorable.
+  claim if result {
+    every leg in trip.legs {
+      every obstacle in leg.obstacles { trip.levels.has(obstacle.gauge) }
+    }
+  }
+
+  steps_for(trip, load).all(step => step.setting is not none)
+}
