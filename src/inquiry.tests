@@ -131,6 +131,13 @@ test "a kilogram outside the range can't be confirmed" {
   }
 }
 
+test "a plan says what level to wait for" {
+  expect answer_after(["LEVEL bovenrijn 6"], "PLAN river 600 0").lines()[..2] == [
+    "  zandhaven to molenkade: cargo 600 t, wait at zandhaven",
+    "    zandplaat needs bovenrijn at 6.20 m or higher, with 0 t of ballast",
+  ]
+}
+
 test "a load that makes no sense is refused" {
   expect answer_after([], "PLAN sea 1 0") == "ERR name: sea isn't a route of this voyage"
   expect answer_after([], "PLAN river 1001 0") == "ERR load: the loading table ends at 1000 t"

@@ -57,6 +57,18 @@ spec fn LoadingTable.row_after(self, weight: Int) -> Int {
   @rows.partition_point(row => row.weight < weight).clamp(1, @rows.size - 1)
 }
 
+// Returns the draught rounded down, and rounded up.
+pub fn LoadingTable.draught_with(self, weight: Kilograms) -> (Int, Int) {
+  require weight <= @capacity()
+
+  next = max(@rows.partition_point(row => row.weight < weight), 1)
+  lighter = @rows[next - 1]
+  heavier = @rows[next]
+  added = (weight - lighter.weight) * (heavier.draught - lighter.draught)
+  span = heavier.weight - lighter.weight
+  (lighter.draught + added.floor_div(span), lighter.draught + added.ceil_div(span))
+}
+
 // Returns the most weight that keeps the boat within a draught, or none if it's too deep when
 // empty.
 pub fn LoadingTable.heaviest_within(self, draught: Int) -> Kilograms? {

@@ -18,6 +18,8 @@ test "a weight between two rows is rounded toward safety" {
   expect loading.heaviest_within(601) == 3 and loading.lightest_reaching(601) == 4
   expect loading.heaviest_within(901) == 1_002 and loading.lightest_reaching(901) == 1_003
   expect loading.heaviest_within(900) == 1_000 and loading.lightest_reaching(900) == 1_000
+  expect loading.draught_with(1_001) == (900, 901) and loading.draught_with(1_000) == (900, 900)
+  expect loading.draught_with(0) == (600, 600) and loading.draught_with(3_000) == (1_600, 1_600)
 }
 
 test "the table is never extended past its ends" {

@@ -5,6 +5,7 @@ import ./plan { Setting, Step }
 import ./protocol { BoatEntry }
 import ./trip { Trip }
 import ./units { Kilograms, Name, metres, tonnes }
+import ./waiting { Holdup }
 
 pub fn boat_entry(entry: BoatEntry) -> Text {
   match entry {
@@ -72,6 +73,11 @@ pub fn steps(trip: Trip, planned: [Step]) -> List<Text> {
     }
 
     lines.push("{leg.from} to {leg.to}: {unload}cargo {tonnes(step.cargo)}, {action}")
+    if step.setting is none {
+      for reason in waiting.holdups(trip.boat, trip.levels, leg, step.cargo) {
+        lines.push("  {holdup(reason)}")
+      }
+    }
   }
 
   lines
@@ -87,4 +93,18 @@ fn ballast(on_board: Kilograms, setting: Setting) -> Text {
 fn wheelhouse(setting: Setting) -> Text {
   if setting.lower_at.is_empty() { return "" }
   ", lower the wheelhouse for {setting.lower_at.join(" and ")}"
+}
+
+fn holdup(reason: Holdup) -> Text {
+  match reason {
+    :no_level(gauge) => blockage(:no_level(gauge))
+    :too_large(place) => blockage(:too_large(place))
+    :higher_water(need) => reading_needed(need, "higher")
+    :lower_water(need) => reading_needed(need, "lower")
+  }
+}
+
+fn reading_needed(need: waiting.Need, direction: Str) -> Text {
+  reading = "{need.gauge} at {metres(need.reading)} or {direction}"
+  "{need.place} needs {reading}, with {tonnes(need.ballast)} of ballast"
 }
