@@ -1,0 +1,106 @@
+// A voyage whose load has been confirmed, and the reports that keep it up to date. Nothing here
+// changes unless the skipper reports it, since a boat that's lighter than we think can hit a
+// bridge, and one that's heavier can run aground.
+import ./boat { Boat }
+import ./cargo { can_carry }
+import ./chart { Chart, Route, gauges_on }
+import ./levels { Forecast, Levels, set_level }
+import ./plan { Load }
+import ./reply { Refusal }
+import ./trip { Drops, Trip, set_drop }
+import ./units { Kilograms, Name }
+
+// The route is kept by its name, so that a correction to the chart reaches boats that have left.
+pub type Underway {
+  pub readonly voyage: Name,
+  pub readonly route: Name,
+  pub readonly berth: Name,  // where the boat is, or the last one that it left
+  pub readonly boat: Boat,
+  pub readonly load: Load,
+  pub readonly levels: Levels,
+  pub readonly drops: Drops,  // the unloading that's still to be done
+}
+
+// This is the only way to begin a voyage.
+pub fn confirm(voyage: Name, route: Name, trip: Trip, load: Load) -> Underway? {
+  require trip.legs.size >= 1
+
+  claim (result is not none) == can_carry(trip, load.cargo)
+  claim if result is some(begun) { begun.load == load and identical(begun.boat, trip.boat) }
+
+  if not plan.is_approved(trip, load) { return none }
+  Underway {
+    voyage,
+    route,
+    berth: trip.legs[0].from,
+    boat: trip.boat,
+    load,
+    levels: trip.levels,
+    drops: trip.drops,
+  }
+}
+
+pub fn Underway.route_on(self, waterways: Chart) -> Route? {
+  voyage = try waterways.voyages.get(@voyage)
+  voyage.routes.first_where(route => route.name == @route)
+}
+
+// Returns none if the chart has changed, and no longer has the route or one of its stops.
+pub fn Underway.ahead(self, waterways: Chart) -> Trip? {
+  route = try @route_on(waterways)
+  position = try route.berths().find(@berth)
+  Trip(@boat, @levels, copy route.legs[position..], @drops) catch _ { return none }
+}
+
+// Each report gives a whole value and not a difference, so it's safe to send one again.
+pub type Report =
+  | level(gauge: Name, forecast: Forecast?)
+  | unload(berth: Name, weight: Kilograms)
+  | at(Name)
+  | cargo(Kilograms)
+  | ballast(Kilograms)
+
+pub fn Underway.after(self, waterways: Chart, report: Report, now: Moment) -> Underway {
+  route = @route_on(waterways) else fail Refusal(:name, "the chart no longer has this route")
+  var next = self
+  match report {
+    :level(gauge, forecast) => {
+      if not gauges_on(route.legs).has(gauge) {
+        fail Refusal(:name, "{gauge} isn't a gauge on this route, and SHOW lists them")
+      }
+
+      set_level(edit next.levels, gauge, forecast, now)
+    }
+    :unload(berth, weight) => {
+      if not @drops.has(berth) { @check_can_unload_at(route, berth) }
+      set_drop(edit next.drops, berth, weight)
+    }
+    :at(berth) => {
+      @check_can_move_to(route, berth)
+      next.berth = berth
+    }
+    :cargo(weight) => {
+      next.load.cargo = weight
+      set_drop(edit next.drops, @berth, 0)  // Whatever was to be unloaded here is now settled.
+    }
+    :ballast(weight) => next.load.ballast = weight
+  }
+
+  plan.check_load(next.boat, next.drops, next.load)
+  next
+}
+
+fn Underway.check_can_unload_at(self, route: Route, berth: Name) {
+  stops = route.legs.map(leg => leg.from)
+  if not (stops.find(@berth) is some(position) and stops[position..].has(berth)) {
+    fail Refusal(:name, "{berth} isn't a berth that the boat has yet to leave")
+  }
+}
+
+fn Underway.check_can_move_to(self, route: Route, berth: Name) {
+  berths = route.berths()
+  position = berths.find(berth) else fail Refusal(:name, "{berth} isn't a berth on this route")
+  if berths[..position].first_where(passed => @drops.has(passed)) is some(passed) {
+    fail Refusal(:missing, "the unloading at {passed} isn't reported: send AT {passed}, then CARGO")
+  }
+}
