@@ -31,6 +31,10 @@ pub fn check_load(boat: Boat, drops: Drops, load: Load) {
 pub data Setting { least_ballast: Kilograms, most_ballast: Kilograms, lower_at: List<Name> }
   where least_ballast <= most_ballast
 
+pub fn Setting.allows(self, ballast: Kilograms) -> Bool {
+  @least_ballast <= ballast <= @most_ballast
+}
+
 pub spec fn keeps_margins(
   boat: Boat,
   levels: Levels,

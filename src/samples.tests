@@ -2,11 +2,14 @@
 import ./boat { AirDraught, Boat, Hull, Margins }
 import ./chart { Chart, Leg, Obstacle }
 import ./chart_file
-import ./levels { Forecast, Level, Levels }
+import ./levels { Forecast, Level, Levels, set_level }
 import ./loading { LoadingTable, Row }
+import ./plan { Load }
 import ./protocol
 import ./session { Session }
-import ./units { Millimetres, Name, Reading }
+import ./trip { Trip }
+import ./underway { Report, Underway }
+import ./units { Kilograms, Millimetres, Name, Reading }
 
 pub const chart_text: [u8] = embed "../sample.chart"
 
@@ -71,4 +74,26 @@ pub fn say(edit skipper: Session, line: Str) -> Text {
   }
 
   answer.trim_end()
+}
+
+// Tries to set out by the river, with 150 t to leave at graanwerf.
+pub fn set_out(cargo: Kilograms) -> Underway? {
+  var levels = Levels()
+  for (gauge, reading) in [("bovenrijn", 7_000), ("molenwaal", 3_000), ("veenmeer", -400)] {
+    set_level(edit levels, gauge, Forecast { low: reading, high: reading }, Moment.epoch())
+  }
+
+  voyage = try sample_chart().voyages.get("zandhaven-veendorp")
+  trip = Trip(barge(), levels, voyage.routes[0].legs, Map.of_pairs([("graanwerf", 150_000)]))
+  underway.confirm(voyage.name, "river", trip, Load { cargo, ballast: 0 })
+}
+
+// Returns the voyage of a boat that set out with 700 t.
+pub fn after_reports(reports: [Report]) -> Underway {
+  var sailing = set_out(700_000) else panic("that load is in the range")
+  for report in reports {
+    sailing = sailing.after(sample_chart(), report, Moment.epoch())
+  }
+
+  sailing
 }

@@ -1,25 +1,4 @@
-import ./samples { barge, sample_chart }
-
-// Tries to set out by the river, with 150 t to leave at graanwerf.
-fn set_out(cargo: Kilograms) -> Underway? {
-  var levels = Levels()
-  for (gauge, reading) in [("bovenrijn", 7_000), ("molenwaal", 3_000), ("veenmeer", -400)] {
-    set_level(edit levels, gauge, Forecast { low: reading, high: reading }, Moment.epoch())
-  }
-
-  voyage = try sample_chart().voyages.get("zandhaven-veendorp")
-  trip = Trip(barge(), levels, voyage.routes[0].legs, Map.of_pairs([("graanwerf", 150_000)]))
-  confirm(voyage.name, "river", trip, Load { cargo, ballast: 0 })
-}
-
-fn after_reports(reports: [Report]) -> Underway {
-  var sailing = set_out(700_000) else panic("that load is in the range")
-  for report in reports {
-    sailing = sailing.after(sample_chart(), report, Moment.epoch())
-  }
-
-  sailing
-}
+import ./samples { after_reports, sample_chart, set_out }
 
 expect set_out(950_000)?.berth == "zandhaven" and set_out(950_001) is none
 

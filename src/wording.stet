@@ -83,14 +83,14 @@ pub fn steps(trip: Trip, planned: [Step]) -> List<Text> {
   lines
 }
 
-fn ballast(on_board: Kilograms, setting: Setting) -> Text {
+pub fn ballast(on_board: Kilograms, setting: Setting) -> Text {
   allowed = "between {tonnes(setting.least_ballast)} and {tonnes(setting.most_ballast)}"
   if on_board < setting.least_ballast { return "take in ballast to {allowed}" }
   if on_board > setting.most_ballast { return "pump out ballast to {allowed}" }
   "keep ballast {allowed}"
 }
 
-fn wheelhouse(setting: Setting) -> Text {
+pub fn wheelhouse(setting: Setting) -> Text {
   if setting.lower_at.is_empty() { return "" }
   ", lower the wheelhouse for {setting.lower_at.join(" and ")}"
 }

@@ -1,0 +1,94 @@
+// What a skipper who is under way should do next.
+import ./cargo { can_sail }
+import ./chart { Chart, gauges_on }
+import ./clearance { clears_leg }
+import ./plan { Load, Setting, Step, is_safe, keeps_margins }
+import ./reply { Reply }
+import ./trip { Trip }
+import ./underway { Underway }
+import ./units { Kilograms, tonnes }
+import ./wording
+
+type Move = unload(Kilograms) | wait | adjust(Setting) | go(Setting)
+
+fn next_move(trip: Trip, load: Load) -> Move {
+  require trip.legs.size >= 1
+
+  spec leg = trip.legs[0]
+  spec weight = load.cargo + load.ballast
+  spec is_ready =
+    load.ballast <= trip.boat.tanks and clears_leg(trip.boat, trip.levels, leg, weight)
+
+  // The boat is only sent on if it keeps its margins just as it is.
+  claim if result is :go(setting) {
+    keeps_margins(trip.boat, trip.levels, leg, weight, setting.lower_at)
+  }
+
+  claim if result is :adjust(setting) { is_safe(setting, trip.boat, trip.levels, leg, load.cargo) }
+
+  // It's never held back without need.
+  claim if trip.drop_before(leg) == 0 {
+    (result is :go(_)) == is_ready
+      and (result is :wait) == not can_sail(trip.boat, trip.levels, leg, load.cargo)
+  }
+
+  drop = trip.drop_before(trip.legs[0])
+  if drop > 0 { return :unload(drop) }
+  setting = plan.setting_for(trip.boat, trip.levels, trip.legs[0], load.cargo) else return :wait
+  if setting.allows(load.ballast) { :go(setting) } else { :adjust(setting) }
+}
+
+pub fn advise(sailing: Underway, waterways: Chart, now: Moment) -> Reply {
+  load = sailing.load
+  position =
+    "at {sailing.berth} with {tonnes(load.cargo)} of cargo and {tonnes(load.ballast)} of ballast"
+  trip = sailing.ahead(waterways) else return Reply {
+    details: [position],
+    summary: "WAIT: the chart has changed, and no longer has this route with these stops",
+  }
+
+  leg = trip.legs.first() else return Reply {
+    details: [position],
+    summary: "ARRIVED at {sailing.berth}, and FINISH ends the voyage",
+  }
+
+  steps = plan.steps_for(trip, load)
+  move = next_move(trip, load)
+  action = match move {
+    :unload(weight) => "UNLOAD {tonnes(weight)} at {leg.from}, and report CARGO"
+    :wait => "WAIT at {leg.from}"
+    :adjust(setting) => "ADJUST: {wording.ballast(load.ballast, setting)}, and report BALLAST"
+    :go(setting) => "GO to {leg.to}{wording.wheelhouse(setting)}"
+  }
+
+  // After unloading, the first leg is still to come.
+  later = stops_ahead(trip, steps, from: if move is :unload(_) { 0 } else { 1 })
+  Reply {
+    details: [position] + wording.steps(trip, steps) + oldest_level(trip, now),
+    summary: if later.is_empty() { action } else { "{action}; then {later.join(", ")}" },
+  }
+}
+
+fn stops_ahead(trip: Trip, steps: [Step], from: Size) -> List<Text> {
+  var stops = List<Text>()
+  for i in from..steps.size {
+    berth = trip.legs[i].from
+    match steps[i].setting {
+      none => stops.push("wait at {berth}")
+      some(setting) => if not setting.allows(steps[i].ballast) {
+        stops.push("adjust ballast at {berth}")
+      }
+    }
+  }
+
+  stops
+}
+
+// Levels don't expire, so the skipper is shown how stale they may be.
+fn oldest_level(trip: Trip, now: Moment) -> List<Text> {
+  known = gauges_on(trip.legs)
+    .filter_map(gauge => trip.levels.get(gauge).map(level => (gauge, level.given_at)))
+  (gauge, given_at) = known.min_by(((_, at)) => at) else return []
+  minutes = max((now - given_at).seconds() / 60, 0)  // The machine's clock may have been set back.
+  ["oldest level ahead: {gauge}, given {minutes / 60} h {minutes % 60} min ago"]
+}
