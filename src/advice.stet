@@ -40,8 +40,7 @@ fn next_move(trip: Trip, load: Load) -> Move {
 
 pub fn advise(sailing: Underway, waterways: Chart, now: Moment) -> Reply {
   load = sailing.load
-  position =
-    "at {sailing.berth} with {tonnes(load.cargo)} of cargo and {tonnes(load.ballast)} of ballast"
+  position = wording.position(sailing)
   trip = sailing.ahead(waterways) else return Reply {
     details: [position],
     summary: "WAIT: the chart has changed, and no longer has this route with these stops",

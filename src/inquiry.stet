@@ -1,14 +1,13 @@
 // What a skipper has entered before confirming a load. It belongs to one connection.
 import ./boat { AirDraught, Boat, Hull, Margins }
-import ./cargo
 import ./chart { Chart, Route, Voyage }
-import ./clearance { Blockage }
 import ./levels { Forecast, Levels, set_level }
 import ./loading { LoadingTable }
 import ./plan { Load }
-import ./protocol { BoatEntry, Verb }
+import ./protocol { BoatEntry, Command, Verb }
 import ./reply { Refusal, Reply }
-import ./trip { Drops, MissedStop, Trip, set_drop }
+import ./trip { Drops, Trip, set_drop }
+import ./underway { Underway }
 import ./units { Kilograms, Name }
 import ./wording
 
@@ -49,7 +48,20 @@ pub fn Inquiry.prompt(self) -> Text {
   "next: RANGE, or first {Verb.unload.usage()}"
 }
 
-pub fn Inquiry.enter(edit self, entry: BoatEntry) -> Reply {
+pub fn Inquiry.run(edit self, waterways: Chart, command: Command, now: Moment) -> Reply {
+  match command {
+    :boat(entry) => @enter(entry)
+    :voyage(name) => @select(waterways, name)
+    :report(:level(gauge, forecast)) => @expect_level(gauge, forecast, now)
+    :report(:unload(berth, weight)) => @plan_unloading(berth, weight)
+    :range => @ranges()
+    :plan(route, load) => @preview(route, load)
+    :show => @show()
+    else => fail Refusal(:mode, "that's for a voyage, so CONFIRM a load or RESUME one first")
+  }
+}
+
+fn Inquiry.enter(edit self, entry: BoatEntry) -> Reply {
   match entry {
     :table(loading) => @loading = loading
     :hull(hull) => @hull = hull
@@ -61,7 +73,7 @@ pub fn Inquiry.enter(edit self, entry: BoatEntry) -> Reply {
   Reply { details: [wording.boat_entry(entry)], summary: @prompt() }
 }
 
-pub fn Inquiry.select(edit self, waterways: Chart, name: Name) -> Reply {
+fn Inquiry.select(edit self, waterways: Chart, name: Name) -> Reply {
   voyage = waterways.voyages.get(name) else fail Refusal(:name, "VOYAGES doesn't list {name}")
   var details = voyage.describe_routes()
   if @voyage?.name != name and not @drops.is_empty() {
@@ -73,7 +85,7 @@ pub fn Inquiry.select(edit self, waterways: Chart, name: Name) -> Reply {
   Reply { details, summary: @prompt() }
 }
 
-pub fn Inquiry.expect_level(edit self, gauge: Name, forecast: Forecast?, now: Moment) -> Reply {
+fn Inquiry.expect_level(edit self, gauge: Name, forecast: Forecast?, now: Moment) -> Reply {
   voyage = @voyage else fail missing(:voyage)
   if not voyage.gauges().has(gauge) {
     fail Refusal(:name, "{gauge} isn't a gauge on this voyage, and SHOW lists them")
@@ -83,7 +95,7 @@ pub fn Inquiry.expect_level(edit self, gauge: Name, forecast: Forecast?, now: Mo
   Reply { details: [wording.level(@levels, gauge)], summary: @prompt() }
 }
 
-pub fn Inquiry.plan_unloading(edit self, berth: Name, weight: Kilograms) -> Reply {
+fn Inquiry.plan_unloading(edit self, berth: Name, weight: Kilograms) -> Reply {
   voyage = @voyage else fail missing(:voyage)
   if not voyage.routes.any(route => route.stops_on_the_way_at(berth)) {
     fail Refusal(:name, "{berth} isn't a berth between this voyage's ends")
@@ -93,7 +105,7 @@ pub fn Inquiry.plan_unloading(edit self, berth: Name, weight: Kilograms) -> Repl
   Reply { details: [wording.unloading(berth, weight)], summary: @prompt() }
 }
 
-pub fn Inquiry.ranges(self) -> Reply {
+fn Inquiry.ranges(self) -> Reply {
   vessel = @boat()
   voyage = @voyage else fail missing(:voyage)
   Reply {
@@ -103,12 +115,11 @@ pub fn Inquiry.ranges(self) -> Reply {
 }
 
 fn Inquiry.describe_range(self, vessel: Boat, route: Route) -> Text {
-  wording.range(cargo.cargo_range(Trip(vessel, @levels, route.legs, @drops))) catch e {
-    match e {
-      MissedStop(stop) => "no range: it doesn't call at {stop.berth} to unload"
-      Blockage(blockage) => "no range: {wording.blockage(blockage)}"
-    }
+  trip = Trip(vessel, @levels, route.legs, @drops) catch stop {
+    return "no range: it doesn't call at {stop.berth} to unload"
   }
+
+  wording.range_on(trip)
 }
 
 fn Inquiry.trip_by(self, name: Name) -> Trip {
@@ -121,20 +132,28 @@ fn Inquiry.trip_by(self, name: Name) -> Trip {
   }
 }
 
-pub fn Inquiry.preview(self, route: Name, load: Load) -> Reply {
+fn Inquiry.preview(self, route: Name, load: Load) -> Reply {
   trip = @trip_by(route)
   plan.check_load(trip.boat, trip.drops, load)
   Reply {
     details: wording.steps(trip, plan.steps_for(trip, load)),
     summary: if plan.is_approved(trip, load) {
-      "this load keeps your margins"
+      "this load keeps your margins, and CONFIRM takes the same arguments"
     } else {
       "this load can't be confirmed"
     },
   }
 }
 
-pub fn Inquiry.show(self) -> Reply {
+pub fn Inquiry.confirm(self, route: Name, load: Load) -> Underway {
+  trip = @trip_by(route)
+  plan.check_load(trip.boat, trip.drops, load)
+  voyage = @voyage else fail missing(:voyage)
+  underway.confirm(voyage.name, route, trip, load)
+    else fail Refusal(:unsafe, "{route}: {wording.range_on(trip)}")
+}
+
+fn Inquiry.show(self) -> Reply {
   var entries = List<BoatEntry>()
   if @loading is some(loading) { entries.push(:table(loading)) }
   if @hull is some(hull) { entries.push(:hull(hull)) }

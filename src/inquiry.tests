@@ -1,8 +1,7 @@
 import ./samples { boat_lines, say, voyage_lines }
-import ./session { Session }
 
 test "the dialogue asks for each part of the boat in turn" {
-  var skipper = Session()
+  var skipper = Inquiry()
   expect say(edit skipper, "SHOW").starts_with("OK next: TABLE ")
   for (line, next) in [
     ("TABLE 0.6=0 2.6=1000", "HULL"),
@@ -19,7 +18,7 @@ test "the dialogue asks for each part of the boat in turn" {
 }
 
 test "a later entry replaces an earlier one, and a refused one doesn't" {
-  var skipper = Session()
+  var skipper = Inquiry()
   for line in boat_lines { _ = say(edit skipper, line) }
   _ = say(edit skipper, "TANKS 150.5")
 
@@ -36,7 +35,7 @@ test "a later entry replaces an earlier one, and a refused one doesn't" {
 
 // Returns the reply to a request, after the sample boat and voyage and these further lines.
 fn answer_after(lines: [Text], request: Str) -> Text {
-  var skipper = Session()
+  var skipper = Inquiry()
   for line in boat_lines + voyage_lines + lines {
     expect not say(edit skipper, line).starts_with("ERR")
   }
@@ -88,7 +87,7 @@ test "a route that no cargo can take says which places are at odds" {
 }
 
 test "an entry that's out of turn, or names something that isn't on the voyage, is refused" {
-  var skipper = Session()
+  var skipper = Inquiry()
   expect say(edit skipper, "RANGE").starts_with("ERR missing: TABLE")
   expect say(edit skipper, "LEVEL kanaal 1").starts_with("ERR missing: VOYAGE")
 
@@ -103,7 +102,7 @@ test "an entry that's out of turn, or names something that isn't on the voyage, 
 }
 
 test "selecting another voyage cancels the unloading, and selecting the same one doesn't" {
-  var skipper = Session()
+  var skipper = Inquiry()
   for line in voyage_lines + ["UNLOAD molenkade 5", voyage_lines[0]] { _ = say(edit skipper, line) }
   expect say(edit skipper, "SHOW").contains("unload at molenkade: 5 t")
   expect say(edit skipper, "VOYAGE zandhaven-oudestad").contains("canceled")
@@ -115,14 +114,14 @@ test "a plan gives each leg's unloading, ballast and wheelhouse" {
       zandhaven to molenkade: cargo 250 t, keep ballast between 0 t and 200 t
       molenkade to graanwerf: cargo 250 t, keep ballast between 0 t and 200 t
       graanwerf to veendorp: unload 150 t, cargo 100 t, take in ballast to between 150 t and 200 t, lower the wheelhouse for kerkbrug
-    OK this load keeps your margins
+    OK this load keeps your margins, and CONFIRM takes the same arguments
     """
   expect answer_after([], "PLAN river 750 100").contains("pump out ballast to between 0 t and 50 t")
 }
 
 test "a kilogram outside the range can't be confirmed" {
   for cargo in ["50", "800"] {
-    expect answer_after([], "PLAN river {cargo} 0").ends_with("margins")
+    expect answer_after([], "PLAN river {cargo} 0").contains("OK this load keeps")
   }
 
   for cargo in ["49.999", "800.001"] {

@@ -1,5 +1,6 @@
 // A boat's loading table, which says how deep it lies with each weight on board. That weight is
 // cargo and ballast together. Between two rows, the draught follows a straight line.
+import server/store
 import ./units { Kilograms, Millimetres }
 
 pub data Row { draught: Millimetres, weight: Kilograms }
@@ -7,11 +8,11 @@ pub data Row { draught: Millimetres, weight: Kilograms }
 // The first row is the empty boat, and the last is the most that it may carry.
 pub type LoadingTable { pub readonly rows: List<Row> }
   claim @rows.size >= 2 and @rows[0].weight == 0
-  claim every j in 0..@rows.size {
-    every i in 0..j {
-      @rows[i].draught < @rows[j].draught and @rows[i].weight < @rows[j].weight
-    }
+  claim every i in 1..@rows.size {
+    @rows[i - 1].draught < @rows[i].draught and @rows[i - 1].weight < @rows[i].weight
   }
+
+pub LoadingTable is store.Row
 
 pub fn LoadingTable.of(take rows: List<Row>) -> LoadingTable? {
   if rows.size < 2 or rows[0].weight != 0 { return none }
@@ -77,6 +78,7 @@ pub fn LoadingTable.heaviest_within(self, draught: Int) -> Kilograms? {
     @draws_at_most(weight, draught) == (result is some(most) and 0 <= weight <= most)
   }
 
+  proof rows_rise(self)
   deeper = @rows.partition_point(row => row.draught <= draught)
   if deeper == 0 { return none }
   if deeper == @rows.size { return @capacity() }
@@ -103,6 +105,7 @@ pub fn LoadingTable.lightest_reaching(self, draught: Int) -> Kilograms? {
     @draws_at_least(weight, draught) == (result is some(least) and least <= weight <= @capacity())
   }
 
+  proof rows_rise(self)
   deeper = @rows.partition_point(row => row.draught < draught)
   if deeper == 0 { return 0 }
   if deeper == @rows.size { return none }
@@ -140,4 +143,35 @@ proof fn compare_outside(loading: LoadingTable, weight: Int, draught: Int) {
   }
 
   claim if draught > heavier.draught { excess < 0 }
+}
+
+// The type only compares neighbors, so that a saved table is checked in one pass.
+proof fn rows_rise(loading: LoadingTable) {
+  spec rows = loading.rows
+
+  claim every j in 0..rows.size {
+    every i in 0..j {
+      rows[i].draught < rows[j].draught and rows[i].weight < rows[j].weight
+    }
+  }
+
+  prove every j in 0..rows.size {
+    every i in 0..j {
+      rows[i].draught < rows[j].draught and rows[i].weight < rows[j].weight
+    }
+  } by {
+    rise_up_to(loading, j)
+  }
+}
+
+proof fn rise_up_to(loading: LoadingTable, j: Int) {
+  require 0 <= j < loading.rows.size
+
+  spec rows = loading.rows
+
+  claim every i in 0..j {
+    rows[i].draught < rows[j].draught and rows[i].weight < rows[j].weight
+  }
+
+  if j > 0 { rise_up_to(loading, j - 1) }
 }

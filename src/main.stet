@@ -1,4 +1,4 @@
-// barge --listen HOST:PORT --chart FILE
+// barge --listen HOST:PORT --chart FILE [--data DIR]
 //
 // Tells a skipper how much a barge can carry past shallows and under bridges. README.md describes
 // the dialogue.
@@ -10,13 +10,16 @@ import system
 import tasks
 import server/config
 import server/listener
+import server/saved_state
 import ./chart { Chart }
 import ./chart_file
+import ./logbook { database }
 import ./talk
 
 data Options is cli.Cli {
   listen: net.Address,  // where skippers connect
   chart: cli.File,      // the voyages, with their routes and obstacles
+  data: cli.File?,      // the folder for confirmed voyages (data by default)
 }
 
 fn read_chart(file: cli.File) -> Chart {
@@ -25,11 +28,7 @@ fn read_chart(file: cli.File) -> Chart {
   }
 }
 
-// The exit code is 2 for a bad option or a mistake in the chart, and 1 for any other failure.
-fn main() {
-  system.private_file_modes()  // so that this machine's other users can't read what it saves
-  Options { listen: address, chart: file } = cli.read<Options>("barge")
-  waterways = read_chart(file)
+fn serve(address: net.Address, waterways: Chart) {
   has_listened = listener.serve(
     address.host,
     address.port,
@@ -39,4 +38,16 @@ fn main() {
     talk.send_goodbye,
   )
   if not has_listened { tasks.quit(1) }
+}
+
+// The exit code is 2 for a bad option or a mistake in the chart, 3 if the data is in use, 4 if
+// it's damaged, and 1 for any other failure.
+fn main() {
+  system.private_file_modes()  // so that this machine's other users can't read what it saves
+  options = cli.read<Options>("barge")
+  waterways = read_chart(options.chart)
+  data: Path = options.data?.path() else "data"
+  with saved_state.Store = database.open_in(data) {
+    database.upkeep().run(() => serve(options.listen, waterways))
+  }
 }

@@ -1,5 +1,6 @@
 // These tests run the real main on a simulated network, disk and clock.
-import server/scenarios { checkpoint, send_sigterm, write_bytes }
+import tasks
+import server/scenarios { checkpoint, power_loss, send_sigterm, set_disk_fault, start, write_bytes }
 import ./samples
 
 with scenarios
@@ -65,5 +66,122 @@ test "a shutdown doesn't wait for an idle skipper" {
     send_sigterm()
     expect since.exit_codes() == [0]
     expect checkpoint().at - since.at < 1000
+  })
+}
+
+// ## Voyages
+
+fn last_line(text: Str) -> Text { text.lines().last() else "" }
+
+fn enter_inquiry(connection: Str) {
+  lines = samples.boat_lines + samples.voyage_lines
+  expect not send(connection, lines.join("\n")).contains("ERR")
+}
+
+fn code_in(answer: Str) -> Text? { (try answer.cut_text("send RESUME ").1).cut('\n').0 }
+
+// Confirms 700 t by the river, and returns the voyage's code.
+fn set_out(connection: Str) -> Text {
+  enter_inquiry(connection)
+  code_in(send(connection, "CONFIRM river 700 0")) else panic("the load wasn't confirmed")
+}
+
+test "a load is confirmed only inside its range, and with every level known" {
+  with_server(() => {
+    enter_inquiry("ann")
+    expect send("ann", "CONFIRM river 800.001 0")
+      == "ERR unsafe: river: from 50 t (headroom at kerkbrug) to 800 t (depth at veengat)"
+    expect send("ann", "ADVICE").starts_with("ERR mode: ")
+
+    _ = send("ann", "LEVEL veenmeer unknown")
+    expect send("ann", "CONFIRM river 500 0")
+      == "ERR unsafe: river: no range: the level at veenmeer is unknown"
+    expect last_line(send("ann", "CONFIRM canal 500 0")) == "OK GO to sluiskade"
+  })
+}
+
+test "a voyage takes reports, keeps its boat and margins fixed, and ends" {
+  with_server(() => {
+    code = set_out("ann")
+    for line in ["MARGINS 0 0", "CONFIRM river 100 0", "VOYAGE zandhaven-oudestad"] {
+      expect send("ann", line).starts_with("ERR mode: ")
+    }
+
+    expect last_line(send("ann", "LEVEL bovenrijn 6")) == "OK WAIT at zandhaven"
+    expect send("ann", "BALLAST 201") == "ERR load: the tanks hold 200 t"
+    expect send("ann", "SHOW").contains("  level at bovenrijn: 6.00 m\n")
+    expect last_line(send("ann", "AT veendorp")).starts_with("OK ARRIVED at veendorp")
+    expect last_line(send("ann", "FINISH")).starts_with("OK next: TABLE")
+    expect send("ann", "RESUME {code}").starts_with("ERR code: ")
+  })
+}
+
+test "only a voyage's own code reaches it" {
+  with_server(() => {
+    _ = set_out("ann")
+    code = set_out("bo")
+    expect last_line(send("bo-2", "RESUME {code}\nLEVEL bovenrijn 6")) == "OK WAIT at zandhaven"
+    expect last_line(send("bo", "ADVICE")) == "OK WAIT at zandhaven"
+    expect last_line(send("ann", "ADVICE")) == "OK GO to molenkade"
+
+    guess = write_bytes("stranger", "RESUME {"0".repeat(32)}\nHELP\n", 1s)
+    expect guess.bytes().ends_with("or it has ended\n") and guess.is_closed()
+  })
+}
+
+test "reports that two connections send at once are both kept" {
+  with_server(() => {
+    _ = send("mate", "RESUME {set_out("ann")}")
+    simulate(only: [], () => {
+      _ = tasks.all(() => send("ann", "BALLAST 20"), () => send("mate", "AT molenkade"))
+    })
+
+    expect last_line(send("ann", "SHOW"))
+      == "OK at molenkade with 700 t of cargo and 20 t of ballast"
+  })
+}
+
+test "a report that races with FINISH doesn't bring the voyage back" {
+  with_server(() => {
+    code = set_out("ann")
+    _ = send("mate", "RESUME {code}")
+    simulate(only: [], () => {
+      _ = tasks.all(() => send("ann", "FINISH"), () => send("mate", "BALLAST 20"))
+    })
+
+    expect send("later", "RESUME {code}").starts_with("ERR code: ")
+  })
+}
+
+test "a report that can't be saved says so, and gives no advice" {
+  with_server(() => {
+    _ = set_out("ann")
+    set_disk_fault(:full)
+    expect send("ann", "LEVEL bovenrijn 6").starts_with("ERR down: ")
+    set_disk_fault(:ok)
+    expect last_line(send("ann", "LEVEL bovenrijn 6")) == "OK WAIT at zandhaven"
+  })
+}
+
+test "whatever fails, a report that was answered is kept" {
+  with_server(() => {
+    code = set_out("ann")
+    answer = simulate(() => last_line(send("ann", "LEVEL bovenrijn 6")))
+    power_loss()
+    start([])
+
+    resumed = last_line(send("later", "RESUME {code}"))
+    was_dropped = resumed == "OK GO to molenkade" and not answer.starts_with("OK")
+    expect resumed == "OK WAIT at zandhaven" or was_dropped
+  })
+}
+
+test "whatever fails, a code that was given out still works" {
+  with_server(() => {
+    enter_inquiry("ann")
+    code = code_in(simulate(() => send("ann", "CONFIRM river 700 0"))) else return
+    power_loss()
+    start([])
+    expect last_line(send("later", "RESUME {code}")) == "OK GO to molenkade"
   })
 }

@@ -4,6 +4,7 @@ import ./levels { Forecast }
 import ./loading { LoadingTable, Row }
 import ./plan { Load }
 import ./reply { Refusal }
+import ./underway { Report }
 import ./units { Kilograms, Name, parse_metres, parse_reading, parse_tonnes }
 
 pub table Verb | arguments: Str              | purpose: Str {
@@ -18,6 +19,13 @@ pub table Verb | arguments: Str              | purpose: Str {
   unload       | "<berth> <tonnes>"          | "cargo to leave on the way, or 0"
   range        | ""                          | "the cargo that each route allows"
   plan         | "<route> <cargo> <ballast>" | "how to sail with this on board"
+  confirm      | "<route> <cargo> <ballast>" | "begin the voyage, and get its code"
+  resume       | "<code>"                    | "come back to a voyage"
+  at           | "<berth>"                   | "under way: where the boat is now"
+  cargo        | "<tonnes>"                  | "under way: the cargo now on board"
+  ballast      | "<tonnes>"                  | "under way: the ballast now on board"
+  advice       | ""                          | "under way: where to wait or adjust ballast"
+  finish       | ""                          | "under way: end the voyage"
   show         | ""                          | "what you've entered"
   help         | ""                          | "list the commands"
   quit         | ""                          | "close the connection"
@@ -38,10 +46,13 @@ pub type Command =
   | boat(BoatEntry)
   | voyages
   | voyage(Name)
-  | level(gauge: Name, forecast: Forecast?)
-  | unload(berth: Name, weight: Kilograms)
   | range
   | plan(route: Name, load: Load)
+  | confirm(route: Name, load: Load)
+  | resume(code: Text)
+  | report(Report)
+  | advice
+  | finish
   | show
   | help
   | quit
@@ -66,12 +77,22 @@ fn parse_arguments(verb: Verb, arguments: [Str]) -> Command? {
     }
     (:voyages, []) => :voyages
     (:voyage, [name]) => :voyage(try Name.of(name))
-    (:level, [gauge, "unknown"]) => :level(try Name.of(gauge), none)
-    (:level, [gauge, exact]) => :level(try Name.of(gauge), try parse_forecast(exact, exact))
-    (:level, [gauge, low, high]) => :level(try Name.of(gauge), try parse_forecast(low, high))
-    (:unload, [berth, weight]) => :unload(try Name.of(berth), try parse_tonnes(weight))
+    (:level, [gauge, "unknown"]) => :report(:level(try Name.of(gauge), none))
+    (:level, [gauge, exact]) =>
+      :report(:level(try Name.of(gauge), try parse_forecast(exact, exact)))
+    (:level, [gauge, low, high]) =>
+      :report(:level(try Name.of(gauge), try parse_forecast(low, high)))
+    (:unload, [berth, weight]) => :report(:unload(try Name.of(berth), try parse_tonnes(weight)))
     (:range, []) => :range
     (:plan, [route, cargo, ballast]) => :plan(try Name.of(route), try parse_load(cargo, ballast))
+    (:confirm, [route, cargo, ballast]) =>
+      :confirm(try Name.of(route), try parse_load(cargo, ballast))
+    (:resume, [code]) => :resume(code)
+    (:at, [berth]) => :report(:at(try Name.of(berth)))
+    (:cargo, [weight]) => :report(:cargo(try parse_tonnes(weight)))
+    (:ballast, [weight]) => :report(:ballast(try parse_tonnes(weight)))
+    (:advice, []) => :advice
+    (:finish, []) => :finish
     (:show, []) => :show
     (:help, []) => :help
     (:quit, []) => :quit

@@ -9,8 +9,12 @@ pub type Reason =
   | name     // It names something that isn't on the chart, or isn't on this voyage.
   | missing  // Something else has to be entered first.
   | load     // The boat can't hold that, or it doesn't agree with the unloading.
+  | unsafe   // The load wouldn't keep the margins.
+  | mode     // It's only for an inquiry, or only for a voyage.
+  | code     // No voyage has that code.
+  | down     // The change couldn't be saved, or it's not known whether it was.
 
-// A refused command changes nothing.
+// A refused command changes nothing, unless its reason is `down`.
 pub data Refusal { reason: Reason, message: Text }
 
 pub fn Refusal.new(reason: Reason, take message: Text) -> Refusal { Refusal { reason, message } }

@@ -2,11 +2,11 @@
 import ./boat { AirDraught, Boat, Hull, Margins }
 import ./chart { Chart, Leg, Obstacle }
 import ./chart_file
+import ./inquiry { Inquiry }
 import ./levels { Forecast, Level, Levels, set_level }
 import ./loading { LoadingTable, Row }
 import ./plan { Load }
 import ./protocol
-import ./session { Session }
 import ./trip { Trip }
 import ./underway { Report, Underway }
 import ./units { Kilograms, Millimetres, Name, Reading }
@@ -68,8 +68,9 @@ pub fn sample_chart() -> Chart {
 }
 
 // Returns the reply to a line, without going through a connection.
-pub fn say(edit skipper: Session, line: Str) -> Text {
-  answer = skipper.run(sample_chart(), protocol.parse(line)).wire_text() catch refusal {
+pub fn say(edit skipper: Inquiry, line: Str) -> Text {
+  answer = skipper.run(sample_chart(), protocol.parse(line), Moment.epoch())
+      .wire_text() catch refusal {
     refusal.wire_text()
   }
 

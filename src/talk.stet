@@ -1,9 +1,11 @@
 // Handles one connection: it reads each line, runs it, and sends the reply.
+import error
 import net
 import tasks
 import server/listener
 import ./chart { Chart }
 import ./protocol
+import ./reply { Refusal }
 import ./session { Session }
 
 // This has room for a loading table with a row for every centimetre.
@@ -38,10 +40,26 @@ pub fn handle_connection(edit connection: listener.Connection, waterways: Chart)
     }
 
     has_sent_command = true
-    answer = dialogue.run(waterways, command).wire_text() catch refusal { refusal.wire_text() }
-    connection.send(answer)
+    answer = dialogue.run(waterways, command) catch e {
+      refusal = match e {
+        Refusal(refusal) => refusal
+        error.Error(failure) => not_saved(failure)
+      }
+
+      connection.send(refusal.wire_text())
+      if refusal.reason is :code { return }
+      continue
+    }
+
+    connection.send(answer.wire_text())
     if command is :quit { return }
   }
+}
+
+fn not_saved(failure: error.Error) -> Refusal {
+  Log.line("can't save a change: {failure}")
+  outcome = if failure.had_no_effect() { "wasn't saved" } else { "may not have been saved" }
+  Refusal(:down, "that {outcome}, so send it again before you rely on any advice")
 }
 
 // The listener calls this whenever a connection ends, unless handle_connection returned normally.

@@ -1,6 +1,7 @@
 // A voyage whose load has been confirmed, and the reports that keep it up to date. Nothing here
 // changes unless the skipper reports it, since a boat that's lighter than we think can hit a
 // bridge, and one that's heavier can run aground.
+import server/store
 import ./boat { Boat }
 import ./cargo { can_carry }
 import ./chart { Chart, Route, gauges_on }
@@ -20,6 +21,8 @@ pub type Underway {
   pub readonly levels: Levels,
   pub readonly drops: Drops,  // the unloading that's still to be done
 }
+
+pub Underway is store.Row
 
 // This is the only way to begin a voyage.
 pub fn confirm(voyage: Name, route: Name, trip: Trip, load: Load) -> Underway? {

@@ -1,9 +1,13 @@
 // Puts entries and results into words. It decides nothing.
-import ./clearance { Blockage, Limit, Window }
+import ./cargo
+import ./chart { Chart, gauges_on }
+import ./clearance { Blockage, Limit }
 import ./levels { Levels }
 import ./plan { Setting, Step }
 import ./protocol { BoatEntry }
+import ./reply { Reply }
 import ./trip { Trip }
+import ./underway { Underway }
 import ./units { Kilograms, Name, metres, tonnes }
 import ./waiting { Holdup }
 
@@ -30,9 +34,36 @@ pub fn level(levels: Levels, gauge: Name) -> Text {
 
 pub fn unloading(berth: Name, weight: Kilograms) -> Text { "unload at {berth}: {tonnes(weight)}" }
 
+pub fn voyage(sailing: Underway, waterways: Chart) -> Reply {
+  vessel = sailing.boat
+  entries: List<BoatEntry> = [
+    :table(vessel.loading),
+    :hull(vessel.hull),
+    :height(vessel.air_draught),
+    :tanks(vessel.tanks),
+    :margins(vessel.margins),
+  ]
+  var details = entries.map(entry => boat_entry(entry))
+  if sailing.route_on(waterways) is some(route) {
+    details.push("{sailing.voyage}, route {route.name}: {route.berths().join(", ")}")
+    for gauge in gauges_on(route.legs) { details.push(level(sailing.levels, gauge)) }
+  }
+
+  for berth, weight in sailing.drops { details.push(unloading(berth, weight)) }
+  Reply { details, summary: position(sailing) }
+}
+
+pub fn position(sailing: Underway) -> Text {
+  load = sailing.load
+  "at {sailing.berth} with {tonnes(load.cargo)} of cargo and {tonnes(load.ballast)} of ballast"
+}
+
 // ## Cargo ranges
 
-pub fn range(window: Window) -> Text { "from {limit(window.least)} to {limit(window.most)}" }
+pub fn range_on(trip: Trip) -> Text {
+  range = cargo.cargo_range(trip) catch reason { return "no range: {blockage(reason)}" }
+  "from {limit(range.least)} to {limit(range.most)}"
+}
 
 fn limit(bound: Limit) -> Text {
   cause = match bound.cause {
@@ -45,7 +76,7 @@ fn limit(bound: Limit) -> Text {
   "{tonnes(bound.weight)} ({cause} {bound.place})"
 }
 
-pub fn blockage(reason: Blockage) -> Text {
+fn blockage(reason: Blockage) -> Text {
   match reason {
     :no_level(gauge) => "the level at {gauge} is unknown"
     :too_large(place) => "the boat is too long or too wide for {place}"
