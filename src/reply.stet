@@ -12,6 +12,7 @@ pub type Reason =
   | unsafe   // The load wouldn't keep the margins.
   | mode     // It's only for an inquiry, or only for a voyage.
   | code     // No voyage has that code.
+  | full     // There are too many open voyages, in all or from this address.
   | down     // The change couldn't be saved, or it's not known whether it was.
 
 // A refused command changes nothing, unless its reason is `down`.

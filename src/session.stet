@@ -5,12 +5,12 @@ import ./inquiry { Inquiry }
 import ./logbook
 import ./protocol { Command }
 import ./reply { Refusal, Reply }
-import ./underway { Report, Underway }
+import ./underway { Underway }
 import ./wording
 
-pub type Session { inquiry: Inquiry, voyage: logbook.Key? = none }
+pub type Session { source: u64, inquiry: Inquiry, voyage: logbook.Key? = none }
 
-pub fn Session.new() -> Session { Session { inquiry: Inquiry() } }
+pub fn Session.new(source: u64) -> Session { Session { source, inquiry: Inquiry() } }
 
 pub fn Session.greeting(self) -> Reply {
   Reply {
@@ -39,7 +39,7 @@ pub fn Session.run(edit self, waterways: Chart, command: Command) -> Reply {
 fn Session.begin(edit self, waterways: Chart, sailing: Underway) -> Reply {
   code = logbook.new_code()
   key = logbook.key_for(code)
-  logbook.begin(key, sailing)
+  logbook.begin(key, sailing, @source)
   @voyage = key
 
   first = advice.advise(sailing, waterways, Clock.now())
@@ -59,7 +59,7 @@ fn Session.follow(edit self, waterways: Chart, key: logbook.Key, command: Comman
     :show => wording.voyage(logbook.find(key), waterways)
     :finish => {
       logbook.finish(key)
-      self = Session()  // The old inquiry's levels are out of date by now.
+      self = Session(@source)  // The old inquiry's levels are out of date by now.
       Reply { details: ["the voyage has ended"], summary: @inquiry.prompt() }
     }
     else => fail Refusal(:mode, "that's for an inquiry, so FINISH this voyage or connect again")

@@ -21,7 +21,7 @@ pub const options: listener.Options = listener.Options {
 }
 
 pub fn handle_connection(edit connection: listener.Connection, waterways: Chart) {
-  var dialogue = Session()
+  var dialogue = Session(connection.source())
   connection.send(dialogue.greeting().wire_text())
   var has_sent_command = false
   loop {
