@@ -1,6 +1,8 @@
 // These tests run the real main on a simulated network, disk and clock.
 import tasks
-import server/scenarios { checkpoint, power_loss, send_sigterm, set_disk_fault, start, write_bytes }
+import server/scenarios {
+  checkpoint, close, power_loss, send_sigterm, set_disk_fault, start, write_bytes,
+}
 import ./samples
 
 with scenarios
@@ -126,6 +128,15 @@ test "only a voyage's own code reaches it" {
 
     guess = write_bytes("stranger", "RESUME {"0".repeat(32)}\nHELP\n", 1s)
     expect guess.bytes().ends_with("or it has ended\n") and guess.is_closed()
+  })
+}
+
+test "a line that's cut off by a lost connection isn't run" {
+  with_server(() => {
+    code = set_out("ann")
+    _ = write_bytes("ann", "LEVEL bovenrijn 6", 1s)  // It was going to be 6.9.
+    close("ann")
+    expect last_line(send("later", "RESUME {code}")) == "OK GO to molenkade"
   })
 }
 

@@ -1,0 +1,98 @@
+#!/usr/bin/env python3
+"""Tries the built server on real sockets: a bad chart, the longest line on a very long route,
+many skippers at once, a kill and a shutdown. The test runner sets PROGRAM and PORT."""
+import os
+import re
+import socket
+import subprocess
+from concurrent.futures import ThreadPoolExecutor
+
+PORT = int(os.environ["PORT"])
+COMMAND = [os.environ["PROGRAM"], "--listen", f"127.0.0.1:{PORT}", "--chart", "test.chart"]
+LEGS, GAUGES, MAX_LINE, MAX_PER_ADDRESS = 200, 100, 8192, 500
+
+
+class Skipper:
+    def __init__(self):
+        self.socket = socket.create_connection(("127.0.0.1", PORT), timeout=60)
+        self.replies = self.socket.makefile()
+        self.read()
+
+    def read(self):
+        lines = [self.replies.readline()]
+        while lines[-1].startswith(" "):
+            lines.append(self.replies.readline())
+        return [line.rstrip("\n") for line in lines]
+
+    def send(self, line):
+        self.socket.sendall(line.encode() + b"\n")
+        return self.read()
+
+
+def write_chart(text):
+    with open("test.chart", "w") as file:
+        file.write(text)
+
+
+def long_chart():
+    lines, route = ["berth " + " ".join(f"b{i}" for i in range(LEGS + 1))], ["b0"]
+    for i in range(LEGS):
+        for j in range(10):
+            depth = 2.2 if (i, j) == (150, 3) else 3
+            lines.append(f"bridge o{i}-{j} gauge=g{i % GAUGES} level=0 depth={depth} headroom=4.5")
+            route.append(f"o{i}-{j}")
+        route.append(f"b{i + 1}")
+    return "\n".join(lines + ["route long river " + " ".join(route)])
+
+
+def longest_table():
+    rows = " ".join(f"{(600 + 2 * i) / 1000:g}={i}" for i in range(800))
+    line = f"TABLE {rows}".ljust(MAX_LINE)
+    assert len(line) == MAX_LINE
+    return line
+
+
+def start():
+    server = subprocess.Popen(COMMAND, stdout=subprocess.PIPE, text=True)
+    assert server.stdout.readline().startswith("listening on")
+    return server
+
+
+def confirm(_):
+    skipper = Skipper()
+    lines = [longest_table(), "HULL 67 8.2", "HEIGHT 6.5 4.5", "TANKS 100", "MARGINS 0.3 0.2"]
+    for line in lines + ["VOYAGE long"] + [f"LEVEL g{i} 0" for i in range(GAUGES)]:
+        assert skipper.send(line)[-1].startswith("OK"), line
+    limits = skipper.send("RANGE")[0]
+    assert limits == "  river: from 50 t (headroom at o0-0) to 700 t (depth at o150-3)", limits
+    return skipper.send("CONFIRM river 700 0")[0]
+
+
+write_chart("berth a b\nbridge x gauge=g level=0 depth=3 hedroom=4\n")
+refused = subprocess.run(COMMAND, capture_output=True, text=True, timeout=30)
+assert refused.returncode == 2 and "line 2" in refused.stderr, refused
+
+write_chart(long_chart())
+server = start()
+try:
+    with ThreadPoolExecutor(50) as pool:
+        answers = list(pool.map(confirm, range(MAX_PER_ADDRESS + 5)))
+    codes = set(re.findall(r"RESUME (\w+)", "\n".join(answers)))
+    assert len(codes) == MAX_PER_ADDRESS
+    assert sum(answer.startswith("ERR full") for answer in answers) == 5
+
+    code = codes.pop()
+    skipper = Skipper()
+    skipper.send(f"RESUME {code}")
+    advice = skipper.send("LEVEL g50 -0.001 0")[-1]
+    assert advice.startswith("OK GO to b1") and advice.endswith("; then wait at b150"), advice
+
+    server.kill()
+    server.wait()
+    server = start()
+    assert Skipper().send(f"RESUME {code}")[-1] == advice
+
+    server.terminate()
+    assert server.wait(30) == 0
+finally:
+    server.kill()
