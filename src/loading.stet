@@ -25,7 +25,13 @@ pub fn LoadingTable.of(take rows: List<Row>) -> LoadingTable? {
   LoadingTable { rows }
 }
 
-pub fn LoadingTable.capacity(self) -> Kilograms { @rows[@rows.size - 1].weight }
+pub fn LoadingTable.capacity(self) -> Kilograms {
+  // The claims about cargo rely on this, so it has one of its own.
+  claim (any row in @rows { row.weight == result }) and every row in @rows { row.weight <= result }
+
+  proof rows_rise(self)
+  @rows[@rows.size - 1].weight
+}
 
 pub fn LoadingTable.empty_draught(self) -> Millimetres { @rows[0].draught }
 
