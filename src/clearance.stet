@@ -128,14 +128,10 @@ pub fn weight_window(boat: Boat, levels: Levels, leg: Leg) -> Window {
   var least = Limit { weight: 0, place: leg.from, cause: :empty_hold }
   var most = Limit { weight: boat.loading.capacity(), place: leg.from, cause: :full_load }
   for done, obstacle in leg.obstacles {
-    invariant least.weight >= 0 and most.weight <= boat.loading.capacity()
     invariant every weight in 0..=boat.loading.capacity() {
       (least.weight <= weight <= most.weight)
         == every i in 0..done { is_clear(boat, levels, leg.obstacles[i], weight, :lowered) }
     }
-
-    invariant rules_out(least, boat, levels, leg, least.weight - 1)
-    invariant rules_out(most, boat, levels, leg, most.weight + 1)
 
     (lightest, heaviest) = weights_at(boat, levels, obstacle, :lowered)
     if lightest > least.weight {

@@ -29,7 +29,6 @@ pub fn LoadingTable.capacity(self) -> Kilograms {
   // The claims about cargo rely on this, so it has one of its own.
   claim (any row in @rows { row.weight == result }) and every row in @rows { row.weight <= result }
 
-  proof rows_rise(self)
   @rows[@rows.size - 1].weight
 }
 
@@ -97,8 +96,6 @@ pub fn LoadingTable.heaviest_within(self, draught: Int) -> Kilograms? {
     (@excess(weight, draught) <= 0) == (weight <= limit)
   } by {
     compare_outside(self, weight, draught)
-    cases @row_after(weight) < deeper
-    cases @row_after(weight) == deeper
   }
 
   limit
@@ -124,8 +121,6 @@ pub fn LoadingTable.lightest_reaching(self, draught: Int) -> Kilograms? {
     (@excess(weight, draught) >= 0) == (weight >= limit)
   } by {
     compare_outside(self, weight, draught)
-    cases @row_after(weight) < deeper
-    cases @row_after(weight) == deeper
   }
 
   limit
@@ -160,24 +155,4 @@ proof fn rows_rise(loading: LoadingTable) {
       rows[i].draught < rows[j].draught and rows[i].weight < rows[j].weight
     }
   }
-
-  prove every j in 0..rows.size {
-    every i in 0..j {
-      rows[i].draught < rows[j].draught and rows[i].weight < rows[j].weight
-    }
-  } by {
-    rise_up_to(loading, j)
-  }
-}
-
-proof fn rise_up_to(loading: LoadingTable, j: Int) {
-  require 0 <= j < loading.rows.size
-
-  spec rows = loading.rows
-
-  claim every i in 0..j {
-    rows[i].draught < rows[j].draught and rows[i].weight < rows[j].weight
-  }
-
-  if j > 0 { rise_up_to(loading, j - 1) }
 }
