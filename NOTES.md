@@ -5,6 +5,7 @@
 - **Should a water level expire?** The spec gives no lifetime, so a level counts until it's replaced or withdrawn. Advice says how old its oldest level is.
 - **Where can ballast be changed?** Pumping takes time, so only at a berth. One amount has to suit every obstacle up to the next berth.
 - **Who chooses what's unloaded along the way?** The skipper does. The server doesn't propose lightering.
+- **Is a level boat a fair model?** The spec gives only a loading table, so trim, squat, waves and water density are left to the skipper's margins. So is cargo that stands higher than the `HEIGHT` given.
 
 ## Rules that must always hold
 1. A voyage that's approved keeps my margins above and below the boat at every listed obstacle.
@@ -13,4 +14,18 @@
 4. A cargo limit names the place that sets it.
 5. A water level that I haven't given is never taken to be favorable.
 6. Under way, I'm only told to go on if the boat, as I last reported it, clears everything up to the next berth.
-7. Once I'm told that my voyage or a report is saved, it isn't lost, and only someone with its code can see or change it.
+7. Once I'm told that my voyage or a report is saved, it isn't lost while I keep using it, and only someone with its code can see or change it.
+
+## Other rules
+- A margin that's met exactly is kept, and a hull that's exactly as long or wide as a place admits fits. There's no margin at the sides.
+- A forecast's low end counts for the bed, and its high end for a bridge.
+- Cargo and ballast together never go past the loading table's last row.
+- A berth has no depth of its own. If it's shallow, the chart has to list a shallow on each side of it.
+- Nothing about the boat has a default, and a number with more than three decimals is refused and not rounded. Lengths and levels go up to 1,000 m, and weights to 100,000 t.
+- A route that doesn't call at a berth with planned unloading has no range. Selecting another voyage cancels the unloading, and keeps the levels.
+- A refused command changes nothing, so after a refused `LEVEL` the earlier one still counts. After `ERR down` it may have been saved. Any report is safe to send again, but a second `CONFIRM` makes a second voyage.
+- An inquiry is lost when its connection ends. Only a confirmed voyage is saved, and its boat, margins and route are then fixed.
+- Under way, planned unloading counts as done only when `CARGO` is reported at that berth, and `AT` a later berth is refused until then. `AT` may go back. `CARGO` can't be less than the unloading that's planned further on, so change that first.
+- Advice uses the chart that the server last started with. If the route, the boat's berth or a stop for unloading is gone from it, the advice is to wait.
+- There may be 10,000 open voyages, and 500 from one address. When a new one needs room, those with no report for 90 days are removed.
+- A connection is closed after 30 silent minutes, a line of over 8,192 bytes, a code that no voyage has, or a first line that isn't a command.

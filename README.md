@@ -1,3 +1,71 @@
 # Barge Load and Clearance
 
-A TCP dialogue that tells a skipper how much a barge can carry past shallows and under bridges.
+A TCP dialogue that tells a skipper how much a barge can carry, when shallows call for a light boat and low bridges for a heavy one. It allows for water ballast, a lowered wheelhouse and unloading on the way. Once a load is confirmed, it takes new water levels and says where to wait or adjust ballast.
+
+## Running it
+
+    stet build
+    tmp/main --listen 127.0.0.1:7400 --chart sample.chart --data data
+
+Connect to that port with any line-based client, such as netcat. sample.chart is an invented waterway, so never navigate by it. The connection isn't encrypted, and anyone who can reach it may make an inquiry.
+
+## The dialogue
+Send one command on a line, in metres and tonnes with up to three decimals. A reply is any number of indented lines, and then one that begins with `OK` or `ERR`. The server asks for what it needs next, and `HELP` lists every command. These lines make an inquiry:
+
+    TABLE 0.6=0 1.6=480 2.6=1000
+    HULL 67 8.2
+    HEIGHT 6.5 4.5
+    TANKS 200
+    MARGINS 0.3 0.2
+    VOYAGE zandhaven-veendorp
+    LEVEL bovenrijn 6.8 7.1
+    LEVEL molenwaal 3
+    LEVEL veenmeer -0.4
+    UNLOAD graanwerf 150
+    RANGE
+
+`TABLE` pairs each draught with the weight on board. `HEIGHT` is the empty boat's air draught with the wheelhouse up, and then down. `MARGINS` are above and then below. A `LEVEL` is one reading, a low and a high one, or `unknown`. The last reply is:
+
+      river: from 190 t (headroom at kerkbrug) to 896 t (depth at zandplaat)
+      canal: no range: it doesn't call at graanwerf to unload
+    OK next: PLAN <route> <cargo> <ballast> - how to sail with this on board
+
+`PLAN` shows each leg's ballast and wheelhouse for a load. `CONFIRM` begins the voyage and gives a code, and `RESUME <code>` comes back to it from any connection. Under way, each report gets new advice for every leg ahead, as `ADVICE` does. Going on from above:
+
+| Send | The reply's last line |
+|-|-|
+| `CONFIRM river 700 0` | `OK GO to molenkade` |
+| `LEVEL molenwaal 2.2` | `OK GO to molenkade; then wait at molenkade` |
+| `AT molenkade` | `OK WAIT at molenkade` |
+| `LEVEL molenwaal 2.4` | `OK GO to graanwerf` |
+| `LEVEL veenmeer 0.5` | `OK GO to graanwerf; then adjust ballast at graanwerf` |
+| `AT graanwerf` | `OK UNLOAD 150 t at graanwerf, and report CARGO; then adjust ballast at graanwerf` |
+| `CARGO 550` | `OK ADJUST: take in ballast to between 138 t and 200 t, and report BALLAST` |
+| `BALLAST 150` | `OK GO to veendorp, lower the wheelhouse for kerkbrug` |
+| `AT veendorp` | `OK ARRIVED at veendorp, and FINISH ends the voyage` |
+
+## The chart
+Each line is one of these, and `#` begins a comment. Declare a place before a route uses it.
+
+    berth NAME ...
+    shallow NAME gauge=NAME level=M depth=M
+    bridge NAME gauge=NAME level=M depth=M headroom=M
+    lock NAME gauge=NAME level=M depth=M length=M beam=M
+    route VOYAGE ROUTE BERTH PLACE ... BERTH
+
+A berth is where a boat can wait, unload and pump ballast. An obstacle's `depth` and `headroom` are what you'd measure when its gauge reads `level`. Any obstacle may also have a `headroom`, or the greatest `length` or `beam` that it admits. List a lock's second sill as a shallow on the other gauge. A chart with a mistake stops the server from starting.
+
+## What's proved
+These are about the calculation, for any boat, route and levels. They take the draught to be level, and to follow a straight line between the loading table's rows.
+- A route's range holds exactly the cargoes, to the kilogram, for which some ballast on each leg keeps both margins at every obstacle. So its limits round toward safety, and leave nothing out.
+- Each limit of a range names a place that stops the boat one kilogram past it.
+- A load is approved exactly when it's such a cargo, and never if a gauge on the route has no level.
+- Any ballast in a leg's range keeps both margins, with the wheelhouse lowered only where the plan says.
+- The next move is GO only if the boat keeps both margins to the next berth as it's loaded now. With nothing to unload, it's GO whenever that's so, and WAIT only when no ballast would do.
+
+## What's only tested
+- Reading the chart and the commands, and putting the results into words. The way from the chart's text to the replies is compared with a model that tries every load.
+- Applying a skipper's reports, and finding the legs that are still ahead.
+- Which places are blamed when a route has no range, the level to wait for, the list of later stops, and that the wheelhouse isn't called down without need.
+- That a saved voyage survives crashes, a bad disk and simultaneous reports, and that only its code reaches it.
+- The quotas, and 500 voyages on a route of 2,000 obstacles.
