@@ -1,4 +1,4 @@
-import ./samples { boat_lines, say, voyage_lines }
+import ./samples { boat_lines, curved_table, say, voyage_lines }
 
 test "the dialogue asks for each part of the boat in turn" {
   var skipper = Inquiry()
@@ -135,6 +135,52 @@ test "a plan says what level to wait for" {
     "  zandhaven to molenkade: cargo 600 t, wait at zandhaven",
     "    zandplaat needs bovenrijn at 6.20 m or higher, with 0 t of ballast",
   ]
+}
+
+test "no level is named where the boat can't fit between a bed and a bridge" {
+  level = each("-0.4", "-0.5", "-1", "unknown")
+  lines: List<Text> = [curved_table, "HEIGHT 6.5 5.7", "TANKS 400", "LEVEL veenmeer {level}"]
+  expect answer_after(lines, "PLAN river 500 0") == """
+      zandhaven to molenkade: cargo 500 t, keep ballast between 0 t and 400 t
+      molenkade to graanwerf: cargo 500 t, keep ballast between 0 t and 400 t
+      graanwerf to veendorp: cargo 500 t, can't be sailed at any level
+        the boat needs 6.80 m from the bed at veengat to the underside of kerkbrug, and there is 6.70 m
+    OK this load can't be confirmed
+    """
+}
+
+test "no level helps a boat that's too long, or too tall for one bridge and its own bed" {
+  expect answer_after([curved_table, "HULL 80 8.2", "HEIGHT 9 8"], "PLAN canal 500 0") == """
+      zandhaven to sluiskade: cargo 500 t, can't be sailed at any level
+        the boat is too long or too wide for oostsluis
+      sluiskade to veendorp: cargo 500 t, can't be sailed at any level
+        the boat needs 9.10 m from the bed at kanaalbrug to the underside of kanaalbrug, and there is 8.50 m
+    OK this load can't be confirmed
+    """
+}
+
+test "a boat with room to spare waits for a level that lets it through" {
+  lines: List<Text> = [curved_table, "HEIGHT 6.5 5.5"]
+  expect answer_after(lines, "PLAN river 500 0").lines()[2..4] == [
+    "  graanwerf to veendorp: cargo 500 t, wait at graanwerf",
+    "    kerkbrug needs veenmeer at -0.477 m or lower, with 200 t of ballast",
+  ]
+  expect answer_after(lines + ["LEVEL veenmeer -0.477"], "PLAN river 500 0")
+    .contains("veendorp: cargo 500 t, take in ballast to between 199.96 t and 200 t")
+}
+
+test "a shallow and a bridge on different gauges can always be waited for" {
+  lines: List<Text> = [
+    curved_table,
+    "HEIGHT 6.5 5.7",
+    "VOYAGE zandhaven-oudestad",
+    "LEVEL stad 0.5",
+  ]
+  expect answer_after(lines, "PLAN town 500 0") == """
+      zandhaven to oudestad: cargo 500 t, wait at zandhaven
+        stadsbrug needs stad at -0.077 m or lower, with 200 t of ballast
+    OK this load can't be confirmed
+    """
 }
 
 test "a load that makes no sense is refused" {

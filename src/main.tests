@@ -1,7 +1,7 @@
 // These tests run the real main on a simulated network, disk and clock.
 import tasks
 import server/scenarios {
-  checkpoint, close, power_loss, send_sigterm, set_disk_fault, start, write_bytes,
+  checkpoint, close, power_loss, send_sigterm, set_disk_fault, start, write_bytes, write_file,
 }
 import ./samples
 
@@ -115,6 +115,24 @@ test "a voyage takes reports, keeps its boat and margins fixed, and ends" {
     expect last_line(send("ann", "AT veendorp")).starts_with("OK ARRIVED at veendorp")
     expect last_line(send("ann", "FINISH")).starts_with("OK next: TABLE")
     expect send("ann", "RESUME {code}").starts_with("ERR code: ")
+  })
+}
+
+test "a boat under way is told when a corrected chart leaves it no level to wait for" {
+  with_server(() => {
+    enter_inquiry("ann")
+    code = code_in(send("ann", "{samples.curved_table}\nCONFIRM river 700 0"))
+      else panic("the load wasn't confirmed")
+    write_file("chart.txt", samples.chart_text.replace("headroom=4.30", "headroom=3.10"))
+    start([])
+
+    answer = send("later", "RESUME {code}")
+    expect answer.lines()[3..5] == [
+      "  graanwerf to veendorp: cargo 700 t, can't be sailed at any level",
+      "    the boat needs 5.60 m from the bed at veengat to the underside of kerkbrug, and there is 5.50 m",
+    ]
+    expect answer.lines()[5].starts_with("  oldest level ahead: ")
+    expect last_line(answer) == "OK GO to molenkade; then wait at graanwerf"
   })
 }
 

@@ -54,6 +54,9 @@ pub const boat_lines: List<Text> = [
   "MARGINS 0.3 0.2",
 ]
 
+// The loading table in README.md, whose draughts mostly fall between two millimetres.
+pub const curved_table: Text = "TABLE 0.6=0 1.6=480 2.6=1000"
+
 // The lines that select the sample chart's first voyage, with each gauge at its charted level.
 pub const voyage_lines: List<Text> = [
   "VOYAGE zandhaven-veendorp",
