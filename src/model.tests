@@ -1,12 +1,13 @@
 // Compares the dialogue with a slow model, from the chart's text to the words of the reply. The
 // model tries every kilogram of cargo and ballast on toy boats, and calls nothing of the program's.
 import random
+import ./chart { Chart }
 import ./chart_file
 import ./inquiry { Inquiry }
 import ./protocol
 
 // Everything is in kilograms and millimetres. Both `bed` and `underside` are gauge readings.
-data Spot { bed: Int, underside: Int?, gauge: Int }
+data Spot { bed: Int, underside: Int?, gauge: Int, is_too_narrow: Bool = false }
 data Stretch { drop: Int, spots: List<Spot> }
 
 data World {
@@ -67,6 +68,7 @@ fn World.passes(self, stretch: Stretch, weight: Int) -> Bool {
   scale = to_weight - from_weight
   draught = from_draught * (to_weight - weight) + to_draught * (weight - from_weight)
   for spot in stretch.spots {
+    if spot.is_too_narrow { return false }
     (low, high) = @water[spot.gauge] else return false
     keel = low * scale - draught
     top = (high + @rows[0].0 + @lowered) * scale - draught
@@ -79,12 +81,15 @@ fn World.passes(self, stretch: Stretch, weight: Int) -> Bool {
   true
 }
 
+fn World.sails(self, stretch: Stretch, cargo: Int) -> Bool {
+  List.filled_by(@tanks + 1, ballast => ballast).any(ballast => @passes(stretch, cargo + ballast))
+}
+
 fn World.carries(self, cargo: Int) -> Bool {
   var left = cargo
   for stretch in @stretches {
     left -= stretch.drop
-    ballasts = List.filled_by(@tanks + 1, ballast => ballast)
-    if left < 0 or not ballasts.any(ballast => @passes(stretch, left + ballast)) { return false }
+    if left < 0 or not @sails(stretch, left) { return false }
   }
 
   true
@@ -100,6 +105,7 @@ fn World.chart_text(self) -> Text {
     for j, spot in stretch.spots {
       text.add("shallow s{i}-{j} gauge=g{spot.gauge} level=0.002 depth={decimal(2 - spot.bed)}")
       if spot.underside is some(underside) { text.add(" headroom={decimal(underside - 2)}") }
+      if spot.is_too_narrow { text.add(" beam=0.999") }
       text.add("\n")
       route.add(" s{i}-{j}")
     }
@@ -132,14 +138,20 @@ fn World.lines(self) -> List<Text> {
 
 fn shown(kilograms: Int) -> Text { "{F64(kilograms) / 1000.0} t" }
 
-// Returns whether any cargo could be carried.
-fn compare(world: World) -> Bool {
-  waterways = chart_file.parse(world.chart_text())
+// Returns the chart, and a skipper who has entered everything else.
+fn World.entered(self) -> (Chart, Inquiry) {
+  waterways = chart_file.parse(@chart_text())
   var skipper = Inquiry()
-  for line in world.lines() {
+  for line in @lines() {
     _ = skipper.run(waterways, protocol.parse(line), Moment.epoch())
   }
 
+  (waterways, skipper)
+}
+
+// Returns whether any cargo could be carried.
+fn compare(world: World) -> Bool {
+  var (waterways, skipper) = world.entered()
   var workable = List<Int>()
   for cargo in 0..30 {
     :confirm(route, load) = protocol.parse("CONFIRM r {decimal(cargo)} 0") else panic("not parsed")
@@ -166,4 +178,132 @@ test "RANGE and CONFIRM agree with trying every cargo and every ballast" {
   }
 
   expect 300 < workable_count < 900  // Both outcomes have to be common, or this shows little.
+}
+
+// ## Waiting
+
+// A world of one stretch, whose beds and bridges leave about as much room as the boat needs.
+fn cramped_world(edit rng: random.Rng) -> World {
+  var spots = List<Spot>()
+  for _ in 0..1 + rng.below(5) {
+    underside: Int? = if rng.below(3) == 0 { none } else { 14 + rng.below(8) }
+    is_too_narrow = rng.below(25) == 0
+    spots.push(Spot { bed: -9 - rng.below(8), underside, gauge: rng.below(2), is_too_narrow })
+  }
+
+  World { ..random_world(edit rng), stretches: [Stretch { drop: 0, spots }] }
+}
+
+fn World.capacity(self) -> Int { @rows[@rows.size - 1].1 }
+
+fn World.room_needed(self) -> Int { @below + @rows[0].0 + @lowered + @above }
+
+// Tries every bed with every bridge on a gauge. Returns the least room, and those two spots.
+fn Stretch.tightest(self, gauge: Int) -> (Int, Int, Int)? {
+  var pairs = List<(Int, Int, Int)>()
+  for i, under in @spots {
+    for j, over in @spots {
+      if under.gauge == gauge and over.gauge == gauge and over.underside is some(underside) {
+        pairs.push((underside - under.bed, i, j))
+      }
+    }
+  }
+
+  pairs.sorted().first()
+}
+
+// Tries every weight with every level. Each gauge may rise and fall by itself.
+fn World.some_level_would_do(self, stretch: Stretch) -> Bool {
+  levels = List.filled_by(61, i => i - 30)
+  List.filled_by(@capacity() + 1, weight => weight).any(weight => [0, 1].all(gauge => {
+    part = Stretch { drop: 0, spots: stretch.spots.filter(spot => spot.gauge == gauge) }
+    levels.any(
+      level => World { ..self, water: [(level, level), (level, level)] }.passes(part, weight)
+    )
+  }))
+}
+
+fn shown_length(millimetres: Int) -> Text { "{decimal(millimetres).trim_suffix("0")} m" }
+
+// The lines that say why no level will do.
+fn World.lasting_reasons(self, stretch: Stretch) -> List<Text> {
+  var lines = List<Text>()
+  for i, spot in stretch.spots {
+    if spot.is_too_narrow { lines.push("  the boat is too long or too wide for s0-{i}") }
+  }
+
+  for gauge in Set.of(stretch.spots.map(spot => spot.gauge)) {
+    if stretch.tightest(gauge) is some((room, bed, bridge)) and room < @room_needed() {
+      span = "from the bed at s0-{bed} to the underside of s0-{bridge}"
+      needs = shown_length(@room_needed())
+      lines.push("  the boat needs {needs} {span}, and there is {shown_length(room)}")
+    }
+  }
+
+  lines
+}
+
+// Sets each gauge to the strictest level that these lines name for it. A wide forecast can be both
+// too low and too high, and then the skipper may go by either of the two.
+fn World.after_waiting(self, lines: [Text], prefers_higher: Bool) -> World {
+  var later = self
+  for gauge in 0..2 {
+    higher = levels_named(lines, gauge, "higher").max()
+    lower = levels_named(lines, gauge, "lower").min()
+    strictest = if prefers_higher { higher else lower } else { lower else higher }
+    if strictest is some(level) { later.water[gauge] = (level, level) }
+  }
+
+  later
+}
+
+fn levels_named(lines: [Text], gauge: Int, direction: Str) -> List<Int> {
+  lines.filter(line => line.contains(" m or {direction}, ")).filter_map(line => {
+    number = (try line.cut_text(" needs g{gauge} at ").1).cut(' ').0
+    number.to_float().map(level => (level * 1000.0).round().to_int() else panic("not a level"))
+  })
+}
+
+type Outcome = sailed | hopeless | gauge_unknown | waited | waited_with_no_room_to_spare
+
+// Does as a plan says for this cargo, and expects that not to be in vain.
+fn follow_plan(world: World, cargo: Int) -> Outcome {
+  stretch = world.stretches[0]
+  var (waterways, skipper) = world.entered()
+  lines =
+    skipper.run(waterways, protocol.parse("PLAN r {decimal(cargo)} 0"), Moment.epoch()).details
+  is_hopeless = lines[0].ends_with(", can't be sailed at any level")
+  is_wait = lines[0].ends_with(", wait at b0")
+  expect (is_hopeless or is_wait) == not world.sails(stretch, cargo)
+  expect is_hopeless == not world.some_level_would_do(stretch)
+  if is_hopeless {
+    expect not lines[1..].is_empty() and lines[1..] == world.lasting_reasons(stretch)
+    return :hopeless
+  }
+
+  if not is_wait { return :sailed }
+  if stretch.spots.any(spot => world.water[spot.gauge] is none) { return :gauge_unknown }
+
+  // With no room to spare, the level may miss, but by no more than a millimetre.
+  is_exact = [0, 1].any(gauge => stretch.tightest(gauge)?.0 == world.room_needed())
+  miss = if is_exact { 1 } else { 0 }
+  for prefers_higher in [true, false] {
+    later = world.after_waiting(lines[1..], prefers_higher)
+    expect World { ..later, above: later.above - miss, below: later.below - miss }.sails(
+      stretch, cargo,
+    )
+  }
+
+  if is_exact { :waited_with_no_room_to_spare } else { :waited }
+}
+
+test "the levels that a wait names get the boat through, and no level will do only if none would" {
+  var rng = random.new(2), outcomes = List<Outcome>()
+  for _ in 0..3_000 {
+    world = cramped_world(edit rng)
+    outcomes.push(follow_plan(world, rng.below(world.capacity() + 1)))
+  }
+
+  // Each outcome has to be common, or this shows little.
+  for outcome in Outcome.all { expect outcomes.count(seen => seen == outcome) > 100 }
 }
