@@ -15,10 +15,13 @@
 5. A water level that I haven't given is never taken to be favorable.
 6. Under way, I'm only told to go on if the boat, as I last reported it, clears everything up to the next berth.
 7. Once I'm told that my voyage or a report is saved, it isn't lost while I keep using it, and only someone with its code can see or change it.
+8. When a wait names levels, and every gauge on that leg is known, entering the strictest one named for each gauge lets that cargo sail the leg, but for the limits that README.md gives.
+9. I'm told that no level will do only when none would.
 
 ## Other rules
 - A margin that's met exactly is kept, and a hull that's exactly as long or wide as a place admits fits. There's no margin at the sides.
 - A forecast's low end counts for the bed, and its high end for a bridge.
+- Under a leg that can't be sailed at any level, the places that the hull doesn't fit come first, and then each gauge with too little room, in the order that the leg meets them. Of beds or undersides that tie, the first on the leg is named.
 - Cargo and ballast together never go past the loading table's last row.
 - A berth has no depth of its own. If it's shallow, the chart has to list a shallow on each side of it.
 - Nothing about the boat has a default, and a number with more than three decimals is refused and not rounded. Lengths and levels go up to 1,000 m, and weights to 100,000 t.

@@ -44,6 +44,13 @@ Send one command on a line, in metres and tonnes with up to three decimals. A re
 | `BALLAST 150` | `OK GO to veendorp, lower the wheelhouse for kerkbrug` |
 | `AT veendorp` | `OK ARRIVED at veendorp, and FINISH ends the voyage` |
 
+### When a leg can't be sailed
+The leg says `wait at BERTH`, and under it are the gauges that have no level, and the level that each place needs. Once every gauge on the leg is known, the strictest level named for each one lets that cargo through. There are two limits to that:
+- Levels are whole millimetres, and a draught may not be. So where the room from a bed to an underside is exactly what the boat needs, the named level may miss by up to a millimetre, and there may be none that suits that cargo.
+- A level of more than 1,000 m either way may be named, but `LEVEL` doesn't take it.
+
+If waiting won't help, the leg says `can't be sailed at any level`, and why. Either the boat is too long or too wide for a place, or the places that share a gauge leave less room, from their highest bed to their lowest underside, than it needs with the wheelhouse lowered and both margins. Under way, the last line still says to wait before such a leg.
+
 ## The chart
 Each line is one of these, and `#` begins a comment. Declare a place before a route uses it.
 
@@ -66,6 +73,6 @@ These are about the calculation, for any boat, route and levels. They take the d
 ## What's only tested
 - Reading the chart and the commands, and putting the results into words. The way from the chart's text to the replies is compared with a model that tries every load.
 - Applying a skipper's reports, and finding the legs that are still ahead.
-- Which places are blamed when a route has no range, the level to wait for, the list of later stops, and that the wheelhouse isn't called down without need.
+- Which places are blamed when a route has no range, the level to wait for, that no level will do, the list of later stops, and that the wheelhouse isn't called down without need.
 - That a saved voyage survives crashes, a bad disk and simultaneous reports, and that only its code reaches it.
 - The quotas, and 500 voyages on a route of 2,000 obstacles.

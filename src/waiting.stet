@@ -1,21 +1,62 @@
-// Explains what a boat is waiting for. Whether it has to wait is decided in plan.stet.
+// Explains why a boat can't sail a leg, and what it may wait for. Whether it can sail is decided in
+// plan.stet.
 import ./boat { Boat }
-import ./chart { Leg, gauges_on }
+import ./chart { Leg, Obstacle, gauges_on }
 import ./clearance { draught_allowed, draught_needed, fits }
 import ./levels { Levels }
 import ./units { Kilograms, Name }
 
+pub type Outlook = hopeless(List<Barrier>) | wait(List<Holdup>)
+
+pub fn outlook(boat: Boat, levels: Levels, leg: Leg, cargo: Kilograms) -> Outlook {
+  require cargo <= boat.loading.capacity()
+
+  lasting = barriers(boat, leg)
+  if lasting.is_empty() { :wait(holdups(boat, levels, leg, cargo)) } else { :hopeless(lasting) }
+}
+
+// ## What no level will cure
+
+// From a bed up to an underside on the same gauge. Water that lifts the boat off the one brings it
+// as much closer to the other, so the room is the same at every level.
+pub data Gap { bed: Name, bridge: Name, room: Int }
+
+pub type Barrier = too_large(place: Name) | too_little_room(gap: Gap, needed: Int)
+
+fn barriers(boat: Boat, leg: Leg) -> List<Barrier> {
+  var found: List<Barrier> = leg.obstacles
+    .filter(obstacle => not fits(boat, obstacle))
+    .map(obstacle => :too_large(obstacle.name))
+  needed = boat.margins.below + boat.height(:lowered) + boat.margins.above
+  for _, sharing in leg.obstacles.group_by(obstacle => obstacle.gauge) {
+    if tightest_gap(sharing) is some(gap) and gap.room < needed {
+      found.push(:too_little_room(gap, needed))
+    }
+  }
+
+  found
+}
+
+// Returns none under open sky. A tie goes to the first place.
+fn tightest_gap(obstacles: [Obstacle]) -> Gap? {
+  (bed, bed_place) = try obstacles
+    .map(each => (each.charted_level - each.depth, each.name))
+    .max_by(((height, _)) => height)
+  (underside, bridge) = try obstacles
+    .filter_map(each => each.headroom.map(headroom => (each.charted_level + headroom, each.name)))
+    .min_by(((height, _)) => height)
+  Gap { bed: bed_place, bridge, room: underside - bed }
+}
+
+// ## What to wait for
+
 // The reading that would clear one obstacle, with this ballast and the wheelhouse lowered.
 pub data Need { place: Name, gauge: Name, reading: Int, ballast: Int }
 
-pub type Holdup =
-  | no_level(gauge: Name)
-  | too_large(place: Name)
-  | higher_water(Need)
-  | lower_water(Need)
+pub type Holdup = no_level(gauge: Name) | higher_water(Need) | lower_water(Need)
 
 // Returns every holdup on the leg, so that a skipper doesn't wait out one only to meet the next.
-pub fn holdups(boat: Boat, levels: Levels, leg: Leg, cargo: Kilograms) -> List<Holdup> {
+fn holdups(boat: Boat, levels: Levels, leg: Leg, cargo: Kilograms) -> List<Holdup> {
   require cargo <= boat.loading.capacity()
 
   var found: List<Holdup> =
@@ -23,7 +64,6 @@ pub fn holdups(boat: Boat, levels: Levels, leg: Leg, cargo: Kilograms) -> List<H
   weight = deepest_sensible_weight(boat, levels, leg, cargo)
   (draws_at_least, draws_at_most) = boat.loading.draught_with(weight)
   for obstacle in leg.obstacles {
-    if not fits(boat, obstacle) { found.push(:too_large(obstacle.name)) }
     level = levels.get(obstacle.gauge)?.forecast else continue
 
     need = Need { place: obstacle.name, gauge: obstacle.gauge, reading: 0, ballast: weight - cargo }

@@ -19,12 +19,47 @@ test "a bridge waits for lower water with all the ballast that the bed allows, r
 }
 
 test "every holdup is listed, and an unknown gauge only once" {
-  lock = Obstacle { ..shallow("lock", 9_000), gauge: "h", max_beam: 5_000 }
+  lock = Obstacle { ..shallow("lock", 9_000), gauge: "h" }
   expect holdups_for(0, [
     lock,
     Obstacle { ..bridge("low", 4_000), gauge: "h" },
     shallow("bar", 700),
-  ]) is [:no_level("h"), :too_large("lock"), :higher_water(_)]
+  ]) is [:no_level("h"), :higher_water(_)]
+}
+
+fn outlook_for(cargo: Kilograms, obstacles: List<Obstacle>) -> Outlook {
+  outlook(barge(), water(0, 0), leg_of("a", obstacles, "b"), cargo)
+}
+
+test "a place that's too narrow is given alone, with no level to wait for" {
+  lock = Obstacle { ..shallow("lock", 9_000), gauge: "h", max_beam: 5_000 }
+  expect outlook_for(0, [
+    lock,
+    Obstacle { ..bridge("low", 4_000), gauge: "h" },
+    shallow("bar", 700),
+  ]) == :hopeless([:too_large("lock")])
+}
+
+test "the hull comes first, then the gauges as they're met, and a tie goes to the first place" {
+  expect outlook_for(0, [
+    Obstacle { ..shallow("deep", 9_000), gauge: "h" },
+    shallow("bar", 1_000),
+    bridge("low", 4_000),
+    Obstacle { ..shallow("same-bar", 1_500), charted_level: 500 },
+    Obstacle { ..bridge("as-low", 3_500), charted_level: 500 },
+    Obstacle { ..bridge("culvert", 2_000), gauge: "h", depth: 3_000, max_length: 66_999 },
+  ])
+    == :hopeless([
+      :too_large("culvert"),
+      :too_little_room(Gap { bed: "culvert", bridge: "culvert", room: 5_000 }, 5_600),
+      :too_little_room(Gap { bed: "bar", bridge: "low", room: 5_000 }, 5_600),
+    ])
+}
+
+test "with exactly the room that it needs, a boat still waits" {
+  expect outlook_for(700_000, [shallow("bar", 1_600), bridge("low", 4_000)])
+    == :wait([:higher_water(Need { place: "bar", gauge: "g", reading: 600, ballast: 0 })])
+  expect outlook_for(700_000, [shallow("bar", 1_600), bridge("low", 3_999)]) is :hopeless(_)
 }
 
 type Cargo = Int where 0 <= it <= 1_000_000

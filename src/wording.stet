@@ -9,7 +9,7 @@ import ./reply { Reply }
 import ./trip { Trip }
 import ./underway { Underway }
 import ./units { Kilograms, Name, metres, tonnes }
-import ./waiting { Holdup }
+import ./waiting { Barrier, Holdup }
 
 pub fn boat_entry(entry: BoatEntry) -> Text {
   match entry {
@@ -98,15 +98,20 @@ pub fn steps(trip: Trip, planned: [Step]) -> List<Text> {
     leg = trip.legs[i]
     drop = trip.drop_before(leg)
     unload = if drop > 0 { "unload {tonnes(drop)}, " } else { "" }
-    action = match step.setting {
-      some(setting) => "{ballast(step.ballast, setting)}{wheelhouse(setting)}"
-      none => "wait at {leg.from}"
+    start = "{leg.from} to {leg.to}: {unload}cargo {tonnes(step.cargo)}"
+    if step.setting is some(setting) {
+      lines.push("{start}, {ballast(step.ballast, setting)}{wheelhouse(setting)}")
+      continue
     }
 
-    lines.push("{leg.from} to {leg.to}: {unload}cargo {tonnes(step.cargo)}, {action}")
-    if step.setting is none {
-      for reason in waiting.holdups(trip.boat, trip.levels, leg, step.cargo) {
-        lines.push("  {holdup(reason)}")
+    match waiting.outlook(trip.boat, trip.levels, leg, step.cargo) {
+      :hopeless(reasons) => {
+        lines.push("{start}, can't be sailed at any level")
+        for reason in reasons { lines.push("  {barrier(reason)}") }
+      }
+      :wait(reasons) => {
+        lines.push("{start}, wait at {leg.from}")
+        for reason in reasons { lines.push("  {holdup(reason)}") }
       }
     }
   }
@@ -126,10 +131,19 @@ pub fn wheelhouse(setting: Setting) -> Text {
   ", lower the wheelhouse for {setting.lower_at.join(" and ")}"
 }
 
+fn barrier(reason: Barrier) -> Text {
+  match reason {
+    :too_large(place) => blockage(:too_large(place))
+    :too_little_room(gap, needed) => {
+      span = "from the bed at {gap.bed} to the underside of {gap.bridge}"
+      "the boat needs {metres(needed)} {span}, and there is {metres(gap.room)}"
+    }
+  }
+}
+
 fn holdup(reason: Holdup) -> Text {
   match reason {
     :no_level(gauge) => blockage(:no_level(gauge))
-    :too_large(place) => blockage(:too_large(place))
     :higher_water(need) => reading_needed(need, "higher")
     :lower_water(need) => reading_needed(need, "lower")
   }
