@@ -114,15 +114,31 @@ test "a plan gives each leg's unloading, ballast and wheelhouse" {
       zandhaven to molenkade: cargo 250 t, keep ballast between 0 t and 200 t
       molenkade to graanwerf: cargo 250 t, keep ballast between 0 t and 200 t
       graanwerf to veendorp: unload 150 t, cargo 100 t, take in ballast to between 150 t and 200 t, lower the wheelhouse for kerkbrug
-    OK this load keeps your margins, and CONFIRM takes the same arguments
+    OK this cargo keeps your margins only if you adjust ballast at graanwerf, and CONFIRM takes the same arguments
     """
   expect answer_after([], "PLAN river 750 100").contains("pump out ballast to between 0 t and 50 t")
 }
 
+test "a load that would ground until its ballast is pumped out isn't said to keep the margins" {
+  expect answer_after([curved_table, "LEVEL bovenrijn 5.4"], "PLAN river 100 200") == """
+      zandhaven to molenkade: cargo 100 t, pump out ballast to between 0 t and 92 t
+      molenkade to graanwerf: cargo 100 t, keep ballast between 0 t and 200 t
+      graanwerf to veendorp: cargo 100 t, take in ballast to between 140 t and 200 t, lower the wheelhouse for kerkbrug
+    OK this cargo keeps your margins only if you adjust ballast at zandhaven and graanwerf, and CONFIRM takes the same arguments
+    """
+}
+
+const adjust_at_graanwerf = "\nOK this cargo keeps your margins only if you adjust ballast at graanwerf, and CONFIRM takes the same arguments"
+
+test "a kilogram too much ballast on one leg changes the verdict" {
+  expect answer_after([curved_table], "PLAN river 700 92")
+    .ends_with("\nOK this load keeps your margins, and CONFIRM takes the same arguments")
+  expect answer_after([curved_table], "PLAN river 700 92.001").ends_with(adjust_at_graanwerf)
+}
+
 test "a kilogram outside the range can't be confirmed" {
-  for cargo in ["50", "800"] {
-    expect answer_after([], "PLAN river {cargo} 0").contains("OK this load keeps")
-  }
+  expect answer_after([], "PLAN river 50 0").ends_with(adjust_at_graanwerf)
+  expect answer_after([], "PLAN river 800 0").contains("OK this load keeps")
 
   for cargo in ["49.999", "800.001"] {
     answer = answer_after([], "PLAN river {cargo} 0")
@@ -165,8 +181,10 @@ test "a boat with room to spare waits for a level that lets it through" {
     "  graanwerf to veendorp: cargo 500 t, wait at graanwerf",
     "    kerkbrug needs veenmeer at -0.477 m or lower, with 200 t of ballast",
   ]
-  expect answer_after(lines + ["LEVEL veenmeer -0.477"], "PLAN river 500 0")
-    .contains("veendorp: cargo 500 t, take in ballast to between 199.96 t and 200 t")
+
+  answer = answer_after(lines + ["LEVEL veenmeer -0.477"], "PLAN river 500 0")
+  expect answer.contains("veendorp: cargo 500 t, take in ballast to between 199.96 t and 200 t")
+  expect answer.ends_with(adjust_at_graanwerf)
 }
 
 test "a shallow and a bridge on different gauges can always be waited for" {

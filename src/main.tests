@@ -102,6 +102,15 @@ test "a load is confirmed only inside its range, and with every level known" {
   })
 }
 
+test "a load whose ballast has to be adjusted is confirmed, and the boat isn't sent on yet" {
+  with_server(() => {
+    enter_inquiry("ann")
+    _ = send("ann", "{samples.curved_table}\nLEVEL bovenrijn 5.4")
+    expect last_line(send("ann", "CONFIRM river 100 200"))
+      == "OK ADJUST: pump out ballast to between 0 t and 92 t, and report BALLAST; then adjust ballast at graanwerf"
+  })
+}
+
 test "a voyage takes reports, keeps its boat and margins fixed, and ends" {
   with_server(() => {
     code = set_out("ann")
