@@ -137,11 +137,7 @@ fn Inquiry.preview(self, route: Name, load: Load) -> Reply {
   plan.check_load(trip.boat, trip.drops, load)
   Reply {
     details: wording.steps(trip, plan.steps_for(trip, load)),
-    summary: if plan.is_approved(trip, load) {
-      "this load keeps your margins, and CONFIRM takes the same arguments"
-    } else {
-      "this load can't be confirmed"
-    },
+    summary: wording.verdict(plan.verdict(trip, load)),
   }
 }
 

@@ -59,6 +59,8 @@ fn random_world(edit rng: random.Rng) -> World {
 
 // ## The model
 
+fn World.capacity(self) -> Int { @rows[@rows.size - 1].1 }
+
 fn World.passes(self, stretch: Stretch, weight: Int) -> Bool {
   next = @rows[1..].find_where(row => weight <= row.1) else return false
   (from_draught, from_weight) = @rows[next]
@@ -180,6 +182,50 @@ test "RANGE and CONFIRM agree with trying every cargo and every ballast" {
   expect 300 < workable_count < 900  // Both outcomes have to be common, or this shows little.
 }
 
+// ## A plan's last line
+
+// Sails the route, and pumps only where the boat wouldn't pass, and no more than it has to.
+fn World.verdict(self, cargo: Int, ballast: Int) -> Text {
+  var left = cargo, on_board = ballast, berths = List<Text>()
+  for i, stretch in @stretches {
+    left -= stretch.drop
+    nearest = List
+        .filled_by(@tanks + 1, amount => amount)
+        .filter(amount => @passes(stretch, left + amount))
+        .min_by(amount => (amount - on_board).abs())
+      else return "this load can't be confirmed"
+    if nearest != on_board { berths.push("b{i}") }
+    on_board = nearest
+  }
+
+  if berths.is_empty() {
+    return "this load keeps your margins, and CONFIRM takes the same arguments"
+  }
+
+  "this cargo keeps your margins only if you adjust ballast at {berths.join(" and ")}, and CONFIRM takes the same arguments"
+}
+
+test "a plan's verdict agrees with sailing the route, for every cargo and ballast" {
+  var rng = random.new(3), verdicts = List<Text>()
+  for _ in 0..300 {
+    world = random_world(edit rng)
+    var (waterways, skipper) = world.entered()
+    for cargo in world.stretches.sum(stretch => stretch.drop)..=world.capacity() {
+      for ballast in 0..=world.tanks {
+        command = protocol.parse("PLAN r {decimal(cargo)} {decimal(ballast)}")
+        verdict = skipper.run(waterways, command, Moment.epoch()).summary
+        expect verdict == world.verdict(cargo, ballast)
+        verdicts.push(verdict)
+      }
+    }
+  }
+
+  // Each kind of verdict has to be common, or this shows little.
+  for words in ["load keeps", "can't", "at b0,", "at b1,", " and b"] {
+    expect verdicts.count(verdict => verdict.contains(words)) > 20
+  }
+}
+
 // ## Waiting
 
 // A world of one stretch, whose beds and bridges leave about as much room as the boat needs.
@@ -193,8 +239,6 @@ fn cramped_world(edit rng: random.Rng) -> World {
 
   World { ..random_world(edit rng), stretches: [Stretch { drop: 0, spots }] }
 }
-
-fn World.capacity(self) -> Int { @rows[@rows.size - 1].1 }
 
 fn World.room_needed(self) -> Int { @below + @rows[0].0 + @lowered + @above }
 

@@ -151,3 +151,24 @@ pub fn is_approved(trip: Trip, load: Load) -> Bool {
 
   steps_for(trip, load).all(step => step.setting is not none)
 }
+
+pub type Verdict = safe_as_loaded | unsafe
+
+pub fn verdict(trip: Trip, load: Load) -> Verdict {
+  require load.ballast <= trip.boat.tanks
+
+  claim (result is :unsafe) == not can_carry(trip, load.cargo)
+
+  // A load is called safe exactly when it clears every leg with the ballast that was given.
+  claim (result is :safe_as_loaded) == every i in 0..trip.legs.size {
+    sails_with(trip, i, load.cargo - trip.unloaded(i + 1), load.ballast)
+  }
+
+  if is_approved(trip, load) { :safe_as_loaded } else { :unsafe }
+}
+
+spec fn sails_with(trip: Trip, at: Int, cargo: Int, ballast: Int) -> Bool {
+  0 <= at < trip.legs.size
+    and cargo >= 0
+    and clears_leg(trip.boat, trip.levels, trip.legs[at], cargo + ballast)
+}

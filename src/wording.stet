@@ -3,7 +3,7 @@ import ./cargo
 import ./chart { Chart, gauges_on }
 import ./clearance { Blockage, Limit }
 import ./levels { Levels }
-import ./plan { Setting, Step }
+import ./plan { Setting, Step, Verdict }
 import ./protocol { BoatEntry }
 import ./reply { Reply }
 import ./trip { Trip }
@@ -117,6 +117,13 @@ pub fn steps(trip: Trip, planned: [Step]) -> List<Text> {
   }
 
   lines
+}
+
+pub fn verdict(judged: Verdict) -> Text {
+  match judged {
+    :safe_as_loaded => "this load keeps your margins, and CONFIRM takes the same arguments"
+    :unsafe => "this load can't be confirmed"
+  }
 }
 
 pub fn ballast(on_board: Kilograms, setting: Setting) -> Text {
