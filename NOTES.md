@@ -17,6 +17,7 @@
 7. Once I'm told that my voyage or a report is saved, it isn't lost while I keep using it, and only someone with its code can see or change it.
 8. When a wait names levels, and every gauge on that leg is known, entering the strictest one named for each gauge lets that cargo sail the leg, but for the limits that README.md gives.
 9. I'm told that no level will do only when none would.
+10. "This load keeps your margins" means that it does on every leg, with the ballast that I gave.
 
 ## Other rules
 - A margin that's met exactly is kept, and a hull that's exactly as long or wide as a place admits fits. There's no margin at the sides.

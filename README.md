@@ -30,7 +30,7 @@ Send one command on a line, in metres and tonnes with up to three decimals. A re
       canal: no range: it doesn't call at graanwerf to unload
     OK next: PLAN <route> <cargo> <ballast> - how to sail with this on board
 
-`PLAN` shows each leg's ballast and wheelhouse for a load. `CONFIRM` begins the voyage and gives a code, and `RESUME <code>` comes back to it from any connection. Under way, each report gets new advice for every leg ahead, as `ADVICE` does. Going on from above:
+`PLAN` shows each leg's ballast and wheelhouse for a load. Its last line says that the load keeps your margins, or that the cargo does only if you adjust ballast at the berths that it lists, or that the load can't be confirmed. `CONFIRM` takes either of the first two, begins the voyage and gives a code, and `RESUME <code>` comes back to it from any connection. Under way, each report gets new advice for every leg ahead, as `ADVICE` does. Going on from above:
 
 | Send | The reply's last line |
 |-|-|
@@ -68,11 +68,12 @@ These are about the calculation, for any boat, route and levels. They take the d
 - Each limit of a range names a place that stops the boat one kilogram past it.
 - A load is approved exactly when it's such a cargo, and never if a gauge on the route has no level.
 - Any ballast in a leg's range keeps both margins, with the wheelhouse lowered only where the plan says.
+- A plan finds that a load keeps your margins exactly when it does on every leg with the ballast that you gave, and the wheelhouse lowered where the plan says. It finds that a load can't be confirmed exactly when it wouldn't be approved.
 - The next move is GO only if the boat keeps both margins to the next berth as it's loaded now. With nothing to unload, it's GO whenever that's so, and WAIT only when no ballast would do.
 
 ## What's only tested
 - Reading the chart and the commands, and putting the results into words. The way from the chart's text to the replies is compared with a model that tries every load.
 - Applying a skipper's reports, and finding the legs that are still ahead.
-- Which places are blamed when a route has no range, the level to wait for, that no level will do, the list of later stops, and that the wheelhouse isn't called down without need.
+- Which places are blamed when a route has no range, the level to wait for, that no level will do, the berths listed for adjusting ballast, the list of later stops, and that the wheelhouse isn't called down without need.
 - That a saved voyage survives crashes, a bad disk and simultaneous reports, and that only its code reaches it.
 - The quotas, and 500 voyages on a route of 2,000 obstacles.

@@ -110,15 +110,27 @@ pub data Step {
   setting: Setting?,   // With none, the boat has to wait at the start of the leg.
 }
 
+spec fn Step.ballast_after(self) -> Int {
+  range = @setting else return @ballast
+  @ballast.clamp(range.least_ballast, range.most_ballast)
+}
+
 // Returns a step for each leg.
 pub fn steps_for(trip: Trip, load: Load) -> List<Step> {
   claim result.size == trip.legs.size
   claim every i, step in result { is_right(step, trip, i, load.cargo - trip.unloaded(i + 1)) }
+  claim every i, step in result {
+    step.ballast == if i == 0 { load.ballast } else { result[i - 1].ballast_after() }
+  }
 
   var steps = List<Step>(), cargo: Int = load.cargo, ballast = load.ballast
   for done, leg in trip.legs {
     invariant steps.size == done and cargo == load.cargo - trip.unloaded(done)
     invariant every i, step in steps { is_right(step, trip, i, load.cargo - trip.unloaded(i + 1)) }
+    invariant ballast == if done == 0 { load.ballast } else { steps[done - 1].ballast_after() }
+    invariant every i, step in steps {
+      step.ballast == if i == 0 { load.ballast } else { steps[i - 1].ballast_after() }
+    }
 
     cargo -= trip.drop_before(leg)
     setting = setting_for(trip.boat, trip.levels, leg, cargo)
@@ -135,6 +147,7 @@ spec fn is_right(step: Step, trip: Trip, at: Int, cargo: Int) -> Bool {
   0 <= at < trip.legs.size and step.cargo == cargo and match step.setting {
     some(setting) => can_sail(trip.boat, trip.levels, trip.legs[at], cargo)
       and is_safe(setting, trip.boat, trip.levels, trip.legs[at], cargo)
+      and setting.allows(step.ballast) == sails_with(trip, at, cargo, step.ballast)
     none => not can_sail(trip.boat, trip.levels, trip.legs[at], cargo)
   }
 }
@@ -152,11 +165,9 @@ pub fn is_approved(trip: Trip, load: Load) -> Bool {
   steps_for(trip, load).all(step => step.setting is not none)
 }
 
-pub type Verdict = safe_as_loaded | unsafe
+pub type Verdict = safe_as_loaded | safe_if_adjusted(berths: List<Name>) | unsafe
 
 pub fn verdict(trip: Trip, load: Load) -> Verdict {
-  require load.ballast <= trip.boat.tanks
-
   claim (result is :unsafe) == not can_carry(trip, load.cargo)
 
   // A load is called safe exactly when it clears every leg with the ballast that was given.
@@ -164,11 +175,26 @@ pub fn verdict(trip: Trip, load: Load) -> Verdict {
     sails_with(trip, i, load.cargo - trip.unloaded(i + 1), load.ballast)
   }
 
-  if is_approved(trip, load) { :safe_as_loaded } else { :unsafe }
+  var berths = List<Name>()
+  steps = steps_for(trip, load)
+  for done, step in steps {
+    invariant every i in 0..done { steps[i].setting is not none }
+    invariant berths.is_empty() == every i in 0..done {
+      sails_with(trip, i, load.cargo - trip.unloaded(i + 1), load.ballast)
+    }
+
+    invariant if berths.is_empty() and done > 0 { steps[done - 1].ballast_after() == load.ballast }
+
+    setting = step.setting else return :unsafe
+    if not setting.allows(step.ballast) { berths.push(trip.legs[done].from) }
+  }
+
+  if berths.is_empty() { :safe_as_loaded } else { :safe_if_adjusted(berths) }
 }
 
 spec fn sails_with(trip: Trip, at: Int, cargo: Int, ballast: Int) -> Bool {
   0 <= at < trip.legs.size
     and cargo >= 0
+    and 0 <= ballast <= trip.boat.tanks
     and clears_leg(trip.boat, trip.levels, trip.legs[at], cargo + ballast)
 }

@@ -122,6 +122,10 @@ pub fn steps(trip: Trip, planned: [Step]) -> List<Text> {
 pub fn verdict(judged: Verdict) -> Text {
   match judged {
     :safe_as_loaded => "this load keeps your margins, and CONFIRM takes the same arguments"
+    :safe_if_adjusted(berths) => {
+      condition = "only if you adjust ballast at {berths.join(" and ")}"
+      "this cargo keeps your margins {condition}, and CONFIRM takes the same arguments"
+    }
     :unsafe => "this load can't be confirmed"
   }
 }
