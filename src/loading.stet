@@ -126,6 +126,17 @@ pub fn LoadingTable.lightest_reaching(self, draught: Int) -> Kilograms? {
   limit
 }
 
+// No weight draws at most one draught, and at least a deeper one.
+pub proof fn has_one_draught(loading: LoadingTable, weight: Int) {
+  claim every least: Int {
+    every most: Int {
+      if loading.draws_at_least(weight, least) and loading.draws_at_most(weight, most) {
+        least <= most
+      }
+    }
+  }
+}
+
 // A weight's draught lies between those of the rows on either side of it.
 proof fn compare_outside(loading: LoadingTable, weight: Int, draught: Int) {
   require 0 <= weight <= loading.capacity()

@@ -2,14 +2,26 @@
 // plan.stet.
 import ./boat { Boat }
 import ./chart { Leg, Obstacle, gauges_on }
-import ./clearance { draught_allowed, draught_needed, fits }
+import ./clearance { clears_leg, is_clear, draught_allowed, draught_needed, fits }
 import ./levels { Levels }
+import ./loading { has_one_draught }
 import ./units { Kilograms, Name }
 
 pub type Outlook = hopeless(List<Barrier>) | wait(List<Holdup>)
 
 pub fn outlook(boat: Boat, levels: Levels, leg: Leg, cargo: Kilograms) -> Outlook {
   require cargo <= boat.loading.capacity()
+
+  claim (result is :hopeless(_)) == is_barred(boat, leg)
+
+  // A skipper is only told to give up if no level and no load would get the boat through.
+  claim if result is :hopeless(_) {
+    every later: Levels {
+      every weight: Int { not clears_leg(boat, later, leg, weight) }
+    }
+  } by {
+    barred_for_good(boat, leg)
+  }
 
   lasting = barriers(boat, leg)
   if lasting.is_empty() { :wait(holdups(boat, levels, leg, cargo)) } else { :hopeless(lasting) }
@@ -23,22 +35,77 @@ pub data Gap { bed: Name, bridge: Name, room: Int }
 
 pub type Barrier = too_large(place: Name) | too_little_room(gap: Gap, needed: Int)
 
+// Returns none under open sky.
+spec fn room_between(under: Obstacle, over: Obstacle) -> Int? {
+  over.charted_level + (try over.headroom) - (under.charted_level - under.depth)
+}
+
+spec fn room_needed(boat: Boat) -> Int {
+  boat.margins.below + boat.loading.rows[0].draught + boat.air_draught.lowered + boat.margins.above
+}
+
+// Whether a bed and an underside that share a gauge are less than this far apart.
+spec fn has_gap_under(obstacles: [Obstacle], height: Int) -> Bool {
+  any under in obstacles {
+    any over in obstacles {
+      under.gauge == over.gauge and room_between(under, over) is some(room) and room < height
+    }
+  }
+}
+
+spec fn is_barred(boat: Boat, leg: Leg) -> Bool {
+  (any obstacle in leg.obstacles { not fits(boat, obstacle) })
+    or has_gap_under(leg.obstacles, room_needed(boat))
+}
+
+proof fn barred_for_good(boat: Boat, leg: Leg) {
+  require is_barred(boat, leg)
+
+  claim every levels: Levels {
+    every weight: Int { not clears_leg(boat, levels, leg, weight) }
+  } by {
+    has_one_draught(boat.loading, weight)
+  }
+}
+
 fn barriers(boat: Boat, leg: Leg) -> List<Barrier> {
+  claim result.is_empty() == not is_barred(boat, leg)
+
   var found: List<Barrier> = leg.obstacles
     .filter(obstacle => not fits(boat, obstacle))
     .map(obstacle => :too_large(obstacle.name))
   needed = boat.margins.below + boat.height(:lowered) + boat.margins.above
-  for _, sharing in leg.obstacles.group_by(obstacle => obstacle.gauge) {
+  groups = leg.obstacles.group_by(obstacle => obstacle.gauge)
+  for _, sharing in groups {
+    invariant if not found.is_empty() { is_barred(boat, leg) }
+    invariant if found.is_empty() {
+      every gauge, group in groups { _rest.has(gauge) or not has_gap_under(group, needed) }
+    }
+
+    prove every each in sharing { leg.obstacles.has(each) and each.gauge == sharing[0].gauge }
     if tightest_gap(sharing) is some(gap) and gap.room < needed {
       found.push(:too_little_room(gap, needed))
     }
   }
 
+  prove every each in leg.obstacles { groups.get(each.gauge) is some(group) and group.has(each) }
   found
 }
 
 // Returns none under open sky. A tie goes to the first place.
 fn tightest_gap(obstacles: [Obstacle]) -> Gap? {
+  claim if result is some(gap) {
+    any under in obstacles {
+      any over in obstacles { room_between(under, over) == gap.room }
+    }
+  }
+
+  claim every under in obstacles {
+    every over in obstacles {
+      if room_between(under, over) is some(room) { result is some(gap) and gap.room <= room }
+    }
+  }
+
   (bed, bed_place) = try obstacles
     .map(each => (each.charted_level - each.depth, each.name))
     .max_by(((height, _)) => height)
