@@ -67,6 +67,10 @@ spec fn LoadingTable.row_after(self, weight: Int) -> Int {
 pub fn LoadingTable.draught_with(self, weight: Kilograms) -> (Int, Int) {
   require weight <= @capacity()
 
+  claim 0 <= result.0 <= result.1 <= result.0 + 1
+  claim every draught: Int { @draws_at_least(weight, draught) == (draught <= result.0) }
+  claim every draught: Int { @draws_at_most(weight, draught) == (draught >= result.1) }
+
   next = max(@rows.partition_point(row => row.weight < weight), 1)
   lighter = @rows[next - 1]
   heavier = @rows[next]

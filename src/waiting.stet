@@ -1,9 +1,12 @@
 // Explains why a boat can't sail a leg, and what it may wait for. Whether it can sail is decided in
 // plan.stet.
+part waiting_promise
+
 import ./boat { Boat }
+import ./cargo { can_sail }
 import ./chart { Leg, Obstacle, gauges_on }
-import ./clearance { clears_leg, is_clear, draught_allowed, draught_needed, fits }
-import ./levels { Levels }
+import ./clearance { clears_leg, draught_allowed, draught_needed, fits, is_clear }
+import ./levels { Forecast, Levels }
 import ./loading { has_one_draught }
 import ./units { Kilograms, Name }
 
@@ -21,6 +24,11 @@ pub fn outlook(boat: Boat, levels: Levels, leg: Leg, cargo: Kilograms) -> Outloo
     }
   } by {
     barred_for_good(boat, leg)
+  }
+
+  // A wait is never in vain, unless the room is exactly what the boat needs.
+  claim if result is :wait(named) and has_room_to_spare(boat, leg) {
+    is_worth_waiting(named, boat, levels, leg, cargo)
   }
 
   lasting = barriers(boat, leg)
@@ -126,11 +134,18 @@ pub type Holdup = no_level(gauge: Name) | higher_water(Need) | lower_water(Need)
 fn holdups(boat: Boat, levels: Levels, leg: Leg, cargo: Kilograms) -> List<Holdup> {
   require cargo <= boat.loading.capacity()
 
+  claim if has_room_to_spare(boat, leg) { is_worth_waiting(result, boat, levels, leg, cargo) }
+
   var found: List<Holdup> =
     gauges_on([leg]).filter(gauge => not levels.has(gauge)).map(gauge => :no_level(gauge))
   weight = deepest_sensible_weight(boat, levels, leg, cargo)
   (draws_at_least, draws_at_most) = boat.loading.draught_with(weight)
-  for obstacle in leg.obstacles {
+  for done, obstacle in leg.obstacles {
+    invariant names_only_needs(found, boat, levels, leg, draws_at_least, draws_at_most)
+    invariant every i in 0..done {
+      names_needs_of(found, boat, levels, leg.obstacles[i], draws_at_least, draws_at_most)
+    }
+
     level = levels.get(obstacle.gauge)?.forecast else continue
 
     need = Need { place: obstacle.name, gauge: obstacle.gauge, reading: 0, ballast: weight - cargo }
@@ -145,11 +160,31 @@ fn holdups(boat: Boat, levels: Levels, leg: Leg, cargo: Kilograms) -> List<Holdu
     }
   }
 
+  prove every later: Levels {
+    if has_room_to_spare(boat, leg) and follows(found, leg, levels, later) {
+      can_sail(boat, later, leg, cargo)
+    }
+  } by {
+    if has_room_to_spare(boat, leg) and follows(found, leg, levels, later) {
+      prove every obstacle in leg.obstacles {
+        is_clear(boat, later, obstacle, weight, :lowered)
+      } by {
+        level_suits_after_waiting(
+          found, boat, levels, later, leg, obstacle, draws_at_least, draws_at_most,
+        )
+      }
+
+      prove clears_leg(boat, later, leg, cargo + (weight - cargo))
+    }
+  }
+
   found
 }
 
 // The cargo, and as much ballast as the tanks, the loading table and the known depths allow.
 fn deepest_sensible_weight(boat: Boat, levels: Levels, leg: Leg, cargo: Kilograms) -> Kilograms {
+  claim cargo <= result <= cargo + boat.tanks
+
   var weight = min(cargo + boat.tanks, boat.loading.capacity())
   for obstacle in leg.obstacles {
     level = levels.get(obstacle.gauge)?.forecast else continue
