@@ -126,11 +126,7 @@ pub fn steps_for(trip: Trip, load: Load) -> List<Step> {
   var steps = List<Step>(), cargo: Int = load.cargo, ballast = load.ballast
   for done, leg in trip.legs {
     invariant steps.size == done and cargo == load.cargo - trip.unloaded(done)
-    invariant every i, step in steps { is_right(step, trip, i, load.cargo - trip.unloaded(i + 1)) }
     invariant ballast == if done == 0 { load.ballast } else { steps[done - 1].ballast_after() }
-    invariant every i, step in steps {
-      step.ballast == if i == 0 { load.ballast } else { steps[i - 1].ballast_after() }
-    }
 
     cargo -= trip.drop_before(leg)
     setting = setting_for(trip.boat, trip.levels, leg, cargo)

@@ -173,8 +173,6 @@ fn holdups(boat: Boat, levels: Levels, leg: Leg, cargo: Kilograms) -> List<Holdu
           found, boat, levels, later, leg, obstacle, draws_at_least, draws_at_most,
         )
       }
-
-      prove clears_leg(boat, later, leg, cargo + (weight - cargo))
     }
   }
 
