@@ -58,11 +58,16 @@ def start():
     return server
 
 
-def confirm(_):
+def inquire():
     skipper = Skipper()
     lines = [longest_table(), "HULL 67 8.2", "HEIGHT 6.5 4.5", "TANKS 100", "MARGINS 0.3 0.2"]
     for line in lines + ["VOYAGE long"] + [f"LEVEL g{i} 0" for i in range(GAUGES)]:
         assert skipper.send(line)[-1].startswith("OK"), line
+    return skipper
+
+
+def confirm(_):
+    skipper = inquire()
     limits = skipper.send("RANGE")[0]
     assert limits == "  river: from 50 t (headroom at o0-0) to 700 t (depth at o150-3)", limits
     return skipper.send("CONFIRM river 700 0")[0]
@@ -75,6 +80,14 @@ assert refused.returncode == 2 and "line 2" in refused.stderr, refused
 write_chart(long_chart())
 server = start()
 try:
+    skipper = inquire()
+    verdict = skipper.send("PLAN river 700 50")[-1]
+    assert verdict.startswith("OK this cargo keeps your margins only if you adjust ballast at b150,")
+    skipper.send("HEIGHT 9")
+    plan = skipper.send("PLAN river 700 50")
+    assert sum(line.endswith("can't be sailed at any level") for line in plan) == LEGS
+    assert plan[301].endswith("at o150-3 to the underside of o150-0, and there is 6.70 m"), plan[301]
+
     with ThreadPoolExecutor(50) as pool:
         answers = list(pool.map(confirm, range(MAX_PER_ADDRESS + 5)))
     codes = set(re.findall(r"RESUME (\w+)", "\n".join(answers)))
