@@ -1,11 +1,7 @@
 # Notes
 
 ## Open questions about the spec
-- **Where do the routes come from?** The spec has the skipper select a voyage, and gives no waterway data. So the operator supplies a chart file. The sample chart is invented.
-- **Should a water level expire?** The spec gives no lifetime, so a level counts until it's replaced or withdrawn. Advice says how old its oldest level is.
-- **Where can ballast be changed?** Pumping takes time, so only at a berth. One amount has to suit every obstacle up to the next berth.
-- **Who chooses what's unloaded along the way?** The skipper does. The server doesn't propose lightering.
-- **Is a level boat a fair model?** The spec gives only a loading table, so trim, squat, waves and water density are left to the skipper's margins. So is cargo that stands higher than the `HEIGHT` given.
+None.
 
 ## Rules that must always hold
 1. A voyage that's approved keeps my margins above and below the boat at every listed obstacle.
@@ -20,6 +16,12 @@
 10. "This load keeps your margins" means that it does on every leg, with the ballast that I gave.
 
 ## Other rules
+The owner has settled the first five.
+- The operator supplies the chart.
+- A level counts until it's replaced or withdrawn. Advice says how old its oldest level is.
+- Ballast changes only at berths, so one amount has to suit every obstacle up to the next berth.
+- The skipper chooses what's unloaded. The server doesn't propose lightering.
+- The boat is taken as level. Trim, squat, waves and water density are left to the skipper's margins, and so is cargo that stands higher than the `HEIGHT` given.
 - A margin that's met exactly is kept, and a hull that's exactly as long or wide as a place admits fits. There's no margin at the sides.
 - A forecast's low end counts for the bed, and its high end for a bridge.
 - Under a leg that can't be sailed at any level, the places that the hull doesn't fit come first, and then each gauge with too little room, in the order that the leg meets them. Of beds or undersides that tie, the first on the leg is named.
