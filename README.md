@@ -69,13 +69,14 @@ These are about the calculation, for any boat, route and levels. They take the d
 - A load is approved exactly when it's such a cargo, and never if a gauge on the route has no level.
 - Any ballast in a leg's range keeps both margins, with the wheelhouse lowered only where the plan says.
 - A plan finds that a load keeps your margins exactly when it does on every leg with the ballast that you gave, and the wheelhouse lowered where the plan says. It finds that a load can't be confirmed exactly when it wouldn't be approved.
-- A leg can't be sailed at any level exactly when the hull doesn't fit a place, or a bed and an underside on one gauge leave too little room. Then no level and no load would get the boat through.
-- If every gauge on a leg is known, then the strictest level that a wait names for each lets that cargo sail the leg. This leaves out a leg with exactly the room that the boat needs.
+- You're told that no level will do for a leg exactly when the hull doesn't fit a place, or a bed and an underside on one gauge leave too little room. Then no level and no load would get the boat through.
+- If every gauge on a leg is known, then the strictest level that a wait names for each lets that cargo sail the leg. This leaves out a leg with exactly the room that the boat needs, and a level that's beyond what `LEVEL` takes.
 - The next move is GO only if the boat keeps both margins to the next berth as it's loaded now. With nothing to unload, it's GO whenever that's so, and WAIT only when no ballast would do.
 
 ## What's only tested
 - Reading the chart and the commands, and putting the results into words. The way from the chart's text to the replies is compared with a model that tries every load.
 - Applying a skipper's reports, and finding the legs that are still ahead.
-- Which places are blamed when a route has no range, that a wait asks for no more than it has to, that with exactly enough room it misses by a millimetre at most, the reasons given when no level will do, the berths listed for adjusting ballast, the list of later stops, and that the wheelhouse isn't called down without need.
+- Which places are named when a route has no range or no level will do, the berths listed for adjusting ballast, the list of later stops, and that the wheelhouse isn't called down without need.
+- That the level named for a lone shallow or bridge is just enough, and that with exactly enough room a wait misses by a millimetre at most.
 - That a saved voyage survives crashes, a bad disk and simultaneous reports, and that only its code reaches it.
 - The quotas, and 500 voyages on a route of 2,000 obstacles.
