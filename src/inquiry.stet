@@ -1,5 +1,6 @@
 // What a skipper has entered before confirming a load. It belongs to one connection.
 import ./boat { AirDraught, Boat, Hull, Margins }
+import ./cargo { can_carry }
 import ./chart { Chart, Route, Voyage }
 import ./levels { Forecast, Levels, set_level }
 import ./loading { LoadingTable }
@@ -123,6 +124,8 @@ fn Inquiry.describe_range(self, vessel: Boat, route: Route) -> Text {
 }
 
 fn Inquiry.trip_by(self, name: Name) -> Trip {
+  claim if succeeds { @describes(result, name) }
+
   vessel = @boat()
   voyage = @voyage else fail missing(:voyage)
   route = voyage.routes.first_where(each => each.name == name)
@@ -141,7 +144,34 @@ fn Inquiry.preview(self, route: Name, load: Load) -> Reply {
   }
 }
 
+// The trip is by the selected voyage's route of this name, with everything as it was entered.
+spec fn Inquiry.describes(self, trip: Trip, name: Name) -> Bool {
+  vessel = trip.boat
+  voyage = @voyage else return false
+  identical(@loading, some(vessel.loading))
+    and @hull == vessel.hull
+    and @air_draught == vessel.air_draught
+    and @tanks == vessel.tanks
+    and @margins == vessel.margins
+    and identical(@levels, trip.levels)
+    and identical(@drops, trip.drops)
+    and any route in voyage.routes { route.name == name and identical(route.legs, trip.legs) }
+}
+
 pub fn Inquiry.confirm(self, route: Name, load: Load) -> Underway {
+  claim if succeeds { result.voyage == @voyage?.name and result.route == route }
+
+  // What's approved is what the skipper entered, and the voyage begins with it.
+  claim if succeeds {
+    any trip: Trip {
+      @describes(trip, route)
+        and can_carry(trip, load.cargo)
+        and result.agrees_with(trip)
+        and result.load == load
+        and trip.legs.first()?.from == result.berth
+    }
+  }
+
   trip = @trip_by(route)
   plan.check_load(trip.boat, trip.drops, load)
   voyage = @voyage else fail missing(:voyage)

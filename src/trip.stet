@@ -30,6 +30,18 @@ pub fn Trip.new(
   take legs: List<Leg>,
   take drops: Drops,
 ) -> Trip {
+  claim succeeds == every berth, _ in drops {
+    any leg in legs { leg.from == berth }
+  }
+
+  claim if succeeds {
+    identical(result.boat, boat) and identical(result.legs, legs)
+  }
+
+  claim if succeeds {
+    identical(result.levels, levels) and identical(result.drops, drops)
+  }
+
   for berth, _ in drops {
     if not legs.any(leg => leg.from == berth) { fail MissedStop { berth } }
   }

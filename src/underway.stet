@@ -24,12 +24,22 @@ pub type Underway {
 
 pub Underway is store.Row
 
+pub spec fn Underway.agrees_with(self, trip: Trip) -> Bool {
+  identical(@boat, trip.boat) and identical(@levels, trip.levels) and identical(@drops, trip.drops)
+}
+
 // This is the only way to begin a voyage.
 pub fn confirm(voyage: Name, route: Name, trip: Trip, load: Load) -> Underway? {
   require trip.legs.size >= 1
 
   claim (result is not none) == can_carry(trip, load.cargo)
-  claim if result is some(begun) { begun.load == load and identical(begun.boat, trip.boat) }
+
+  // The voyage begins at the first berth, with just what was approved.
+  claim if result is some(begun) {
+    begun.voyage == voyage and begun.route == route and begun.berth == trip.legs[0].from
+  }
+
+  claim if result is some(begun) { begun.load == load and begun.agrees_with(trip) }
 
   if not plan.is_approved(trip, load) { return none }
   Underway {
