@@ -11,9 +11,16 @@ import ./units { Kilograms, Name, tonnes }
 
 pub data Load { cargo: Kilograms, ballast: Kilograms }
 
+pub spec fn makes_sense(boat: Boat, drops: Drops, load: Load) -> Bool {
+  drops.values().sum(weight => Int(weight)) <= load.cargo <= boat.loading.capacity()
+    and load.ballast <= boat.tanks
+}
+
 // Refuses a load that makes no sense at any water level. Too much cargo and ballast together isn't
 // refused, since the ballast can be pumped out.
 pub fn check_load(boat: Boat, drops: Drops, load: Load) {
+  claim succeeds == makes_sense(boat, drops, load)
+
   capacity = boat.loading.capacity()
   if load.cargo > capacity {
     fail Refusal(:load, "the loading table ends at {tonnes(capacity)}")

@@ -7,7 +7,15 @@ import ./units { Kilograms, Name }
 // The cargo that's to be unloaded at each berth.
 pub type Drops = Map<Name, Kilograms>
 
+// That berth now has this weight, or is no stop if that's 0, and every other berth is as it was.
+pub spec fn is_drop_set(before: Drops, after: Drops, berth: Name, weight: Int) -> Bool {
+  (if weight == 0 { not after.has(berth) } else { after.get(berth) == weight })
+    and every other: Name { other == berth or after.get(other) == before.get(other) }
+}
+
 pub fn set_drop(edit drops: Drops, berth: Name, weight: Kilograms) {
+  claim is_drop_set(old drops, drops, berth, weight)
+
   if weight == 0 { _ = drops.swap_remove(berth) } else { drops[berth] = weight }
 }
 

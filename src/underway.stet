@@ -5,10 +5,10 @@ import server/store
 import ./boat { Boat }
 import ./cargo { can_carry }
 import ./chart { Chart, Route, gauges_on }
-import ./levels { Forecast, Levels, set_level }
-import ./plan { Load }
+import ./levels { Forecast, Levels, is_level_set, set_level }
+import ./plan { Load, makes_sense }
 import ./reply { Refusal }
-import ./trip { Drops, Trip, set_drop }
+import ./trip { Drops, Trip, is_drop_set, set_drop }
 import ./units { Kilograms, Name }
 
 // The route is kept by its name, so that a correction to the chart reaches boats that have left.
@@ -74,6 +74,40 @@ pub type Report =
   | ballast(Kilograms)
 
 pub fn Underway.after(self, waterways: Chart, report: Report, now: Moment) -> Underway {
+  // A report changes just what it's about, to just what it says.
+  claim if succeeds {
+    result.voyage == @voyage and result.route == @route and identical(result.boat, @boat)
+  }
+
+  claim if succeeds {
+    result.berth == if report is :at(berth) { berth } else { @berth }
+  }
+
+  claim if succeeds {
+    result.load.cargo == if report is :cargo(weight) { weight } else { @load.cargo }
+  }
+
+  claim if succeeds {
+    result.load.ballast == if report is :ballast(weight) { weight } else { @load.ballast }
+  }
+
+  claim if succeeds {
+    match report {
+      :level(gauge, forecast) => is_level_set(@levels, result.levels, gauge, forecast, now)
+      else => identical(result.levels, @levels)
+    }
+  }
+
+  claim if succeeds {
+    match report {
+      :unload(berth, weight) => is_drop_set(@drops, result.drops, berth, weight)
+      :cargo(_) => is_drop_set(@drops, result.drops, @berth, 0)
+      else => identical(result.drops, @drops)
+    }
+  }
+
+  claim if succeeds { makes_sense(result.boat, result.drops, result.load) }
+
   route = @route_on(waterways) else fail Refusal(:name, "the chart no longer has this route")
   var next = self
   match report {
