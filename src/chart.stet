@@ -28,14 +28,32 @@ pub fn Route.origin(self) -> Name { @legs[0].from }
 
 pub fn Route.destination(self) -> Name { @legs[@legs.size - 1].to }
 
-pub fn Route.berths(self) -> List<Name> { @legs.map(leg => leg.from) + [@destination()] }
+// How many legs come before this berth. It's none if the route doesn't call there.
+pub spec fn Route.position_of(self, berth: Name) -> Int? {
+  if @legs.find_where(leg => leg.from == berth) is some(position) { return position }
+  if @legs[@legs.size - 1].to == berth { @legs.size } else { none }
+}
+
+pub fn Route.berths(self) -> List<Name> {
+  claim every berth: Name { result.find(berth) == @position_of(berth) }
+
+  @legs.map(leg => leg.from) + [@destination()]
+}
 
 pub fn Route.stops_on_the_way_at(self, berth: Name) -> Bool {
   @legs[1..].any(leg => leg.from == berth)
 }
 
+pub spec fn depends_on(legs: [Leg], gauge: Name) -> Bool {
+  any leg in legs {
+    any obstacle in leg.obstacles { obstacle.gauge == gauge }
+  }
+}
+
 // Returns each gauge that these legs depend on, once.
 pub fn gauges_on(legs: [Leg]) -> List<Name> {
+  claim every gauge: Name { result.has(gauge) == depends_on(legs, gauge) }
+
   Set.of(legs.flat_map(leg => leg.obstacles.map(obstacle => obstacle.gauge))).keys()
 }
 

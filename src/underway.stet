@@ -4,7 +4,7 @@
 import server/store
 import ./boat { Boat }
 import ./cargo { can_carry }
-import ./chart { Chart, Route, gauges_on }
+import ./chart { Chart, Leg, Route, gauges_on }
 import ./levels { Forecast, Levels, is_level_set, set_level }
 import ./plan { Load, makes_sense }
 import ./reply { Refusal }
@@ -54,12 +54,44 @@ pub fn confirm(voyage: Name, route: Name, trip: Trip, load: Load) -> Underway? {
 }
 
 pub fn Underway.route_on(self, waterways: Chart) -> Route? {
+  claim match result {
+    some(found) => found.name == @route
+      and waterways.voyages.get(@voyage) is some(voyage)
+      and any route in voyage.routes { identical(route, found) }
+    none => if waterways.voyages.get(@voyage) is some(voyage) {
+      every route in voyage.routes { route.name != @route }
+    }
+  }
+
   voyage = try waterways.voyages.get(@voyage)
   voyage.routes.first_where(route => route.name == @route)
 }
 
+// The charted legs from the boat's berth to the end of its route.
+pub spec fn Underway.legs_ahead(self, waterways: Chart) -> [Leg]? {
+  route = try @route_on(waterways)
+  route.legs[(try route.position_of(@berth))..]
+}
+
+// The chart has the route and the boat's berth, and all the unloading is at berths still to leave.
+pub spec fn Underway.is_on_chart(self, waterways: Chart) -> Bool {
+  legs = @legs_ahead(waterways) else return false
+  every berth, _ in @drops {
+    any leg in legs { leg.from == berth }
+  }
+}
+
 // Returns none if the chart has changed, and no longer has the route or one of its stops.
 pub fn Underway.ahead(self, waterways: Chart) -> Trip? {
+  claim (result is not none) == @is_on_chart(waterways)
+
+  // The trip is the rest of the route, with the boat, levels and unloading as last reported.
+  claim if result is some(trip) {
+    @agrees_with(trip) and @legs_ahead(waterways) is some(legs) and trip.legs == legs
+  }
+
+  claim if result?.legs.first() is some(leg) { leg.from == @berth }
+
   route = try @route_on(waterways)
   position = try route.berths().find(@berth)
   Trip(@boat, @levels, copy route.legs[position..], @drops) catch _ { return none }
