@@ -4,7 +4,7 @@ import ./cargo { can_carry }
 import ./chart { Chart, Route, Voyage }
 import ./levels { Forecast, Levels, set_level }
 import ./loading { LoadingTable }
-import ./plan { Load }
+import ./plan { Load, makes_sense }
 import ./protocol { BoatEntry, Command, Verb }
 import ./reply { Refusal, Reply }
 import ./trip { Drops, Trip, set_drop }
@@ -160,6 +160,8 @@ spec fn Inquiry.describes(self, trip: Trip, name: Name) -> Bool {
 
 pub fn Inquiry.confirm(self, route: Name, load: Load) -> Underway {
   claim if succeeds { result.voyage == @voyage?.name and result.route == route }
+
+  claim if succeeds { makes_sense(result.boat, result.drops, result.load) }
 
   // What's approved is what the skipper entered, and the voyage begins with it.
   claim if succeeds {

@@ -4,7 +4,7 @@
 import server/store
 import ./boat { Boat }
 import ./cargo { can_carry }
-import ./chart { Chart, Leg, Route, gauges_on }
+import ./chart { Chart, Leg, Route, depends_on, gauges_on }
 import ./levels { Forecast, Levels, is_level_set, set_level }
 import ./plan { Load, makes_sense }
 import ./reply { Refusal }
@@ -105,6 +105,29 @@ pub type Report =
   | cargo(Kilograms)
   | ballast(Kilograms)
 
+// The report names a place that it may, and leaves a load that the boat can hold and unload.
+spec fn Underway.can_take(self, report: Report, route: Route) -> Bool {
+  to_unload = @drops.values().sum(weight => Int(weight))
+  match report {
+    :level(gauge, _) => depends_on(route.legs, gauge)
+    :unload(berth, weight) => (@drops.has(berth) or @has_yet_to_leave(route, berth))
+      and to_unload - (@drops.get(berth) else 0) + weight <= @load.cargo
+    :at(berth) => @has_unloaded_before(route, berth)
+    :cargo(weight) => to_unload - (@drops.get(@berth) else 0) <= weight <= @boat.loading.capacity()
+    :ballast(weight) => weight <= @boat.tanks
+  }
+}
+
+spec fn Underway.has_yet_to_leave(self, route: Route, berth: Name) -> Bool {
+  position = route.position_of(@berth) else return false
+  any i in position..route.legs.size { route.legs[i].from == berth }
+}
+
+spec fn Underway.has_unloaded_before(self, route: Route, berth: Name) -> Bool {
+  position = route.position_of(berth) else return false
+  every i in 0..position { not @drops.has(route.legs[i].from) }
+}
+
 pub fn Underway.after(self, waterways: Chart, report: Report, now: Moment) -> Underway {
   // A report changes just what it's about, to just what it says.
   claim if succeeds {
@@ -138,7 +161,15 @@ pub fn Underway.after(self, waterways: Chart, report: Report, now: Moment) -> Un
     }
   }
 
+  // A refusal leaves the advice resting on older news, so there's none without need.
+  claim if makes_sense(@boat, @drops, @load) {
+    succeeds == (@route_on(waterways) is some(route) and @can_take(report, route))
+  }
+
   claim if succeeds { makes_sense(result.boat, result.drops, result.load) }
+
+  // No report takes the boat off its route, or past cargo that's still to be unloaded.
+  claim if succeeds and @is_on_chart(waterways) { result.is_on_chart(waterways) }
 
   route = @route_on(waterways) else fail Refusal(:name, "the chart no longer has this route")
   var next = self
@@ -170,6 +201,8 @@ pub fn Underway.after(self, waterways: Chart, report: Report, now: Moment) -> Un
 }
 
 fn Underway.check_can_unload_at(self, route: Route, berth: Name) {
+  claim succeeds == @has_yet_to_leave(route, berth)
+
   stops = route.legs.map(leg => leg.from)
   if not (stops.find(@berth) is some(position) and stops[position..].has(berth)) {
     fail Refusal(:name, "{berth} isn't a berth that the boat has yet to leave")
@@ -177,6 +210,8 @@ fn Underway.check_can_unload_at(self, route: Route, berth: Name) {
 }
 
 fn Underway.check_can_move_to(self, route: Route, berth: Name) {
+  claim succeeds == @has_unloaded_before(route, berth)
+
   berths = route.berths()
   position = berths.find(berth) else fail Refusal(:name, "{berth} isn't a berth on this route")
   if berths[..position].first_where(passed => @drops.has(passed)) is some(passed) {
