@@ -26,6 +26,8 @@ fn next_move(trip: Trip, load: Load) -> Move {
 
   claim if result is :adjust(setting) { is_safe(setting, trip.boat, trip.levels, leg, load.cargo) }
 
+  claim if trip.drop_before(leg) > 0 { result == :unload(trip.drop_before(leg)) }
+
   // It's never held back without need.
   claim if trip.drop_before(leg) == 0 {
     (result is :go(_)) == is_ready
@@ -38,7 +40,37 @@ fn next_move(trip: Trip, load: Load) -> Move {
   if setting.allows(load.ballast) { :go(setting) } else { :adjust(setting) }
 }
 
+// The boat, as it was last reported, has nothing to unload and clears the leg from its berth.
+spec fn may_go_on(sailing: Underway, waterways: Chart) -> Bool {
+  leg = sailing.legs_ahead(waterways)?.first() else return false
+  sailing.is_on_chart(waterways)
+    and (sailing.drops.get(sailing.berth) else 0) == 0
+    and sailing.load.ballast <= sailing.boat.tanks
+    and clears_leg(sailing.boat, sailing.levels, leg, sailing.load.cargo + sailing.load.ballast)
+}
+
 pub fn advise(sailing: Underway, waterways: Chart, now: Moment) -> Reply {
+  claim result.summary.starts_with("GO") == may_go_on(sailing, waterways)
+
+  // GO names that leg's end, and each place where the margin above needs the wheelhouse down.
+  claim if result.summary.starts_with("GO") {
+    sailing.legs_ahead(waterways)?.first() is some(leg) and any setting: Setting {
+      keeps_margins(
+        sailing.boat,
+        sailing.levels,
+        leg,
+        sailing.load.cargo + sailing.load.ballast,
+        setting.lower_at,
+      ) and result.summary.starts_with("GO to {leg.to}{wording.wheelhouse(setting)}")
+    }
+  }
+
+  // A gauge with no level is never taken to be favorable.
+  claim if result.summary.starts_with("GO") {
+    sailing.legs_ahead(waterways)?.first() is some(leg)
+      and every obstacle in leg.obstacles { sailing.levels.has(obstacle.gauge) }
+  }
+
   load = sailing.load
   position = wording.position(sailing)
   trip = sailing.ahead(waterways) else return Reply {
