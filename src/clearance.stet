@@ -18,9 +18,22 @@ pub spec fn is_clear(
   if obstacle.max_length is some(length) and boat.hull.length > length { return false }
   if obstacle.max_beam is some(beam) and boat.hull.beam > beam { return false }
 
-  bed = obstacle.charted_level - obstacle.depth
-  if not boat.loading.draws_at_most(weight, level.low - (bed + boat.margins.below)) { return false }
+  clears_bed(boat, obstacle, weight, level.low)
+    and clears_underside(boat, obstacle, weight, level.high, wheelhouse)
+}
 
+pub spec fn clears_bed(boat: Boat, obstacle: Obstacle, weight: Int, reading: Int) -> Bool {
+  bed = obstacle.charted_level - obstacle.depth
+  boat.loading.draws_at_most(weight, reading - (bed + boat.margins.below))
+}
+
+pub spec fn clears_underside(
+  boat: Boat,
+  obstacle: Obstacle,
+  weight: Int,
+  reading: Int,
+  wheelhouse: Wheelhouse,
+) -> Bool {
   headroom = obstacle.headroom else return true
   underside = obstacle.charted_level + headroom
   air_draught = if wheelhouse is :raised {
@@ -29,7 +42,7 @@ pub spec fn is_clear(
     boat.air_draught.lowered
   }
 
-  top_when_empty = level.high + air_draught
+  top_when_empty = reading + air_draught
   sinking_needed = top_when_empty + boat.margins.above - underside
   boat.loading.draws_at_least(weight, boat.loading.rows[0].draught + sinking_needed)
 }

@@ -4,8 +4,10 @@ part waiting_promise
 
 import ./boat { Boat }
 import ./cargo { can_sail }
-import ./chart { Leg, Obstacle, gauges_on }
-import ./clearance { clears_leg, draught_allowed, draught_needed, fits, is_clear }
+import ./chart { Leg, Obstacle, depends_on, gauges_on }
+import ./clearance {
+  clears_bed, clears_leg, clears_underside, draught_allowed, draught_needed, fits, is_clear,
+}
 import ./levels { Forecast, Levels }
 import ./loading { has_one_draught }
 import ./units { Kilograms, Name }
@@ -30,6 +32,16 @@ pub fn outlook(boat: Boat, levels: Levels, leg: Leg, cargo: Kilograms) -> Outloo
   claim if result is :wait(named) and has_room_to_spare(boat, leg) {
     is_worth_waiting(named, boat, levels, leg, cargo)
   }
+
+  // Each line of a wait is true by itself, whatever the room and whichever gauges are known.
+  claim if result is :wait(named) {
+    every holdup in named { is_exact(holdup, boat, leg, cargo) }
+  }
+
+  claim if result is :wait(named) { lists_unknown_gauges(named, levels, leg) }
+
+  // A boat that can't sail is never left to wait with no reason.
+  claim if result is :wait(named) and named.is_empty() { can_sail(boat, levels, leg, cargo) }
 
   lasting = barriers(boat, leg)
   if lasting.is_empty() { :wait(holdups(boat, levels, leg, cargo)) } else { :hopeless(lasting) }
@@ -135,12 +147,21 @@ fn holdups(boat: Boat, levels: Levels, leg: Leg, cargo: Kilograms) -> List<Holdu
   require cargo <= boat.loading.capacity()
 
   claim if has_room_to_spare(boat, leg) { is_worth_waiting(result, boat, levels, leg, cargo) }
+  claim every holdup in result { is_exact(holdup, boat, leg, cargo) }
+  claim lists_unknown_gauges(result, levels, leg)
+  claim if result.is_empty() and not is_barred(boat, leg) { can_sail(boat, levels, leg, cargo) }
 
   var found: List<Holdup> =
     gauges_on([leg]).filter(gauge => not levels.has(gauge)).map(gauge => :no_level(gauge))
   weight = deepest_sensible_weight(boat, levels, leg, cargo)
   (draws_at_least, draws_at_most) = boat.loading.draught_with(weight)
   for done, obstacle in leg.obstacles {
+    invariant lists_unknown_gauges(found, levels, leg)
+    invariant every holdup in found { is_exact(holdup, boat, leg, cargo) }
+    invariant every holdup in found {
+      if holdup.ballast() is some(ballast) { ballast == weight - cargo }
+    }
+
     invariant names_only_needs(found, boat, levels, leg, draws_at_least, draws_at_most)
     invariant every i in 0..done {
       names_needs_of(found, boat, levels, leg.obstacles[i], draws_at_least, draws_at_most)
@@ -152,17 +173,27 @@ fn holdups(boat: Boat, levels: Levels, leg: Leg, cargo: Kilograms) -> List<Holdu
     short_below = draws_at_most - draught_allowed(boat, obstacle, level)
     if short_below > 0 {
       found.push(:higher_water(Need { ..need, reading: level.low + short_below }))
+      prove is_exact(found[found.size - 1], boat, leg, cargo)
     }
 
     short_above = draught_needed(boat, obstacle, level, :lowered) - draws_at_least
     if short_above > 0 {
       found.push(:lower_water(Need { ..need, reading: level.high - short_above }))
+      prove is_exact(found[found.size - 1], boat, leg, cargo)
     }
+  }
+
+  prove if found.is_empty() and not is_barred(boat, leg) { can_sail(boat, levels, leg, cargo) } by {
+    prove every obstacle in leg.obstacles { levels.has(obstacle.gauge) } by {
+      prove not found.has(:no_level(obstacle.gauge))
+    }
+
+    prove clears_leg(boat, levels, leg, cargo + (weight - cargo))
   }
 
   prove every later: Levels {
     if has_room_to_spare(boat, leg) and follows(found, leg, levels, later) {
-      can_sail(boat, later, leg, cargo)
+      clears_leg(boat, later, leg, weight) and can_sail(boat, later, leg, cargo)
     }
   } by {
     if has_room_to_spare(boat, leg) and follows(found, leg, levels, later) {

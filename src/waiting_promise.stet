@@ -15,8 +15,49 @@ spec fn is_worth_waiting(
   cargo: Int,
 ) -> Bool {
   every later: Levels {
-    if follows(named, leg, levels, later) { can_sail(boat, later, leg, cargo) }
+    if follows(named, leg, levels, later) {
+      can_sail(boat, later, leg, cargo) and every holdup in named {
+        if holdup.ballast() is some(ballast) { clears_leg(boat, later, leg, cargo + ballast) }
+      }
+    }
   }
+}
+
+spec fn lists_unknown_gauges(named: [Holdup], levels: Levels, leg: Leg) -> Bool {
+  every gauge: Name {
+    named.has(:no_level(gauge)) == (depends_on([leg], gauge) and not levels.has(gauge))
+  }
+}
+
+// The boat can take the ballast that's named. With it, the named place has its margin at the named
+// reading or past it, and at no other.
+spec fn is_exact(holdup: Holdup, boat: Boat, leg: Leg, cargo: Int) -> Bool {
+  match holdup {
+    :no_level(_) => true
+    :higher_water(need) => need.can_be_taken(boat, cargo) and any obstacle in leg.obstacles {
+      need.is_about(obstacle) and every reading: Int {
+        clears_bed(boat, obstacle, cargo + need.ballast, reading) == (reading >= need.reading)
+      }
+    }
+    :lower_water(need) => need.can_be_taken(boat, cargo) and any obstacle in leg.obstacles {
+      need.is_about(obstacle) and every reading: Int {
+        clears_underside(boat, obstacle, cargo + need.ballast, reading, :lowered)
+          == (reading <= need.reading)
+      }
+    }
+  }
+}
+
+spec fn Need.can_be_taken(self, boat: Boat, cargo: Int) -> Bool {
+  0 <= @ballast <= boat.tanks and cargo + @ballast <= boat.loading.capacity()
+}
+
+spec fn Need.is_about(self, obstacle: Obstacle) -> Bool {
+  @place == obstacle.name and @gauge == obstacle.gauge
+}
+
+spec fn Holdup.ballast(self) -> Int? {
+  if self is :higher_water(need) | :lower_water(need) { need.ballast } else { none }
 }
 
 // Every gauge on the leg was known. It's now at the strictest reading that was named for it, in
