@@ -9,10 +9,17 @@ import ./chart { Chart }
 import ./reply { Refusal }
 import ./underway { Report, Underway }
 
-// A voyage is found by the hash of its code, so the saved files give no code away.
-pub data Key { hash: Text }
+// A voyage is found by the hash of its code, so the saved files give no code away. The hash is
+// private, so other modules can get a key only by having the code.
+pub type Key { hash: Text }
 
-pub fn new_code() -> Text { codec.hex(Random.bytes(16)) }
+pub Key is Equal
+
+pub fn new_code() -> Text {
+  claim any Random.bytes(size) returned drawn { size == 16 and result == codec.hex(drawn) }
+
+  codec.hex(Random.bytes(16))
+}
 
 pub fn key_for(code: Str) -> Key { Key { hash: codec.hex(sha256.sha256(code)) } }
 
@@ -25,6 +32,8 @@ const abandoned_after: Duration = 24h * 90
 
 // `source` stands for the address that the voyage was confirmed from.
 data Entry { sailing: Underway, source: u64, reported_at: Moment }
+
+spec fn Entry.is_abandoned(self, now: Moment) -> Bool { now - @reported_at > 24h * 90 }
 
 data EntryIndexes { source: store.Index<u64>, reported_at: store.Index<Moment> }
 
@@ -47,7 +56,14 @@ pub const database = saved_state.Database<State>.new()
 
 fn no_such_voyage() -> Refusal { Refusal(:code, "no voyage has that code, or it has ended") }
 
+spec fn State.has_voyage(self, key: Key, sailing: Underway) -> Bool {
+  @voyages.row(key.hash) is some(entry) and identical(entry.sailing, sailing)
+}
+
 fn State.voyage(self, key: Key) -> Underway {
+  claim succeeds == (@voyages.row(key.hash) is not none)
+  claim if succeeds { @has_voyage(key, result) }
+
   @voyages.get(key.hash)?.sailing else fail no_such_voyage()
 }
 
@@ -57,6 +73,20 @@ fn State.has_room_for(self, source: u64, limits: Quota) -> Bool {
 }
 
 fn State.add(edit self, key: Key, take entry: Entry, limits: Quota) {
+  require not @voyages.has(key.hash)  // Its code is 16 new random bytes.
+
+  claim if succeeds { @has_voyage(key, entry.sailing) }
+
+  // A new voyage never replaces or alters another. One that was abandoned may make room for it.
+  claim every hash: Text {
+    if (old @voyages).row(hash) is some(was) {
+      match @voyages.row(hash) {
+        some(kept) => identical(kept, was)
+        none => was.is_abandoned(entry.reported_at)
+      }
+    }
+  }
+
   if not @has_room_for(entry.source, limits) {
     cutoff = entry.reported_at - abandoned_after
     for hash in @voyages.all_by(it => it.reported_at).before(cutoff).keys() {
@@ -80,11 +110,49 @@ fn State.replace(edit self, key: Key, sailing: Underway, now: Moment) {
   if not was_there { fail no_such_voyage() }
 }
 
-pub fn find(key: Key) -> Underway { database.state().voyage(key) }
+fn State.record(edit self, key: Key, waterways: Chart, report: Report, now: Moment) -> Underway {
+  claim @voyages.differs_only_at(old @voyages, key.hash)
+
+  // The report is applied to the voyage as it was last saved, and what's returned is what's kept.
+  claim if succeeds {
+    (old @voyages).row(key.hash) is some(was)
+      and identical(result, was.sailing.after(waterways, report, now))
+  }
+
+  claim if succeeds {
+    @has_voyage(key, result) and @voyages.row(key.hash)?.reported_at == now
+  }
+
+  sailing = @voyage(key).after(waterways, report, now)
+  @replace(key, sailing, now)
+  sailing
+}
+
+fn State.finish(edit self, key: Key) {
+  claim @voyages.differs_only_at(old @voyages, key.hash) and @voyages.row(key.hash) is none
+
+  if not @voyages.has(key.hash) { fail no_such_voyage() }
+  @voyages.remove(key.hash)
+}
+
+// ## The only ways to reach a saved voyage
+
+pub fn find(key: Key) -> Underway {
+  claim if succeeds {
+    any State.voyage(_, asked) returned found { asked == key and identical(found, result) }
+  }
+
+  database.state().voyage(key)
+}
 
 // Each of these returns once its change is on disk.
 
 pub fn begin(key: Key, sailing: Underway, source: u64) {
+  claim before State.add(_, asked, entry, _) { asked == key and identical(entry.sailing, sailing) }
+  claim if succeeds {
+    saved_state.Database.change returned _ and State.add returned _
+  }
+
   database.change(rules.no_caller(), (state, tx) => {
     state.add(key, Entry { sailing, source, reported_at: tx.now }, quota)
   })
@@ -92,16 +160,17 @@ pub fn begin(key: Key, sailing: Underway, source: u64) {
 
 // The voyage is read inside the change, since another connection may be reporting on it too.
 pub fn record(key: Key, waterways: Chart, report: Report) -> Underway {
-  database.change(rules.no_caller(), (state, tx) => {
-    sailing = state.voyage(key).after(waterways, report, tx.now)
-    state.replace(key, sailing, tx.now)
-    sailing
-  })
+  claim before State.record(_, asked, _, given, _) { asked == key and given == report }
+  claim if succeeds {
+    saved_state.Database.change returned _
+      and any State.record(_, _, _, _, _) returned saved { identical(saved, result) }
+  }
+
+  database.change(rules.no_caller(), (state, tx) => state.record(key, waterways, report, tx.now))
 }
 
 pub fn finish(key: Key) {
-  database.change(rules.no_caller(), (state, _) => {
-    if not state.voyages.has(key.hash) { fail no_such_voyage() }
-    state.voyages.remove(key.hash)
-  })
+  claim before State.finish(_, asked) { asked == key }
+
+  database.change(rules.no_caller(), (state, _) => state.finish(key))
 }
