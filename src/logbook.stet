@@ -49,7 +49,17 @@ pub type State { voyages: store.Table<Text, Entry, store.InMemory, EntryIndexes>
 pub State is store.Tables
 
 pub State is saved_state.Stored {
-  fn rules(_before: State, _after: State, edit _tx: saved_state.Tx) {}
+  fn rules(before: State, after: State, edit tx: saved_state.Tx) {
+    is_fixed = after.voyages.all_changes(before.voyages, (_, was, now) => match (was, now) {
+      (some(earlier), some(later)) => earlier.sailing.voyage == later.sailing.voyage
+        and earlier.sailing.route == later.sailing.route
+        and earlier.sailing.boat == later.sailing.boat
+      else => true
+    })
+
+    kept_fixed = tx.keeps_rule("a voyage keeps its boat, margins and route", is_fixed)
+    proved require kept_fixed
+  }
 }
 
 pub const database = saved_state.Database<State>.new()

@@ -1,4 +1,8 @@
-import ./samples { after_reports }
+import ./boat { Boat, Margins }
+import ./plan { Load }
+import ./samples { after_reports, barge, leg_of, water }
+import ./trip { Trip }
+import ./units { Name }
 
 fn day(number: Int) -> Moment { Moment.epoch() + 24h * number }
 
@@ -28,4 +32,29 @@ test "a voyage is removed only if it has had no report for 90 days, and its room
   open(edit state, "d", 3, day(91))
   expect state.voyage(key_for("quiet")) fails Refusal { reason: :code, .. }
   expect state.voyage(key_for("active")).berth == "zandhaven"
+}
+
+fn voyage_of(voyage: Name, route: Name, vessel: Boat, cargo: Int) -> Underway {
+  trip = Trip(vessel, water(0, 0), [leg_of("a", [], "b")], Map())
+  underway.confirm(voyage, route, trip, Load { cargo, ballast: 0 }) else panic("it's open water")
+}
+
+// Returns whether the store's rules let one voyage be saved over another.
+fn may_become(was: Underway, now: Underway) -> Bool {
+  var state = State {}, tx = saved_state.fake_tx("", day(0))
+  state.add(key_for("a"), Entry { sailing: was, source: 1, reported_at: day(0) }, quota)
+  before = copy state
+  state.replace(key_for("a"), now, day(0))
+  saved_state.run_rules(before, state, edit tx)
+  tx.broken_rule is none
+}
+
+test "the store refuses a change to a voyage's boat, margins or route, and not to its load" {
+  was = voyage_of("v", "r", barge(), 5)
+  expect may_become(was, voyage_of("v", "r", barge(), 6))
+
+  reckless = Boat { ..barge(), margins: Margins { above: 0, below: 0 } }
+  expect not may_become(was, voyage_of("v", "r", reckless, 5))
+  expect not may_become(was, voyage_of("v", "other", barge(), 5))
+  expect not may_become(was, voyage_of("other", "r", barge(), 5))
 }
