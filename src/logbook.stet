@@ -1,5 +1,7 @@
 // The saved voyages. A voyage lasts for days and a connection doesn't, so each has a code that
 // takes it up again.
+part logbook_privacy
+
 import codec
 import sha256
 import server/rules
