@@ -14,6 +14,7 @@ import server/saved_state
 import ./chart { Chart }
 import ./chart_file
 import ./logbook { database }
+import ./session
 import ./talk
 
 data Options is cli.Cli {
@@ -29,6 +30,9 @@ fn read_chart(file: cli.File) -> Chart {
 }
 
 fn serve(address: net.Address, waterways: Chart) {
+  // The claims of Session.run say which voyage a connection may reach, so nothing may go round it.
+  claim never uses saved_state.Store except [session.Session.run]
+
   has_listened = listener.serve(
     address.host,
     address.port,

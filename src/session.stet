@@ -1,4 +1,5 @@
 // Runs the commands of one connection, which is either making an inquiry or following a voyage.
+import server/saved_state
 import ./advice
 import ./chart { Chart }
 import ./inquiry { Inquiry }
@@ -10,7 +11,11 @@ import ./wording
 
 pub type Session { source: u64, inquiry: Inquiry, voyage: logbook.Key? = none }
 
-pub fn Session.new(source: u64) -> Session { Session { source, inquiry: Inquiry() } }
+pub fn Session.new(source: u64) -> Session {
+  claim result.voyage is none
+
+  Session { source, inquiry: Inquiry() }
+}
 
 pub fn Session.greeting(self) -> Reply {
   Reply {
@@ -20,6 +25,60 @@ pub fn Session.greeting(self) -> Reply {
 }
 
 pub fn Session.run(edit self, waterways: Chart, command: Command) -> Reply {
+  spec held = old @voyage
+
+  // A connection comes to hold a voyage only by sending its code, or by beginning it.
+  claim if @voyage != held and @voyage is some(key) {
+    match command {
+      :resume(code) => key == logbook.key_for(code)
+      :confirm(_, _) => any logbook.new_code() returned code { key == logbook.key_for(code) }
+      else => false
+    }
+  }
+
+  claim if succeeds and command is :resume(code) { @voyage == logbook.key_for(code) }
+
+  // It reads no other voyage, and changes that one only as the command says.
+  claim before logbook.find(key) {
+    if command is :resume(code) { key == logbook.key_for(code) } else { held == key }
+  }
+
+  claim before logbook.record(key, _, report) {
+    held == key and command is :report(sent) and sent == report
+  }
+
+  claim before logbook.finish(key) { held == key and command is :finish }
+  claim before logbook.begin(key, sailing, _) {
+    (any logbook.new_code() returned code { key == logbook.key_for(code) })
+      and command is :confirm(route, load)
+      and identical(sailing, (old @inquiry).confirm(route, load))
+  }
+
+  claim never uses saved_state.Store except [
+    logbook.find,
+    logbook.begin,
+    logbook.record,
+    logbook.finish,
+  ]
+
+  // A load or a report is answered only once it's saved, and advice is about what's saved.
+  claim if succeeds and command is :confirm(_, _) { logbook.begin returned _ }
+  claim if succeeds and command is :report(_) and held is not none { logbook.record returned _ }
+  claim before advice.advise(sailing, _, _) {
+    match command {
+      :confirm(_, _) => any logbook.begin(_, saved, _) returned _ { identical(saved, sailing) }
+      :report(_) => any logbook.record(_, _, _) returned saved { identical(saved, sailing) }
+      else => any logbook.find(_) returned saved { identical(saved, sailing) }
+    }
+  }
+
+  // Under way, the reply's last line is that of the advice.
+  claim if succeeds and @voyage is not none {
+    if command is :confirm(_, _) | :resume(_) | :report(_) | :advice {
+      any advice.advise(_, _, _) returned answer { result.summary == answer.summary }
+    }
+  }
+
   match command {
     :voyages => Reply {
       details: waterways.voyages.values().flat_map(voyage => voyage.describe_routes()),
