@@ -2,7 +2,7 @@
 import ./boat { AirDraught, Boat, Hull, Margins }
 import ./cargo { can_carry }
 import ./chart { Chart, Route, Voyage }
-import ./levels { Forecast, Levels, set_level }
+import ./levels { Forecast, Levels, is_level_set, set_level }
 import ./loading { LoadingTable }
 import ./plan { Load, makes_sense }
 import ./protocol { BoatEntry, Command, Verb }
@@ -24,7 +24,11 @@ pub type Inquiry {
   drops: Drops = Map(),
 }
 
-pub fn Inquiry.new() -> Inquiry { Inquiry {} }
+pub fn Inquiry.new() -> Inquiry {
+  claim result.levels.is_empty()
+
+  Inquiry {}
+}
 
 fn missing(verb: Verb) -> Refusal { Refusal(:missing, verb.usage()) }
 
@@ -50,6 +54,16 @@ pub fn Inquiry.prompt(self) -> Text {
 }
 
 pub fn Inquiry.run(edit self, waterways: Chart, command: Command, now: Moment) -> Reply {
+  claim if fails { identical(self, old self) }
+
+  // The only levels are those that the skipper gave, and hasn't replaced or withdrawn.
+  claim if succeeds {
+    match command {
+      :report(:level(gauge, forecast)) => is_level_set(old @levels, @levels, gauge, forecast, now)
+      else => identical(@levels, old @levels)
+    }
+  }
+
   match command {
     :boat(entry) => @enter(entry)
     :voyage(name) => @select(waterways, name)
