@@ -29,10 +29,14 @@ data Quota { in_all: Size, per_address: Size }
 
 const quota = Quota { in_all: 10_000, per_address: 500 }
 
-// A voyage with no report for this long may be removed, but only when its room is needed.
+// A voyage that's unused for this long may be removed, but only when its room is needed.
 const abandoned_after: Duration = 24h * 90
 
-// `source` stands for the address that the voyage was confirmed from.
+// Looking at a voyage is a use too. It's noted this often at most, so that a look seldom writes.
+const look_noted_after: Duration = 24h
+
+// `source` stands for the address that the voyage was confirmed from, and `reported_at` is the time
+// of its last report or noted look.
 data Entry { sailing: Underway, source: u64, reported_at: Moment }
 
 spec fn Entry.is_abandoned(self, now: Moment) -> Bool { now - @reported_at > 24h * 90 }
@@ -140,6 +144,17 @@ fn State.record(edit self, key: Key, waterways: Chart, report: Report, now: Mome
   sailing
 }
 
+fn State.is_look_worth_noting(self, key: Key, now: Moment) -> Bool {
+  @voyages.get(key.hash) is some(entry) and now - entry.reported_at > look_noted_after
+}
+
+fn State.note_look(edit self, key: Key, now: Moment) {
+  claim @voyages.differs_only_at(old @voyages, key.hash)
+  claim if (old @voyages).row(key.hash) is some(was) { @has_voyage(key, was.sailing) }
+
+  _ = @voyages.update(key.hash, entry => entry.reported_at = now)
+}
+
 fn State.finish(edit self, key: Key) {
   claim @voyages.differs_only_at(old @voyages, key.hash) and @voyages.row(key.hash) is none
 
@@ -154,6 +169,15 @@ pub fn find(key: Key) -> Underway {
     any State.voyage(_, asked) returned found { asked == key and identical(found, result) }
   }
 
+  claim before State.note_look(_, asked, _) { asked == key }
+
+  if database.state().is_look_worth_noting(key, Clock.now()) {
+    // A skipper still needs advice when the disk is full, and the next look tries again.
+    database.change(rules.no_caller(), (state, tx) => state.note_look(key, tx.now)) catch e {
+      Log.line("can't note that a voyage is in use: {e}")
+    }
+  }
+
   database.state().voyage(key)
 }
 
@@ -166,6 +190,7 @@ pub fn begin(key: Key, sailing: Underway, source: u64) {
   }
 
   database.change(rules.no_caller(), (state, tx) => {
+    // allow(slow-guard): it looks up one key.
     state.add(key, Entry { sailing, source, reported_at: tx.now }, quota)
   })
 }

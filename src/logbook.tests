@@ -1,3 +1,5 @@
+import system { FakeDisk }
+import tasks
 import ./boat { Boat, Margins }
 import ./plan { Load }
 import ./samples { after_reports, barge, leg_of, water }
@@ -20,7 +22,7 @@ test "one address can't take all the room" {
   expect open(edit state, "d", 3, day(0)) fails Refusal { reason: :full, .. }
 }
 
-test "a voyage is removed only if it has had no report for 90 days, and its room is needed" {
+test "a voyage is removed only if it has been unused for 90 days, and its room is needed" {
   var state = State {}
   for code in ["quiet", "active"] { open(edit state, code, 1, day(0)) }
   state.replace(key_for("active"), after_reports([]), day(50))
@@ -32,6 +34,21 @@ test "a voyage is removed only if it has had no report for 90 days, and its room
   open(edit state, "d", 3, day(91))
   expect state.voyage(key_for("quiet")) fails Refusal { reason: :code, .. }
   expect state.voyage(key_for("active")).berth == "zandhaven"
+}
+
+test "a voyage whose skipper only asks for advice isn't taken to be abandoned"
+    with Fs, Disk, FileInfo, FileControl = FakeDisk.new() {
+  with saved_state.Store = database.open_in("data") {
+    sailing = after_reports([])
+    for i in 0..quota.per_address { begin(key_for("{i}"), sailing, 1) }
+    _ = tasks.sleep(24h * 60)
+    _ = find(key_for("0"))
+    _ = tasks.sleep(24h * 60)
+
+    begin(key_for("new"), sailing, 1)
+    expect find(key_for("1")) fails Refusal { reason: :code, .. }
+    expect find(key_for("0")) == sailing
+  }
 }
 
 fn voyage_of(voyage: Name, route: Name, vessel: Boat, cargo: Int) -> Underway {

@@ -3,8 +3,8 @@ import codec
 import sha256
 import tasks
 import server/scenarios {
-  checkpoint, close, count_files_containing, power_loss, send_sigterm, set_disk_fault, start,
-  write_bytes, write_file,
+  checkpoint, close, count_files_containing, move_clock, power_loss, stored_rows, send_sigterm,
+  set_disk_fault, start, write_bytes, write_file,
 }
 import ./protocol { Verb }
 import ./samples
@@ -202,6 +202,44 @@ test "a report that can't be saved says so, and gives no advice" {
     expect send("ann", "LEVEL bovenrijn 6").starts_with("ERR down: ")
     set_disk_fault(:ok)
     expect last_line(send("ann", "LEVEL bovenrijn 6")) == "OK WAIT at zandhaven"
+  })
+}
+
+test "asking for advice is noted once a day, and needs no disk" {
+  with_server(() => {
+    code = set_out("ann")
+    saved = stored_rows()
+    move_clock(23h)
+    _ = send("ann", "ADVICE")
+    expect stored_rows() == saved
+
+    move_clock(2h)
+    set_disk_fault(:full)
+    expect last_line(send("ann", "ADVICE")) == "OK GO to molenkade"
+    set_disk_fault(:ok)
+    expect stored_rows() == saved
+
+    expect send("mate", "RESUME {code}").contains("given 25 h 0 min ago")
+    expect stored_rows() != saved
+  })
+}
+
+test "a look that's being noted doesn't undo a report, or bring back a finished voyage" {
+  with_server(() => {
+    code = set_out("ann")
+    _ = send("mate", "RESUME {code}")
+    move_clock(25h)
+    line = each("BALLAST 20", "FINISH")
+    simulate(only: [], () => {
+      _ = tasks.all(() => send("mate", "ADVICE"), () => send("ann", line))
+    })
+
+    expect last_line(send("later", "RESUME {code}\nSHOW"))
+      == if line == "FINISH" {
+        no_such_code
+      } else {
+        "OK at zandhaven with 700 t of cargo and 20 t of ballast"
+      }
   })
 }
 
