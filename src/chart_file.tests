@@ -36,6 +36,10 @@ test "an obstacle with a missing, misspelled or repeated field is a mistake" {
   expect mistake_in("shallow x level=0 depth=3") == "4: gauge is missing"
   expect mistake_in("lock x gauge=g level=0 depth=3 beam=5")
     == "4: a lock needs a length and a beam"
+  expect mistake_in("bridge x gauge=g level=0,5 depth=3 headroom=4")
+    == "4: level has to be from -1000 to 1000 metres"
+  expect mistake_in("brigde x gauge=g level=0 depth=3 headroom=4")
+    .starts_with("4: expected a berth")
   expect mistake_in("lock x hedroom=3") == "4: there's no field called hedroom"
   expect mistake_in("lock x depth=3 depth=4") == "4: depth is given twice"
   expect mistake_in("lock x depth 3") == "4: expected FIELD=VALUE, not depth"

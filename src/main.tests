@@ -131,6 +131,52 @@ test "a voyage takes reports, keeps its boat and margins fixed, and ends" {
   })
 }
 
+test "the voyage in README.md goes as it says, though the power fails after every report" {
+  with_server(() => {
+    enter_inquiry("ann")
+    _ = send("ann", "{samples.curved_table}\nLEVEL bovenrijn 6.8 7.1\nUNLOAD graanwerf 150")
+    expect send("ann", "RANGE")
+      .contains("190 t (headroom at kerkbrug) to 896 t (depth at zandplaat)")
+    code = code_in(send("ann", "CONFIRM river 700 0")) else panic("the load wasn't confirmed")
+    expect send("ann", "SHOW").contains("\n  unload at graanwerf: 150 t\n")
+
+    adjust = "; then adjust ballast at graanwerf"
+    for (report, advice) in [
+      ("LEVEL molenwaal 2.2", "OK GO to molenkade; then wait at molenkade"),
+      ("AT molenkade", "OK WAIT at molenkade"),
+      ("LEVEL molenwaal 2.4", "OK GO to graanwerf"),
+      ("LEVEL veenmeer 0.5", "OK GO to graanwerf{adjust}"),
+      ("AT graanwerf", "OK UNLOAD 150 t at graanwerf, and report CARGO{adjust}"),
+      ("CARGO 550", "OK ADJUST: take in ballast to between 138 t and 200 t, and report BALLAST"),
+      ("BALLAST 150", "OK GO to veendorp, lower the wheelhouse for kerkbrug"),
+      ("AT veendorp", "OK ARRIVED at veendorp, and FINISH ends the voyage"),
+    ] {
+      expect last_line(send("ann", report)) == advice
+      power_loss()
+      start([])
+      close("ann")
+
+      // The report was kept, and is safe to send again.
+      expect last_line(send("ann", "RESUME {code}")) == advice
+      expect last_line(send("ann", report)) == advice
+    }
+  })
+}
+
+test "a voyage whose route has left the chart takes no reports, and is kept for when it's back" {
+  with_server(() => {
+    code = set_out("ann")
+    write_file("chart.txt", samples.chart_text.replace(" river ", " other "))
+    start([])
+    expect last_line(send("later", "RESUME {code}")).starts_with("OK WAIT: the chart has changed")
+    expect send("later", "AT molenkade") == "ERR name: the chart no longer has this route"
+
+    write_file("chart.txt", samples.chart_text)
+    start([])
+    expect last_line(send("at-last", "RESUME {code}")) == "OK GO to molenkade"
+  })
+}
+
 test "a boat under way is told when a corrected chart leaves it no level to wait for" {
   with_server(() => {
     enter_inquiry("ann")
