@@ -88,20 +88,23 @@ fn State.has_room_for(self, source: u64, limits: Quota) -> Bool {
     and @voyages.count_by(it => it.source, source) < limits.per_address
 }
 
+// Each earlier voyage is just as it was, unless it was abandoned and has been removed.
+spec fn State.keeps_voyages_of(self, before: State, now: Moment) -> Bool {
+  every hash: Text {
+    if before.voyages.row(hash) is some(was) {
+      match @voyages.row(hash) {
+        some(kept) => identical(kept, was)
+        none => was.is_abandoned(now)
+      }
+    }
+  }
+}
+
 fn State.add(edit self, key: Key, take entry: Entry, limits: Quota) {
   require not @voyages.has(key.hash)  // Its code is 16 new random bytes.
 
   claim if succeeds { @has_voyage(key, entry.sailing) }
-
-  // A new voyage never replaces or alters another. One that was abandoned may make room for it.
-  claim every hash: Text {
-    if (old @voyages).row(hash) is some(was) {
-      match @voyages.row(hash) {
-        some(kept) => identical(kept, was)
-        none => was.is_abandoned(entry.reported_at)
-      }
-    }
-  }
+  claim @keeps_voyages_of(old self, entry.reported_at)
 
   if not @has_room_for(entry.source, limits) {
     cutoff = entry.reported_at - abandoned_after
@@ -163,6 +166,7 @@ fn State.finish(edit self, key: Key) {
 }
 
 // ## The only ways to reach a saved voyage
+// Each change has a claim of its own, which covers any line that's added to it later.
 
 pub fn find(key: Key) -> Underway {
   claim if succeeds {
@@ -173,7 +177,11 @@ pub fn find(key: Key) -> Underway {
 
   if database.state().is_look_worth_noting(key, Clock.now()) {
     // A skipper still needs advice when the disk is full, and the next look tries again.
-    database.change(rules.no_caller(), (state, tx) => state.note_look(key, tx.now)) catch e {
+    database.change(rules.no_caller(), (state, tx) => {
+      claim state.voyages.differs_only_at(old state.voyages, key.hash)
+
+      state.note_look(key, tx.now)
+    }) catch e {
       Log.line("can't note that a voyage is in use: {e}")
     }
   }
@@ -190,6 +198,8 @@ pub fn begin(key: Key, sailing: Underway, source: u64) {
   }
 
   database.change(rules.no_caller(), (state, tx) => {
+    claim state.keeps_voyages_of(old state, tx.now)
+
     // allow(slow-guard): it looks up one key.
     state.add(key, Entry { sailing, source, reported_at: tx.now }, quota)
   })
@@ -203,11 +213,19 @@ pub fn record(key: Key, waterways: Chart, report: Report) -> Underway {
       and any State.record(_, _, _, _, _) returned saved { identical(saved, result) }
   }
 
-  database.change(rules.no_caller(), (state, tx) => state.record(key, waterways, report, tx.now))
+  database.change(rules.no_caller(), (state, tx) => {
+    claim state.voyages.differs_only_at(old state.voyages, key.hash)
+
+    state.record(key, waterways, report, tx.now)
+  })
 }
 
 pub fn finish(key: Key) {
   claim before State.finish(_, asked) { asked == key }
 
-  database.change(rules.no_caller(), (state, _) => state.finish(key))
+  database.change(rules.no_caller(), (state, _) => {
+    claim state.voyages.differs_only_at(old state.voyages, key.hash)
+
+    state.finish(key)
+  })
 }
