@@ -63,20 +63,43 @@ Each line is one of these, and `#` begins a comment. Declare a place before a ro
 A berth is where a boat can wait, unload and pump ballast. An obstacle's `depth` and `headroom` are what you'd measure when its gauge reads `level`. Any obstacle may also have a `headroom`, or the greatest `length` or `beam` that it admits. List a lock's second sill as a shallow on the other gauge. A chart with a mistake stops the server from starting.
 
 ## What's proved
-These are about the calculation, for any boat, route and levels. They take the draught to be level, and to follow a straight line between the loading table's rows.
+The proofs start from a chart and a command that have been read. Apart from GO, they stop before the results are put into words.
+
+### The calculation
+These hold for any boat, route and levels. They take the draught to be level, and to follow a straight line between the loading table's rows.
 - A route's range holds exactly the cargoes, to the kilogram, for which some ballast on each leg keeps both margins at every obstacle. So its limits round toward safety, and leave nothing out.
 - Each limit of a range names a place that stops the boat one kilogram past it.
 - A load is approved exactly when it's such a cargo, and never if a gauge on the route has no level.
 - Any ballast in a leg's range keeps both margins, with the wheelhouse lowered only where the plan says.
 - A plan finds that a load keeps your margins exactly when it does on every leg with the ballast that you gave, and the wheelhouse lowered where the plan says. It finds that a load can't be confirmed exactly when it wouldn't be approved.
 - You're told that no level will do for a leg exactly when the hull doesn't fit a place, or a bed and an underside on one gauge leave too little room. Then no level and no load would get the boat through.
-- If every gauge on a leg is known, then the strictest level that a wait names for each lets that cargo sail the leg. This leaves out a leg with exactly the room that the boat needs, and a level that's beyond what `LEVEL` takes.
-- The next move is GO only if the boat keeps both margins to the next berth as it's loaded now. With nothing to unload, it's GO whenever that's so, and WAIT only when no ballast would do.
+- If every gauge on a leg is known, then the strictest level that a wait names for each lets that cargo sail the leg, with the ballast that it names. This leaves out a leg with exactly the room that the boat needs, and a level that's beyond what `LEVEL` takes.
+- The ballast that a wait names fits the tanks and the loading table. With it, and the wheelhouse lowered, each level named is just enough for that place's bed or underside.
+- A wait gives at least one reason, and lists as unknown exactly the leg's gauges that have no level.
+
+### A voyage
+- An inquiry has only the levels that you gave and haven't replaced or withdrawn, and a refused command leaves it as it was.
+- A voyage begins at its route's first berth, with the boat, levels, unloading and load that the inquiry had, and only if that cargo can be carried.
+- A report changes just what it's about, to just what it says, and `CARGO` also settles the unloading at that berth. The boat, margins and route never change. The store checks that last rule at each change too.
+- A report is refused exactly when the route has left the chart, it names a place that it may not, it would pass a stop whose unloading isn't reported, or the load wouldn't fit the boat or cover the unloading.
+- The legs ahead are the chart's, from the berth that you last reported to the end of the route.
+- The advice's last line begins with GO exactly when the chart still has your route and stops, there's nothing to unload here, and the boat as last reported keeps both margins to the next berth. It names that berth, and each place where the wheelhouse has to be down. It never says GO if a gauge on that leg has no level.
+- With nothing to unload, the next move is to wait only when no ballast would do, and any ballast in an ADJUST keeps both margins.
+
+### Your code
+These take the store's word for its tables, and for having put a change on disk.
+- A connection reaches only the voyage whose code it sent, or which it began. A new code is 16 random bytes.
+- Looking at a voyage, reporting on it or finishing it changes no other, and what's found or refused doesn't depend on any other. This says nothing of timing, and `ERR full` does tell anyone that a quota has been reached.
+- A new voyage changes no other, but may remove those whose last noted use was over 90 days ago by the machine's clock.
+- `CONFIRM` and a report under way get `OK` only once they're saved, and the advice is about the voyage that was saved.
 
 ## What's only tested
 - Reading the chart and the commands, and putting the results into words. The way from the chart's text to the replies is compared with a model that tries every load.
-- Applying a skipper's reports, and finding the legs that are still ahead.
-- Which places are named when a route has no range or no level will do, the berths listed for adjusting ballast, the list of later stops, and that the wheelhouse isn't called down without need.
-- That the level named for a lone shallow or bridge is just enough, and that with exactly enough room a wait misses by a millimetre at most.
-- That a saved voyage survives crashes, a bad disk and simultaneous reports, and that only its code reaches it.
+- Every word of the advice under way, which is compared with such a model over runs of random reports and chart corrections. It covers the move, each leg's line, the later stops and the oldest level.
+- Which places are named when a route has no range or no level will do, the berths listed for adjusting ballast, and that the wheelhouse isn't called down without need.
+- That a wait counts on the most ballast that the beds allow, and that with exactly enough room it misses by a millimetre at most.
+- That `CONFIRM` takes every load that's approved, and gives the code that it saved the voyage under.
+- That a code which is nearly right is refused, and that no code is saved or logged. That two codes never share a voyage rests on SHA-256.
+- That a stranger's whole dialogue is the same whether or not another voyage is open, and that three connections taking random turns each see just their own.
+- That a saved voyage survives crashes, a bad disk and simultaneous reports, and that looking at it counts as using it.
 - The quotas, and 500 voyages on a route of 2,000 obstacles.
