@@ -63,7 +63,7 @@ Each line is one of these, and `#` begins a comment. Declare a place before a ro
 A berth is where a boat can wait, unload and pump ballast. An obstacle's `depth` and `headroom` are what you'd measure when its gauge reads `level`. Any obstacle may also have a `headroom`, or the greatest `length` or `beam` that it admits. List a lock's second sill as a shallow on the other gauge. A chart with a mistake stops the server from starting.
 
 ## What's proved
-The proofs start from a chart and a command that have been read. Apart from GO, they stop before the results are put into words.
+The proofs start from a chart and a command that have been read. Apart from GO, they stop before the results are put into words, and none covers sending a reply.
 
 ### The calculation
 These hold for any boat, route and levels. They take the draught to be level, and to follow a straight line between the loading table's rows.
