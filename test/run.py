@@ -1,15 +1,17 @@
 #!/usr/bin/env python3
 """Tries the built server on real sockets: a bad chart, the longest line on a very long route,
-many skippers at once, a kill and a shutdown. The test runner sets PROGRAM and PORT."""
+many skippers at once, a kill, a shutdown, a chart of many voyages, and idle connections in little
+memory. The test runner sets PROGRAM and PORT."""
 import os
 import re
 import socket
 import subprocess
 from concurrent.futures import ThreadPoolExecutor
+from itertools import combinations
 
 PORT = int(os.environ["PORT"])
 COMMAND = [os.environ["PROGRAM"], "--listen", f"127.0.0.1:{PORT}", "--chart", "test.chart"]
-LEGS, GAUGES, MAX_LINE, MAX_PER_ADDRESS = 200, 100, 8192, 500
+LEGS, GAUGES, MAX_LINE, MAX_PER_ADDRESS, HARBOURS = 200, 100, 8192, 500, 30
 
 
 class Skipper:
@@ -45,6 +47,22 @@ def long_chart():
     return "\n".join(lines + ["route long river " + " ".join(route)])
 
 
+def network_chart():
+    """One river, with a voyage from each harbour to every other."""
+    lines, river = [], []
+    for i in range(HARBOURS):
+        lines.append(f"berth haven-{i}")
+        river.append(f"haven-{i}")
+        for j in range(15 if i < HARBOURS - 1 else 0):
+            lines.append(f"bridge brug-{i}-{j} gauge=g{i} level=0 depth=3 headroom=4.5")
+            river.append(f"brug-{i}-{j}")
+    for a, b in combinations(range(HARBOURS), 2):
+        way = river[river.index(f"haven-{a}") : river.index(f"haven-{b}") + 1]
+        lines.append(f"route v{a}-{b} river " + " ".join(way))
+        lines.append(f"route v{b}-{a} river " + " ".join(reversed(way)))
+    return "\n".join(lines)
+
+
 def longest_table():
     rows = " ".join(f"{(600 + 2 * i) / 1000:g}={i}" for i in range(800))
     line = f"TABLE {rows}".ljust(MAX_LINE)
@@ -52,8 +70,9 @@ def longest_table():
     return line
 
 
-def start():
-    server = subprocess.Popen(COMMAND, stdout=subprocess.PIPE, text=True)
+def start(*options, **settings):
+    command, env = COMMAND + list(options), os.environ | settings
+    server = subprocess.Popen(command, env=env, stdout=subprocess.PIPE, text=True)
     assert server.stdout.readline().startswith("listening on")
     return server
 
@@ -109,3 +128,24 @@ try:
     assert server.wait(30) == 0
 finally:
     server.kill()
+
+write_chart(network_chart())
+server = start("--data", "network")
+try:
+    listed = Skipper().send("VOYAGES")
+    assert listed[-1] == "OK 870 voyages" and len(listed) == 871, listed[-1]
+finally:
+    server.kill()
+    server.wait()
+
+# These connections fit in the listener's slots, so they have to leave room for a skipper.
+write_chart(long_chart())
+server = start("--data", "crowded", STET_MEMORY="64M")
+try:
+    idlers = [Skipper() for _ in range(300)]
+    for idler in idlers:
+        assert idler.send("VOYAGE long")[-1].startswith("OK")
+    assert "RESUME" in confirm(None)
+finally:
+    server.kill()
+    server.wait()
