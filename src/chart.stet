@@ -22,7 +22,8 @@ pub data Route { name: Name, legs: List<Leg> } where legs.size >= 1
 // All of a voyage's routes begin at the same berth, and end at the same berth.
 pub data Voyage { name: Name, routes: List<Route> }
 
-pub data Chart { voyages: Map<Name, Voyage> }
+// A voyage may be large, so every connection shares the one copy.
+pub data Chart { voyages: Map<Name, Frozen<Voyage>> }
 
 pub fn Route.origin(self) -> Name { @legs[0].from }
 

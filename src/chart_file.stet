@@ -11,7 +11,7 @@ fn Problem.new(take message: Text) -> Problem { Problem { message } }
 
 type Place = berth | obstacle(Obstacle)
 
-type Draft { places: Map<Name, Place> = Map(), voyages: Map<Name, Voyage> = Map() }
+type Draft { places: Map<Name, Place> = Map(), voyages: Map<Name, Frozen<Voyage>> = Map() }
 
 pub fn parse(text: Str) -> Chart fails Mistake {
   var draft = Draft {}
@@ -118,7 +118,7 @@ fn Draft.parse_route(self, name: Name, origin: Name, words: [Str]) -> Route {
 }
 
 fn Draft.add_route(edit self, name: Name, take route: Route) {
-  edit voyage = @voyages.get_or_insert(name, Voyage { name, routes: [] })
+  edit voyage = @voyages.get_or_insert(name, Frozen.of(Voyage { name, routes: [] }))
   for other in voyage.routes {
     if other.name == route.name { fail Problem("{name} already has a route {route.name}") }
     if other.origin() != route.origin() or other.destination() != route.destination() {
@@ -126,5 +126,5 @@ fn Draft.add_route(edit self, name: Name, take route: Route) {
     }
   }
 
-  voyage.routes.push(route)
+  voyage.edit_value(it => it.routes.push(route))
 }

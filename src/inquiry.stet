@@ -19,7 +19,7 @@ pub type Inquiry {
   air_draught: AirDraught? = none,
   tanks: Kilograms? = none,
   margins: Margins? = none,
-  voyage: Voyage? = none,
+  voyage: Frozen<Voyage>? = none,
   levels: Levels = Map(),
   drops: Drops = Map(),
 }
