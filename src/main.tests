@@ -251,7 +251,7 @@ test "a report that can't be saved says so, and gives no advice" {
   })
 }
 
-test "asking for advice is noted once a day, and needs no disk" {
+test "asking for advice is noted once a day, and needs no room on the disk" {
   with_server(() => {
     code = set_out("ann")
     saved = stored_rows()
@@ -267,6 +267,20 @@ test "asking for advice is noted once a day, and needs no disk" {
 
     expect send("mate", "RESUME {code}").contains("given 25 h 0 min ago")
     expect stored_rows() != saved
+  })
+}
+
+test "a look that has to be noted waits for a stalled disk, and no other look does" {
+  with_server(() => {
+    _ = set_out("ann")
+    move_clock(25h)
+    _ = set_out("bo")
+    set_disk_fault(:slow(1m))
+    expect send("ann", "ADVICE") == ""
+    expect last_line(send("bo", "ADVICE")) == "OK GO to molenkade"
+
+    set_disk_fault(:ok)
+    expect write_bytes("ann", "", 2m).bytes().ends_with("OK GO to molenkade\n")
   })
 }
 
