@@ -36,6 +36,23 @@ test "a voyage is removed only if it has been unused for 90 days, and its room i
   expect state.voyage(key_for("active")).berth == "zandhaven"
 }
 
+test "an address that's at its own quota doesn't take the voyage of another" {
+  var state = State {}
+  open(edit state, "laid-up", 2, day(0))
+  for code in ["a", "b"] { open(edit state, code, 1, day(1)) }
+
+  open(edit state, "c", 1, day(100))
+  expect state.voyage(key_for("laid-up")).berth == "zandhaven"
+}
+
+test "one new voyage doesn't empty the logbook when the clock jumps a year ahead" {
+  var state = State {}
+  for source, code in ["a", "b", "c"] { open(edit state, code, u64(source), day(0)) }
+
+  open(edit state, "d", 3, day(365))
+  expect state.voyages.size() == 3
+}
+
 test "a voyage whose skipper only asks for advice isn't taken to be abandoned"
     with Fs, Disk, FileInfo, FileControl = FakeDisk.new() {
   with saved_state.Store = database.open_in("data") {
