@@ -106,6 +106,14 @@ fn State.add(edit self, key: Key, take entry: Entry, limits: Quota) {
   claim if succeeds { @has_voyage(key, entry.sailing) }
   claim @keeps_voyages_of(old self, entry.reported_at)
 
+  // It takes the place of one other at most, and of a stranger's only if the server is full.
+  claim if succeeds { @voyages.size() >= old @voyages.size() }
+  claim every hash: Text {
+    if (old @voyages).row(hash) is some(was) and @voyages.row(hash) is none {
+      was.source == entry.source or old @voyages.size() >= limits.in_all
+    }
+  }
+
   if not @has_room_for(entry.source, limits) {
     cutoff = entry.reported_at - abandoned_after
     for hash in @voyages.all_by(it => it.reported_at).before(cutoff).keys() {

@@ -53,6 +53,38 @@ test "one new voyage doesn't empty the logbook when the clock jumps a year ahead
   expect state.voyages.size() == 3
 }
 
+// With the quotas of `open`, whether an address could add a voyage to these addresses' voyages.
+fn has_room(sources: [u64], source: u64) -> Bool {
+  sources.size < 3 and sources.count(other => other == source) < 2
+}
+
+test "a new voyage removes just the one that's been unused longest of those that would make room" (
+  arrivals: List<(u8, u8)>,
+) {
+  var state = State {}, today = 0, kept = List<(Text, u64, Int)>()
+  for i, (address, days_later) in arrivals {
+    source = u64(address % 3)
+    today += 1 + Int(days_later) % 100
+    if not has_room(kept.map(voyage => voyage.1), source) {
+      in_the_way = kept.find_where(((code, _, opened)) => {
+        others = kept.filter(voyage => voyage.0 != code)
+        today - opened > 90 and has_room(others.map(voyage => voyage.1), source)
+      })
+
+      if in_the_way is some(at) { _ = kept.remove(at) }
+    }
+
+    if has_room(kept.map(voyage => voyage.1), source) {
+      open(edit state, "{i}", source, day(today))
+      kept.push(("{i}", source, today))
+    } else {
+      expect open(edit state, "{i}", source, day(today)) fails Refusal { reason: :full, .. }
+    }
+
+    expect state.voyages.all().keys() == kept.map(voyage => key_for(voyage.0).hash).sorted()
+  }
+}
+
 test "a voyage whose skipper only asks for advice isn't taken to be abandoned"
     with Fs, Disk, FileInfo, FileControl = FakeDisk.new() {
   with saved_state.Store = database.open_in("data") {
