@@ -33,5 +33,5 @@ The owner has settled the first five.
 - An inquiry is lost when its connection ends. Only a confirmed voyage is saved, and its boat, margins and route are then fixed.
 - Under way, planned unloading counts as done only when `CARGO` is reported at that berth, and `AT` a later berth is refused until then. `AT` may go back. `CARGO` can't be less than the unloading that's planned further on, so change that first.
 - Advice uses the chart that the server last started with. If the route, the boat's berth or a stop for unloading is gone from it, the advice is to wait.
-- There may be 10,000 open voyages, and 500 from one address. When a new one needs room, those unused for 90 days are removed. Each report is a use. So are `RESUME`, `ADVICE` and `SHOW`, once the last use is over a day old, and they're answered even if that can't be saved, though a stalled disk holds that answer up.
+- There may be 10,000 open voyages, and 500 from one address. When a new one needs room, it replaces the one that's been unused longest, if that's over 90 days. An address that has its 500 can replace only its own. Each report is a use. So are `RESUME`, `ADVICE` and `SHOW`, once the last use is over a day old, and they're answered even if that can't be saved, though a stalled disk holds that answer up.
 - A connection is closed after 30 silent minutes, a line of over 8,192 bytes, a code that no voyage has, or a first line that isn't a command.

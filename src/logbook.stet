@@ -72,6 +72,10 @@ pub const database = saved_state.Database<State>.new()
 
 fn no_such_voyage() -> Refusal { Refusal(:code, "no voyage has that code, or it has ended") }
 
+fn no_room() -> Refusal {
+  Refusal(:full, "too many voyages are open, and FINISH ends one")
+}
+
 spec fn State.has_voyage(self, key: Key, sailing: Underway) -> Bool {
   @voyages.row(key.hash) is some(entry) and identical(entry.sailing, sailing)
 }
@@ -86,6 +90,19 @@ fn State.voyage(self, key: Key) -> Underway {
 fn State.has_room_for(self, source: u64, limits: Quota) -> Bool {
   @voyages.size() < limits.in_all
     and @voyages.count_by(it => it.source, source) < limits.per_address
+}
+
+// Of the voyages whose room this address could use, returns the one that's been unused longest.
+fn State.longest_unused(self, source: u64, limits: Quota) -> (Text, Moment)? {
+  hashes = if @voyages.count_by(it => it.source, source) >= limits.per_address {
+    @voyages.all_with_key(it => it.source, source).keys()
+  } else {
+    @voyages.all_by(it => it.reported_at).limit(1).keys()
+  }
+
+  hashes
+    .map(hash => (hash, @voyages.get(hash)?.reported_at else panic("an index has only saved rows")))
+    .min_by(((_, unused_since)) => unused_since)
 }
 
 // Each earlier voyage is just as it was, unless it was abandoned and has been removed.
@@ -115,14 +132,9 @@ fn State.add(edit self, key: Key, take entry: Entry, limits: Quota) {
   }
 
   if not @has_room_for(entry.source, limits) {
-    cutoff = entry.reported_at - abandoned_after
-    for hash in @voyages.all_by(it => it.reported_at).before(cutoff).keys() {
-      @voyages.remove(hash)
-    }
-  }
-
-  if not @has_room_for(entry.source, limits) {
-    fail Refusal(:full, "too many voyages are open, and FINISH ends one")
+    (hash, unused_since) = @longest_unused(entry.source, limits) else fail no_room()
+    if entry.reported_at - unused_since <= abandoned_after { fail no_room() }
+    @voyages.remove(hash)
   }
 
   @voyages.insert(key.hash, entry)
