@@ -6,7 +6,7 @@ import ./plan { Load, Setting, Step, is_safe, keeps_margins }
 import ./reply { Reply }
 import ./trip { Trip }
 import ./underway { Underway }
-import ./units { Kilograms, tonnes }
+import ./units { Kilograms, Name, tonnes }
 import ./wording
 
 type Move = unload(Kilograms) | wait | adjust(Setting) | go(Setting)
@@ -49,6 +49,12 @@ spec fn may_go_on(sailing: Underway, waterways: Chart) -> Bool {
     and clears_leg(sailing.boat, sailing.levels, leg, sailing.load.cargo + sailing.load.ballast)
 }
 
+// The words are spelled out here, so that a slip in wording.stet can't change the claim too.
+spec fn says_go(summary: Str, berth: Name, lower_at: [Name]) -> Bool {
+  if lower_at.is_empty() { return summary.starts_with("GO to {berth}") }
+  summary.starts_with("GO to {berth}, lower the wheelhouse for {lower_at.join(" and ")}")
+}
+
 pub fn advise(sailing: Underway, waterways: Chart, now: Moment) -> Reply {
   claim result.summary.starts_with("GO") == may_go_on(sailing, waterways)
 
@@ -61,7 +67,7 @@ pub fn advise(sailing: Underway, waterways: Chart, now: Moment) -> Reply {
         leg,
         sailing.load.cargo + sailing.load.ballast,
         setting.lower_at,
-      ) and result.summary.starts_with("GO to {leg.to}{wording.wheelhouse(setting)}")
+      ) and says_go(result.summary, leg.to, setting.lower_at)
     }
   }
 
