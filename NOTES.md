@@ -1,7 +1,12 @@
 # Notes
 
 ## Open questions about the spec
-None.
+1. Should a refused report stop the boat? After a `CARGO` that's refused, or a `LEVEL` that gets `ERR down`, `ADVICE` still says GO from the older figures. It could say WAIT until that report is accepted.
+2. Should the last line say when waiting won't help? It says `WAIT at BERTH` or `then wait at BERTH` before a leg that can't be sailed at any level, and only that leg's own line tells them apart.
+3. Should a chart be refused if one of its obstacles is on no route? Today a bridge that's declared, but left out of the route's line, is ignored without a word.
+4. Should a voyage keep its destination? If a route's line is shortened or cut off at an earlier berth, a boat there is told `ARRIVED`. It could be told that the chart has changed.
+5. Is the server meant for the open Internet? Codes travel unencrypted, anyone can tell that a quota is reached, and 20 addresses can fill the server for as long as they keep their voyages in use. Preventing that takes TLS and accounts.
+6. Can the machine's clock be trusted? While it's over 90 days fast, each new voyage at a full quota replaces one that may be in use. A level given while it was fast is later shown as newer than it is.
 
 ## Rules that must always hold
 1. A voyage that's approved keeps my margins above and below the boat at every listed obstacle.
@@ -25,6 +30,7 @@ The owner has settled the first five.
 - A margin that's met exactly is kept, and a hull that's exactly as long or wide as a place admits fits. There's no margin at the sides.
 - A forecast's low end counts for the bed, and its high end for a bridge.
 - Under a leg that can't be sailed at any level, the places that the hull doesn't fit come first, and then each gauge with too little room, in the order that the leg meets them. Of beds or undersides that tie, the first on the leg is named.
+- The wheelhouse is called down wherever the least ballast in a leg's range needs it, even if the boat has enough on board to pass with it up.
 - Cargo and ballast together never go past the loading table's last row.
 - A berth has no depth of its own. If it's shallow, the chart has to list a shallow on each side of it.
 - Nothing about the boat has a default, and a number with more than three decimals is refused and not rounded. Lengths and levels go up to 1,000 m, and weights to 100,000 t.
@@ -34,4 +40,4 @@ The owner has settled the first five.
 - Under way, planned unloading counts as done only when `CARGO` is reported at that berth, and `AT` a later berth is refused until then. `AT` may go back. `CARGO` can't be less than the unloading that's planned further on, so change that first.
 - Advice uses the chart that the server last started with. If the route, the boat's berth or a stop for unloading is gone from it, the advice is to wait.
 - There may be 10,000 open voyages, and 500 from one address. When a new one needs room, it replaces the one that's been unused longest, if that's over 90 days. An address that has its 500 can replace only its own. Each report is a use. So are `RESUME`, `ADVICE` and `SHOW`, once the last use is over a day old, and they're answered even if that can't be saved, though a stalled disk holds that answer up.
-- A connection is closed after 30 silent minutes, a line of over 8,192 bytes, a code that no voyage has, or a first line that isn't a command.
+- A connection is closed after 30 silent minutes, a line of over 8,192 bytes or one that's unfinished after 5 minutes, a code that no voyage has, or a first line that isn't a command. It's reset if a reply takes over 16 MB to build, as `VOYAGES` does for some 40,000 routes.

@@ -90,16 +90,18 @@ These hold for any boat, route and levels. They take the draught to be level, an
 These take the store's word for its tables, and for having put a change on disk.
 - A connection reaches only the voyage whose code it sent, or which it began. A new code is 16 random bytes.
 - Looking at a voyage, reporting on it or finishing it changes no other, and what's found or refused doesn't depend on any other. This says nothing of timing, and `ERR full` does tell anyone that a quota has been reached.
-- A new voyage changes no other, but may remove those whose last noted use was over 90 days ago by the machine's clock.
+- A new voyage changes no other, but may replace one whose last noted use was over 90 days ago by the machine's clock. That one is from the same address, unless the whole server is full.
 - `CONFIRM` and a report under way get `OK` only once they're saved, and the advice is about the voyage that was saved.
 
 ## What's only tested
 - Reading the chart and the commands, and putting the results into words. The way from the chart's text to the replies is compared with a model that tries every load.
+- That an inquiry keeps the boat and the unloading as you entered them, and that `RANGE` and `PLAN` hand them to the calculation.
 - Every word of the advice under way, which is compared with such a model over runs of random reports and chart corrections. It covers the move, each leg's line, the later stops and the oldest level.
-- Which places are named when a route has no range or no level will do, the berths listed for adjusting ballast, and that the wheelhouse isn't called down without need.
+- Which places are named when a route has no range or no level will do, the berths listed for adjusting ballast, and that the wheelhouse is called down only where some ballast in the leg's range needs it.
 - That a wait counts on the most ballast that the beds allow, and that with exactly enough room it misses by a millimetre at most.
 - That `CONFIRM` takes every load that's approved, and gives the code that it saved the voyage under.
 - That a code which is nearly right is refused, and that no code is saved or logged. That two codes never share a voyage rests on SHA-256.
 - That a stranger's whole dialogue is the same whether or not another voyage is open, and that three connections taking random turns each see just their own.
 - That a saved voyage survives crashes, a bad disk and simultaneous reports, and that looking at it counts as using it.
-- The quotas, and 500 voyages on a route of 2,000 obstacles.
+- The quotas, and that the voyage which is replaced is the one that's been unused longest.
+- 500 voyages on a route of 2,000 obstacles, a chart of 870 voyages, and that a connection keeps no copy of the chart.
