@@ -92,6 +92,12 @@ fn set_out(connection: Str) -> Text {
   code_in(send(connection, "CONFIRM river 700 0")) else panic("the load wasn't confirmed")
 }
 
+// The same with README.md's loading table, and with these lines in place of that CONFIRM.
+fn set_out_by(connection: Str, lines: Str) -> Text {
+  enter_inquiry(connection)
+  code_in(send(connection, "{samples.curved_table}\n{lines}")) else panic("it wasn't confirmed")
+}
+
 test "a load is confirmed only inside its range, and with every level known" {
   with_server(() => {
     enter_inquiry("ann")
@@ -323,6 +329,67 @@ test "whatever fails, a code that was given out still works" {
     power_loss()
     start([])
     expect last_line(send("later", "RESUME {code}")) == "OK GO to molenkade"
+  })
+}
+
+// ## Refused reports
+
+fn wait_for_resending(berth: Str, figures: Str) -> Text {
+  "OK WAIT at {berth}: a report was refused, so send {figures} again"
+}
+
+test "after a refused CARGO the boat waits, and only a CARGO that's accepted sends it on" {
+  with_server(() => {
+    code = set_out_by("ann", "CONFIRM river 700 0")
+    before = send("ann", "ADVICE")
+    expect send("ann", "CARGO 1100") == "ERR load: the loading table ends at 1000 t"
+
+    held = wait_for_resending("zandhaven", "CARGO")
+    expect send("ann", "ADVICE") == before.replace("OK GO to molenkade", held)
+    for line in ["LEVEL molenwaal 3", "BALLAST 0", "RESUME {code}"] {
+      expect last_line(send("ann", line)) == held
+    }
+
+    expect last_line(send("ann", "CARGO 700")) == "OK GO to molenkade"
+  })
+}
+
+test "each figure in doubt is asked for once, oldest first" {
+  with_server(() => {
+    _ = set_out_by("ann", "CONFIRM river 700 0")
+    for line in ["LEVEL bovenrijn 5,4", "BALLAST 250", "LEVEL bovenrijn"] {
+      expect send("ann", line).starts_with("ERR ")
+    }
+
+    expect last_line(send("ann", "LEVEL molenwaal 3"))
+      == wait_for_resending("zandhaven", "LEVEL bovenrijn and BALLAST")
+    expect last_line(send("ann", "LEVEL bovenrijn 5.4")) == "OK WAIT at zandhaven"
+    expect last_line(send("ann", "LEVEL bovenrijn 7")) == wait_for_resending("zandhaven", "BALLAST")
+    expect last_line(send("ann", "BALLAST 0")) == "OK GO to molenkade"
+  })
+}
+
+test "a misspelled gauge holds back ADJUST, on that connection alone, until any level is given" {
+  with_server(() => {
+    code = set_out_by("ann", "CONFIRM river 100 0")
+    adjust = "OK ADJUST: take in ballast to between 140 t and 200 t, and report BALLAST"
+    expect last_line(send("ann", "AT graanwerf")) == adjust
+    expect send("ann", "AT nowhere").starts_with("ERR name: ")
+    expect last_line(send("ann", "ADVICE")) == adjust
+
+    expect send("ann", "LEVEL venmeer 0").starts_with("ERR name: ")
+    expect last_line(send("ann", "ADVICE")) == wait_for_resending("graanwerf", "LEVEL")
+    expect last_line(send("mate", "RESUME {code}")) == adjust
+    expect last_line(send("ann", "LEVEL veenmeer -0.4")) == adjust
+  })
+}
+
+test "a level that can't be saved is in doubt" {
+  with_server(() => {
+    _ = set_out_by("ann", "CONFIRM river 700 0")
+    set_disk_fault(:full)
+    expect send("ann", "LEVEL bovenrijn 6.9").starts_with("ERR down: ")
+    expect last_line(send("ann", "ADVICE")) == wait_for_resending("zandhaven", "LEVEL bovenrijn")
   })
 }
 
