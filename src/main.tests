@@ -1,5 +1,6 @@
 // These tests run the real main on a simulated network, disk and clock.
 import codec
+import random
 import sha256
 import tasks
 import server/scenarios {
@@ -390,6 +391,124 @@ test "a level that can't be saved is in doubt" {
     set_disk_fault(:full)
     expect send("ann", "LEVEL bovenrijn 6.9").starts_with("ERR down: ")
     expect last_line(send("ann", "ADVICE")) == wait_for_resending("zandhaven", "LEVEL bovenrijn")
+  })
+}
+
+const openings: List<Text> = [
+  "CARGO",
+  "ballast",
+  "LEVEL bovenrijn",
+  " Level\tVEENMEER",
+  "LEVEL kanaal",
+  "LEVEL \u{e9}",
+  "LEVEL",
+  "AT",
+  "UNLOAD graanwerf",
+  "TANKS",
+  "CAGRO",
+]
+
+const endings: List<Text> = ["", "5,4", "2000", "1 2 3", "unknown", "molenkade"]
+
+const sound_reports: List<Text> = [
+  "CARGO 700",
+  "BALLAST 0",
+  "BALLAST 200",
+  "LEVEL bovenrijn 7",
+  "LEVEL veenmeer -0.4",
+  "LEVEL molenwaal 3",
+  "AT zandhaven",
+  "AT graanwerf",
+  "AT veendorp",
+]
+
+fn random_line(edit rng: random.Rng) -> Text {
+  if rng.below(4) > 0 { return sound_reports[rng.below(sound_reports.size)] }
+  "{openings[rng.below(openings.size)]} {endings[rng.below(endings.size)]}"
+}
+
+// Returns the figure that a line on the river is about, as the advice names it.
+fn figure_in(line: Str) -> Text? {
+  match line.lower_ascii().words().list() {
+    ["cargo", ..] => "CARGO"
+    ["ballast", ..] => "BALLAST"
+    ["level", gauge, ..] if ["bovenrijn", "molenwaal", "veenmeer"].has(gauge) => "LEVEL {gauge}"
+    ["level", ..] => "LEVEL"
+    else => none
+  }
+}
+
+// A minute may end between two replies, so this leaves out the age of the levels.
+fn timeless_lines(answer: Str) -> List<Text> {
+  answer.lines().filter(line => not line.starts_with("  oldest level")).map(line => Text(line))
+}
+
+// Nothing of the mate's is ever refused, so the mate gets the advice as it is with no doubt.
+// Returns the skipper's last line.
+fn compare_with_mate(code: Str, doubts: [Text]) -> Text {
+  var expected = timeless_lines(send("mate", "RESUME {code}"))
+  move = expected.pop() else panic("there's no advice")
+  is_held = not doubts.is_empty() and (move.starts_with("OK GO") or move.starts_with("OK ADJUST"))
+  berth = expected[0].words().list()[1]
+  summary = if is_held { wait_for_resending(berth, doubts.join(" and ")) } else { move }
+  expect timeless_lines(send("ann", "ADVICE")) == expected + [summary]
+  summary
+}
+
+test "whatever is refused, and why, the boat is held back just while a figure is in doubt" {
+  with_server(() => {
+    var rng = random.new(1), doubts = List<Text>(), seen = List<Text>()
+    var other = set_out("mate"), code = set_out("ann")
+    for _ in 0..600 {
+      match rng.below(40) {
+        0 => _ = send("ann", "RESUME {code}")
+        1 => {
+          swap(edit code, edit other)
+          _ = send("ann", "RESUME {code}")
+          doubts.clear()
+        }
+        2 => {
+          close("ann")
+          _ = send("ann", "RESUME {code}")
+          doubts.clear()
+        }
+        3 => {
+          _ = send("ann", "FINISH")
+          expect send("ann", "CARGO 5\nLEVEL bovenrijn").lines().all(it => it.starts_with("ERR "))
+          code = set_out("ann")
+          doubts.clear()
+        }
+        choice => {
+          line = random_line(edit rng)
+          if choice < 7 { set_disk_fault(:full, optional: true) }
+          answer = send("ann", line)
+          if choice < 7 { set_disk_fault(:ok) }
+          seen.push(last_line(answer))
+          if figure_in(line) is some(figure) {
+            if answer.starts_with("ERR ") {
+              doubts.push_unique(figure)
+            } else {
+              doubts.retain(doubt => doubt != figure and not figure.starts_with("{doubt} "))
+            }
+          }
+        }
+      }
+
+      seen.push(compare_with_mate(code, doubts))
+    }
+
+    // Each kind of answer has to be common, or this shows little.
+    refusals = ["ERR unknown", "ERR usage", "ERR name", "ERR load", "ERR down"]
+    figures = [
+      "send CARGO",
+      "send BALLAST",
+      "send LEVEL again",
+      "send LEVEL veenmeer",
+      " and LEVEL",
+    ]
+    for words in refusals[..] + figures + ["OK GO", "OK ADJUST", "OK ARRIVED"] {
+      expect seen.count(line => line.contains(words)) > 3
+    }
   })
 }
 

@@ -20,6 +20,7 @@ data Model {
   cargo: Int,
   ballast: Int,
   minutes_old: List<Int> = [0, 0],  // for each gauge's level
+  doubts: List<Text> = [],          // as the advice names them, oldest first
 }
 
 // ## Reports
@@ -74,7 +75,21 @@ fn Model.after(self, report: Report) -> Model {
     fail Refused.load
   }
 
+  next.doubts.retain(doubt => doubt != @figure_in(report))
+  if report is :level(_, _) { next.doubts.retain(doubt => doubt != "LEVEL") }
   next
+}
+
+// Returns what's in doubt if this report is refused.
+fn Model.figure_in(self, report: Report) -> Text? {
+  gauges = gauges_met(@world.stretches)
+  match report {
+    :level(gauge, _) if gauges.has(gauge) => "LEVEL g{gauge}"
+    :level(_, _) if not gauges.is_empty() => "LEVEL"
+    :cargo(_) => "CARGO"
+    :ballast(_) => "BALLAST"
+    else => none
+  }
 }
 
 fn gauges_met(stretches: [Stretch]) -> List<Int> {
@@ -138,6 +153,10 @@ fn Model.advice(self) -> List<Text> {
   if known.max_by(gauge => @minutes_old[gauge]) is some(gauge) {
     minutes = @minutes_old[gauge]
     lines.push("oldest level ahead: g{gauge}, given {minutes / 60} h {minutes % 60} min ago")
+  }
+
+  if not @doubts.is_empty() and (move.starts_with("GO") or move.starts_with("ADJUST")) {
+    return lines + ["WAIT at b{@at}: a report was refused, so send {@doubts.join(" and ")} again"]
   }
 
   lines + [if later.is_empty() { move } else { "{move}; then {later.join(", ")}" }]
@@ -238,6 +257,13 @@ fn ask(edit skipper: Session, world: World, line: Str) -> List<Text> {
   answer.details + [answer.summary]
 }
 
+// A doubt hides the move, so that's compared on another connection.
+fn expect_no_doubt_elsewhere(model: Model, code: Str) {
+  if model.doubts.is_empty() { return }
+  var mate = Session(0)
+  expect ask(edit mate, model.world, "RESUME {code}") == Model { ..model, doubts: [] }.advice()
+}
+
 // No two levels are given in the same minute, so one of them is always the oldest.
 fn Model.pass_time(edit self, minutes: Int) {
   _ = tasks.sleep(1m * minutes)
@@ -262,6 +288,7 @@ fn sail(edit rng: random.Rng) -> List<Text> {
 
   var seen = ask(edit skipper, world, "CONFIRM r {decimal(cargo)} {decimal(model.ballast)}")
   expect seen[1..] == model.advice()
+  code = Text(seen[0].last_bytes(32))
   for _ in 0..25 {
     model.pass_time(1 + rng.below(40))
     if rng.below(20) == 0 { resurvey(edit model.world, edit rng) }
@@ -270,11 +297,14 @@ fn sail(edit rng: random.Rng) -> List<Text> {
     seen.extend(answer)
     model = model.after(report) catch reason {
       expect answer == ["refused: {reason.name}"]
+      if model.figure_in(report) is some(figure) { model.doubts.push_unique(figure) }
       expect ask(edit skipper, model.world, "ADVICE") == model.advice()
+      expect_no_doubt_elsewhere(model, code)
       continue
     }
 
     expect answer == model.advice()
+    expect_no_doubt_elsewhere(model, code)
   }
 
   _ = ask(edit skipper, model.world, "FINISH")
@@ -291,7 +321,7 @@ test "the advice after each report agrees with sailing the rest of the route" {
   moves = ["GO to", "WAIT at", "ADJUST: take in", "ADJUST: pump out", "UNLOAD ", "ARRIVED at"]
   stops = ["CARGO; then", "then wait at", "then adjust", ", wait at b2", ", adjust ballast at b2"]
   details = ["wheelhouse", " and s", "unknown", "or higher", "or lower", "boat needs", "too wide"]
-  refusals = ["refused: name", "refused: missing", "refused: load"]
+  refusals = ["refused: name", "refused: missing", "refused: load", "was refused"]
   for words in moves[..] + stops + details + refusals {
     expect seen.count(line => line.contains(words)) > 20
   }
