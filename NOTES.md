@@ -1,12 +1,11 @@
 # Notes
 
 ## Open questions about the spec
-1. Should a refused report stop the boat? After a `CARGO` that's refused, or a `LEVEL` that gets `ERR down`, `ADVICE` still says GO from the older figures. It could say WAIT until that report is accepted.
-2. Should the last line say when waiting won't help? It says `WAIT at BERTH` or `then wait at BERTH` before a leg that can't be sailed at any level, and only that leg's own line tells them apart.
-3. Should a chart be refused if one of its obstacles is on no route? Today a bridge that's declared, but left out of the route's line, is ignored without a word.
-4. Should a voyage keep its destination? If a route's line is shortened or cut off at an earlier berth, a boat there is told `ARRIVED`. It could be told that the chart has changed.
-5. Is the server meant for the open Internet? Codes travel unencrypted, anyone can tell that a quota is reached, and 20 addresses can fill the server for as long as they keep their voyages in use. Preventing that takes TLS and accounts.
-6. Can the machine's clock be trusted? While it's over 90 days fast, each new voyage at a full quota replaces one that may be in use. A level given while it was fast is later shown as newer than it is.
+1. Should the last line say when waiting won't help? It says `WAIT at BERTH` or `then wait at BERTH` before a leg that can't be sailed at any level, and only that leg's own line tells them apart.
+2. Should a chart be refused if one of its obstacles is on no route? Today a bridge that's declared, but left out of the route's line, is ignored without a word.
+3. Should a voyage keep its destination? If a route's line is shortened or cut off at an earlier berth, a boat there is told `ARRIVED`. It could be told that the chart has changed.
+4. Is the server meant for the open Internet? Codes travel unencrypted, anyone can tell that a quota is reached, and 20 addresses can fill the server for as long as they keep their voyages in use. Preventing that takes TLS and accounts.
+5. Can the machine's clock be trusted? While it's over 90 days fast, each new voyage at a full quota replaces one that may be in use. A level given while it was fast is later shown as newer than it is.
 
 ## Rules that must always hold
 1. A voyage that's approved keeps my margins above and below the boat at every listed obstacle.
@@ -19,6 +18,7 @@
 8. When a wait names levels, and every gauge on that leg is known, entering the strictest one named for each gauge lets that cargo sail the leg, but for the limits that README.md gives.
 9. I'm told that no level will do only when none would.
 10. "This load keeps your margins" means that it does on every leg, with the ballast that I gave.
+11. I'm never told to go on while a figure that I sent on this connection is in doubt.
 
 ## Other rules
 The owner has settled the first five.
@@ -35,7 +35,8 @@ The owner has settled the first five.
 - A berth has no depth of its own. If it's shallow, the chart has to list a shallow on each side of it.
 - Nothing about the boat has a default, and a number with more than three decimals is refused and not rounded. Lengths and levels go up to 1,000 m, and weights to 100,000 t.
 - A route that doesn't call at a berth with planned unloading has no range. Selecting another voyage cancels the unloading, and keeps the levels.
-- A refused command changes nothing, so after a refused `LEVEL` the earlier one still counts. After `ERR down` it may have been saved. Any report is safe to send again, but a second `CONFIRM` makes a second voyage.
+- A refused command changes no inquiry or voyage, so in an inquiry the level before a refused `LEVEL` still counts. After `ERR down` it may have been saved. Any report is safe to send again, but a second `CONFIRM` makes a second voyage.
+- The gauge that a refused `LEVEL` names is its second word, and may be one that's behind the boat. A figure that's refused again keeps its place among the doubts.
 - An inquiry is lost when its connection ends. Only a confirmed voyage is saved, and its boat, margins and route are then fixed.
 - Under way, planned unloading counts as done only when `CARGO` is reported at that berth, and `AT` a later berth is refused until then. `AT` may go back. `CARGO` can't be less than the unloading that's planned further on, so change that first.
 - Advice uses the chart that the server last started with. If the route, the boat's berth or a stop for unloading is gone from it, the advice is to wait.

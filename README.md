@@ -44,6 +44,13 @@ Send one command on a line, in metres and tonnes with up to three decimals. A re
 | `BALLAST 150` | `OK GO to veendorp, lower the wheelhouse for kerkbrug` |
 | `AT veendorp` | `OK ARRIVED at veendorp, and FINISH ends the voyage` |
 
+### When a report is refused
+Under way, a `CARGO`, `BALLAST` or `LEVEL` line that gets any `ERR` leaves that figure in doubt, until a report of the same figure is accepted. If a `LEVEL` named no gauge of the route, any accepted `LEVEL` will do, and on a route with no gauges it leaves no doubt. While there's a doubt, a last line that would begin with GO or ADJUST names the figures instead, oldest doubt first:
+
+    OK WAIT at zandhaven: a report was refused, so send LEVEL bovenrijn and BALLAST again
+
+**Doubts aren't saved.** They belong to that connection, and go when it ends, finishes the voyage or resumes a different one. Any other connection is advised from the figures that were last saved, so after you reconnect, send again whatever didn't get `OK`.
+
 ### When a leg can't be sailed
 The leg says `wait at BERTH`, and under it are the gauges that have no level, and the level that each place needs. Once every gauge on the leg is known, the strictest level named for each one lets that cargo through. There are two limits to that:
 - Levels are whole millimetres, and a draught may not be. So where the room from a bed to an underside is exactly what the boat needs, the named level may miss by up to a millimetre, and there may be none that suits that cargo.
@@ -83,7 +90,8 @@ These hold for any boat, route and levels. They take the draught to be level, an
 - A report changes just what it's about, to just what it says, and `CARGO` also settles the unloading at that berth. The boat, margins and route never change. The store checks that last rule at each change too.
 - A report is refused exactly when the route has left the chart, it names a place that it may not, it would pass a stop whose unloading isn't reported, or the load wouldn't fit the boat or cover the unloading.
 - The legs ahead are the chart's, from the berth that you last reported to the end of the route.
-- The advice's last line begins with GO exactly when the chart still has your route and stops, there's nothing to unload here, and the boat as last reported keeps both margins to the next berth. It names that berth, and each place where the wheelhouse has to be down. It never says GO if a gauge on that leg has no level.
+- The advice's last line begins with GO exactly when no figure is in doubt, the chart still has your route and stops, there's nothing to unload here, and the boat as last reported keeps both margins to the next berth. It names that berth, and each place where the wheelhouse has to be down. It never says GO if a gauge on that leg has no level.
+- A refused line that's read as a report of a figure leaves it in doubt. While the connection holds that voyage, the doubt ends exactly when such a report is accepted. Until then no reply begins with GO, and no advice with ADJUST.
 - With nothing to unload, the next move is to wait only when no ballast would do, and any ballast in an ADJUST keeps both margins.
 
 ### Your code
@@ -97,6 +105,7 @@ These take the store's word for its tables, and for having put a change on disk.
 - Reading the chart and the commands, and putting the results into words. The way from the chart's text to the replies is compared with a model that tries every load.
 - That an inquiry keeps the boat and the unloading as you entered them, and that `RANGE` and `PLAN` hand them to the calculation.
 - Every word of the advice under way, which is compared with such a model over runs of random reports and chart corrections. It covers the move, each leg's line, the later stops and the oldest level.
+- Which figure a refused line is about, which accepted reports count as that figure, and the words that ask for it again.
 - Which places are named when a route has no range or no level will do, the berths listed for adjusting ballast, and that the wheelhouse is called down only where some ballast in the leg's range needs it.
 - That a wait counts on the most ballast that the beds allow, and that with exactly enough room it misses by a millimetre at most.
 - That `CONFIRM` takes every load that's approved, and gives the code that it saved the voyage under.

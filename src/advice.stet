@@ -2,6 +2,7 @@
 import ./cargo { can_sail }
 import ./chart { Chart, gauges_on }
 import ./clearance { clears_leg }
+import ./doubt { Figure }
 import ./plan { Load, Setting, Step, is_safe, keeps_margins }
 import ./reply { Reply }
 import ./trip { Trip }
@@ -55,8 +56,9 @@ spec fn says_go(summary: Str, berth: Name, lower_at: [Name]) -> Bool {
   summary.starts_with("GO to {berth}, lower the wheelhouse for {lower_at.join(" and ")}")
 }
 
-pub fn advise(sailing: Underway, waterways: Chart, now: Moment) -> Reply {
-  claim result.summary.starts_with("GO") == may_go_on(sailing, waterways)
+pub fn advise(sailing: Underway, doubts: [Figure], waterways: Chart, now: Moment) -> Reply {
+  claim result.summary.starts_with("GO") == (doubts.is_empty() and may_go_on(sailing, waterways))
+  claim if result.summary.starts_with("ADJUST") { doubts.is_empty() }
 
   // GO names that leg's end, and each place where the margin above needs the wheelhouse down.
   claim if result.summary.starts_with("GO") {
@@ -90,7 +92,16 @@ pub fn advise(sailing: Underway, waterways: Chart, now: Moment) -> Reply {
   }
 
   steps = plan.steps_for(trip, load)
+  details = [position] + wording.steps(trip, steps) + oldest_level(trip, now)
   move = next_move(trip, load)
+  if move is :go(_) | :adjust(_) and not doubts.is_empty() {
+    figures = doubts.map(figure => wording.figure(figure)).join(" and ")
+    return Reply {
+      details,
+      summary: "WAIT at {leg.from}: a report was refused, so send {figures} again",
+    }
+  }
+
   action = match move {
     :unload(weight) => "UNLOAD {tonnes(weight)} at {leg.from}, and report CARGO"
     :wait => "WAIT at {leg.from}"
@@ -101,7 +112,7 @@ pub fn advise(sailing: Underway, waterways: Chart, now: Moment) -> Reply {
   // After unloading, the first leg is still to come.
   later = stops_ahead(trip, steps, from: if move is :unload(_) { 0 } else { 1 })
   Reply {
-    details: [position] + wording.steps(trip, steps) + oldest_level(trip, now),
+    details,
     summary: if later.is_empty() { action } else { "{action}; then {later.join(", ")}" },
   }
 }

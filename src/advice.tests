@@ -5,7 +5,7 @@ import ./underway { Report }
 import ./units { Name, Reading }
 
 fn summary_after(reports: [Report]) -> Text {
-  advise(after_reports(reports), sample_chart(), Moment.epoch()).summary
+  advise(after_reports(reports), [], sample_chart(), Moment.epoch()).summary
 }
 
 fn level(gauge: Name, reading: Reading) -> Report {
@@ -13,7 +13,7 @@ fn level(gauge: Name, reading: Reading) -> Report {
 }
 
 test "advice shows the way ahead, and how old its levels are" {
-  expect advise(after_reports([:at("molenkade")]), sample_chart(), Moment.epoch() + 26h + 5m)
+  expect advise(after_reports([:at("molenkade")]), [], sample_chart(), Moment.epoch() + 26h + 5m)
       .wire_text()
     == """
         at molenkade with 700 t of cargo and 0 t of ballast
@@ -64,7 +64,7 @@ test "falling water calls for pumping out, and then for lightering" {
 // Returns the advice after the operator has replaced a word in the chart.
 fn summary_if_chart_has(word: Str, in_place_of: Str) -> Text {
   changed = chart_file.parse(samples.chart_text.utf8_lossy().replace(in_place_of, word))
-  advise(after_reports([]), changed, Moment.epoch()).summary
+  advise(after_reports([]), [], changed, Moment.epoch()).summary
 }
 
 test "a correction to the chart reaches a boat that has already set out" {

@@ -25,6 +25,10 @@ pub data Voyage { name: Name, routes: List<Route> }
 // A voyage may be large, so every connection shares the one copy.
 pub data Chart { voyages: Map<Name, Frozen<Voyage>> }
 
+pub fn Chart.route(self, voyage: Name, name: Name) -> read Route? {
+  (try @voyages.get(voyage)).routes.first_where(route => route.name == name)
+}
+
 pub fn Route.origin(self) -> Name { @legs[0].from }
 
 pub fn Route.destination(self) -> Name { @legs[@legs.size - 1].to }

@@ -394,6 +394,26 @@ test "a level that can't be saved is in doubt" {
   })
 }
 
+test "a refused level leaves no doubt on a route with no gauges, where none could end it" {
+  with_server(() => {
+    write_file("chart.txt", "berth a b\nroute open water a b")
+    start([])
+    _ = send("ann", (samples.boat_lines + ["VOYAGE open", "CONFIRM water 700 0"]).join("\n"))
+    expect send("ann", each("LEVEL g 0", "LEVEL")).starts_with("ERR ")
+    expect last_line(send("ann", "ADVICE")) == "OK GO to b"
+  })
+}
+
+test "a malformed report is refused at once, and isn't a use of the voyage" {
+  with_server(() => {
+    _ = set_out("ann")
+    saved = stored_rows()
+    move_clock(25h)
+    expect send("ann", "LEVEL bovenrijn 5,4").starts_with("ERR usage: ")
+    expect stored_rows() == saved
+  })
+}
+
 const openings: List<Text> = [
   "CARGO",
   "ballast",

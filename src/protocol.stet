@@ -1,5 +1,6 @@
 // Parses a line into a command. Upper and lower case mean the same.
 import ./boat { AirDraught, Hull, Margins }
+import ./doubt { Figure }
 import ./levels { Forecast }
 import ./loading { LoadingTable, Row }
 import ./plan { Load }
@@ -63,6 +64,18 @@ pub fn parse(line: [u8]) -> Command {
   verb =
     Verb.from_name(words.first() else "") else fail Refusal(:unknown, "HELP lists the commands")
   parse_arguments(verb, words[1..]) else fail Refusal(:usage, verb.usage())
+}
+
+// Returns the figure that a line is about, even if the rest of it can't be parsed.
+pub fn figure_in(line: [u8]) -> Figure? {
+  text = line.utf8_lossy().lower_ascii()
+  words = text.words().list()
+  match try Verb.from_name(try words.first()) {
+    :cargo => :cargo
+    :ballast => :ballast
+    :level => :level(Name.of(words.get(1) else ""))
+    else => none
+  }
 }
 
 fn parse_arguments(verb: Verb, arguments: [Str]) -> Command? {

@@ -1,7 +1,8 @@
 // What the server says. A reply is any number of indented lines, and then one that begins with OK
 // or ERR.
 
-pub data Reply { details: List<Text> = [], summary: Text }
+// The connection is closed after its last reply.
+pub data Reply { details: List<Text> = [], summary: Text, is_last: Bool = false }
 
 pub type Reason =
   | unknown  // There's no such command.
@@ -15,7 +16,7 @@ pub type Reason =
   | full     // There are too many open voyages, in all or from this address.
   | down     // The change couldn't be saved, or it's not known whether it was.
 
-// A refused command changes nothing, unless its reason is `down`.
+// A refused command changes no inquiry or voyage, unless its reason is `down`.
 pub data Refusal { reason: Reason, message: Text }
 
 pub fn Refusal.new(reason: Reason, take message: Text) -> Refusal { Refusal { reason, message } }

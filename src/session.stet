@@ -1,15 +1,40 @@
 // Runs the commands of one connection, which is either making an inquiry or following a voyage.
 import server/saved_state
 import ./advice
-import ./chart { Chart }
+import ./chart { Chart, gauges_on }
+import ./doubt { Figure }
 import ./inquiry { Inquiry }
 import ./logbook
 import ./protocol { Command }
 import ./reply { Refusal, Reply }
 import ./underway { Underway }
+import ./units { Name }
 import ./wording
 
-pub type Session { source: u64, inquiry: Inquiry, voyage: logbook.Key? = none }
+// The voyage that a connection follows. Its route never changes, and is named here too so that
+// refusing a line needn't wait for the logbook.
+type Followed {
+  key: logbook.Key,
+  voyage: Name,
+  route: Name,
+  doubts: List<Figure> = [],  // oldest first
+}
+
+fn Followed.new(key: logbook.Key, sailing: Underway) -> Followed {
+  Followed { key, voyage: sailing.voyage, route: sailing.route }
+}
+
+// Returns the figure that's in doubt if this line is refused.
+fn Followed.figure_in(self, waterways: Chart, line: [u8]) -> Figure? {
+  named = try protocol.figure_in(line)
+  named.on_route(gauges_on((try waterways.route(@voyage, @route)).legs))
+}
+
+pub type Session { source: u64, inquiry: Inquiry, voyage: Followed? = none }
+
+fn Session.doubts(self) -> [Figure] {
+  if @voyage is some(followed) { followed.doubts } else { [] }
+}
 
 pub fn Session.new(source: u64) -> Session {
   claim result.voyage is none
@@ -24,11 +49,38 @@ pub fn Session.greeting(self) -> Reply {
   }
 }
 
-pub fn Session.run(edit self, waterways: Chart, command: Command) -> Reply {
-  spec held = old @voyage
+// Every line comes through here, so a report is left in doubt whichever step refuses it.
+pub fn Session.answer(edit self, waterways: Chart, line: [u8]) -> Reply {
+  claim if fails and (old @voyage)?.figure_in(waterways, line) is some(figure) {
+    @doubts().has(figure)
+  }
+
+  // No refusal ends a doubt, or changes which voyage the connection holds.
+  claim if fails {
+    @voyage?.key == (old @voyage)?.key and @doubts().starts_with((old self).doubts())
+  }
+
+  // A line that's accepted has just the answer and the effect of its command.
+  claim if succeeds {
+    any Session.run(left, _, _) returned given { identical(left, self) and given == result }
+  }
+
+  @run(waterways, protocol.parse(line)) catch e {
+    if edit @voyage is some(followed) and followed.figure_in(waterways, line) is some(figure) {
+      followed.doubts.push_unique(figure)
+    }
+
+    fail e
+  }
+}
+
+fn Session.run(edit self, waterways: Chart, command: Command) -> Reply {
+  spec held = (old @voyage)?.key
+
+  claim if fails { identical(@voyage, old @voyage) }
 
   // A connection comes to hold a voyage only by sending its code, or by beginning it.
-  claim if @voyage != held and @voyage is some(key) {
+  claim if @voyage?.key != held and @voyage?.key is some(key) {
     match command {
       :resume(code) => key == logbook.key_for(code)
       :confirm(_, _) => any logbook.new_code() returned code { key == logbook.key_for(code) }
@@ -36,7 +88,7 @@ pub fn Session.run(edit self, waterways: Chart, command: Command) -> Reply {
     }
   }
 
-  claim if succeeds and command is :resume(code) { @voyage == logbook.key_for(code) }
+  claim if succeeds and command is :resume(code) { @voyage?.key == logbook.key_for(code) }
 
   // It reads no other voyage, and changes that one only as the command says.
   claim before logbook.find(key) {
@@ -64,7 +116,7 @@ pub fn Session.run(edit self, waterways: Chart, command: Command) -> Reply {
   // A load or a report is answered only once it's saved, and advice is about what's saved.
   claim if succeeds and command is :confirm(_, _) { logbook.begin returned _ }
   claim if succeeds and command is :report(_) and held is not none { logbook.record returned _ }
-  claim before advice.advise(sailing, _, _) {
+  claim before advice.advise(sailing, _, _, _) {
     match command {
       :confirm(_, _) => any logbook.begin(_, saved, _) returned _ { identical(saved, sailing) }
       :report(_) => any logbook.record(_, _, _) returned saved { identical(saved, sailing) }
@@ -75,9 +127,24 @@ pub fn Session.run(edit self, waterways: Chart, command: Command) -> Reply {
   // Under way, the reply's last line is that of the advice.
   claim if succeeds and @voyage is not none {
     if command is :confirm(_, _) | :resume(_) | :report(_) | :advice {
-      any advice.advise(_, _, _) returned answer { result.summary == answer.summary }
+      any advice.advise(_, doubts, _, _) returned answer {
+        result.summary == answer.summary and doubts == @doubts()
+      }
     }
   }
+
+  // While the connection holds the same voyage, only a report of that figure ends a doubt.
+  claim if succeeds {
+    every figure: Figure {
+      @doubts().has(figure)
+        == (@voyage?.key == held
+          and (old self).doubts().has(figure)
+          and not (command is :report(report) and figure.is_settled_by(report)))
+    }
+  }
+
+  // Whatever the command, the boat is never sent on while a figure is in doubt.
+  claim if succeeds and not @doubts().is_empty() { not result.summary.starts_with("GO") }
 
   match command {
     :voyages => Reply {
@@ -85,11 +152,11 @@ pub fn Session.run(edit self, waterways: Chart, command: Command) -> Reply {
       summary: waterways.voyages.size.with_noun("voyage", "voyages"),
     }
     :help => Reply { details: protocol.help(), summary: "numbers take up to three decimals" }
-    :quit => Reply { summary: "goodbye" }
+    :quit => Reply { summary: "goodbye", is_last: true }
     :resume(code) => @resume(waterways, logbook.key_for(code))
     :confirm(route, load) if @voyage is none => @begin(waterways, @inquiry.confirm(route, load))
     else => match @voyage {
-      some(key) => @follow(waterways, key, command)
+      some(followed) => @follow(waterways, followed.key, command)
       none => @inquiry.run(waterways, command, Clock.now())
     }
   }
@@ -99,22 +166,29 @@ fn Session.begin(edit self, waterways: Chart, sailing: Underway) -> Reply {
   code = logbook.new_code()
   key = logbook.key_for(code)
   logbook.begin(key, sailing, @source)
-  @voyage = key
+  @voyage = Followed(key, sailing)
 
-  first = advice.advise(sailing, waterways, Clock.now())
+  first = @advise(waterways, sailing)
   Reply { ..first, details: ["confirmed: to come back, send RESUME {code}"] + first.details }
 }
 
 fn Session.resume(edit self, waterways: Chart, key: logbook.Key) -> Reply {
   sailing = logbook.find(key)
-  @voyage = key
-  advice.advise(sailing, waterways, Clock.now())
+  if @voyage?.key != key { @voyage = Followed(key, sailing) }
+  @advise(waterways, sailing)
 }
 
 fn Session.follow(edit self, waterways: Chart, key: logbook.Key, command: Command) -> Reply {
   match command {
-    :report(report) => advice.advise(logbook.record(key, waterways, report), waterways, Clock.now())
-    :advice => advice.advise(logbook.find(key), waterways, Clock.now())
+    :report(report) => {
+      sailing = logbook.record(key, waterways, report)
+      if edit @voyage is some(followed) {
+        followed.doubts.retain(figure => not figure.is_settled_by(report))
+      }
+
+      @advise(waterways, sailing)
+    }
+    :advice => @advise(waterways, logbook.find(key))
     :show => wording.voyage(logbook.find(key), waterways)
     :finish => {
       logbook.finish(key)
@@ -123,4 +197,8 @@ fn Session.follow(edit self, waterways: Chart, key: logbook.Key, command: Comman
     }
     else => fail Refusal(:mode, "that's for an inquiry, so FINISH this voyage or connect again")
   }
+}
+
+fn Session.advise(self, waterways: Chart, sailing: Underway) -> Reply {
+  advice.advise(sailing, @doubts(), waterways, Clock.now())
 }

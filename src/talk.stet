@@ -4,7 +4,6 @@ import net
 import tasks
 import server/listener
 import ./chart { Chart }
-import ./protocol
 import ./reply { Refusal }
 import ./session { Session }
 
@@ -23,24 +22,14 @@ pub const options: listener.Options = listener.Options {
 pub fn handle_connection(edit connection: listener.Connection, waterways: Chart) {
   var dialogue = Session(connection.source())
   connection.send(dialogue.greeting().wire_text())
-  var has_sent_command = false
+  var has_sent_line = false
   loop {
     connection.mark_idle()  // A shutdown doesn't wait for a connection that is between requests.
     line = connection.read_line(max_line_size)
     if line.trim().is_empty() { continue }
 
-    command = protocol.parse(line) catch refusal {
-      connection.send(refusal.wire_text())
-
-      // A client that begins this way may be speaking another protocol. Later on it's a typing
-      // mistake, which shouldn't cost a skipper all that they've entered.
-      if refusal.reason is :unknown and not has_sent_command { return }
-      has_sent_command = true
-      continue
-    }
-
-    has_sent_command = true
-    answer = dialogue.run(waterways, command) catch e {
+    is_first = not replace(edit has_sent_line, true)
+    answer = dialogue.answer(waterways, line) catch e {
       refusal = match e {
         Refusal(refusal) => refusal
         error.Error(failure) => not_saved(failure)
@@ -48,11 +37,15 @@ pub fn handle_connection(edit connection: listener.Connection, waterways: Chart)
 
       connection.send(refusal.wire_text())
       if refusal.reason is :code { return }
+
+      // A client that begins this way may be speaking another protocol. Later on it's a typing
+      // mistake, which shouldn't cost a skipper all that they've entered.
+      if refusal.reason is :unknown and is_first { return }
       continue
     }
 
     connection.send(answer.wire_text())
-    if command is :quit { return }
+    if answer.is_last { return }
   }
 }
 

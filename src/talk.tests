@@ -36,9 +36,9 @@ test "after any command, a connection holds no more memory than the listener cou
       var dialogues = List.filled_by(connections, _ => (Session(0), Text()))
       for line in lines {
         for edit dialogue in dialogues {
-          command = protocol.parse(if line == "RESUME" { "RESUME {dialogue.1}" } else { line })
-          answer = dialogue.0.run(waterways, command)
-          if command is :confirm(_, _) { dialogue.1 = answer.details[0].last_bytes(32) }
+          sent = if line == "RESUME" { "RESUME {dialogue.1}" } else { line }
+          answer = dialogue.0.answer(waterways, sent)
+          if line.starts_with("CONFIRM") { dialogue.1 = answer.details[0].last_bytes(32) }
         }
       }
     })

@@ -63,8 +63,7 @@ pub fn Underway.route_on(self, waterways: Chart) -> Route? {
     }
   }
 
-  voyage = try waterways.voyages.get(@voyage)
-  voyage.routes.first_where(route => route.name == @route)
+  waterways.route(@voyage, @route)
 }
 
 // The charted legs from the boat's berth to the end of its route.

@@ -6,7 +6,6 @@ import tasks
 import server/saved_state
 import ./chart_file
 import ./logbook { database }
-import ./protocol
 import ./reply { Refusal }
 import ./session { Session }
 import ./toy_world { Spot, Stretch, World, decimal, random_world, shown, shown_length }
@@ -247,10 +246,7 @@ fn resurvey(edit world: World, edit rng: random.Rng) {
 
 // Returns the reply's lines, or just the reason for a refusal.
 fn ask(edit skipper: Session, world: World, line: Str) -> List<Text> {
-  answer = skipper.run(
-    chart_file.parse(world.chart_text()),
-    protocol.parse(line),
-  ) catch Refusal(refusal) {
+  answer = skipper.answer(chart_file.parse(world.chart_text()), line) catch Refusal(refusal) {
     return ["refused: {refusal.reason.name}"]
   }
 

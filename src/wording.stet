@@ -2,6 +2,7 @@
 import ./cargo
 import ./chart { Chart, gauges_on }
 import ./clearance { Blockage, Limit }
+import ./doubt { Figure }
 import ./levels { Levels }
 import ./plan { Setting, Step, Verdict }
 import ./protocol { BoatEntry }
@@ -56,6 +57,16 @@ pub fn voyage(sailing: Underway, waterways: Chart) -> Reply {
 pub fn position(sailing: Underway) -> Text {
   load = sailing.load
   "at {sailing.berth} with {tonnes(load.cargo)} of cargo and {tonnes(load.ballast)} of ballast"
+}
+
+// Returns the words that begin a report of it.
+pub fn figure(doubted: Figure) -> Text {
+  match doubted {
+    :cargo => "CARGO"
+    :ballast => "BALLAST"
+    :level(some(gauge)) => "LEVEL {gauge}"
+    :level(none) => "LEVEL"
+  }
 }
 
 // ## Cargo ranges

@@ -1,0 +1,26 @@
+// A figure is in doubt from when a report of it is refused until one is accepted. The saved figure
+// may then be out of date, and the skipper may have missed the refusal.
+import ./underway { Report }
+import ./units { Name }
+
+// A level has no gauge if it isn't known which one was meant.
+pub type Figure = cargo | ballast | level(gauge: Name?)
+
+// Returns the figure that's in doubt after a refused report of this one, on a route with these
+// gauges. Only a gauge that the skipper can report is asked for, or the boat would wait for good.
+pub fn Figure.on_route(self, gauges: [Name]) -> Figure? {
+  claim (result is none) == (self is :level(_) and gauges.is_empty())
+  claim if result is some(:level(some(gauge))) { gauges.has(gauge) }
+
+  :level(named) = self else return self
+  if gauges.is_empty() { return none }
+  if named is some(gauge) and gauges.has(gauge) { self } else { :level(none) }
+}
+
+pub table Figure.is_settled_by(self, report: Report) -> Bool {
+  :cargo              | :cargo(_)        => true
+  :ballast            | :ballast(_)      => true
+  :level(none)        | :level(_, _)     => true
+  :level(some(gauge)) | :level(given, _) => gauge == given
+  _                   | _                => false
+}
