@@ -1,3 +1,5 @@
+import ./samples
+
 const places = """
   berth a b c  # A comment
   Shallow s gauge=g level=-0.5 depth=2
@@ -57,4 +59,15 @@ test "a route that doesn't lead from berth to berth through known places is a mi
   expect mistake_in("route v r a b\nroute v r a s b") == "5: v already has a route r"
   expect mistake_in("route v r a b\nroute v q a c") == "5: v goes from a to b"
   expect mistake_in("# nothing") == "5: the chart has no route"
+}
+
+test "an obstacle that's on no route is a mistake, and a berth that's on none isn't" {
+  sample = samples.chart_text.utf8_lossy()
+  left_out = each("graanwerf veengat", "graanwerf")
+  expect parse(sample.replace("graanwerf kerkbrug veengat", left_out)) fails Mistake {
+    line_number: 8,
+    message: "kerkbrug is on no route",
+  }
+
+  expect parse("{sample}berth werkhaven\n") == parse(sample)
 }
