@@ -71,3 +71,51 @@ test "an obstacle that's on no route is a mistake, and a berth that's on none is
 
   expect parse("{sample}berth werkhaven\n") == parse(sample)
 }
+
+table Kind | fields: Str {
+  shallow  | ""
+  bridge   | "headroom=5"
+  lock     | "length=70 beam=9"
+}
+
+// Two routes of one voyage, and one of another.
+type Way = river | canal | town
+
+data Declared { kind: Kind, listed_on: Way?, also_on: Way?, is_after_a_berth: Bool }
+
+test "a chart is read exactly when it has no other mistake, and each obstacle is on a route" (
+  obstacles: List<Declared>,
+  has_other_mistake: Bool,
+) {
+  var lines: List<Text> = ["berth a b c"], unlisted = List<Mistake>()
+  for i, obstacle in obstacles {
+    name = "o{obstacles.size - i}"  // so that the first in the file isn't the first by name
+    if obstacle.is_after_a_berth { lines.extend(["", "berth spare-{i}  # {name}"]) }
+    lines.push("{obstacle.kind.name} {name} gauge=g level=0 depth=3 {obstacle.kind.fields}")
+    if obstacle.listed_on is none and obstacle.also_on is none {
+      unlisted.push(Mistake { line_number: lines.size, message: "{name} is on no route" })
+    }
+  }
+
+  for way in Way.all {
+    var first = "", second = ""
+    for i, obstacle in obstacles {
+      if obstacle.listed_on == way { first.add(" o{obstacles.size - i}") }
+      if obstacle.also_on == way { second.add(" O{obstacles.size - i}") }
+    }
+
+    lines.push("route {if way is :town { "w" } else { "v" }} {way.name} a{first} b{second} c")
+  }
+
+  if has_other_mistake {
+    lines.push("berth a")
+    expect parse(lines.join("\n")) fails Mistake {
+      line_number: lines.size,
+      message: "there's already a place called a",
+    }
+  } else {
+    expect (parse(lines.join("\n")).voyages.size == 2 and unlisted.is_empty()) catch mistake {
+      mistake == unlisted.first()
+    }
+  }
+}
