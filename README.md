@@ -67,7 +67,9 @@ Each line is one of these, and `#` begins a comment. Declare a place before a ro
     lock NAME gauge=NAME level=M depth=M length=M beam=M
     route VOYAGE ROUTE BERTH PLACE ... BERTH
 
-A berth is where a boat can wait, unload and pump ballast. An obstacle's `depth` and `headroom` are what you'd measure when its gauge reads `level`. Any obstacle may also have a `headroom`, or the greatest `length` or `beam` that it admits. List a lock's second sill as a shallow on the other gauge. A chart with a mistake stops the server from starting.
+A berth is where a boat can wait, unload and pump ballast. An obstacle's `depth` and `headroom` are what you'd measure when its gauge reads `level`. Any obstacle may also have a `headroom`, or the greatest `length` or `beam` that it admits. List a lock's second sill as a shallow on the other gauge.
+
+A chart with a mistake stops the server from starting. A shallow, bridge or lock that no route lists is a mistake, and the first such is named if there's no other mistake. A berth may be unused. **An obstacle that's left off only some of its routes can't be detected,** so check each route's line.
 
 ## What's proved
 The proofs start from a chart and a command that have been read. Apart from GO, they stop before the results are put into words, and none covers sending a reply.
@@ -103,6 +105,7 @@ These take the store's word for its tables, and for having put a change on disk.
 
 ## What's only tested
 - Reading the chart and the commands, and putting the results into words. The way from the chart's text to the replies is compared with a model that tries every load.
+- That a chart is refused if it has an obstacle on no route, which is checked at every start.
 - That an inquiry keeps the boat and the unloading as you entered them, and that `RANGE` and `PLAN` hand them to the calculation.
 - Every word of the advice under way, which is compared with such a model over runs of random reports and chart corrections. It covers the move, each leg's line, the later stops and the oldest level.
 - Which figure a refused line is about, which accepted reports count as that figure, and the words that ask for it again.

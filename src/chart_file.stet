@@ -3,13 +3,15 @@
 import ./chart { Chart, Leg, Obstacle, Route, Voyage }
 import ./units { Millimetres, Name, parse_metres, parse_reading }
 
-pub data Mistake { line_number: Int, message: Text }
+// A message is printed in quotes unless it says otherwise, since it may repeat any word of the
+// file.
+pub data Mistake { line_number: Int, message: Text, is_quoted: Bool = true }
 
 data Problem { message: Text }
 
 fn Problem.new(take message: Text) -> Problem { Problem { message } }
 
-type Place = berth | obstacle(Obstacle)
+type Place = berth | obstacle(Obstacle, line_number: Int)
 
 type Draft { places: Map<Name, Place> = Map(), voyages: Map<Name, Frozen<Voyage>> = Map() }
 
@@ -18,7 +20,7 @@ pub fn parse(text: Str) -> Chart fails Mistake {
   lines = text.lines()
   for index, line in lines {
     content = line.cut('#').0.lower_ascii()
-    draft.add_line(content.words().list()) catch problem {
+    draft.add_line(content.words().list(), index + 1) catch problem {
       fail Mistake { line_number: index + 1, message: problem.message }
     }
   }
@@ -27,16 +29,35 @@ pub fn parse(text: Str) -> Chart fails Mistake {
     fail Mistake { line_number: lines.size + 1, message: "the chart has no route" }
   }
 
+  draft.check_obstacles_are_listed()
   Chart { voyages: draft.voyages }
 }
 
-fn Draft.add_line(edit self, words: [Str]) {
+// An obstacle that's on no route was probably left out of one, where a boat would then hit it.
+fn Draft.check_obstacles_are_listed(self) {
+  var listed = Set<Name>()
+  for _, voyage in @voyages {
+    for route in voyage.routes {
+      for leg in route.legs {
+        for obstacle in leg.obstacles { listed.add(obstacle.name) }
+      }
+    }
+  }
+
+  for name, place in @places {
+    if place is :obstacle(_, line_number) and not listed.has(name) {
+      fail Mistake { line_number, message: "{name} is on no route", is_quoted: false }
+    }
+  }
+}
+
+fn Draft.add_line(edit self, words: [Str], line_number: Int) {
   match words {
     [] => {}
     ["berth", _, ..] => for word in words[1..] { @add_place(parse_name(word), :berth) }
     ["shallow" | "bridge" | "lock", name, ..] => {
       obstacle = parse_obstacle(words[0], parse_name(name), words[2..])
-      @add_place(obstacle.name, :obstacle(obstacle))
+      @add_place(obstacle.name, :obstacle(obstacle, line_number))
     }
     ["route", voyage, name, origin, ..] => {
       @add_route(parse_name(voyage), @parse_route(parse_name(name), parse_name(origin), words[4..]))
@@ -102,7 +123,7 @@ fn Draft.parse_route(self, name: Name, origin: Name, words: [Str]) -> Route {
   for word in words {
     place = parse_name(word)
     match @places.get(place) else fail Problem("{place} isn't declared above this line") {
-      :obstacle(obstacle) => obstacles.push(obstacle)
+      :obstacle(obstacle, _) => obstacles.push(obstacle)
       :berth => {
         // A skipper gives their position by naming a berth.
         if not visited.add(place) { fail Problem("the route comes to {place} twice") }

@@ -67,6 +67,7 @@ test "an obstacle that's on no route is a mistake, and a berth that's on none is
   expect parse(sample.replace("graanwerf kerkbrug veengat", left_out)) fails Mistake {
     line_number: 8,
     message: "kerkbrug is on no route",
+    is_quoted: false,
   }
 
   expect parse("{sample}berth werkhaven\n") == parse(sample)
@@ -93,7 +94,11 @@ test "a chart is read exactly when it has no other mistake, and each obstacle is
     if obstacle.is_after_a_berth { lines.extend(["", "berth spare-{i}  # {name}"]) }
     lines.push("{obstacle.kind.name} {name} gauge=g level=0 depth=3 {obstacle.kind.fields}")
     if obstacle.listed_on is none and obstacle.also_on is none {
-      unlisted.push(Mistake { line_number: lines.size, message: "{name} is on no route" })
+      unlisted.push(Mistake {
+        line_number: lines.size,
+        message: "{name} is on no route",
+        is_quoted: false,
+      })
     }
   }
 
@@ -112,6 +117,7 @@ test "a chart is read exactly when it has no other mistake, and each obstacle is
     expect parse(lines.join("\n")) fails Mistake {
       line_number: lines.size,
       message: "there's already a place called a",
+      ..,
     }
   } else {
     expect (parse(lines.join("\n")).voyages.size == 2 and unlisted.is_empty()) catch mistake {

@@ -25,7 +25,13 @@ data Options is cli.Cli {
 
 fn read_chart(file: cli.File) -> Chart {
   chart_file.parse(io.read_text(file.path())) catch chart_file.Mistake(mistake) {
-    fail config.exit_error(2, "{file}, line {mistake.line_number}: {mistake.message}")
+    message: LogLine = if mistake.is_quoted {
+      "{mistake.message}"
+    } else {
+      system.unquoted_line(mistake.message)
+    }
+
+    fail config.exit_error(2, "{file}, line {mistake.line_number}: {message}")
   }
 }
 

@@ -94,12 +94,13 @@ def confirm(_):
 
 write_chart("berth a b\nbridge x gauge=g level=0 depth=3 hedroom=4\n")
 refused = subprocess.run(COMMAND, capture_output=True, text=True, timeout=30)
-assert refused.returncode == 2 and "line 2" in refused.stderr, refused
+assert refused.returncode == 2 and 'line 2: "there' in refused.stderr, refused
 
 write_chart(long_chart().replace(" o199-9 b200", " b200"))
 refused = subprocess.run(COMMAND, capture_output=True, text=True, timeout=30)
 assert refused.returncode == 2, refused
-assert refused.stderr.endswith("line 2001: o199-9 is on no route\n"), refused
+message = refused.stderr.splitlines()[0]  # A test's build adds a trace below it.
+assert message == "error: test.chart, line 2001: o199-9 is on no route", refused
 
 write_chart(long_chart())
 server = start()
