@@ -186,9 +186,7 @@ test "a voyage whose route has left the chart takes no reports, and is kept for 
 
 test "a boat under way is told when a corrected chart leaves it no level to wait for" {
   with_server(() => {
-    enter_inquiry("ann")
-    code = code_in(send("ann", "{samples.curved_table}\nCONFIRM river 700 0"))
-      else panic("the load wasn't confirmed")
+    code = set_out_by("ann", "CONFIRM river 700 0")
     write_file("chart.txt", samples.chart_text.replace("headroom=4.30", "headroom=3.10"))
     start([])
 
@@ -198,7 +196,22 @@ test "a boat under way is told when a corrected chart leaves it no level to wait
       "    the boat needs 5.60 m from the bed at veengat to the underside of kerkbrug, and there is 5.50 m",
     ]
     expect answer.lines()[5].starts_with("  oldest level ahead: ")
-    expect last_line(answer) == "OK GO to molenkade; then wait at graanwerf"
+
+    stop = "at graanwerf: no level will open the leg to veendorp"
+    expect last_line(answer) == "OK GO to molenkade; then stop {stop}"
+    expect last_line(send("later", "LEVEL molenwaal 2.2"))
+      == "OK GO to molenkade; then wait at molenkade, stop {stop}"
+    expect last_line(send("later", "AT graanwerf")) == "OK STOP {stop}"
+  })
+}
+
+test "a boat unloads before a leg that no level will open, and is told that it stops there" {
+  with_server(() => {
+    code = set_out_by("ann", "UNLOAD graanwerf 150\nCONFIRM river 700 0")
+    write_file("chart.txt", samples.chart_text.replace("headroom=4.30", "headroom=3.10"))
+    start([])
+    expect last_line(send("later", "RESUME {code}\nAT graanwerf"))
+      == "OK UNLOAD 150 t at graanwerf, and report CARGO; then stop at graanwerf: no level will open the leg to veendorp"
   })
 }
 
