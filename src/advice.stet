@@ -8,6 +8,7 @@ import ./reply { Reply }
 import ./trip { Trip }
 import ./underway { Underway }
 import ./units { Kilograms, Name, tonnes }
+import ./waiting { is_barred }
 import ./wording
 
 type Move = unload(Kilograms) | wait | adjust(Setting) | go(Setting)
@@ -34,6 +35,9 @@ fn next_move(trip: Trip, load: Load) -> Move {
     (result is :go(_)) == is_ready
       and (result is :wait) == not can_sail(trip.boat, trip.levels, leg, load.cargo)
   }
+
+  // It's never left to wait for a leg that no level will open.
+  claim if result is :wait { not is_barred(trip.boat, leg) }
 
   drop = trip.drop_before(trip.legs[0])
   if drop > 0 { return :unload(drop) }

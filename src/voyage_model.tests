@@ -122,7 +122,14 @@ fn Model.advice(self) -> List<Text> {
     amounts = ballasts(@world).filter(amount => @world.passes(stretch, cargo + amount))
     if amounts.is_empty() {
       lines.append(blocked_leg(@world, leg, cargo, start))
-      if is_next { move = "WAIT at b{leg}" } else { later.push("wait at b{leg}") }
+      stop = "at b{leg}: no level will open the leg to b{leg + 1}"
+      match (is_next, @world.lasting_reasons(leg).is_empty()) {
+        (true, true) => move = "WAIT at b{leg}"
+        (true, false) => move = "STOP {stop}"
+        (false, true) => later.push("wait at b{leg}")
+        (false, false) => later.push("stop {stop}")
+      }
+
       continue
     }
 
@@ -318,7 +325,8 @@ test "the advice after each report agrees with sailing the rest of the route" {
   stops = ["CARGO; then", "then wait at", "then adjust", ", wait at b2", ", adjust ballast at b2"]
   details = ["wheelhouse", " and s", "unknown", "or higher", "or lower", "boat needs", "too wide"]
   refusals = ["refused: name", "refused: missing", "refused: load", "was refused"]
-  for words in moves[..] + stops + details + refusals {
+  dead_ends = ["STOP at", "then stop at", ", stop at b2", "the leg to b1; then"]
+  for words in moves[..] + stops + dead_ends + details + refusals {
     expect seen.count(line => line.contains(words)) > 20
   }
 }

@@ -73,7 +73,7 @@ spec fn has_gap_under(obstacles: [Obstacle], height: Int) -> Bool {
   }
 }
 
-spec fn is_barred(boat: Boat, leg: Leg) -> Bool {
+pub spec fn is_barred(boat: Boat, leg: Leg) -> Bool {
   (any obstacle in leg.obstacles { not fits(boat, obstacle) })
     or has_gap_under(leg.obstacles, room_needed(boat))
 }
