@@ -1,11 +1,10 @@
 # Notes
 
 ## Open questions about the spec
-1. Should the last line say when waiting won't help? It says `WAIT at BERTH` or `then wait at BERTH` before a leg that can't be sailed at any level, and only that leg's own line tells them apart.
-2. Should a voyage keep its destination? If a route's line is shortened or cut off at an earlier berth, a boat there is told `ARRIVED`. It could be told that the chart has changed.
-3. Is the server meant for the open Internet? Codes travel unencrypted, anyone can tell that a quota is reached, and 20 addresses can fill the server for as long as they keep their voyages in use. Preventing that takes TLS and accounts.
-4. Can the machine's clock be trusted? While it's over 90 days fast, each new voyage at a full quota replaces one that may be in use. A level given while it was fast is later shown as newer than it is.
-5. Should a chart's other mistakes lose their quotes? They're printed as `line 2: "depth is missing"`, while `line 8: kerkbrug is on no route` has none, as it was specified.
+1. Should a voyage keep its destination? If a route's line is shortened or cut off at an earlier berth, a boat there is told `ARRIVED`. It could be told that the chart has changed.
+2. Is the server meant for the open Internet? Codes travel unencrypted, anyone can tell that a quota is reached, and 20 addresses can fill the server for as long as they keep their voyages in use. Preventing that takes TLS and accounts.
+3. Can the machine's clock be trusted? While it's over 90 days fast, each new voyage at a full quota replaces one that may be in use. A level given while it was fast is later shown as newer than it is.
+4. Should a chart's other mistakes lose their quotes? They're printed as `line 2: "depth is missing"`, while `line 8: kerkbrug is on no route` has none, as it was specified.
 
 ## Rules that must always hold
 1. A voyage that's approved keeps my margins above and below the boat at every listed obstacle.

@@ -56,7 +56,7 @@ The leg says `wait at BERTH`, and under it are the gauges that have no level, an
 - Levels are whole millimetres, and a draught may not be. So where the room from a bed to an underside is exactly what the boat needs, the named level may miss by up to a millimetre, and there may be none that suits that cargo.
 - A level of more than 1,000 m either way may be named, but `LEVEL` doesn't take it.
 
-If waiting won't help, the leg says `can't be sailed at any level`, and why. Either the boat is too long or too wide for a place, or the places that share a gauge leave less room, from their highest bed to their lowest underside, than it needs with the wheelhouse lowered and both margins. Under way, the last line still says to wait before such a leg.
+If waiting won't help, the leg says `can't be sailed at any level`, and why. Either the boat is too long or too wide for a place, or the places that share a gauge leave less room, from their highest bed to their lowest underside, than it needs with the wheelhouse lowered and both margins. Under way, the last line says `STOP at BERTH: no level will open the leg to NEXT` before such a leg, with `stop` in lower case if it's among the later stops.
 
 ## The chart
 Each line is one of these, and `#` begins a comment. Declare a place before a route uses it.
@@ -94,7 +94,7 @@ These hold for any boat, route and levels. They take the draught to be level, an
 - The legs ahead are the chart's, from the berth that you last reported to the end of the route.
 - The advice's last line begins with GO exactly when no figure is in doubt, the chart still has your route and stops, there's nothing to unload here, and the boat as last reported keeps both margins to the next berth. It names that berth, and each place where the wheelhouse has to be down. It never says GO if a gauge on that leg has no level.
 - A refused line that's read as a report of a figure leaves it in doubt. While the connection holds that voyage, the doubt ends exactly when such a report is accepted. Until then no reply begins with GO, and no advice with ADJUST.
-- With nothing to unload, the next move is to wait only when no ballast would do, and any ballast in an ADJUST keeps both margins.
+- With nothing to unload, the next move is to wait or stop only when no ballast would do, or a figure is in doubt. With no ballast that would do, it's to stop exactly when the hull doesn't fit or there's too little room, as above. Any ballast in an ADJUST keeps both margins.
 
 ### Your code
 These take the store's word for its tables, and for having put a change on disk.

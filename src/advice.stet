@@ -11,7 +11,7 @@ import ./units { Kilograms, Name, tonnes }
 import ./waiting { is_barred }
 import ./wording
 
-type Move = unload(Kilograms) | wait | adjust(Setting) | go(Setting)
+type Move = unload(Kilograms) | wait | stop | adjust(Setting) | go(Setting)
 
 fn next_move(trip: Trip, load: Load) -> Move {
   require trip.legs.size >= 1
@@ -33,15 +33,16 @@ fn next_move(trip: Trip, load: Load) -> Move {
   // It's never held back without need.
   claim if trip.drop_before(leg) == 0 {
     (result is :go(_)) == is_ready
-      and (result is :wait) == not can_sail(trip.boat, trip.levels, leg, load.cargo)
+      and (result is :wait | :stop) == not can_sail(trip.boat, trip.levels, leg, load.cargo)
   }
 
-  // It's never left to wait for a leg that no level will open.
-  claim if result is :wait { not is_barred(trip.boat, leg) }
+  // It's never left to wait for a leg that no level will open, or stopped at any other.
+  claim if result is :wait | :stop { (result is :stop) == is_barred(trip.boat, leg) }
 
   drop = trip.drop_before(trip.legs[0])
   if drop > 0 { return :unload(drop) }
-  setting = plan.setting_for(trip.boat, trip.levels, trip.legs[0], load.cargo) else return :wait
+  setting = plan.setting_for(trip.boat, trip.levels, trip.legs[0], load.cargo)
+    else return if waiting.is_hopeless(trip.boat, trip.legs[0]) { :stop } else { :wait }
   if setting.allows(load.ballast) { :go(setting) } else { :adjust(setting) }
 }
 
@@ -109,6 +110,7 @@ pub fn advise(sailing: Underway, doubts: [Figure], waterways: Chart, now: Moment
   action = match move {
     :unload(weight) => "UNLOAD {tonnes(weight)} at {leg.from}, and report CARGO"
     :wait => "WAIT at {leg.from}"
+    :stop => "STOP {wording.dead_end(leg)}"
     :adjust(setting) => "ADJUST: {wording.ballast(load.ballast, setting)}, and report BALLAST"
     :go(setting) => "GO to {leg.to}{wording.wheelhouse(setting)}"
   }
@@ -124,11 +126,12 @@ pub fn advise(sailing: Underway, doubts: [Figure], waterways: Chart, now: Moment
 fn stops_ahead(trip: Trip, steps: [Step], from: Size) -> List<Text> {
   var stops = List<Text>()
   for i in from..steps.size {
-    berth = trip.legs[i].from
+    leg = trip.legs[i]
     match steps[i].setting {
-      none => stops.push("wait at {berth}")
+      none if waiting.is_hopeless(trip.boat, leg) => stops.push("stop {wording.dead_end(leg)}")
+      none => stops.push("wait at {leg.from}")
       some(setting) => if not setting.allows(steps[i].ballast) {
-        stops.push("adjust ballast at {berth}")
+        stops.push("adjust ballast at {leg.from}")
       }
     }
   }

@@ -88,6 +88,12 @@ proof fn barred_for_good(boat: Boat, leg: Leg) {
   }
 }
 
+pub fn is_hopeless(boat: Boat, leg: Leg) -> Bool {
+  claim result == is_barred(boat, leg)
+
+  not barriers(boat, leg).is_empty()
+}
+
 fn barriers(boat: Boat, leg: Leg) -> List<Barrier> {
   claim result.is_empty() == not is_barred(boat, leg)
 

@@ -1,6 +1,6 @@
 // Puts entries and results into words. It decides nothing.
 import ./cargo
-import ./chart { Chart, gauges_on }
+import ./chart { Chart, Leg, gauges_on }
 import ./clearance { Blockage, Limit }
 import ./doubt { Figure }
 import ./levels { Levels }
@@ -152,6 +152,8 @@ pub fn wheelhouse(setting: Setting) -> Text {
   if setting.lower_at.is_empty() { return "" }
   ", lower the wheelhouse for {setting.lower_at.join(" and ")}"
 }
+
+pub fn dead_end(leg: Leg) -> Text { "at {leg.from}: no level will open the leg to {leg.to}" }
 
 fn barrier(reason: Barrier) -> Text {
   match reason {
