@@ -184,6 +184,29 @@ test "a voyage whose route has left the chart takes no reports, and is kept for 
   })
 }
 
+test "a boat whose route is cut short at its berth isn't told that it has arrived" {
+  with_server(() => {
+    code = set_out_by("ann", "CONFIRM river 700 0\nAT graanwerf")
+    gone = ["kerkbrug", "veengat", "oostsluis", "kanaalbrug"]
+    lines = samples.chart_text.utf8_lossy()
+      .replace(" kerkbrug veengat veendorp", "")
+      .lines()
+      .filter(line => not gone.any(name => line.contains(name)))
+    write_file("chart.txt", lines.join("\n"))
+    start([])
+
+    changed = "OK WAIT: the chart has changed, and no longer has this route with these stops"
+    expect last_line(send("later", "RESUME {code}")) == changed
+    expect last_line(send("later", "AT molenkade")) == changed
+
+    write_file("chart.txt", samples.chart_text)
+    start([])
+    expect last_line(send("at-last", "RESUME {code}")) == "OK GO to graanwerf"
+    expect last_line(send("at-last", "AT veendorp"))
+      == "OK ARRIVED at veendorp, and FINISH ends the voyage"
+  })
+}
+
 test "a boat under way is told when a corrected chart leaves it no level to wait for" {
   with_server(() => {
     code = set_out_by("ann", "CONFIRM river 700 0")
