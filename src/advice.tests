@@ -72,3 +72,26 @@ test "a correction to the chart reaches a boat that has already set out" {
   expect summary_if_chart_has("other", in_place_of: each("river", "zandhaven", "graanwerf"))
     .starts_with("WAIT: the chart has changed")
 }
+
+type Berth = molenkade | graanwerf | veendorp | oudestad
+
+test "however its route is redrawn, a boat is only advised toward the berth it set out for" (
+  first: Berth,
+  others: List<Berth>,
+) {
+  berths: List<Name> = ["zandhaven"] + Set.of([first] + others).map(berth => Name(berth.name))
+  listed = berths.join(" ")
+  redrawn = chart_file.parse("berth {listed}\nroute zandhaven-veendorp river {listed}")
+  var sailing = after_reports([:unload("graanwerf", 0)])
+  for i, berth in berths {
+    sailing = sailing.after(redrawn, :at(berth), Moment.epoch())
+    expect advise(sailing, [], redrawn, Moment.epoch()).summary
+      == if berths.last() != "veendorp" {
+        "WAIT: the chart has changed, and no longer has this route with these stops"
+      } else if berth == "veendorp" {
+        "ARRIVED at veendorp, and FINISH ends the voyage"
+      } else {
+        "GO to {berths[i + 1]}"
+      }
+  }
+}
