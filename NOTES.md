@@ -1,10 +1,9 @@
 # Notes
 
 ## Open questions about the spec
-1. Should a voyage keep its destination? If a route's line is shortened or cut off at an earlier berth, a boat there is told `ARRIVED`. It could be told that the chart has changed.
-2. Is the server meant for the open Internet? Codes travel unencrypted, anyone can tell that a quota is reached, and 20 addresses can fill the server for as long as they keep their voyages in use. Preventing that takes TLS and accounts.
-3. Can the machine's clock be trusted? While it's over 90 days fast, each new voyage at a full quota replaces one that may be in use. A level given while it was fast is later shown as newer than it is.
-4. Should a chart's other mistakes lose their quotes? They're printed as `line 2: "depth is missing"`, while `line 8: kerkbrug is on no route` has none, as it was specified.
+1. Is the server meant for the open Internet? Codes travel unencrypted, anyone can tell that a quota is reached, and 20 addresses can fill the server for as long as they keep their voyages in use. Preventing that takes TLS and accounts.
+2. Can the machine's clock be trusted? While it's over 90 days fast, each new voyage at a full quota replaces one that may be in use. A level given while it was fast is later shown as newer than it is.
+3. Should a chart's other mistakes lose their quotes? They're printed as `line 2: "depth is missing"`, while `line 8: kerkbrug is on no route` has none, as it was specified.
 
 ## Rules that must always hold
 1. A voyage that's approved keeps my margins above and below the boat at every listed obstacle.
@@ -19,6 +18,7 @@
 10. "This load keeps your margins" means that it does on every leg, with the ballast that I gave.
 11. I'm never told to go on while a figure that I sent on this connection is in doubt.
 12. A server that has started has every obstacle of its chart on a route.
+13. I'm told ARRIVED only at the destination that I confirmed, unless my voyage was saved before destinations were kept.
 
 ## Other rules
 The owner has settled the first five.
@@ -37,8 +37,8 @@ The owner has settled the first five.
 - A route that doesn't call at a berth with planned unloading has no range. Selecting another voyage cancels the unloading, and keeps the levels.
 - A refused command changes no inquiry or voyage, so in an inquiry the level before a refused `LEVEL` still counts. After `ERR down` it may have been saved. Any report is safe to send again, but a second `CONFIRM` makes a second voyage.
 - The gauge that a refused `LEVEL` names is its second word, and may be one that's behind the boat. A figure that's refused again keeps its place among the doubts.
-- An inquiry is lost when its connection ends. Only a confirmed voyage is saved, and its boat, margins and route are then fixed.
+- An inquiry is lost when its connection ends. Only a confirmed voyage is saved, and its boat, margins, route and destination are then fixed.
 - Under way, planned unloading counts as done only when `CARGO` is reported at that berth, and `AT` a later berth is refused until then. `AT` may go back. `CARGO` can't be less than the unloading that's planned further on, so change that first.
-- Advice uses the chart that the server last started with. If the route, the boat's berth or a stop for unloading is gone from it, the advice is to wait.
+- Advice uses the chart that the server last started with. If the route, the boat's berth or a stop for unloading is gone from it, or the route ends anywhere but at the voyage's destination, the advice is to wait. Reports are still taken while the route is there. A voyage that was saved with no destination goes by the chart's.
 - There may be 10,000 open voyages, and 500 from one address. When a new one needs room, it replaces the one that's been unused longest, if that's over 90 days. An address that has its 500 can replace only its own. Each report is a use. So are `RESUME`, `ADVICE` and `SHOW`, once the last use is over a day old, and they're answered even if that can't be saved, though a stalled disk holds that answer up.
 - A connection is closed after 30 silent minutes, a line of over 8,192 bytes or one that's unfinished after 5 minutes, a code that no voyage has, or a first line that isn't a command. It's reset if a reply takes over 16 MB to build, as `VOYAGES` does for some 40,000 routes.

@@ -72,7 +72,7 @@ A berth is where a boat can wait, unload and pump ballast. An obstacle's `depth`
 A chart with a mistake stops the server from starting. A shallow, bridge or lock that no route lists is a mistake, and the first such is named if there's no other mistake. A berth may be unused. **An obstacle that's left off only some of its routes can't be detected,** so check each route's line.
 
 ## What's proved
-The proofs start from a chart and a command that have been read. Apart from GO, they stop before the results are put into words, and none covers sending a reply.
+The proofs start from a chart and a command that have been read. Apart from GO, ARRIVED and holding back ADJUST, they stop before the results are put into words, and none covers sending a reply.
 
 ### The calculation
 These hold for any boat, route and levels. They take the draught to be level, and to follow a straight line between the loading table's rows.
@@ -88,11 +88,12 @@ These hold for any boat, route and levels. They take the draught to be level, an
 
 ### A voyage
 - An inquiry has only the levels that you gave and haven't replaced or withdrawn, and a refused command leaves it as it was.
-- A voyage begins at its route's first berth, with the boat, levels, unloading and load that the inquiry had, and only if that cargo can be carried.
-- A report changes just what it's about, to just what it says, and `CARGO` also settles the unloading at that berth. The boat, margins and route never change. The store checks that last rule at each change too.
+- A voyage begins at its route's first berth, bound for its last, with the boat, levels, unloading and load that the inquiry had, and only if that cargo can be carried.
+- A report changes just what it's about, to just what it says, and `CARGO` also settles the unloading at that berth. The boat, margins, route and destination never change. The store checks that last rule at each change too.
 - A report is refused exactly when the route has left the chart, it names a place that it may not, it would pass a stop whose unloading isn't reported, or the load wouldn't fit the boat or cover the unloading.
 - The legs ahead are the chart's, from the berth that you last reported to the end of the route.
-- The advice's last line begins with GO exactly when no figure is in doubt, the chart still has your route and stops, there's nothing to unload here, and the boat as last reported keeps both margins to the next berth. It names that berth, and each place where the wheelhouse has to be down. It never says GO if a gauge on that leg has no level.
+- The advice's last line begins with GO exactly when no figure is in doubt, the chart still has your route, stops and destination, there's nothing to unload here, and the boat as last reported keeps both margins to the next berth. It names that berth, and each place where the wheelhouse has to be down. It never says GO if a gauge on that leg has no level.
+- The advice says ARRIVED only when the berth that you last reported is the destination that you confirmed, and it names that berth. This leaves out a voyage that was saved before destinations were kept, which goes by the chart's.
 - A refused line that's read as a report of a figure leaves it in doubt. While the connection holds that voyage, the doubt ends exactly when such a report is accepted. Until then no reply begins with GO, and no advice with ADJUST.
 - With nothing to unload, the next move is to wait or stop only when no ballast would do, or a figure is in doubt. With no ballast that would do, it's to stop exactly when the hull doesn't fit or there's too little room, as above. Any ballast in an ADJUST keeps both margins.
 

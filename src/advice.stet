@@ -84,6 +84,11 @@ pub fn advise(sailing: Underway, doubts: [Figure], waterways: Chart, now: Moment
       and every obstacle in leg.obstacles { sailing.levels.has(obstacle.gauge) }
   }
 
+  // The boat has arrived only at the destination that was confirmed, if its voyage kept that.
+  claim if result.summary.starts_with("ARRIVED") and sailing.destination is some(confirmed) {
+    sailing.berth == confirmed and result.summary.starts_with("ARRIVED at {confirmed},")
+  }
+
   load = sailing.load
   position = wording.position(sailing)
   trip = sailing.ahead(waterways) else return Reply {

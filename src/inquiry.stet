@@ -185,6 +185,7 @@ pub fn Inquiry.confirm(self, route: Name, load: Load) -> Underway {
         and result.agrees_with(trip)
         and result.load == load
         and trip.legs.first()?.from == result.berth
+        and trip.legs.last()?.to == result.destination
     }
   }
 

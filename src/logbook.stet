@@ -59,11 +59,12 @@ pub State is saved_state.Stored {
     is_fixed = after.voyages.all_changes(before.voyages, (_, was, now) => match (was, now) {
       (some(earlier), some(later)) => earlier.sailing.voyage == later.sailing.voyage
         and earlier.sailing.route == later.sailing.route
+        and earlier.sailing.destination == later.sailing.destination
         and earlier.sailing.boat == later.sailing.boat
       else => true
     })
 
-    kept_fixed = tx.keeps_rule("a voyage keeps its boat, margins and route", is_fixed)
+    kept_fixed = tx.keeps_rule("a voyage keeps its boat, margins, route and destination", is_fixed)
     proved require kept_fixed
   }
 }

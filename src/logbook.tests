@@ -100,8 +100,8 @@ test "a voyage whose skipper only asks for advice isn't taken to be abandoned"
   }
 }
 
-fn voyage_of(voyage: Name, route: Name, vessel: Boat, cargo: Int) -> Underway {
-  trip = Trip(vessel, water(0, 0), [leg_of("a", [], "b")], Map())
+fn voyage_of(voyage: Name, route: Name, vessel: Boat, cargo: Int, to: Name = "b") -> Underway {
+  trip = Trip(vessel, water(0, 0), [leg_of("a", [], to)], Map())
   underway.confirm(voyage, route, trip, Load { cargo, ballast: 0 }) else panic("it's open water")
 }
 
@@ -115,7 +115,7 @@ fn may_become(was: Underway, now: Underway) -> Bool {
   tx.broken_rule is none
 }
 
-test "the store refuses a change to a voyage's boat, margins or route, and not to its load" {
+test "the store refuses a change to a voyage's boat, margins, route or end, and not to its load" {
   was = voyage_of("v", "r", barge(), 5)
   expect may_become(was, voyage_of("v", "r", barge(), 6))
 
@@ -123,4 +123,5 @@ test "the store refuses a change to a voyage's boat, margins or route, and not t
   expect not may_become(was, voyage_of("v", "r", reckless, 5))
   expect not may_become(was, voyage_of("v", "other", barge(), 5))
   expect not may_become(was, voyage_of("other", "r", barge(), 5))
+  expect not may_become(was, voyage_of("v", "r", barge(), 5, to: "other"))
 }

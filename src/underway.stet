@@ -20,6 +20,9 @@ pub type Underway {
   pub readonly load: Load,
   pub readonly levels: Levels,
   pub readonly drops: Drops,  // the unloading that's still to be done
+
+  // This is none for a voyage that was saved before it was kept, which goes by the chart's.
+  pub readonly destination: Name? = none,
 }
 
 pub Underway is store.Row
@@ -39,6 +42,7 @@ pub fn confirm(voyage: Name, route: Name, trip: Trip, load: Load) -> Underway? {
     begun.voyage == voyage and begun.route == route and begun.berth == trip.legs[0].from
   }
 
+  claim if result is some(begun) { begun.destination == trip.legs.last()?.to }
   claim if result is some(begun) { begun.load == load and begun.agrees_with(trip) }
 
   if not plan.is_approved(trip, load) { return none }
@@ -50,6 +54,7 @@ pub fn confirm(voyage: Name, route: Name, trip: Trip, load: Load) -> Underway? {
     load,
     levels: trip.levels,
     drops: trip.drops,
+    destination: trip.legs[trip.legs.size - 1].to,
   }
 }
 
@@ -72,15 +77,17 @@ pub spec fn Underway.legs_ahead(self, waterways: Chart) -> [Leg]? {
   route.legs[(try route.position_of(@berth))..]
 }
 
-// The chart has the route and the boat's berth, and all the unloading is at berths still to leave.
+// The chart has the route, with the boat's berth and its destination, and all the unloading is at
+// berths still to leave.
 pub spec fn Underway.is_on_chart(self, waterways: Chart) -> Bool {
   legs = @legs_ahead(waterways) else return false
-  every berth, _ in @drops {
-    any leg in legs { leg.from == berth }
-  }
+  (@destination is none or @destination == @route_on(waterways)?.legs.last()?.to)
+    and every berth, _ in @drops {
+      any leg in legs { leg.from == berth }
+    }
 }
 
-// Returns none if the chart has changed, and no longer has the route or one of its stops.
+// Returns none if the chart has changed, and no longer has the route, its end or one of its stops.
 pub fn Underway.ahead(self, waterways: Chart) -> Trip? {
   claim (result is not none) == @is_on_chart(waterways)
 
@@ -92,6 +99,7 @@ pub fn Underway.ahead(self, waterways: Chart) -> Trip? {
   claim if result?.legs.first() is some(leg) { leg.from == @berth }
 
   route = try @route_on(waterways)
+  if @destination is some(confirmed) and route.destination() != confirmed { return none }
   position = try route.berths().find(@berth)
   Trip(@boat, @levels, copy route.legs[position..], @drops) catch _ { return none }
 }
@@ -132,6 +140,8 @@ pub fn Underway.after(self, waterways: Chart, report: Report, now: Moment) -> Un
   claim if succeeds {
     result.voyage == @voyage and result.route == @route and identical(result.boat, @boat)
   }
+
+  claim if succeeds { result.destination == @destination }
 
   claim if succeeds {
     result.berth == if report is :at(berth) { berth } else { @berth }

@@ -1,3 +1,4 @@
+import ./chart_file
 import ./samples { after_reports, sample_chart, set_out }
 
 expect set_out(950_000)?.berth == "zandhaven" and set_out(950_001) is none
@@ -31,4 +32,14 @@ test "a report that the boat couldn't hold is refused" {
   report =
     each(Report.ballast(200_001), :cargo(1_000_001), :cargo(149_999), :unload("molenkade", 550_001))
   expect after_reports([report]) fails Refusal { reason: :load, .. }
+}
+
+test "a voyage that was saved with no destination goes by the chart's, even after a report" {
+  shortened = chart_file.parse(
+    "berth zandhaven molenkade\nroute zandhaven-veendorp river zandhaven molenkade"
+  )
+  saved = Underway { ..after_reports([:unload("graanwerf", 0)]), destination: none }
+  sailing = saved.after(sample_chart(), :at("molenkade"), Moment.epoch())
+  expect sailing.ahead(shortened)?.legs.size == 0
+  expect sailing.ahead(sample_chart())?.legs.size == 2
 }
