@@ -125,6 +125,12 @@ try:
     advice = skipper.send("LEVEL g50 -0.001 0")[-1]
     assert advice.startswith("OK GO to b1") and advice.endswith("; then wait at b150"), advice
 
+    for i in range(GAUGES):
+        assert skipper.send(f"LEVEL g{i} ".ljust(MAX_LINE, "x"))[-1].startswith("ERR usage")
+    figures = " and ".join(f"LEVEL g{i}" for i in range(GAUGES))
+    held = skipper.send("ADVICE")[-1]
+    assert held == f"OK WAIT at b0: a report was refused, so send {figures} again", held
+
     server.kill()
     server.wait()
     server = start()
