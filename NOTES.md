@@ -1,9 +1,7 @@
 # Notes
 
 ## Open questions about the spec
-1. Is the server meant for the open Internet? Codes travel unencrypted, anyone can tell that a quota is reached, and 20 addresses can fill the server for as long as they keep their voyages in use. Preventing that takes TLS and accounts.
-2. Can the machine's clock be trusted? While it's over 90 days fast, each new voyage at a full quota replaces one that may be in use. A level given while it was fast is later shown as newer than it is.
-3. Should a chart's other mistakes lose their quotes? They're printed as `line 2: "depth is missing"`, while `line 8: kerkbrug is on no route` has none, as it was specified.
+1. Should a chart's other mistakes lose their quotes? They're printed as `line 2: "depth is missing"`, while `line 8: kerkbrug is on no route` has none, as it was specified.
 
 ## Rules that must always hold
 1. A voyage that's approved keeps my margins above and below the boat at every listed obstacle.
@@ -21,7 +19,9 @@
 13. I'm told ARRIVED only at the destination that I confirmed, unless my voyage was saved before destinations were kept.
 
 ## Other rules
-The owner has settled the first five.
+The owner has settled the first seven.
+- The server is for a trusted network or an encrypted tunnel. Codes travel unencrypted, anyone can tell that a quota is reached, and 20 addresses can fill the server.
+- The machine's clock is trusted. While it's over 90 days fast, a new voyage at a full quota may replace one that's in use, and a level that's given while it's fast is later shown as newer than it is.
 - The operator supplies the chart.
 - A level counts until it's replaced or withdrawn. Advice says how old its oldest level is.
 - Ballast changes only at berths, so one amount has to suit every obstacle up to the next berth.

@@ -7,7 +7,9 @@ A TCP dialogue that tells a skipper how much a barge can carry, when shallows ca
     stet build
     tmp/main --listen 127.0.0.1:7400 --chart sample.chart --data data
 
-Connect to that port with any line-based client, such as netcat. sample.chart is an invented waterway, so never navigate by it. The connection isn't encrypted, and anyone who can reach it may make an inquiry.
+Connect to that port with any line-based client, such as netcat. sample.chart is an invented waterway, so never navigate by it.
+
+**The server is for a trusted network or an encrypted tunnel.** The connection isn't encrypted, and anyone who can reach it may make an inquiry and begin voyages. It trusts the machine's clock.
 
 ## The dialogue
 Send one command on a line, in metres and tonnes with up to three decimals. A reply is any number of indented lines, and then one that begins with `OK` or `ERR`. The server asks for what it needs next, and `HELP` lists every command. These lines make an inquiry:
@@ -95,7 +97,7 @@ These hold for any boat, route and levels. They take the draught to be level, an
 - The advice's last line begins with GO exactly when no figure is in doubt, the chart still has your route, stops and destination, there's nothing to unload here, and the boat as last reported keeps both margins to the next berth. It names that berth, and each place where the wheelhouse has to be down. It never says GO if a gauge on that leg has no level.
 - The advice says ARRIVED only when the berth that you last reported is the destination that you confirmed, and it names that berth. This leaves out a voyage that was saved before destinations were kept, which goes by the chart's.
 - A refused line that's read as a report of a figure leaves it in doubt. While the connection holds that voyage, the doubt ends exactly when such a report is accepted. Until then no reply begins with GO, and no advice with ADJUST.
-- With nothing to unload, the next move is to wait or stop only when no ballast would do, or a figure is in doubt. With no ballast that would do, it's to stop exactly when the hull doesn't fit or there's too little room, as above. Any ballast in an ADJUST keeps both margins.
+- With nothing to unload, and leaving doubts aside, the next move is to wait or stop only when no ballast would do. It's then to stop exactly when the hull doesn't fit or there's too little room, as above. Any ballast in an ADJUST keeps both margins.
 
 ### Your code
 These take the store's word for its tables, and for having put a change on disk.
@@ -117,4 +119,5 @@ These take the store's word for its tables, and for having put a change on disk.
 - That a stranger's whole dialogue is the same whether or not another voyage is open, and that three connections taking random turns each see just their own.
 - That a saved voyage survives crashes, a bad disk and simultaneous reports, and that looking at it counts as using it.
 - The quotas, and that the voyage which is replaced is the one that's been unused longest.
+- That a voyage with no saved destination goes by the chart's.
 - 500 voyages on a route of 2,000 obstacles, a chart of 870 voyages, and that a connection keeps no copy of the chart.

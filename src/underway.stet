@@ -21,7 +21,7 @@ pub type Underway {
   pub readonly levels: Levels,
   pub readonly drops: Drops,  // the unloading that's still to be done
 
-  // This is none for a voyage that was saved before it was kept, which goes by the chart's.
+  // A voyage that was saved before destinations were kept has none, and goes by the chart's.
   pub readonly destination: Name? = none,
 }
 
