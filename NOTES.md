@@ -1,7 +1,7 @@
 # Notes
 
 ## Open questions about the spec
-1. Should a chart's other mistakes lose their quotes? They're printed as `line 2: "depth is missing"`, while `line 8: kerkbrug is on no route` has none, as it was specified.
+1. How should a range under way name the loading table's end, when there's still unloading planned at this berth? With 150 t to leave at graanwerf, the legs ahead may allow 1,150 t before that, in a boat that carries 1,000 t. Rule 2 rules that out, so the range ends at `1000 t (full load leaving graanwerf)`, though the boat would leave with 850 t.
 
 ## Rules that must always hold
 1. A voyage that's approved keeps my margins above and below the boat at every listed obstacle.
@@ -17,15 +17,19 @@
 11. I'm never told to go on while a figure that I sent on this connection is in doubt.
 12. A server that has started has every obstacle of its chart on a route.
 13. I'm told ARRIVED only at the destination that I confirmed, unless my voyage was saved before destinations were kept.
+14. My route changes only by `DIVERT`, and only to one where my cargo can keep both margins all the way to my destination, and make every planned unloading.
+15. Lightening by the amount named is enough, and a kilogram less isn't.
+16. `RANGE` and `PLAN` never change my voyage.
 
 ## Other rules
-The owner has settled the first seven.
+The owner has settled the first eight.
+- A chart's mistakes are printed in quotes, as `line 2: "depth is missing"`, but for `line 8: kerkbrug is on no route`.
 - The server is for a trusted network or an encrypted tunnel. Codes travel unencrypted, anyone can tell that a quota is reached, and 20 addresses can fill the server.
 - The machine's clock is trusted. While it's over 90 days fast, a new voyage at a full quota may replace one that's in use, and a level that's given while it's fast is later shown as newer than it is.
 - The operator supplies the chart.
 - A level counts until it's replaced or withdrawn. Advice says how old its oldest level is.
 - Ballast changes only at berths, so one amount has to suit every obstacle up to the next berth.
-- The skipper chooses what's unloaded. The server doesn't propose lightering.
+- The skipper chooses what's unloaded. Under way, `RANGE` says how much to lighten, and the advice doesn't propose it.
 - The boat is taken as level. Trim, squat, waves and water density are left to the skipper's margins, and so is cargo that stands higher than the `HEIGHT` given.
 - A margin that's met exactly is kept, and a hull that's exactly as long or wide as a place admits fits. There's no margin at the sides.
 - A forecast's low end counts for the bed, and its high end for a bridge.
@@ -36,9 +40,9 @@ The owner has settled the first seven.
 - Nothing about the boat has a default, and a number with more than three decimals is refused and not rounded. Lengths and levels go up to 1,000 m, and weights to 100,000 t.
 - A route that doesn't call at a berth with planned unloading has no range. Selecting another voyage cancels the unloading, and keeps the levels.
 - A refused command changes no inquiry or voyage, so in an inquiry the level before a refused `LEVEL` still counts. After `ERR down` it may have been saved. Any report is safe to send again, but a second `CONFIRM` makes a second voyage.
-- The gauge that a refused `LEVEL` names is its second word, and may be one that's behind the boat. A figure that's refused again keeps its place among the doubts.
-- An inquiry is lost when its connection ends. Only a confirmed voyage is saved, and its boat, margins, route and destination are then fixed.
+- The gauge that a refused `LEVEL` names is its second word, and may be behind the boat or on another of the voyage's routes. Any line whose first word begins with `DIVERT` counts as one, even `DIVERTlink`. A figure that's refused again keeps its place among the doubts.
+- An inquiry is lost when its connection ends. Only a confirmed voyage is saved, and its boat, margins and destination are then fixed.
 - Under way, planned unloading counts as done only when `CARGO` is reported at that berth, and `AT` a later berth is refused until then. `AT` may go back. `CARGO` can't be less than the unloading that's planned further on, so change that first.
-- Advice uses the chart that the server last started with. If the route, the boat's berth or a stop for unloading is gone from it, or the route ends anywhere but at the voyage's destination, the advice is to wait. Reports are still taken while the route is there. A voyage that was saved with no destination goes by the chart's.
-- There may be 10,000 open voyages, and 500 from one address. When a new one needs room, it replaces the one that's been unused longest, if that's over 90 days. An address that has its 500 can replace only its own. Each report is a use. So are `RESUME`, `ADVICE` and `SHOW`, once the last use is over a day old, and they're answered even if that can't be saved, though a stalled disk holds that answer up.
+- Advice uses the chart that the server last started with. If the route, the boat's berth or a stop for unloading is gone from it, or the route ends anywhere but at the voyage's destination, the advice is to wait. Reports are still taken while the route is there. With only the voyage there, `AT` and a new unloading are refused, and `DIVERT` to the lost route is refused as unknown. A voyage that was saved with no destination goes by the chart's.
+- There may be 10,000 open voyages, and 500 from one address. When a new one needs room, it replaces the one that's been unused longest, if that's over 90 days. An address that has its 500 can replace only its own. Each report is a use. So are `RESUME`, `ADVICE`, `SHOW`, `RANGE` and `PLAN`, once the last use is over a day old, and they're answered even if that can't be saved, though a stalled disk holds that answer up.
 - A connection is closed after 30 silent minutes, a line of over 8,192 bytes or one that's unfinished after 5 minutes, a code that no voyage has, or a first line that isn't a command. It's reset if a reply takes over 16 MB to build, as `VOYAGES` does for some 40,000 routes.
