@@ -47,7 +47,7 @@ Send one command on a line, in metres and tonnes with up to three decimals. A re
 | `AT veendorp` | `OK ARRIVED at veendorp, and FINISH ends the voyage` |
 
 ### When a report is refused
-Under way, a `CARGO`, `BALLAST` or `LEVEL` line that gets any `ERR` leaves that figure in doubt, until a report of the same figure is accepted. If a `LEVEL` named no gauge of the route, any accepted `LEVEL` will do, and on a route with no gauges it leaves no doubt. While there's a doubt, a last line that would begin with GO or ADJUST names the figures instead, oldest doubt first:
+Under way, a `CARGO`, `BALLAST` or `LEVEL` line that gets any `ERR` leaves that figure in doubt, until a report of the same figure is accepted. If a `LEVEL` named no gauge of the voyage, any accepted `LEVEL` will do, and on a voyage with no gauges it leaves no doubt. While there's a doubt, a last line that would begin with GO or ADJUST names the figures instead, oldest doubt first:
 
     OK WAIT at zandhaven: a report was refused, so send LEVEL bovenrijn and BALLAST again
 
@@ -92,7 +92,7 @@ These hold for any boat, route and levels. They take the draught to be level, an
 - An inquiry has only the levels that you gave and haven't replaced or withdrawn, and a refused command leaves it as it was.
 - A voyage begins at its route's first berth, bound for its last, with the boat, levels, unloading and load that the inquiry had, and only if that cargo can be carried.
 - A report changes just what it's about, to just what it says, and `CARGO` also settles the unloading at that berth. The boat, margins, route and destination never change. The store checks that last rule at each change too.
-- A report is refused exactly when the route has left the chart, it names a place that it may not, it would pass a stop whose unloading isn't reported, or the load wouldn't fit the boat or cover the unloading.
+- A report is refused exactly when the voyage has left the chart, it's `AT` or a new unloading and the route has, it names a place that it may not, it would pass a stop whose unloading isn't reported, or the load wouldn't fit the boat or cover the unloading.
 - The legs ahead are the chart's, from the berth that you last reported to the end of the route.
 - The advice's last line begins with GO exactly when no figure is in doubt, the chart still has your route, stops and destination, there's nothing to unload here, and the boat as last reported keeps both margins to the next berth. It names that berth, and each place where the wheelhouse has to be down. It never says GO if a gauge on that leg has no level.
 - The advice says ARRIVED only when the berth that you last reported is the destination that you confirmed, and it names that berth. This leaves out a voyage that was saved before destinations were kept, which goes by the chart's.

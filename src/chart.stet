@@ -1,4 +1,5 @@
 // The waterways that the server knows. They're read from a file at startup, and never change.
+import ./reply { Refusal }
 import ./units { Millimetres, Name, Reading }
 
 // A shallow, a bridge or a lock. Each has a depth, since a boat that's ballasted down to pass
@@ -62,8 +63,20 @@ pub fn gauges_on(legs: [Leg]) -> List<Name> {
   Set.of(legs.flat_map(leg => leg.obstacles.map(obstacle => obstacle.gauge))).keys()
 }
 
+pub spec fn Voyage.has_gauge(self, gauge: Name) -> Bool {
+  any route in @routes { depends_on(route.legs, gauge) }
+}
+
 pub fn Voyage.gauges(self) -> List<Name> {
   Set.of(@routes.flat_map(route => gauges_on(route.legs))).keys()
+}
+
+pub fn Voyage.check_gauge(self, gauge: Name) {
+  claim succeeds == @has_gauge(gauge)
+
+  if not @routes.any(route => gauges_on(route.legs).has(gauge)) {
+    fail Refusal(:name, "{gauge} isn't a gauge on this voyage, and SHOW lists them")
+  }
 }
 
 pub fn Voyage.describe_routes(self) -> List<Text> {

@@ -6,9 +6,9 @@ import ./units { Name }
 // A level has no gauge if it isn't known which one was meant.
 pub type Figure = cargo | ballast | level(gauge: Name?)
 
-// Returns the figure that's in doubt after a refused report of this one, on a route with these
+// Returns the figure that's in doubt after a refused report of this one, on a voyage with these
 // gauges. Only a gauge that the skipper can report is asked for, or the boat would wait for good.
-pub fn Figure.on_route(self, gauges: [Name]) -> Figure? {
+pub fn Figure.on_voyage(self, gauges: [Name]) -> Figure? {
   claim (result is none) == (self is :level(_) and gauges.is_empty())
   claim if result is some(:level(some(gauge))) { gauges.has(gauge) }
 

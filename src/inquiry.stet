@@ -102,10 +102,7 @@ fn Inquiry.select(edit self, waterways: Chart, name: Name) -> Reply {
 
 fn Inquiry.expect_level(edit self, gauge: Name, forecast: Forecast?, now: Moment) -> Reply {
   voyage = @voyage else fail missing(:voyage)
-  if not voyage.gauges().has(gauge) {
-    fail Refusal(:name, "{gauge} isn't a gauge on this voyage, and SHOW lists them")
-  }
-
+  voyage.check_gauge(gauge)
   set_level(edit @levels, gauge, forecast, now)
   Reply { details: [wording.level(@levels, gauge)], summary: @prompt() }
 }

@@ -80,6 +80,9 @@ test "a shutdown doesn't wait for an idle skipper" {
 
 fn last_line(text: Str) -> Text { text.lines().last() else "" }
 
+const chart_has_changed =
+  "OK WAIT: the chart has changed, and no longer has this route with these stops"
+
 fn enter_inquiry(connection: Str) {
   lines = samples.boat_lines + samples.voyage_lines
   expect not send(connection, lines.join("\n")).contains("ERR")
@@ -170,7 +173,7 @@ test "the voyage in README.md goes as it says, though the power fails after ever
   })
 }
 
-test "a voyage whose route has left the chart takes no reports, and is kept for when it's back" {
+test "a boat whose route has left the chart can't move, and its voyage is kept for when it's back" {
   with_server(() => {
     code = set_out("ann")
     write_file("chart.txt", samples.chart_text.replace(" river ", " other "))
@@ -181,6 +184,50 @@ test "a voyage whose route has left the chart takes no reports, and is kept for 
     write_file("chart.txt", samples.chart_text)
     start([])
     expect last_line(send("at-last", "RESUME {code}")) == "OK GO to molenkade"
+  })
+}
+
+test "with its route lost, a voyage still takes levels, its load and changes to planned unloading" {
+  with_server(() => {
+    code = set_out_by("ann", "UNLOAD graanwerf 150\nCONFIRM river 700 0")
+    write_file("chart.txt", samples.chart_text.replace(" river ", " other "))
+    start([])
+    _ = send("later", "RESUME {code}")
+    for line in ["LEVEL kanaal 1.1", "CARGO 600", "BALLAST 20", "UNLOAD graanwerf 100"] {
+      expect last_line(send("later", line)) == chart_has_changed
+    }
+
+    expect send("later", "UNLOAD molenkade 5") == "ERR name: the chart no longer has this route"
+    expect send("later", "SHOW").lines()[8..] == [
+      "  level at kanaal: 1.10 m",
+      "  unload at graanwerf: 100 t",
+      "OK at zandhaven with 600 t of cargo and 20 t of ballast",
+    ]
+  })
+}
+
+test "a voyage that has left the chart takes no reports" {
+  with_server(() => {
+    code = set_out("ann")
+    write_file("chart.txt", samples.chart_text.replace("zandhaven-veendorp", "other"))
+    start([])
+    expect last_line(send("later", "RESUME {code}")) == chart_has_changed
+    for line in [
+      "LEVEL kanaal 1", "CARGO 600", "BALLAST 20", "UNLOAD graanwerf 9", "AT molenkade",
+    ] {
+      expect send("later", line) == "ERR name: the chart no longer has this route"
+    }
+  })
+}
+
+test "under way, a level may be given for any route of the voyage, and for no other" {
+  with_server(() => {
+    _ = set_out("ann")
+    expect send("ann", "SHOW").contains("\n  level at kanaal: 1.00 m\n")
+    expect last_line(send("ann", "LEVEL kanaal unknown")) == "OK GO to molenkade"
+    expect send("ann", "SHOW").contains("\n  level at kanaal: unknown\n")
+    expect send("ann", "LEVEL stad 0.5")
+      == "ERR name: stad isn't a gauge on this voyage, and SHOW lists them"
   })
 }
 
@@ -195,9 +242,8 @@ test "a boat whose route is cut short at its berth isn't told that it has arrive
     write_file("chart.txt", lines.join("\n"))
     start([])
 
-    changed = "OK WAIT: the chart has changed, and no longer has this route with these stops"
-    expect last_line(send("later", "RESUME {code}")) == changed
-    expect last_line(send("later", "AT molenkade")) == changed
+    expect last_line(send("later", "RESUME {code}")) == chart_has_changed
+    expect last_line(send("later", "AT molenkade")) == chart_has_changed
 
     write_file("chart.txt", samples.chart_text)
     start([])
@@ -430,7 +476,7 @@ test "a level that can't be saved is in doubt" {
   })
 }
 
-test "a refused level leaves no doubt on a route with no gauges, where none could end it" {
+test "a refused level leaves no doubt on a voyage with no gauges, where none could end it" {
   with_server(() => {
     write_file("chart.txt", "berth a b\nroute open water a b")
     start([])
@@ -456,6 +502,7 @@ const openings: List<Text> = [
   "LEVEL bovenrijn",
   " Level\tVEENMEER",
   "LEVEL kanaal",
+  "LEVEL stad",
   "LEVEL \u{e9}",
   "LEVEL",
   "AT",
@@ -473,6 +520,7 @@ const sound_reports: List<Text> = [
   "LEVEL bovenrijn 7",
   "LEVEL veenmeer -0.4",
   "LEVEL molenwaal 3",
+  "LEVEL kanaal 1",
   "AT zandhaven",
   "AT graanwerf",
   "AT veendorp",
@@ -483,12 +531,13 @@ fn random_line(edit rng: random.Rng) -> Text {
   "{openings[rng.below(openings.size)]} {endings[rng.below(endings.size)]}"
 }
 
-// Returns the figure that a line on the river is about, as the advice names it.
+// Returns the figure that a line on the sample voyage is about, as the advice names it.
 fn figure_in(line: Str) -> Text? {
+  gauges = ["bovenrijn", "molenwaal", "veenmeer", "kanaal"]
   match line.lower_ascii().words().list() {
     ["cargo", ..] => "CARGO"
     ["ballast", ..] => "BALLAST"
-    ["level", gauge, ..] if ["bovenrijn", "molenwaal", "veenmeer"].has(gauge) => "LEVEL {gauge}"
+    ["level", gauge, ..] if gauges.has(gauge) => "LEVEL {gauge}"
     ["level", ..] => "LEVEL"
     else => none
   }

@@ -1,7 +1,7 @@
 // Runs the commands of one connection, which is either making an inquiry or following a voyage.
 import server/saved_state
 import ./advice
-import ./chart { Chart, gauges_on }
+import ./chart { Chart }
 import ./doubt { Figure }
 import ./inquiry { Inquiry }
 import ./logbook
@@ -11,23 +11,22 @@ import ./underway { Underway }
 import ./units { Name }
 import ./wording
 
-// The voyage that a connection follows. Its route never changes, and is named here too so that
+// The voyage that a connection follows. Its name never changes, and is kept here too so that
 // refusing a line needn't wait for the logbook.
 type Followed {
   key: logbook.Key,
   voyage: Name,
-  route: Name,
   doubts: List<Figure> = [],  // oldest first
 }
 
 fn Followed.new(key: logbook.Key, sailing: Underway) -> Followed {
-  Followed { key, voyage: sailing.voyage, route: sailing.route }
+  Followed { key, voyage: sailing.voyage }
 }
 
 // Returns the figure that's in doubt if this line is refused.
 fn Followed.figure_in(self, waterways: Chart, line: [u8]) -> Figure? {
   named = try protocol.figure_in(line)
-  named.on_route(gauges_on((try waterways.route(@voyage, @route)).legs))
+  named.on_voyage((try waterways.voyages.get(@voyage)).gauges())
 }
 
 pub type Session { source: u64, inquiry: Inquiry, voyage: Followed? = none }

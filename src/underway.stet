@@ -4,7 +4,7 @@
 import server/store
 import ./boat { Boat }
 import ./cargo { can_carry }
-import ./chart { Chart, Leg, Route, depends_on, gauges_on }
+import ./chart { Chart, Leg, Route }
 import ./levels { Forecast, Levels, is_level_set, set_level }
 import ./plan { Load, makes_sense }
 import ./reply { Refusal }
@@ -113,13 +113,15 @@ pub type Report =
   | ballast(Kilograms)
 
 // The report names a place that it may, and leaves a load that the boat can hold and unload.
-spec fn Underway.can_take(self, report: Report, route: Route) -> Bool {
+spec fn Underway.can_take(self, report: Report, waterways: Chart) -> Bool {
+  voyage = waterways.voyages.get(@voyage) else return false
+  route = @route_on(waterways)
   to_unload = @drops.values().sum(weight => Int(weight))
   match report {
-    :level(gauge, _) => depends_on(route.legs, gauge)
-    :unload(berth, weight) => (@drops.has(berth) or @has_yet_to_leave(route, berth))
-      and to_unload - (@drops.get(berth) else 0) + weight <= @load.cargo
-    :at(berth) => @has_unloaded_before(route, berth)
+    :level(gauge, _) => voyage.has_gauge(gauge)
+    :unload(berth, weight) => to_unload - (@drops.get(berth) else 0) + weight <= @load.cargo
+      and (@drops.has(berth) or (route is some(charted) and @has_yet_to_leave(charted, berth)))
+    :at(berth) => route is some(charted) and @has_unloaded_before(charted, berth)
     :cargo(weight) => to_unload - (@drops.get(@berth) else 0) <= weight <= @boat.loading.capacity()
     :ballast(weight) => weight <= @boat.tanks
   }
@@ -171,31 +173,29 @@ pub fn Underway.after(self, waterways: Chart, report: Report, now: Moment) -> Un
   }
 
   // A refusal leaves the advice resting on older news, so there's none without need.
-  claim if makes_sense(@boat, @drops, @load) {
-    succeeds == (@route_on(waterways) is some(route) and @can_take(report, route))
-  }
+  claim if makes_sense(@boat, @drops, @load) { succeeds == @can_take(report, waterways) }
 
   claim if succeeds { makes_sense(result.boat, result.drops, result.load) }
 
   // No report takes the boat off its route, or past cargo that's still to be unloaded.
   claim if succeeds and @is_on_chart(waterways) { result.is_on_chart(waterways) }
 
-  route = @route_on(waterways) else fail Refusal(:name, "the chart no longer has this route")
+  voyage = waterways.voyages.get(@voyage) else fail lost_route()
   var next = self
   match report {
     :level(gauge, forecast) => {
-      if not gauges_on(route.legs).has(gauge) {
-        fail Refusal(:name, "{gauge} isn't a gauge on this route, and SHOW lists them")
-      }
-
+      voyage.check_gauge(gauge)
       set_level(edit next.levels, gauge, forecast, now)
     }
     :unload(berth, weight) => {
-      if not @drops.has(berth) { @check_can_unload_at(route, berth) }
+      if not @drops.has(berth) {
+        @check_can_unload_at(@route_on(waterways) else fail lost_route(), berth)
+      }
+
       set_drop(edit next.drops, berth, weight)
     }
     :at(berth) => {
-      @check_can_move_to(route, berth)
+      @check_can_move_to(@route_on(waterways) else fail lost_route(), berth)
       next.berth = berth
     }
     :cargo(weight) => {
@@ -208,6 +208,8 @@ pub fn Underway.after(self, waterways: Chart, report: Report, now: Moment) -> Un
   plan.check_load(next.boat, next.drops, next.load)
   next
 }
+
+fn lost_route() -> Refusal { Refusal(:name, "the chart no longer has this route") }
 
 fn Underway.check_can_unload_at(self, route: Route, berth: Name) {
   claim succeeds == @has_yet_to_leave(route, berth)

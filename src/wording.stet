@@ -1,6 +1,6 @@
 // Puts entries and results into words. It decides nothing.
 import ./cargo
-import ./chart { Chart, Leg, gauges_on }
+import ./chart { Chart, Leg }
 import ./clearance { Blockage, Limit }
 import ./doubt { Figure }
 import ./levels { Levels }
@@ -47,7 +47,10 @@ pub fn voyage(sailing: Underway, waterways: Chart) -> Reply {
   var details = entries.map(entry => boat_entry(entry))
   if sailing.route_on(waterways) is some(route) {
     details.push("{sailing.voyage}, route {route.name}: {route.berths().join(", ")}")
-    for gauge in gauges_on(route.legs) { details.push(level(sailing.levels, gauge)) }
+  }
+
+  if waterways.voyages.get(sailing.voyage) is some(charted) {
+    for gauge in charted.gauges() { details.push(level(sailing.levels, gauge)) }
   }
 
   for berth, weight in sailing.drops { details.push(unloading(berth, weight)) }
