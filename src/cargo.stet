@@ -5,6 +5,7 @@ import ./chart { Leg }
 import ./clearance { Blockage, Limit, Window, clears_leg, rules_out, weight_window }
 import ./levels { Levels }
 import ./trip { Trip }
+import ./units { Kilograms }
 
 // Some amount of ballast gets this cargo past every obstacle on the leg.
 pub spec fn can_sail(boat: Boat, levels: Levels, leg: Leg, cargo: Int) -> Bool {
@@ -17,6 +18,11 @@ pub spec fn can_carry(trip: Trip, cargo: Int) -> Bool {
   }
 }
 
+// If the trip begins with unloading, its legs may allow more than the boat can have on board.
+pub spec fn can_hold_and_carry(trip: Trip, cargo: Int) -> Bool {
+  cargo <= trip.boat.loading.capacity() and can_carry(trip, cargo)
+}
+
 // With a kilogram less cargo, even full tanks don't get the boat past the place that's named. For
 // an empty hold, there isn't enough cargo to unload there.
 spec fn sets_least(limit: Limit, boat: Boat, levels: Levels, leg: Leg, unloaded: Int) -> Bool {
@@ -27,6 +33,14 @@ spec fn sets_least(limit: Limit, boat: Boat, levels: Levels, leg: Leg, unloaded:
 // With a kilogram more, even empty tanks don't.
 spec fn sets_most(limit: Limit, boat: Boat, levels: Levels, leg: Leg, unloaded: Int) -> Bool {
   rules_out(limit, boat, levels, leg, limit.weight + 1 - unloaded)
+}
+
+// The boat is full before the unloading that its trip begins with.
+spec fn is_full_at_start(limit: Limit, trip: Trip) -> Bool {
+  first = trip.legs.first() else return false
+  trip.drop_before(first) > 0
+    and limit
+      == Limit { weight: trip.boat.loading.capacity(), place: first.from, cause: :full_load }
 }
 
 // Returns the cargo at the start of the trip that can sail one leg, after this much is unloaded.
@@ -63,9 +77,10 @@ fn leg_range(boat: Boat, levels: Levels, leg: Leg, unloaded: Int) -> Window {
 pub fn cargo_range(trip: Trip) -> Window {
   require trip.legs.size >= 1
 
-  // Every cargo in the range can be carried, and no other can.
+  // Every cargo in the range can be held and carried, and no other can.
   claim every cargo: Int {
-    can_carry(trip, cargo) == (succeeds and result.least.weight <= cargo <= result.most.weight)
+    can_hold_and_carry(trip, cargo)
+      == (succeeds and result.least.weight <= cargo <= result.most.weight)
   }
 
   // Each limit names a place that stops the boat just past that limit.
@@ -76,7 +91,7 @@ pub fn cargo_range(trip: Trip) -> Window {
   }
 
   claim if succeeds {
-    any i in 0..trip.legs.size {
+    is_full_at_start(result.most, trip) or any i in 0..trip.legs.size {
       sets_most(result.most, trip.boat, trip.levels, trip.legs[i], trip.unloaded(i + 1))
     }
   }
@@ -106,6 +121,40 @@ pub fn cargo_range(trip: Trip) -> Window {
     if range.most.weight < most.weight { most = range.most }
   }
 
+  capacity = trip.boat.loading.capacity()
+  if most.weight > capacity {
+    most = Limit { weight: capacity, place: trip.legs[0].from, cause: :full_load }
+  }
+
   if least.weight > most.weight { fail Blockage.conflict(least, most) }
   Window { least, most }
+}
+
+pub type Fit = fits | too_heavy(by: Int) | too_light(by: Int)
+
+// Returns the trip's range, and how this cargo compares with it.
+pub fn fit(trip: Trip, cargo: Kilograms) -> (Window, Fit) {
+  require trip.legs.size >= 1
+
+  claim (succeeds and result.1 is :fits) == can_hold_and_carry(trip, cargo)
+
+  // Changing the cargo by the amount that's named is enough, and no smaller change is.
+  claim if succeeds and result.1 is :too_heavy(excess) {
+    can_hold_and_carry(trip, cargo - excess) and every other: Int {
+      if other > cargo - excess { not can_hold_and_carry(trip, other) }
+    }
+  }
+
+  claim if succeeds and result.1 is :too_light(lack) {
+    can_hold_and_carry(trip, cargo + lack) and every other: Int {
+      if other < cargo + lack { not can_hold_and_carry(trip, other) }
+    }
+  }
+
+  claim if succeeds and result.1 is :too_heavy(amount) | :too_light(amount) { amount > 0 }
+
+  range = cargo_range(trip)
+  if cargo > range.most.weight { return (range, :too_heavy(cargo - range.most.weight)) }
+  if cargo < range.least.weight { return (range, :too_light(range.least.weight - cargo)) }
+  (range, :fits)
 }

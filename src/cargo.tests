@@ -1,6 +1,6 @@
 import ./samples { barge, bridge, leg_of, shallow, water }
 import ./trip { Drops, MissedStop }
-import ./units { Kilograms, Name }
+import ./units { Name }
 
 fn range_of(legs: List<Leg>, drops: [(Name, Kilograms)] = []) -> Window {
   cargo_range(Trip(barge(), water(0, 0), legs, Map.of_pairs(drops)))
@@ -38,4 +38,26 @@ test "the cargo has to cover all that's unloaded" {
     == Limit { weight: 12, place: "c", cause: :empty_hold }
   expect range_of(legs, [("b", 1_000_001)]) fails :conflict(_, _)
   expect range_of(legs, [("x", 5)]) fails MissedStop { berth: "x" }
+}
+
+test "unloading before the first leg doesn't let the boat hold more than its table allows" {
+  legs: List<Leg> = [leg_of("a", [bridge("low", 4_000)], "b")]  // It needs 200 t of cargo.
+  range = range_of(legs, [("a", 800_000)])
+  expect range.least == Limit { weight: 1_000_000, place: "low", cause: :headroom }
+  expect range.most == Limit { weight: 1_000_000, place: "a", cause: :full_load }
+  expect range_of(legs, [("a", 800_001)]) fails :conflict(_, _)
+}
+
+// This trip's range is from 200 t to 700 t.
+fn fit_of(cargo: Kilograms) -> Fit {
+  legs: List<Leg> = [leg_of("a", [shallow("bar", 2_200), bridge("low", 4_000)], "b")]
+  fit(Trip(barge(), water(0, 0), legs, Map()), cargo).1
+}
+
+test fit_of {
+  0       => :too_light(200_000)
+  199_999 => :too_light(1)
+  200_000 => :fits
+  700_000 => :fits
+  700_001 => :too_heavy(1)
 }
