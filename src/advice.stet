@@ -105,11 +105,7 @@ pub fn advise(sailing: Underway, doubts: [Figure], waterways: Chart, now: Moment
   details = [position] + wording.steps(trip, steps) + oldest_level(trip, now)
   move = next_move(trip, load)
   if move is :go(_) | :adjust(_) and not doubts.is_empty() {
-    figures = doubts.map(figure => wording.figure(figure)).join(" and ")
-    return Reply {
-      details,
-      summary: "WAIT at {leg.from}: a report was refused, so send {figures} again",
-    }
+    return Reply { details, summary: "WAIT at {leg.from}: {wording.send_again(doubts)}" }
   }
 
   action = match move {

@@ -37,7 +37,7 @@ test "the cargo has to cover all that's unloaded" {
   expect range_of(legs, [("c", 5), ("b", 7)]).least
     == Limit { weight: 12, place: "c", cause: :empty_hold }
   expect range_of(legs, [("b", 1_000_001)]) fails :conflict(_, _)
-  expect range_of(legs, [("x", 5)]) fails MissedStop { berth: "x" }
+  expect range_of(legs, [("x", 5)]) fails MissedStop.unloading("x")
 }
 
 test "unloading before the first leg doesn't let the boat hold more than its table allows" {

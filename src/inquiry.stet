@@ -128,7 +128,7 @@ fn Inquiry.ranges(self) -> Reply {
 
 fn Inquiry.describe_range(self, vessel: Boat, route: Route) -> Text {
   trip = Trip(vessel, @levels, route.legs, @drops) catch stop {
-    return "no range: it doesn't call at {stop.berth} to unload"
+    return "no range: it {wording.missed(stop)}"
   }
 
   wording.range_on(trip)
@@ -142,7 +142,7 @@ fn Inquiry.trip_by(self, name: Name) -> Trip {
   route = voyage.routes.first_where(each => each.name == name)
     else fail Refusal(:name, "{name} isn't a route of this voyage")
   Trip(vessel, @levels, route.legs, @drops) catch stop {
-    fail Refusal(:load, "{name} doesn't call at {stop.berth} to unload")
+    fail Refusal(:load, "{name} {wording.missed(stop)}")
   }
 }
 

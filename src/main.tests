@@ -617,6 +617,109 @@ test "whatever is refused, and why, the boat is held back just while a figure is
   })
 }
 
+// ## Lightening and changing route
+
+fn linked_chart() -> Text { "{samples.chart_text.utf8_lossy()}{samples.link_line}\n" }
+
+fn with_linked_server(scenario: fn()) {
+  scenarios.run(
+    main,
+    settings: settings,
+    files: [("chart.txt", linked_chart().into_bytes())],
+    scenario,
+  )
+}
+
+fn first_line(text: Str) -> Text { text.cut('\n').0.trim() }
+
+test "RANGE looks from the boat's berth, and lightening by what it says is just enough" {
+  with_linked_server(() => {
+    _ = set_out_by("ann", "CONFIRM river 700 0\nAT molenkade")
+    _ = send("ann", "LEVEL bovenrijn unknown\nLEVEL molenwaal 2.2")
+    expect send("ann", "RANGE") == """
+        river: from 40 t (headroom at kerkbrug) to 636 t (depth at molenbocht); lighten by 64 t
+        canal: no range: it doesn't call at molenkade
+        link: from 0 t (empty hold leaving molenkade) to 896 t (depth at oostsluis); the cargo fits
+      OK at molenkade with 700 t of cargo and 0 t of ballast
+      """
+    expect last_line(send("ann", "CARGO 636.001")) == "OK WAIT at molenkade"
+    expect first_line(send("ann", "RANGE")).ends_with("; lighten by 0.001 t")
+    expect last_line(send("ann", "CARGO 636")) == "OK GO to graanwerf"
+  })
+}
+
+test "lightening is on top of the unloading that's planned at this berth" {
+  with_linked_server(() => {
+    _ = set_out_by("ann", "UNLOAD graanwerf 150\nCONFIRM river 800 0\nAT graanwerf")
+    _ = send("ann", "LEVEL veenmeer -0.8")
+    expect first_line(send("ann", "RANGE"))
+      == "river: from 150 t (empty hold leaving graanwerf) to 734 t (depth at veengat); lighten by 66 t"
+    expect last_line(send("ann", "CARGO 584"))
+      == "OK GO to veendorp, lower the wheelhouse for kerkbrug"
+  })
+}
+
+test "a boat may be too light, and its range never goes past its loading table" {
+  with_linked_server(() => {
+    _ = set_out_by("ann", "CONFIRM river 100 0\nAT graanwerf\nLEVEL veenmeer 0.5")
+    expect first_line(send("ann", "RANGE"))
+      == "river: from 488 t (headroom at kerkbrug) to 1000 t (full load leaving graanwerf); 388 t too light"
+
+    _ = send("ann", "UNLOAD graanwerf 50")
+    expect first_line(send("ann", "RANGE"))
+      == "river: from 538 t (headroom at kerkbrug) to 1000 t (full load leaving graanwerf); 438 t too light"
+  })
+}
+
+test "a route that misses the boat's berth has no range for that reason, before any other" {
+  with_linked_server(() => {
+    _ = set_out_by("ann", "UNLOAD graanwerf 150\nCONFIRM river 700 0\nAT molenkade")
+    _ = send("ann", "LEVEL kanaal unknown")
+    expect send("ann", "RANGE").lines()[1..3] == [
+      "  canal: no range: it doesn't call at molenkade",
+      "  link: no range: it doesn't call at graanwerf to unload",
+    ]
+  })
+}
+
+test "replanning is refused for a lost voyage, then for a boat that has arrived, then for a doubt" {
+  with_linked_server(() => {
+    line = "RANGE"
+    code = set_out_by("ann", "CONFIRM river 700 0\nLEVEL kanaal 0,5\nCARGO\nLEVEL stad 0")
+    expect send("ann", line)
+      == "ERR doubt: a report was refused, so send LEVEL kanaal and CARGO and LEVEL again"
+
+    _ = send("ann", "AT veendorp")
+    expect send("ann", line) == "ERR mode: the boat has arrived"
+
+    write_file(
+      "chart.txt",
+      each(
+        linked_chart().replace("zandhaven-veendorp", "other"),
+        linked_chart().replace(" veendorp\n", " veendorp oudestad\n"),
+      ),
+    )
+    start([])
+    _ = send("later", "RESUME {code}\nCARGO")
+    expect send("later", line) == "ERR name: the chart no longer has this voyage"
+    expect send("later", "{line} 1").starts_with("ERR usage: ")
+  })
+}
+
+test "replanning is a use of the voyage, and changes nothing else" {
+  with_linked_server(() => {
+    line = "RANGE"
+    _ = set_out("ann")
+    saved = stored_rows()
+    shown = send("ann", "SHOW")
+    expect last_line(send("ann", line)).starts_with("OK ") and stored_rows() == saved
+
+    move_clock(25h)
+    expect last_line(send("ann", line)).starts_with("OK ") and stored_rows() != saved
+    expect send("ann", "SHOW") == shown
+  })
+}
+
 // ## Who can reach a voyage
 
 const no_such_code = "ERR code: no voyage has that code, or it has ended"

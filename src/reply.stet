@@ -11,7 +11,8 @@ pub type Reason =
   | missing  // Something else has to be entered first.
   | load     // The boat can't hold that, or it doesn't agree with the unloading.
   | unsafe   // The load wouldn't keep the margins.
-  | mode     // It's only for an inquiry, or only for a voyage.
+  | mode     // It's only for an inquiry, or only for a voyage, or the boat has arrived.
+  | doubt    // It would rest on a figure that's in doubt.
   | code     // No voyage has that code.
   | full     // There are too many open voyages, in all or from this address.
   | down     // The change couldn't be saved, or it's not known whether it was.

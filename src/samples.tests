@@ -13,6 +13,9 @@ import ./units { Kilograms, Millimetres, Name, Reading }
 
 pub const chart_text: [u8] = embed "../sample.chart"
 
+// A third route for the first voyage, which leaves the river at molenkade for the canal.
+pub const link_line: Text = "route zandhaven-veendorp link zandhaven zandplaat spoorbrug molenkade oostsluis sluiskade kanaalbrug veendorp"
+
 // It draws 0.60 m empty, and a centimetre more for every 5 t. From keel to top it's 7.10 m, or
 // 5.10 m with the wheelhouse lowered.
 pub fn barge() -> Boat {

@@ -6,6 +6,7 @@ import ./doubt { Figure }
 import ./inquiry { Inquiry }
 import ./logbook
 import ./protocol { Command }
+import ./replan
 import ./reply { Refusal, Reply }
 import ./underway { Underway }
 import ./units { Name }
@@ -188,6 +189,7 @@ fn Session.follow(edit self, waterways: Chart, key: logbook.Key, command: Comman
       @advise(waterways, sailing)
     }
     :advice => @advise(waterways, logbook.find(key))
+    :range => replan.ranges(logbook.find(key), @doubts(), waterways)
     :show => wording.voyage(logbook.find(key), waterways)
     :finish => {
       logbook.finish(key)

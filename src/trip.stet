@@ -30,7 +30,8 @@ pub type Trip {
     any leg in @legs { leg.from == berth }
   }
 
-pub data MissedStop { berth: Name }
+// A route doesn't call at the berth where the boat is, or at one where it has to unload.
+pub type MissedStop = start(berth: Name) | unloading(berth: Name)
 
 pub fn Trip.new(
   take boat: Boat,
@@ -51,7 +52,7 @@ pub fn Trip.new(
   }
 
   for berth, _ in drops {
-    if not legs.any(leg => leg.from == berth) { fail MissedStop { berth } }
+    if not legs.any(leg => leg.from == berth) { fail MissedStop.unloading(berth) }
   }
 
   Trip { boat, levels, legs, drops }

@@ -8,7 +8,7 @@ import ./chart { Chart, Leg, Route }
 import ./levels { Forecast, Levels, is_level_set, set_level }
 import ./plan { Load, makes_sense }
 import ./reply { Refusal }
-import ./trip { Drops, Trip, is_drop_set, set_drop }
+import ./trip { Drops, MissedStop, Trip, is_drop_set, set_drop }
 import ./units { Kilograms, Name }
 
 // The route is kept by its name, so that a correction to the chart reaches boats that have left.
@@ -99,9 +99,34 @@ pub fn Underway.ahead(self, waterways: Chart) -> Trip? {
   claim if result?.legs.first() is some(leg) { leg.from == @berth }
 
   route = try @route_on(waterways)
-  if @destination is some(confirmed) and route.destination() != confirmed { return none }
-  position = try route.berths().find(@berth)
-  Trip(@boat, @levels, copy route.legs[position..], @drops) catch _ { return none }
+  if not @is_bound_for_end_of(route) { return none }
+  @trip_by(route) catch _ { return none }
+}
+
+pub fn Underway.is_bound_for_end_of(self, route: Route) -> Bool {
+  @destination is none or @destination == route.destination()
+}
+
+// The route calls at the boat's berth, and then at each berth where it has to unload.
+pub spec fn Underway.can_follow(self, route: Route) -> Bool {
+  position = route.position_of(@berth) else return false
+  every berth, _ in @drops {
+    any leg in route.legs[position..] { leg.from == berth }
+  }
+}
+
+// The trip is the rest of this route, with the boat, levels and unloading as last reported.
+pub spec fn Underway.is_trip_by(self, trip: Trip, route: Route) -> Bool {
+  position = route.position_of(@berth) else return false
+  @agrees_with(trip) and trip.legs == route.legs[position..]
+}
+
+pub fn Underway.trip_by(self, route: Route) -> Trip {
+  claim succeeds == @can_follow(route)
+  claim if succeeds { @is_trip_by(result, route) }
+
+  position = route.berths().find(@berth) else fail MissedStop.start(@berth)
+  Trip(@boat, @levels, copy route.legs[position..], @drops)
 }
 
 // Each report gives a whole value and not a difference, so it's safe to send one again.

@@ -1,13 +1,13 @@
 // Puts entries and results into words. It decides nothing.
 import ./cargo
 import ./chart { Chart, Leg }
-import ./clearance { Blockage, Limit }
+import ./clearance { Blockage, Limit, Window }
 import ./doubt { Figure }
 import ./levels { Levels }
 import ./plan { Setting, Step, Verdict }
 import ./protocol { BoatEntry }
 import ./reply { Reply }
-import ./trip { Trip }
+import ./trip { MissedStop, Trip }
 import ./underway { Underway }
 import ./units { Kilograms, Name, metres, tonnes }
 import ./waiting { Barrier, Holdup }
@@ -62,8 +62,12 @@ pub fn position(sailing: Underway) -> Text {
   "at {sailing.berth} with {tonnes(load.cargo)} of cargo and {tonnes(load.ballast)} of ballast"
 }
 
+pub fn send_again(doubts: [Figure]) -> Text {
+  "a report was refused, so send {doubts.map(doubted => figure(doubted)).join(" and ")} again"
+}
+
 // Returns the words that begin a report of it.
-pub fn figure(doubted: Figure) -> Text {
+fn figure(doubted: Figure) -> Text {
   match doubted {
     :cargo => "CARGO"
     :ballast => "BALLAST"
@@ -76,8 +80,26 @@ pub fn figure(doubted: Figure) -> Text {
 
 pub fn range_on(trip: Trip) -> Text {
   range = cargo.cargo_range(trip) catch reason { return "no range: {blockage(reason)}" }
-  "from {limit(range.least)} to {limit(range.most)}"
+  limits(range)
 }
+
+pub fn fit_on(trip: Trip, on_board: Kilograms) -> Text {
+  (range, fit) = cargo.fit(trip, on_board) catch reason { return "no range: {blockage(reason)}" }
+  match fit {
+    :fits => "{limits(range)}; the cargo fits"
+    :too_heavy(excess) => "{limits(range)}; lighten by {tonnes(excess)}"
+    :too_light(lack) => "{limits(range)}; {tonnes(lack)} too light"
+  }
+}
+
+pub fn missed(stop: MissedStop) -> Text {
+  match stop {
+    :start(berth) => "doesn't call at {berth}"
+    :unloading(berth) => "doesn't call at {berth} to unload"
+  }
+}
+
+fn limits(range: Window) -> Text { "from {limit(range.least)} to {limit(range.most)}" }
 
 fn limit(bound: Limit) -> Text {
   cause = match bound.cause {

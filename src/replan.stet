@@ -1,0 +1,52 @@
+// Looks at the rest of a voyage by any of its routes, from the berth that was last reported.
+import ./chart { Chart, Route, Voyage }
+import ./doubt { Figure }
+import ./reply { Refusal, Reply }
+import ./underway { Underway }
+import ./wording
+
+// The chart has the voyage and its destination, the boat isn't there yet, and no cargo, ballast or
+// level is in doubt.
+pub spec fn may_replan(sailing: Underway, doubts: [Figure], waterways: Chart) -> Bool {
+  voyage = waterways.voyages.get(sailing.voyage) else return false
+  doubts.is_empty() and every route in voyage.routes {
+    end = route.legs[route.legs.size - 1].to
+    end != sailing.berth and (sailing.destination is none or sailing.destination == end)
+  }
+}
+
+fn lost_voyage() -> Refusal { Refusal(:name, "the chart no longer has this voyage") }
+
+fn voyage_to_replan(sailing: Underway, doubts: [Figure], waterways: Chart) -> Frozen<Voyage> {
+  claim succeeds == may_replan(sailing, doubts, waterways)
+  claim if succeeds {
+    identical(some(result), waterways.voyages.get(sailing.voyage))
+  }
+
+  voyage = waterways.voyages.get(sailing.voyage) else fail lost_voyage()
+  if not voyage.routes.all(route => sailing.is_bound_for_end_of(route)) { fail lost_voyage() }
+  if voyage.routes.any(route => route.destination() == sailing.berth) {
+    fail Refusal(:mode, "the boat has arrived")
+  }
+
+  if not doubts.is_empty() { fail Refusal(:doubt, wording.send_again(doubts)) }
+  voyage
+}
+
+pub fn ranges(sailing: Underway, doubts: [Figure], waterways: Chart) -> Reply {
+  claim succeeds == may_replan(sailing, doubts, waterways)
+
+  voyage = voyage_to_replan(sailing, doubts, waterways)
+  Reply {
+    details: voyage.routes.map(route => range_line(sailing, route)),
+    summary: wording.position(sailing),
+  }
+}
+
+fn range_line(sailing: Underway, route: Route) -> Text {
+  trip = sailing.trip_by(route) catch stop {
+    return "{route.name}: no range: it {wording.missed(stop)}"
+  }
+
+  "{route.name}: {wording.fit_on(trip, sailing.load.cargo)}"
+}
