@@ -47,13 +47,13 @@ Send one command on a line, in metres and tonnes with up to three decimals. A re
 | `AT veendorp` | `OK ARRIVED at veendorp, and FINISH ends the voyage` |
 
 ### Lightening or changing route
-Under way, `RANGE` looks from the berth that you last reported to your destination, with the saved boat, levels and remaining unloading. **You're taken to be lying at the berth that you last reported,** so if you've left it, send `AT` from the next one first. With 700 t at molenkade, molenwaal at 2.2 and nothing to unload, the reply is:
+Under way, `RANGE` and `PLAN` look from the berth that you last reported to your destination, with the saved boat, levels and remaining unloading. **You're taken to be lying at the berth that you last reported,** so if you've left it, send `AT` from the next one first. With 700 t at molenkade, molenwaal at 2.2 and nothing to unload, `RANGE` gets:
 
       river: from 40 t (headroom at kerkbrug) to 636 t (depth at molenbocht); lighten by 64 t
       canal: no range: it doesn't call at molenkade
     OK at molenkade with 700 t of cargo and 0 t of ballast
 
-A range is followed by `the cargo fits`, `lighten by N t` or `N t too light`. Cargo means what's on board before any unloading that's still planned at this berth, so lightening is on top of that. Report what's left after both with one `CARGO`. `LEVEL` and `SHOW` go by the gauges of all the voyage's routes, and levels from the inquiry still count.
+A range is followed by `the cargo fits`, `lighten by N t` or `N t too light`. Cargo means what's on board before any unloading that's still planned at this berth, so lightening is on top of that. Report what's left after both with one `CARGO`. `PLAN` tries any load on the rest of a route, and neither changes the voyage. `LEVEL` and `SHOW` go by the gauges of all the voyage's routes, and levels from the inquiry still count.
 
 ### When a report is refused
 Under way, a `CARGO`, `BALLAST` or `LEVEL` line that gets any `ERR` leaves that figure in doubt, until a report of the same figure is accepted. If a `LEVEL` named no gauge of the voyage, any accepted `LEVEL` will do, and on a voyage with no gauges it leaves no doubt. While there's a doubt, a last line that would begin with GO or ADJUST names the figures instead, oldest doubt first:

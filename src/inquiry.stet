@@ -139,8 +139,7 @@ fn Inquiry.trip_by(self, name: Name) -> Trip {
 
   vessel = @boat()
   voyage = @voyage else fail missing(:voyage)
-  route = voyage.routes.first_where(each => each.name == name)
-    else fail Refusal(:name, "{name} isn't a route of this voyage")
+  route = voyage.route(name)
   Trip(vessel, @levels, route.legs, @drops) catch stop {
     fail Refusal(:load, "{name} {wording.missed(stop)}")
   }

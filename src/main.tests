@@ -682,9 +682,42 @@ test "a route that misses the boat's berth has no range for that reason, before 
   })
 }
 
+test "PLAN tries a load on the rest of any route, and the advice stays as it was" {
+  with_linked_server(() => {
+    _ = set_out_by("ann", "CONFIRM river 700 0\nAT molenkade\nLEVEL molenwaal 2.2")
+    expect send("ann", "PLAN river 600 100") == """
+        molenkade to graanwerf: cargo 600 t, pump out ballast to between 0 t and 36 t
+        graanwerf to veendorp: cargo 600 t, keep ballast between 0 t and 192 t, lower the wheelhouse for kerkbrug
+      OK this cargo keeps your margins only if you adjust ballast at molenkade
+      """
+    expect last_line(send("ann", "PLAN river 700 0")) == "OK this load can't go that way now"
+    expect last_line(send("ann", "PLAN link 700 0")) == "OK this load keeps your margins"
+    expect send("ann", "PLAN canal 700 0") == "ERR load: canal doesn't call at molenkade"
+    expect last_line(send("ann", "ADVICE")) == "OK WAIT at molenkade"
+  })
+}
+
+test "PLAN under way refuses what it does in an inquiry, and leaves no doubt" {
+  with_linked_server(() => {
+    _ = set_out_by("ann", "UNLOAD graanwerf 150\nCONFIRM river 700 0\nAT molenkade")
+    for (line, refusal) in [
+      ("PLAN town 700 0", "name: town isn't a route of this voyage"),
+      ("PLAN canal 2000 0", "load: canal doesn't call at molenkade"),
+      ("PLAN link 2000 0", "load: link doesn't call at graanwerf to unload"),
+      ("PLAN river 1000.001 0", "load: the loading table ends at 1000 t"),
+      ("PLAN river 700 201", "load: the tanks hold 200 t"),
+      ("PLAN river 149 0", "load: 150 t to unload is more than 149 t of cargo"),
+    ] {
+      expect send("ann", line) == "ERR {refusal}"
+    }
+
+    expect last_line(send("ann", "ADVICE")) == "OK GO to graanwerf"
+  })
+}
+
 test "replanning is refused for a lost voyage, then for a boat that has arrived, then for a doubt" {
   with_linked_server(() => {
-    line = "RANGE"
+    line = each("RANGE", "PLAN link 600 100")
     code = set_out_by("ann", "CONFIRM river 700 0\nLEVEL kanaal 0,5\nCARGO\nLEVEL stad 0")
     expect send("ann", line)
       == "ERR doubt: a report was refused, so send LEVEL kanaal and CARGO and LEVEL again"
@@ -708,7 +741,7 @@ test "replanning is refused for a lost voyage, then for a boat that has arrived,
 
 test "replanning is a use of the voyage, and changes nothing else" {
   with_linked_server(() => {
-    line = "RANGE"
+    line = each("RANGE", "PLAN link 600 100")
     _ = set_out("ann")
     saved = stored_rows()
     shown = send("ann", "SHOW")

@@ -1,8 +1,10 @@
 // Looks at the rest of a voyage by any of its routes, from the berth that was last reported.
 import ./chart { Chart, Route, Voyage }
 import ./doubt { Figure }
+import ./plan { Load }
 import ./reply { Refusal, Reply }
 import ./underway { Underway }
+import ./units { Name }
 import ./wording
 
 // The chart has the voyage and its destination, the boat isn't there yet, and no cargo, ballast or
@@ -49,4 +51,23 @@ fn range_line(sailing: Underway, route: Route) -> Text {
   }
 
   "{route.name}: {wording.fit_on(trip, sailing.load.cargo)}"
+}
+
+pub fn preview(
+  sailing: Underway,
+  doubts: [Figure],
+  waterways: Chart,
+  name: Name,
+  load: Load,
+) -> Reply {
+  claim if succeeds { may_replan(sailing, doubts, waterways) }
+
+  voyage = voyage_to_replan(sailing, doubts, waterways)
+  route = voyage.route(name)
+  trip = sailing.trip_by(route) catch stop { fail Refusal(:load, "{name} {wording.missed(stop)}") }
+  plan.check_load(trip.boat, trip.drops, load)
+  Reply {
+    details: wording.steps(trip, plan.steps_for(trip, load)),
+    summary: wording.verdict_under_way(plan.verdict(trip, load)),
+  }
 }

@@ -190,6 +190,7 @@ fn Session.follow(edit self, waterways: Chart, key: logbook.Key, command: Comman
     }
     :advice => @advise(waterways, logbook.find(key))
     :range => replan.ranges(logbook.find(key), @doubts(), waterways)
+    :plan(route, load) => replan.preview(logbook.find(key), @doubts(), waterways, route, load)
     :show => wording.voyage(logbook.find(key), waterways)
     :finish => {
       logbook.finish(key)

@@ -23,8 +23,8 @@ const working_memory = 1 << 20
 test "after any command, a connection holds no more memory than the listener counts on"
     with Fs, Disk, FileInfo, FileControl = FakeDisk.new() {
   waterways = large_chart()
-  asking: List<Text> = ["VOYAGE v0", "LEVEL g 0", "UNLOAD b 5", "PLAN r 500 0"]
-  anytime: List<Text> = ["VOYAGES", "SHOW", "HELP", "RANGE"]
+  asking: List<Text> = ["VOYAGE v0", "LEVEL g 0", "UNLOAD b 5"]
+  anytime: List<Text> = ["VOYAGES", "SHOW", "HELP", "RANGE", "PLAN r 500 0"]
   sailing: List<Text> = ["CONFIRM r 500 0", "AT b", "CARGO 495", "BALLAST 5", "ADVICE", "RESUME"]
   lines = samples.boat_lines + asking + anytime + sailing + anytime + ["FINISH", "QUIT"]
   expect Verb.all.all(verb => lines.any(line => line.cut(' ').0 == verb.name.upper_ascii()))

@@ -156,13 +156,16 @@ pub fn steps(trip: Trip, planned: [Step]) -> List<Text> {
 }
 
 pub fn verdict(judged: Verdict) -> Text {
+  if judged is :unsafe { return "this load can't be confirmed" }
+  "{verdict_under_way(judged)}, and CONFIRM takes the same arguments"
+}
+
+pub fn verdict_under_way(judged: Verdict) -> Text {
   match judged {
-    :safe_as_loaded => "this load keeps your margins, and CONFIRM takes the same arguments"
-    :safe_if_adjusted(berths) => {
-      condition = "only if you adjust ballast at {berths.join(" and ")}"
-      "this cargo keeps your margins {condition}, and CONFIRM takes the same arguments"
-    }
-    :unsafe => "this load can't be confirmed"
+    :safe_as_loaded => "this load keeps your margins"
+    :safe_if_adjusted(berths) =>
+      "this cargo keeps your margins only if you adjust ballast at {berths.join(" and ")}"
+    :unsafe => "this load can't go that way now"
   }
 }
 
