@@ -55,8 +55,12 @@ Under way, `RANGE` and `PLAN` look from the berth that you last reported to your
 
 A range is followed by `the cargo fits`, `lighten by N t` or `N t too light`. Cargo means what's on board before any unloading that's still planned at this berth, so lightening is on top of that. Report what's left after both with one `CARGO`. `PLAN` tries any load on the rest of a route, and neither changes the voyage. `LEVEL` and `SHOW` go by the gauges of all the voyage's routes, and levels from the inquiry still count.
 
+`DIVERT <route>` moves the voyage to another of its routes, exactly when `RANGE` says that the cargo fits there, though the ballast may still need adjusting. It changes nothing else, and every connection then goes by the new route. `DIVERT` to the route that you're on needs no range, so it's safe to send again. If the chart has lost your route, you can still report levels, the load and changes to planned unloading, and then divert.
+
+All three are refused if the chart has lost the voyage or ends it elsewhere, if you've arrived, or while a cargo, ballast or level is in doubt.
+
 ### When a report is refused
-Under way, a `CARGO`, `BALLAST` or `LEVEL` line that gets any `ERR` leaves that figure in doubt, until a report of the same figure is accepted. If a `LEVEL` named no gauge of the voyage, any accepted `LEVEL` will do, and on a voyage with no gauges it leaves no doubt. While there's a doubt, a last line that would begin with GO or ADJUST names the figures instead, oldest doubt first:
+Under way, a `CARGO`, `BALLAST`, `LEVEL` or `DIVERT` line that gets any `ERR` leaves that figure in doubt, until a report of the same figure is accepted. If a `LEVEL` named no gauge of the voyage, any accepted `LEVEL` will do, and on a voyage with no gauges it leaves no doubt. To stay on your route after a refused `DIVERT`, send `DIVERT` with its name. While there's a doubt, a last line that would begin with GO or ADJUST names the figures instead, oldest doubt first:
 
     OK WAIT at zandhaven: a report was refused, so send LEVEL bovenrijn and BALLAST again
 

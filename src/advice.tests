@@ -84,7 +84,7 @@ test "however its route is redrawn, a boat is only advised toward the berth it s
   redrawn = chart_file.parse("berth {listed}\nroute zandhaven-veendorp river {listed}")
   var sailing = after_reports([:unload("graanwerf", 0)])
   for i, berth in berths {
-    sailing = sailing.after(redrawn, :at(berth), Moment.epoch())
+    sailing = sailing.after(redrawn, :at(berth), [], Moment.epoch())
     expect advise(sailing, [], redrawn, Moment.epoch()).summary
       == if berths.last() != "veendorp" {
         "WAIT: the chart has changed, and no longer has this route with these stops"

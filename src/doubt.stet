@@ -4,7 +4,7 @@ import ./underway { Report }
 import ./units { Name }
 
 // A level has no gauge if it isn't known which one was meant.
-pub type Figure = cargo | ballast | level(gauge: Name?)
+pub type Figure = cargo | ballast | level(gauge: Name?) | divert
 
 // Returns the figure that's in doubt after a refused report of this one, on a voyage with these
 // gauges. Only a gauge that the skipper can report is asked for, or the boat would wait for good.
@@ -22,5 +22,6 @@ pub table Figure.is_settled_by(self, report: Report) -> Bool {
   :ballast            | :ballast(_)      => true
   :level(none)        | :level(_, _)     => true
   :level(some(gauge)) | :level(given, _) => gauge == given
+  :divert             | :divert(_)       => true
   _                   | _                => false
 }

@@ -8,6 +8,7 @@ import server/rules
 import server/saved_state
 import server/store
 import ./chart { Chart }
+import ./doubt { Figure }
 import ./reply { Refusal }
 import ./underway { Report, Underway }
 
@@ -58,13 +59,17 @@ pub State is saved_state.Stored {
   fn rules(before: State, after: State, edit tx: saved_state.Tx) {
     is_fixed = after.voyages.all_changes(before.voyages, (_, was, now) => match (was, now) {
       (some(earlier), some(later)) => earlier.sailing.voyage == later.sailing.voyage
-        and earlier.sailing.route == later.sailing.route
         and earlier.sailing.destination == later.sailing.destination
         and earlier.sailing.boat == later.sailing.boat
+        and (earlier.sailing.route == later.sailing.route
+          or earlier.sailing.has_same_figures_as(later.sailing))
       else => true
     })
 
-    kept_fixed = tx.keeps_rule("a voyage keeps its boat, margins, route and destination", is_fixed)
+    kept_fixed = tx.keeps_rule(
+      "a voyage keeps its boat, margins and destination, and a new route changes nothing else",
+      is_fixed,
+    )
     proved require kept_fixed
   }
 }
@@ -150,20 +155,27 @@ fn State.replace(edit self, key: Key, sailing: Underway, now: Moment) {
   if not was_there { fail no_such_voyage() }
 }
 
-fn State.record(edit self, key: Key, waterways: Chart, report: Report, now: Moment) -> Underway {
+fn State.record(
+  edit self,
+  key: Key,
+  waterways: Chart,
+  report: Report,
+  doubts: [Figure],
+  now: Moment,
+) -> Underway {
   claim @voyages.differs_only_at(old @voyages, key.hash)
 
   // The report is applied to the voyage as it was last saved, and what's returned is what's kept.
   claim if succeeds {
     (old @voyages).row(key.hash) is some(was)
-      and identical(result, was.sailing.after(waterways, report, now))
+      and identical(result, was.sailing.after(waterways, report, doubts, now))
   }
 
   claim if succeeds {
     @has_voyage(key, result) and @voyages.row(key.hash)?.reported_at == now
   }
 
-  sailing = @voyage(key).after(waterways, report, now)
+  sailing = @voyage(key).after(waterways, report, doubts, now)
   @replace(key, sailing, now)
   sailing
 }
@@ -227,17 +239,20 @@ pub fn begin(key: Key, sailing: Underway, source: u64) {
 }
 
 // The voyage is read inside the change, since another connection may be reporting on it too.
-pub fn record(key: Key, waterways: Chart, report: Report) -> Underway {
-  claim before State.record(_, asked, _, given, _) { asked == key and given == report }
+pub fn record(key: Key, waterways: Chart, report: Report, doubts: [Figure]) -> Underway {
+  claim before State.record(_, asked, _, given, doubted, _) {
+    asked == key and given == report and doubted == doubts
+  }
+
   claim if succeeds {
     saved_state.Database.change returned _
-      and any State.record(_, _, _, _, _) returned saved { identical(saved, result) }
+      and any State.record(_, _, _, _, _, _) returned saved { identical(saved, result) }
   }
 
   database.change(rules.no_caller(), (state, tx) => {
     claim state.voyages.differs_only_at(old state.voyages, key.hash)
 
-    state.record(key, waterways, report, tx.now)
+    state.record(key, waterways, report, doubts, tx.now)
   })
 }
 

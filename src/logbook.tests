@@ -115,13 +115,14 @@ fn may_become(was: Underway, now: Underway) -> Bool {
   tx.broken_rule is none
 }
 
-test "the store refuses a change to a voyage's boat, margins, route or end, and not to its load" {
+test "the store takes a new load or a new route, but not both, and no new boat, margins or end" {
   was = voyage_of("v", "r", barge(), 5)
   expect may_become(was, voyage_of("v", "r", barge(), 6))
+  expect may_become(was, voyage_of("v", "other", barge(), 5))
 
   reckless = Boat { ..barge(), margins: Margins { above: 0, below: 0 } }
   expect not may_become(was, voyage_of("v", "r", reckless, 5))
-  expect not may_become(was, voyage_of("v", "other", barge(), 5))
+  expect not may_become(was, voyage_of("v", "other", barge(), 6))
   expect not may_become(was, voyage_of("other", "r", barge(), 5))
   expect not may_become(was, voyage_of("v", "r", barge(), 5, to: "other"))
 }

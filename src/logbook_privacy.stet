@@ -2,7 +2,7 @@
 part of logbook
 
 // All that can be asked of a saved voyage.
-pub type Request = find | record(Report) | finish
+pub type Request = find | record(Report, doubts: List<Figure>) | finish
 
 type Outcome = shown(Underway) | finished | refused(Refusal)
 
@@ -15,7 +15,7 @@ fn outcome_of(
 ) -> Outcome {
   match request {
     :find => :shown(state.voyage(key))
-    :record(report) => :shown(state.record(key, waterways, report, now))
+    :record(report, doubts) => :shown(state.record(key, waterways, report, doubts, now))
     :finish => {
       state.finish(key)
       :finished

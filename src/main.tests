@@ -8,7 +8,7 @@ import server/scenarios {
   set_disk_fault, start, write_bytes, write_file,
 }
 import ./protocol { Verb }
-import ./samples
+import ./samples { linked_chart }
 
 with scenarios
 
@@ -509,6 +509,7 @@ const openings: List<Text> = [
   "UNLOAD graanwerf",
   "TANKS",
   "CAGRO",
+  "Divert",
 ]
 
 const endings: List<Text> = ["", "5,4", "2000", "1 2 3", "unknown", "molenkade"]
@@ -524,6 +525,7 @@ const sound_reports: List<Text> = [
   "AT zandhaven",
   "AT graanwerf",
   "AT veendorp",
+  "DIVERT river",
 ]
 
 fn random_line(edit rng: random.Rng) -> Text {
@@ -537,6 +539,7 @@ fn figure_in(line: Str) -> Text? {
   match line.lower_ascii().words().list() {
     ["cargo", ..] => "CARGO"
     ["ballast", ..] => "BALLAST"
+    ["divert", ..] => "DIVERT"
     ["level", gauge, ..] if gauges.has(gauge) => "LEVEL {gauge}"
     ["level", ..] => "LEVEL"
     else => none
@@ -607,6 +610,7 @@ test "whatever is refused, and why, the boat is held back just while a figure is
     figures = [
       "send CARGO",
       "send BALLAST",
+      "send DIVERT",
       "send LEVEL again",
       "send LEVEL veenmeer",
       " and LEVEL",
@@ -618,8 +622,6 @@ test "whatever is refused, and why, the boat is held back just while a figure is
 }
 
 // ## Lightening and changing route
-
-fn linked_chart() -> Text { "{samples.chart_text.utf8_lossy()}{samples.link_line}\n" }
 
 fn with_linked_server(scenario: fn()) {
   scenarios.run(
@@ -717,7 +719,7 @@ test "PLAN under way refuses what it does in an inquiry, and leaves no doubt" {
 
 test "replanning is refused for a lost voyage, then for a boat that has arrived, then for a doubt" {
   with_linked_server(() => {
-    line = each("RANGE", "PLAN link 600 100")
+    line = each("RANGE", "PLAN link 600 100", "DIVERT link", "DIVERT river", "DIVERT sea")
     code = set_out_by("ann", "CONFIRM river 700 0\nLEVEL kanaal 0,5\nCARGO\nLEVEL stad 0")
     expect send("ann", line)
       == "ERR doubt: a report was refused, so send LEVEL kanaal and CARGO and LEVEL again"
@@ -739,7 +741,7 @@ test "replanning is refused for a lost voyage, then for a boat that has arrived,
   })
 }
 
-test "replanning is a use of the voyage, and changes nothing else" {
+test "RANGE and PLAN are a use of the voyage, and change nothing else" {
   with_linked_server(() => {
     line = each("RANGE", "PLAN link 600 100")
     _ = set_out("ann")
@@ -750,6 +752,126 @@ test "replanning is a use of the voyage, and changes nothing else" {
     move_clock(25h)
     expect last_line(send("ann", line)).starts_with("OK ") and stored_rows() != saved
     expect send("ann", "SHOW") == shown
+  })
+}
+
+test "DIVERT moves the voyage for every connection, and is kept" {
+  with_linked_server(() => {
+    code = set_out_by("ann", "CONFIRM river 700 200\nAT molenkade\nLEVEL bovenrijn 6.2")
+    _ = send("mate", "RESUME {code}")
+    answer = send("ann", "DIVERT link")
+    expect timeless_lines(answer)
+      == ["  now on route link"] + timeless_lines(send("mate", "ADVICE"))
+    expect last_line(answer)
+      == "OK ADJUST: pump out ballast to between 0 t and 196 t, and report BALLAST"
+    expect last_line(send("mate", "BALLAST 0")) == "OK GO to sluiskade"
+    expect send("mate", "AT graanwerf") == "ERR name: graanwerf isn't a berth on this route"
+
+    power_loss()
+    start([])
+    expect last_line(send("later", "RESUME {code}")) == "OK GO to sluiskade"
+    for line in ["LEVEL kanaal 0.5", "DIVERT link"] {
+      expect last_line(send("later", line)) == "OK WAIT at molenkade"
+    }
+
+    expect last_line(send("later", "AT veendorp\nRANGE")) == "ERR mode: the boat has arrived"
+  })
+}
+
+test "a refused DIVERT holds the boat back until one is accepted" {
+  with_linked_server(() => {
+    _ = set_out_by("ann", "CONFIRM river 700 0\nAT molenkade")
+    expect send("ann", "LEVEL kanaal 0,5").starts_with("ERR usage: ")
+    for line in ["RANGE", "DIVERT link", "RANGE"] {
+      expect send("ann", line) == "ERR doubt: a report was refused, so send LEVEL kanaal again"
+    }
+
+    expect last_line(send("ann", "ADVICE"))
+      == wait_for_resending("molenkade", "LEVEL kanaal and DIVERT")
+    expect last_line(send("ann", "LEVEL kanaal 0.5")) == wait_for_resending("molenkade", "DIVERT")
+    expect send("ann", "DIVERT link")
+      == "ERR unsafe: link: from 0 t (empty hold leaving molenkade) to 636 t (depth at oostsluis); lighten by 64 t"
+    expect last_line(send("ann", "DIVERT river")) == "OK GO to graanwerf"
+  })
+}
+
+test "any line that begins with DIVERT leaves a doubt if it's refused, even by the disk" {
+  with_linked_server(() => {
+    _ = set_out("ann")
+    set_disk_fault(:full, optional: true)
+    line = each("DIVERT link", "DIVERT", " divert the link", "DIVERTlink")
+    expect send("ann", line).starts_with("ERR ")
+    set_disk_fault(:ok)
+    expect last_line(send("ann", "ADVICE")) == wait_for_resending("zandhaven", "DIVERT")
+  })
+}
+
+test "DIVERT needs a route of the voyage, with every level ahead on it known" {
+  with_linked_server(() => {
+    expect send("ann", "HELP").contains("\n  DIVERT <route> - ")
+    expect send("ann", "DIVERT link") == send("ann", "AT molenkade")
+
+    _ = set_out_by("ann", "CONFIRM river 700 0\nAT molenkade")
+    expect send("ann", "SHOW").contains("\n  level at kanaal: 1.00 m\n")
+    expect last_line(send("ann", "LEVEL kanaal unknown")) == "OK GO to graanwerf"
+    for (line, refusal) in [
+      ("DIVERT link", "unsafe: link: no range: the level at kanaal is unknown"),
+      ("DIVERT canal", "unsafe: canal: no range: it doesn't call at molenkade"),
+      ("DIVERT sea", "name: sea isn't a route of this voyage"),
+      ("LEVEL stad 0.5", "name: stad isn't a gauge on this voyage, and SHOW lists them"),
+    ] {
+      expect send("ann", line) == "ERR {refusal}"
+    }
+  })
+}
+
+test "a boat whose route has left the chart can give up its unloading, and go another way" {
+  with_linked_server(() => {
+    code = set_out_by("ann", "UNLOAD graanwerf 150\nCONFIRM river 700 0\nAT molenkade")
+    gone = ["molenbocht", "kerkbrug", "veengat"]
+    lines = linked_chart().lines().filter(line => not gone.any(name => line.contains(name)))
+    write_file("chart.txt", lines.join("\n"))
+    start([])
+
+    _ = send("later", "RESUME {code}")
+    expect send("later", "DIVERT link")
+      == "ERR unsafe: link: no range: it doesn't call at graanwerf to unload"
+    expect send("later", "DIVERT river") == "ERR name: river isn't a route of this voyage"
+    for line in ["UNLOAD graanwerf 0", "LEVEL kanaal 1.1"] {
+      expect last_line(send("later", line)) == chart_has_changed
+    }
+
+    expect last_line(send("later", "PLAN link 700 0")) == "OK this load keeps your margins"
+    expect last_line(send("later", "DIVERT link")) == "OK GO to sluiskade"
+  })
+}
+
+test "a DIVERT that races with another report is judged by whichever was saved first" {
+  with_linked_server(() => {
+    code = set_out_by("ann", "CONFIRM river 700 0\nAT molenkade")
+    _ = send("mate", "RESUME {code}")
+    line = each("AT graanwerf", "UNLOAD graanwerf 5")
+    (diverted, reported) = simulate(only: [], () => {
+      tasks.all(() => last_line(send("ann", "DIVERT link")), () => last_line(send("mate", line)))
+    })
+
+    // Each of the two rules out the other.
+    expect diverted.starts_with("OK") != reported.starts_with("OK")
+    expect last_line(send("later", "RESUME {code}"))
+      == if diverted.starts_with("OK") { diverted } else { reported }
+  })
+}
+
+test "whatever fails, a DIVERT that was answered is kept" {
+  with_linked_server(() => {
+    code = set_out_by("ann", "CONFIRM river 700 0\nAT molenkade")
+    answer = simulate(() => last_line(send("ann", "DIVERT link")))
+    power_loss()
+    start([])
+
+    resumed = last_line(send("later", "RESUME {code}"))
+    was_dropped = resumed == "OK GO to graanwerf" and not answer.starts_with("OK")
+    expect resumed == "OK GO to sluiskade" or was_dropped
   })
 }
 
@@ -797,7 +919,7 @@ test "a code is given once, and is never saved or logged" {
 fn try_everything(connection: Str) -> Text {
   asking: List<Text> = ["HELP", "VOYAGES", "SHOW", "ADVICE", "RANGE", "PLAN river 500 0"]
   reporting: List<Text> = ["LEVEL molenwaal 2", "UNLOAD graanwerf 9", "AT molenkade", "CARGO 400"]
-  commands = asking + reporting + ["BALLAST 5", "SHOW", "FINISH"]
+  commands = asking + reporting + ["BALLAST 5", "DIVERT canal", "SHOW", "FINISH"]
   setting_out = samples.boat_lines + samples.voyage_lines + ["CONFIRM river 500 0"]
   lines = commands + setting_out + commands + ["RESUME {"0".repeat(32)}"]
   expect Verb.all.all(verb => {

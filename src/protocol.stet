@@ -25,6 +25,7 @@ pub table Verb | arguments: Str              | purpose: Str {
   at           | "<berth>"                   | "under way: where the boat is now"
   cargo        | "<tonnes>"                  | "under way: the cargo now on board"
   ballast      | "<tonnes>"                  | "under way: the ballast now on board"
+  divert       | "<route>"                   | "under way: go on by another route"
   advice       | ""                          | "under way: where to wait or adjust ballast"
   finish       | ""                          | "under way: end the voyage"
   show         | ""                          | "what you've entered"
@@ -70,7 +71,9 @@ pub fn parse(line: [u8]) -> Command {
 pub fn figure_in(line: [u8]) -> Figure? {
   text = line.utf8_lossy().lower_ascii()
   words = text.words().list()
-  match try Verb.from_name(try words.first()) {
+  first = try words.first()
+  if first.starts_with("divert") { return :divert }  // even with the space left out
+  match try Verb.from_name(first) {
     :cargo => :cargo
     :ballast => :ballast
     :level => :level(Name.of(words.get(1) else ""))
@@ -104,6 +107,7 @@ fn parse_arguments(verb: Verb, arguments: [Str]) -> Command? {
     (:at, [berth]) => :report(:at(try Name.of(berth)))
     (:cargo, [weight]) => :report(:cargo(try parse_tonnes(weight)))
     (:ballast, [weight]) => :report(:ballast(try parse_tonnes(weight)))
+    (:divert, [route]) => :report(:divert(try Name.of(route)))
     (:advice, []) => :advice
     (:finish, []) => :finish
     (:show, []) => :show

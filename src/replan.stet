@@ -1,4 +1,5 @@
 // Looks at the rest of a voyage by any of its routes, from the berth that was last reported.
+import ./cargo
 import ./chart { Chart, Route, Voyage }
 import ./doubt { Figure }
 import ./plan { Load }
@@ -11,7 +12,7 @@ import ./wording
 // level is in doubt.
 pub spec fn may_replan(sailing: Underway, doubts: [Figure], waterways: Chart) -> Bool {
   voyage = waterways.voyages.get(sailing.voyage) else return false
-  doubts.is_empty() and every route in voyage.routes {
+  (every figure in doubts { figure is :divert }) and every route in voyage.routes {
     end = route.legs[route.legs.size - 1].to
     end != sailing.berth and (sailing.destination is none or sailing.destination == end)
   }
@@ -31,7 +32,9 @@ fn voyage_to_replan(sailing: Underway, doubts: [Figure], waterways: Chart) -> Fr
     fail Refusal(:mode, "the boat has arrived")
   }
 
-  if not doubts.is_empty() { fail Refusal(:doubt, wording.send_again(doubts)) }
+  // A refused DIVERT doesn't count, or nothing could end that doubt.
+  figures = doubts.filter(figure => figure is not :divert)
+  if not figures.is_empty() { fail Refusal(:doubt, wording.send_again(figures)) }
   voyage
 }
 
@@ -70,4 +73,19 @@ pub fn preview(
     details: wording.steps(trip, plan.steps_for(trip, load)),
     summary: wording.verdict_under_way(plan.verdict(trip, load)),
   }
+}
+
+// ## Changing route
+
+pub fn check_diversion(sailing: Underway, doubts: [Figure], waterways: Chart, name: Name) {
+  voyage = voyage_to_replan(sailing, doubts, waterways)
+  route = voyage.route(name)
+  if name != sailing.route and not cargo_fits(sailing, route) {
+    fail Refusal(:unsafe, range_line(sailing, route))
+  }
+}
+
+fn cargo_fits(sailing: Underway, route: Route) -> Bool {
+  (_, fit) = cargo.fit(sailing.trip_by(route), sailing.load.cargo) catch _ { return false }
+  fit is :fits
 }

@@ -13,8 +13,11 @@ import ./units { Kilograms, Millimetres, Name, Reading }
 
 pub const chart_text: [u8] = embed "../sample.chart"
 
-// A third route for the first voyage, which leaves the river at molenkade for the canal.
-pub const link_line: Text = "route zandhaven-veendorp link zandhaven zandplaat spoorbrug molenkade oostsluis sluiskade kanaalbrug veendorp"
+// That chart with a third route for its first voyage, which leaves the river for the canal.
+pub fn linked_chart() -> Text {
+  places = "zandhaven zandplaat spoorbrug molenkade oostsluis sluiskade kanaalbrug veendorp"
+  "{chart_text.utf8_lossy()}route zandhaven-veendorp link {places}\n"
+}
 
 // It draws 0.60 m empty, and a centimetre more for every 5 t. From keel to top it's 7.10 m, or
 // 5.10 m with the wheelhouse lowered.
@@ -99,7 +102,7 @@ pub fn set_out(cargo: Kilograms) -> Underway? {
 pub fn after_reports(reports: [Report]) -> Underway {
   var sailing = set_out(700_000) else panic("that load is in the range")
   for report in reports {
-    sailing = sailing.after(sample_chart(), report, Moment.epoch())
+    sailing = sailing.after(sample_chart(), report, [], Moment.epoch())
   }
 
   sailing

@@ -95,8 +95,8 @@ fn Session.run(edit self, waterways: Chart, command: Command) -> Reply {
     if command is :resume(code) { key == logbook.key_for(code) } else { held == key }
   }
 
-  claim before logbook.record(key, _, report) {
-    held == key and command is :report(sent) and sent == report
+  claim before logbook.record(key, _, report, doubts) {
+    held == key and command is :report(sent) and sent == report and doubts == (old self).doubts()
   }
 
   claim before logbook.finish(key) { held == key and command is :finish }
@@ -119,7 +119,7 @@ fn Session.run(edit self, waterways: Chart, command: Command) -> Reply {
   claim before advice.advise(sailing, _, _, _) {
     match command {
       :confirm(_, _) => any logbook.begin(_, saved, _) returned _ { identical(saved, sailing) }
-      :report(_) => any logbook.record(_, _, _) returned saved { identical(saved, sailing) }
+      :report(_) => any logbook.record(_, _, _, _) returned saved { identical(saved, sailing) }
       else => any logbook.find(_) returned saved { identical(saved, sailing) }
     }
   }
@@ -181,12 +181,14 @@ fn Session.resume(edit self, waterways: Chart, key: logbook.Key) -> Reply {
 fn Session.follow(edit self, waterways: Chart, key: logbook.Key, command: Command) -> Reply {
   match command {
     :report(report) => {
-      sailing = logbook.record(key, waterways, report)
+      sailing = logbook.record(key, waterways, report, @doubts())
       if edit @voyage is some(followed) {
         followed.doubts.retain(figure => not figure.is_settled_by(report))
       }
 
-      @advise(waterways, sailing)
+      answer = @advise(waterways, sailing)
+      :divert(route) = report else return answer
+      Reply { ..answer, details: ["now on route {route}"] + answer.details }
     }
     :advice => @advise(waterways, logbook.find(key))
     :range => replan.ranges(logbook.find(key), @doubts(), waterways)

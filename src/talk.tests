@@ -25,7 +25,9 @@ test "after any command, a connection holds no more memory than the listener cou
   waterways = large_chart()
   asking: List<Text> = ["VOYAGE v0", "LEVEL g 0", "UNLOAD b 5"]
   anytime: List<Text> = ["VOYAGES", "SHOW", "HELP", "RANGE", "PLAN r 500 0"]
-  sailing: List<Text> = ["CONFIRM r 500 0", "AT b", "CARGO 495", "BALLAST 5", "ADVICE", "RESUME"]
+  sailing: List<Text> = [
+    "CONFIRM r 500 0", "AT b", "CARGO 495", "BALLAST 5", "DIVERT r", "ADVICE", "RESUME",
+  ]
   lines = samples.boat_lines + asking + anytime + sailing + anytime + ["FINISH", "QUIT"]
   expect Verb.all.all(verb => lines.any(line => line.cut(' ').0 == verb.name.upper_ascii()))
 

@@ -5,8 +5,10 @@ import server/store
 import ./boat { Boat }
 import ./cargo { can_carry }
 import ./chart { Chart, Leg, Route }
+import ./doubt { Figure }
 import ./levels { Forecast, Levels, is_level_set, set_level }
 import ./plan { Load, makes_sense }
+import ./replan
 import ./reply { Refusal }
 import ./trip { Drops, MissedStop, Trip, is_drop_set, set_drop }
 import ./units { Kilograms, Name }
@@ -29,6 +31,13 @@ pub Underway is store.Row
 
 pub spec fn Underway.agrees_with(self, trip: Trip) -> Bool {
   identical(@boat, trip.boat) and identical(@levels, trip.levels) and identical(@drops, trip.drops)
+}
+
+pub fn Underway.has_same_figures_as(self, other: Underway) -> Bool {
+  @berth == other.berth
+    and @load == other.load
+    and @levels == other.levels
+    and @drops == other.drops
 }
 
 // This is the only way to begin a voyage.
@@ -136,6 +145,7 @@ pub type Report =
   | at(Name)
   | cargo(Kilograms)
   | ballast(Kilograms)
+  | divert(route: Name)
 
 // The report names a place that it may, and leaves a load that the boat can hold and unload.
 spec fn Underway.can_take(self, report: Report, waterways: Chart) -> Bool {
@@ -149,6 +159,7 @@ spec fn Underway.can_take(self, report: Report, waterways: Chart) -> Bool {
     :at(berth) => route is some(charted) and @has_unloaded_before(charted, berth)
     :cargo(weight) => to_unload - (@drops.get(@berth) else 0) <= weight <= @boat.loading.capacity()
     :ballast(weight) => weight <= @boat.tanks
+    :divert(_) => false
   }
 }
 
@@ -162,13 +173,21 @@ spec fn Underway.has_unloaded_before(self, route: Route, berth: Name) -> Bool {
   every i in 0..position { not @drops.has(route.legs[i].from) }
 }
 
-pub fn Underway.after(self, waterways: Chart, report: Report, now: Moment) -> Underway {
+// The doubts are those of the connection that sent the report.
+pub fn Underway.after(
+  self,
+  waterways: Chart,
+  report: Report,
+  doubts: [Figure],
+  now: Moment,
+) -> Underway {
   // A report changes just what it's about, to just what it says.
-  claim if succeeds {
-    result.voyage == @voyage and result.route == @route and identical(result.boat, @boat)
-  }
-
+  claim if succeeds { result.voyage == @voyage and identical(result.boat, @boat) }
   claim if succeeds { result.destination == @destination }
+
+  claim if succeeds {
+    result.route == if report is :divert(route) { route } else { @route }
+  }
 
   claim if succeeds {
     result.berth == if report is :at(berth) { berth } else { @berth }
@@ -198,13 +217,17 @@ pub fn Underway.after(self, waterways: Chart, report: Report, now: Moment) -> Un
   }
 
   // A refusal leaves the advice resting on older news, so there's none without need.
-  claim if makes_sense(@boat, @drops, @load) { succeeds == @can_take(report, waterways) }
+  claim if makes_sense(@boat, @drops, @load) and report is not :divert(_) {
+    succeeds == @can_take(report, waterways)
+  }
 
   claim if succeeds { makes_sense(result.boat, result.drops, result.load) }
 
   // No report takes the boat off its route, or past cargo that's still to be unloaded.
   claim if succeeds and @is_on_chart(waterways) { result.is_on_chart(waterways) }
 
+  // DIVERT has words of its own for a voyage that the chart has lost, so it's checked first.
+  if report is :divert(route) { replan.check_diversion(self, doubts, waterways, route) }
   voyage = waterways.voyages.get(@voyage) else fail lost_route()
   var next = self
   match report {
@@ -228,6 +251,7 @@ pub fn Underway.after(self, waterways: Chart, report: Report, now: Moment) -> Un
       set_drop(edit next.drops, @berth, 0)  // Whatever was to be unloaded here is now settled.
     }
     :ballast(weight) => next.load.ballast = weight
+    :divert(route) => next.route = route
   }
 
   plan.check_load(next.boat, next.drops, next.load)

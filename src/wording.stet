@@ -73,6 +73,7 @@ fn figure(doubted: Figure) -> Text {
     :ballast => "BALLAST"
     :level(some(gauge)) => "LEVEL {gauge}"
     :level(none) => "LEVEL"
+    :divert => "DIVERT"
   }
 }
 
