@@ -97,14 +97,18 @@ pub fn World.carries(self, cargo: Int) -> Bool {
 
 pub fn decimal(thousandths: Int) -> Text { (F64(thousandths) / 1000.0).to_fixed(3) }
 
+pub fn Spot.chart_line(self, name: Str) -> Text {
+  var line = "shallow {name} gauge=g{@gauge} level=0.002 depth={decimal(2 - @bed)}"
+  if @underside is some(underside) { line.add(" headroom={decimal(underside - 2)}") }
+  if @is_too_narrow { line.add(" beam=0.999") }
+  line + "\n"
+}
+
 pub fn World.chart_text(self) -> Text {
   var text = "berth b0 b1 b2 b3\n", route = "route v r b0"
   for i, stretch in @stretches {
     for j, spot in stretch.spots {
-      text.add("shallow s{i}-{j} gauge=g{spot.gauge} level=0.002 depth={decimal(2 - spot.bed)}")
-      if spot.underside is some(underside) { text.add(" headroom={decimal(underside - 2)}") }
-      if spot.is_too_narrow { text.add(" beam=0.999") }
-      text.add("\n")
+      text.add(spot.chart_line("s{i}-{j}"))
       route.add(" s{i}-{j}")
     }
 
