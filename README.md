@@ -91,9 +91,10 @@ The proofs start from a chart and a command that have been read. Apart from GO, 
 
 ### The calculation
 These hold for any boat, route and levels. They take the draught to be level, and to follow a straight line between the loading table's rows.
-- A route's range holds exactly the cargoes, to the kilogram, for which some ballast on each leg keeps both margins at every obstacle. So its limits round toward safety, and leave nothing out.
+- A route's range holds exactly the cargoes, to the kilogram, that are within the loading table and for which some ballast on each leg keeps both margins at every obstacle. So its limits round toward safety, and leave nothing out.
 - Each limit of a range names a place that stops the boat one kilogram past it.
-- A load is approved exactly when it's such a cargo, and never if a gauge on the route has no level.
+- A cargo is found to fit exactly when it's in the range. Otherwise, changing it by the amount found is enough, and a kilogram less isn't.
+- A load is approved exactly when its cargo is in the range, and never if a gauge on the route has no level.
 - Any ballast in a leg's range keeps both margins, with the wheelhouse lowered only where the plan says.
 - A plan finds that a load keeps your margins exactly when it does on every leg with the ballast that you gave, and the wheelhouse lowered where the plan says. It finds that a load can't be confirmed exactly when it wouldn't be approved.
 - You're told that no level will do for a leg exactly when the hull doesn't fit a place, or a bed and an underside on one gauge leave too little room. Then no level and no load would get the boat through.
@@ -104,8 +105,10 @@ These hold for any boat, route and levels. They take the draught to be level, an
 ### A voyage
 - An inquiry has only the levels that you gave and haven't replaced or withdrawn, and a refused command leaves it as it was.
 - A voyage begins at its route's first berth, bound for its last, with the boat, levels, unloading and load that the inquiry had, and only if that cargo can be carried.
-- A report changes just what it's about, to just what it says, and `CARGO` also settles the unloading at that berth. The boat, margins, route and destination never change. The store checks that last rule at each change too.
-- A report is refused exactly when the voyage has left the chart, it's `AT` or a new unloading and the route has, it names a place that it may not, it would pass a stop whose unloading isn't reported, or the load wouldn't fit the boat or cover the unloading.
+- A report changes just what it's about, to just what it says, and `CARGO` also settles the unloading at that berth. So only `DIVERT` changes the route, and it changes nothing else. The boat, margins and destination never change. The store checks those last two rules at each change too.
+- `DIVERT` is accepted exactly when the chart has the voyage, that route and your destination, you haven't arrived, no cargo, ballast or level is in doubt, and either it's the route that you're on or your cargo can go that way. That means that from your berth it makes every planned unloading, and some ballast on each leg keeps both margins.
+- `RANGE` and `PLAN` never change a voyage. They're only answered if the chart has the voyage and your destination, you haven't arrived, and no cargo, ballast or level is in doubt.
+- Any other report is refused exactly when the voyage has left the chart, it's `AT` or a new unloading and the route has, it names a place that it may not, it would pass a stop whose unloading isn't reported, or the load wouldn't fit the boat or cover the unloading.
 - The legs ahead are the chart's, from the berth that you last reported to the end of the route.
 - The advice's last line begins with GO exactly when no figure is in doubt, the chart still has your route, stops and destination, there's nothing to unload here, and the boat as last reported keeps both margins to the next berth. It names that berth, and each place where the wheelhouse has to be down. It never says GO if a gauge on that leg has no level.
 - The advice says ARRIVED only when the berth that you last reported is the destination that you confirmed, and it names that berth. This leaves out a voyage that was saved before destinations were kept, which goes by the chart's.
@@ -124,6 +127,7 @@ These take the store's word for its tables, and for having put a change on disk.
 - That a chart is refused if it has an obstacle on no route, which is checked at every start.
 - That an inquiry keeps the boat and the unloading as you entered them, and that `RANGE` and `PLAN` hand them to the calculation.
 - Every word of the advice under way, which is compared with such a model over runs of random reports and chart corrections. It covers the move, each leg's line, the later stops and the oldest level.
+- That `RANGE` and `PLAN` under way hand the saved cargo and the rest of each route to the calculation, and the words and order of their refusals and `DIVERT`'s. The limits, the amounts to lighten and the verdicts are compared with a model that tries every cargo, over runs of random reports on three routes.
 - Which figure a refused line is about, which accepted reports count as that figure, and the words that ask for it again.
 - Which places are named when a route has no range or no level will do, the berths listed for adjusting ballast, and that the wheelhouse is called down only where some ballast in the leg's range needs it.
 - That a wait counts on the most ballast that the beds allow, and that with exactly enough room it misses by a millimetre at most.

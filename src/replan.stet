@@ -1,5 +1,5 @@
 // Looks at the rest of a voyage by any of its routes, from the berth that was last reported.
-import ./cargo
+import ./cargo { can_sail }
 import ./chart { Chart, Route, Voyage }
 import ./doubt { Figure }
 import ./plan { Load }
@@ -77,7 +77,27 @@ pub fn preview(
 
 // ## Changing route
 
+// From the boat's berth, the route makes every planned unloading, and what's left of the cargo can
+// keep both margins on each leg.
+pub spec fn can_go_by(sailing: Underway, route: Route) -> Bool {
+  position = route.position_of(sailing.berth) else return false
+  legs = route.legs[position..]
+  sailing.can_follow(route)
+    and sailing.load.cargo <= sailing.boat.loading.capacity()
+    and every i in 0..legs.size {
+      unloaded = legs[..i + 1].sum(leg => sailing.drops.get(leg.from) else 0)
+      can_sail(sailing.boat, sailing.levels, legs[i], sailing.load.cargo - unloaded)
+    }
+}
+
+pub spec fn may_divert(sailing: Underway, doubts: [Figure], waterways: Chart, name: Name) -> Bool {
+  route = waterways.route(sailing.voyage, name) else return false
+  may_replan(sailing, doubts, waterways) and (name == sailing.route or can_go_by(sailing, route))
+}
+
 pub fn check_diversion(sailing: Underway, doubts: [Figure], waterways: Chart, name: Name) {
+  claim succeeds == may_divert(sailing, doubts, waterways, name)
+
   voyage = voyage_to_replan(sailing, doubts, waterways)
   route = voyage.route(name)
   if name != sailing.route and not cargo_fits(sailing, route) {
@@ -86,6 +106,10 @@ pub fn check_diversion(sailing: Underway, doubts: [Figure], waterways: Chart, na
 }
 
 fn cargo_fits(sailing: Underway, route: Route) -> Bool {
+  require route.destination() != sailing.berth
+
+  claim result == can_go_by(sailing, route)
+
   (_, fit) = cargo.fit(sailing.trip_by(route), sailing.load.cargo) catch _ { return false }
   fit is :fits
 }

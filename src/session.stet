@@ -124,6 +124,17 @@ fn Session.run(edit self, waterways: Chart, command: Command) -> Reply {
     }
   }
 
+  // RANGE and PLAN are about what's saved too, and know of this connection's doubts.
+  claim before replan.ranges(sailing, doubts, _) {
+    doubts == (old self).doubts()
+      and any logbook.find(_) returned saved { identical(saved, sailing) }
+  }
+
+  claim before replan.preview(sailing, doubts, _, _, _) {
+    doubts == (old self).doubts()
+      and any logbook.find(_) returned saved { identical(saved, sailing) }
+  }
+
   // Under way, the reply's last line is that of the advice.
   claim if succeeds and @voyage is not none {
     if command is :confirm(_, _) | :resume(_) | :report(_) | :advice {

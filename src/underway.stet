@@ -148,7 +148,7 @@ pub type Report =
   | divert(route: Name)
 
 // The report names a place that it may, and leaves a load that the boat can hold and unload.
-spec fn Underway.can_take(self, report: Report, waterways: Chart) -> Bool {
+spec fn Underway.can_take(self, report: Report, doubts: [Figure], waterways: Chart) -> Bool {
   voyage = waterways.voyages.get(@voyage) else return false
   route = @route_on(waterways)
   to_unload = @drops.values().sum(weight => Int(weight))
@@ -159,7 +159,7 @@ spec fn Underway.can_take(self, report: Report, waterways: Chart) -> Bool {
     :at(berth) => route is some(charted) and @has_unloaded_before(charted, berth)
     :cargo(weight) => to_unload - (@drops.get(@berth) else 0) <= weight <= @boat.loading.capacity()
     :ballast(weight) => weight <= @boat.tanks
-    :divert(_) => false
+    :divert(name) => replan.may_divert(self, doubts, waterways, name)
   }
 }
 
@@ -217,14 +217,19 @@ pub fn Underway.after(
   }
 
   // A refusal leaves the advice resting on older news, so there's none without need.
-  claim if makes_sense(@boat, @drops, @load) and report is not :divert(_) {
-    succeeds == @can_take(report, waterways)
-  }
+  claim if makes_sense(@boat, @drops, @load) { succeeds == @can_take(report, doubts, waterways) }
 
   claim if succeeds { makes_sense(result.boat, result.drops, result.load) }
 
   // No report takes the boat off its route, or past cargo that's still to be unloaded.
   claim if succeeds and @is_on_chart(waterways) { result.is_on_chart(waterways) }
+
+  // A boat is only put on a route that gets its cargo to its destination and each stop before it.
+  claim if succeeds and result.route != @route {
+    result.is_on_chart(waterways)
+      and result.route_on(waterways) is some(route)
+      and replan.can_go_by(result, route)
+  }
 
   // DIVERT has words of its own for a voyage that the chart has lost, so it's checked first.
   if report is :divert(route) { replan.check_diversion(self, doubts, waterways, route) }
