@@ -137,4 +137,4 @@ These take the store's word for its tables, and for having put a change on disk.
 - That a saved voyage survives crashes, a bad disk and simultaneous reports, and that looking at it counts as using it.
 - The quotas, and that the voyage which is replaced is the one that's been unused longest.
 - That a voyage with no saved destination goes by the chart's.
-- 500 voyages on a route of 2,000 obstacles, a chart of 870 voyages, and that a connection keeps no copy of the chart.
+- 500 voyages on a route of 2,000 obstacles, a voyage of 101 such routes, a chart of 870 voyages, and that a connection keeps no copy of the chart.

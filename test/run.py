@@ -1,7 +1,7 @@
 #!/usr/bin/env python3
 """Tries the built server on real sockets: a bad chart, the longest line on a very long route,
-many skippers at once, a kill, a shutdown, a chart of many voyages, and idle connections in little
-memory. The test runner sets PROGRAM and PORT."""
+many skippers at once, a kill, a shutdown, a chart of many voyages, a voyage of many routes, and idle
+connections in little memory. The test runner sets PROGRAM and PORT."""
 import os
 import re
 import socket
@@ -11,7 +11,7 @@ from itertools import combinations
 
 PORT = int(os.environ["PORT"])
 COMMAND = [os.environ["PROGRAM"], "--listen", f"127.0.0.1:{PORT}", "--chart", "test.chart"]
-LEGS, GAUGES, MAX_LINE, MAX_PER_ADDRESS, HARBOURS = 200, 100, 8192, 500, 30
+LEGS, GAUGES, MAX_LINE, MAX_PER_ADDRESS, HARBOURS, DETOURS = 200, 100, 8192, 500, 30, 100
 
 
 class Skipper:
@@ -45,6 +45,16 @@ def long_chart():
             route.append(f"o{i}-{j}")
         route.append(f"b{i + 1}")
     return "\n".join(lines + ["route long river " + " ".join(route)])
+
+
+def detours_chart():
+    """The long river, and routes as long that each have one more shallow, on a gauge of its own."""
+    lines = long_chart().split("\n")
+    places = lines[-1].removeprefix("route long river ")
+    for i in range(DETOURS):
+        lines.append(f"shallow bar-{i} gauge=side-{i} level=0 depth=2")
+        lines.append(f"route long detour-{i} " + places.replace(" b200", f" bar-{i} b200"))
+    return "\n".join(lines)
 
 
 def network_chart():
@@ -146,6 +156,28 @@ server = start("--data", "network")
 try:
     listed = Skipper().send("VOYAGES")
     assert listed[-1] == "OK 870 voyages" and len(listed) == 871, listed[-1]
+finally:
+    server.kill()
+    server.wait()
+
+write_chart(detours_chart())
+server = start("--data", "detours")
+try:
+    skipper, last = inquire(), DETOURS - 1
+    for line in ["CONFIRM river 700 0", "AT b1", f"LEVEL side-{last} 0"]:
+        assert skipper.send(line)[-1].startswith("OK GO"), line
+    assert sum("level at" in line for line in skipper.send("SHOW")) == GAUGES + DETOURS
+
+    ranges = skipper.send("RANGE")
+    assert sum(line.endswith(" is unknown") for line in ranges) == DETOURS - 1
+    assert ranges[-2].endswith(f"to 600 t (depth at bar-{last}); lighten by 100 t"), ranges[-2]
+    assert skipper.send(f"DIVERT detour-{last}") == ["ERR unsafe: " + ranges[-2].strip()]
+    plan = skipper.send(f"PLAN detour-{last} 600 0")
+    assert len(plan) == LEGS and plan[-1] == "OK this load keeps your margins", plan[-1]
+
+    assert skipper.send("CARGO 600")[-1].endswith("so send DIVERT again")
+    answer = skipper.send(f"DIVERT detour-{last}")
+    assert answer[0] == f"  now on route detour-{last}" and answer[-1].startswith("OK GO to b2,")
 finally:
     server.kill()
     server.wait()
