@@ -27,6 +27,7 @@ fn Followed.new(key: logbook.Key, sailing: Underway) -> Followed {
 // Returns the figure that's in doubt if this line is refused.
 fn Followed.figure_in(self, waterways: Chart, line: [u8]) -> Figure? {
   named = try protocol.figure_in(line)
+  if named is not :level(_) { return named }  // Finding the gauges reads every route.
   named.on_voyage((try waterways.voyages.get(@voyage)).gauges())
 }
 
