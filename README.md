@@ -1,6 +1,6 @@
 # Barge Load and Clearance
 
-A TCP dialogue that tells a skipper how much a barge can carry, when shallows call for a light boat and low bridges for a heavy one. It allows for water ballast, a lowered wheelhouse and unloading on the way. Once a load is confirmed, it takes new water levels and says where to wait or adjust ballast.
+A TCP dialogue that tells a skipper how much a barge can carry, when shallows call for a light boat and low bridges for a heavy one. It allows for water ballast, a lowered wheelhouse and unloading on the way. Once a load is confirmed, it takes new water levels and says where to wait or adjust ballast, how much to lighten, and which other routes are open.
 
 ## Running it
 
@@ -57,7 +57,7 @@ A range is followed by `the cargo fits`, `lighten by N t` or `N t too light`. Ca
 
 `DIVERT <route>` moves the voyage to another of its routes, exactly when `RANGE` says that the cargo fits there, though the ballast may still need adjusting. It changes nothing else, and every connection then goes by the new route. `DIVERT` to the route that you're on needs no range, so it's safe to send again. If the chart has lost your route, you can still report levels, the load and changes to planned unloading, and then divert.
 
-All three are refused if the chart has lost the voyage or ends it elsewhere, if you've arrived, or while a cargo, ballast or level is in doubt.
+All three are refused if the chart has lost the voyage or ends it elsewhere, if you've arrived, or while a cargo, ballast or level is in doubt on that connection.
 
 ### When a report is refused
 Under way, a `CARGO`, `BALLAST`, `LEVEL` or `DIVERT` line that gets any `ERR` leaves that figure in doubt, until a report of the same figure is accepted. If a `LEVEL` named no gauge of the voyage, any accepted `LEVEL` will do, and on a voyage with no gauges it leaves no doubt. To stay on your route after a refused `DIVERT`, send `DIVERT` with its name. While there's a doubt, a last line that would begin with GO or ADJUST names the figures instead, oldest doubt first:
@@ -93,7 +93,7 @@ The proofs start from a chart and a command that have been read. Apart from GO, 
 These hold for any boat, route and levels. They take the draught to be level, and to follow a straight line between the loading table's rows.
 - A route's range holds exactly the cargoes, to the kilogram, that are within the loading table and for which some ballast on each leg keeps both margins at every obstacle. So its limits round toward safety, and leave nothing out.
 - Each limit of a range names a place that stops the boat one kilogram past it.
-- A cargo is found to fit exactly when it's in the range. Otherwise, changing it by the amount found is enough, and a kilogram less isn't.
+- A cargo is found to fit exactly when it's in the range. If it's above or below the range, changing it by the amount found is enough, and a kilogram less isn't.
 - A load is approved exactly when its cargo is in the range, and never if a gauge on the route has no level.
 - Any ballast in a leg's range keeps both margins, with the wheelhouse lowered only where the plan says.
 - A plan finds that a load keeps your margins exactly when it does on every leg with the ballast that you gave, and the wheelhouse lowered where the plan says. It finds that a load can't be confirmed exactly when it wouldn't be approved.
