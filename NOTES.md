@@ -40,7 +40,7 @@ The owner has settled the first eight.
 - Nothing about the boat has a default, and a number with more than three decimals is refused and not rounded. Lengths and levels go up to 1,000 m, and weights to 100,000 t.
 - A route that doesn't call at a berth with planned unloading has no range. Selecting another voyage cancels the unloading, and keeps the levels.
 - A refused command changes no inquiry or voyage, so in an inquiry the level before a refused `LEVEL` still counts. After `ERR down` it may have been saved. Any report is safe to send again, but a second `CONFIRM` makes a second voyage.
-- The gauge that a refused `LEVEL` names is its second word, and may be behind the boat or on another of the voyage's routes. Any line whose first word begins with `DIVERT` counts as one, even `DIVERTlink`. A figure that's refused again keeps its place among the doubts.
+- The gauge that a refused `LEVEL` names is its second word, and may be behind the boat or on another of the voyage's routes. A refused line that begins with `DIVERT` leaves that doubt even with no space after it, as in `DIVERTlink`. A figure that's refused again keeps its place among the doubts.
 - An inquiry is lost when its connection ends. Only a confirmed voyage is saved, and its boat, margins and destination are then fixed.
 - Under way, planned unloading counts as done only when `CARGO` is reported at that berth, and `AT` a later berth is refused until then. `AT` may go back. `CARGO` can't be less than the unloading that's planned further on, so change that first.
 - Advice uses the chart that the server last started with. If the route, the boat's berth or a stop for unloading is gone from it, or the route ends anywhere but at the voyage's destination, the advice is to wait. Reports are still taken while the route is there. With only the voyage there, `AT` and a new unloading are refused, and `DIVERT` to the lost route is refused as unknown. A voyage that was saved with no destination goes by the chart's.

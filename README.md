@@ -105,7 +105,7 @@ These hold for any boat, route and levels. They take the draught to be level, an
 ### A voyage
 - An inquiry has only the levels that you gave and haven't replaced or withdrawn, and a refused command leaves it as it was.
 - A voyage begins at its route's first berth, bound for its last, with the boat, levels, unloading and load that the inquiry had, and only if that cargo can be carried.
-- A report changes just what it's about, to just what it says, and `CARGO` also settles the unloading at that berth. So only `DIVERT` changes the route, and it changes nothing else. The boat, margins and destination never change. The store checks those last two rules at each change too.
+- A report changes just what it's about, to just what it says, and `CARGO` also settles the unloading at that berth. So only `DIVERT` changes the route, and it changes nothing else. The boat, margins and destination never change. At each change, the store also checks that they don't, and that a new route changes nothing else.
 - `DIVERT` is accepted exactly when the chart has the voyage, that route and your destination, you haven't arrived, no cargo, ballast or level is in doubt, and either it's the route that you're on or your cargo can go that way. That means that from your berth it makes every planned unloading, and some ballast on each leg keeps both margins.
 - `RANGE` and `PLAN` never change a voyage. They're only answered if the chart has the voyage and your destination, you haven't arrived, and no cargo, ballast or level is in doubt.
 - Any other report is refused exactly when the voyage has left the chart, it's `AT` or a new unloading and the route has, it names a place that it may not, it would pass a stop whose unloading isn't reported, or the load wouldn't fit the boat or cover the unloading.
