@@ -1,7 +1,8 @@
 # Notes
 
 ## Open questions about the spec
-1. How should a range under way name the loading table's end, when there's still unloading planned at this berth? With 150 t to leave at graanwerf, the legs ahead may allow 1,150 t before that, in a boat that carries 1,000 t. Rule 2 rules that out, so the range ends at `1000 t (full load leaving graanwerf)`, though the boat would leave with 850 t.
+1. Should a `DRAUGHT` that's taken while the ballast is in doubt leave the cargo in doubt too? It's taken as `CARGO` would be, so it uses the saved ballast, and the boat then waits only for `BALLAST`. With 0 t saved and `BALLAST 1OO` refused, `DRAUGHT 2` saves all 688 t as cargo. `BALLAST 100` then ends the doubt, and the advice is for 788 t until `DRAUGHT` is sent again. README.md says to send it again, but the server doesn't ask for it.
+2. Should a refused `DRAUGHT` be asked for by its own name? Rule 11 means that it leaves the cargo in doubt, and the words for that are `send CARGO again`, though `DRAUGHT` will do too.
 
 ## Rules that must always hold
 1. A voyage that's approved keeps my margins above and below the boat at every listed obstacle.
@@ -20,9 +21,11 @@
 14. My route changes only by `DIVERT`, and only to one where my cargo can keep both margins all the way to my destination, and make every planned unloading.
 15. Lightening by the amount named is enough, and a kilogram less isn't.
 16. `RANGE` and `PLAN` never change my voyage.
+17. After an accepted `DRAUGHT`, my cargo and ballast together are what my table gives for that draught, less under a kilogram.
+18. `DRAUGHT` changes nothing in my voyage that `CARGO` wouldn't.
 
 ## Other rules
-The owner has settled the first eight.
+The owner has settled the first nine.
 - A chart's mistakes are printed in quotes, as `line 2: "depth is missing"`, but for `line 8: kerkbrug is on no route`.
 - The server is for a trusted network or an encrypted tunnel. Codes travel unencrypted, anyone can tell that a quota is reached, and 20 addresses can fill the server.
 - The machine's clock is trusted. While it's over 90 days fast, a new voyage at a full quota may replace one that's in use, and a level that's given while it's fast is later shown as newer than it is.
@@ -31,6 +34,7 @@ The owner has settled the first eight.
 - Ballast changes only at berths, so one amount has to suit every obstacle up to the next berth.
 - The skipper chooses what's unloaded. Under way, `RANGE` says how much to lighten, and the advice doesn't propose it.
 - The boat is taken as level. Trim, squat, waves and water density are left to the skipper's margins, and so is cargo that stands higher than the `HEIGHT` given.
+- A range under way that ends at the loading table's end says `full load leaving BERTH`, even if there's still unloading planned at that berth.
 - A margin that's met exactly is kept, and a hull that's exactly as long or wide as a place admits fits. There's no margin at the sides.
 - A forecast's low end counts for the bed, and its high end for a bridge.
 - Under a leg that can't be sailed at any level, the places that the hull doesn't fit come first, and then each gauge with too little room, in the order that the leg meets them. Of beds or undersides that tie, the first on the leg is named.
@@ -42,7 +46,8 @@ The owner has settled the first eight.
 - A refused command changes no inquiry or voyage, so in an inquiry the level before a refused `LEVEL` still counts. After `ERR down` it may have been saved. Any report is safe to send again, but a second `CONFIRM` makes a second voyage.
 - The gauge that a refused `LEVEL` names is its second word, and may be behind the boat or on another of the voyage's routes. A refused line that begins with `DIVERT` leaves that doubt even with no space after it, as in `DIVERTlink`. A figure that's refused again keeps its place among the doubts.
 - An inquiry is lost when its connection ends. Only a confirmed voyage is saved, and its boat, margins and destination are then fixed.
-- Under way, planned unloading counts as done only when `CARGO` is reported at that berth, and `AT` a later berth is refused until then. `AT` may go back. `CARGO` can't be less than the unloading that's planned further on, so change that first.
+- Under way, planned unloading counts as done only when `CARGO` or `DRAUGHT` is reported at that berth, and `AT` a later berth is refused until then. `AT` may go back. The cargo can't be less than the unloading that's planned further on, so change that first.
+- A draught isn't saved, only the cargo that it gives, and the advice goes by that weight. A later `BALLAST` leaves that cargo as it is. A refused `DRAUGHT` leaves the cargo in doubt, and an accepted `CARGO` or `DRAUGHT` ends that doubt.
 - Advice uses the chart that the server last started with. If the route, the boat's berth or a stop for unloading is gone from it, or the route ends anywhere but at the voyage's destination, the advice is to wait. Reports are still taken while the route is there. With only the voyage there, `AT` and a new unloading are refused, and `DIVERT` to the lost route is refused as unknown. A voyage that was saved with no destination goes by the chart's.
 - There may be 10,000 open voyages, and 500 from one address. When a new one needs room, it replaces the one that's been unused longest, if that's over 90 days. An address that has its 500 can replace only its own. Each report is a use. So are `RESUME`, `ADVICE`, `SHOW`, `RANGE` and `PLAN`, once the last use is over a day old, and they're answered even if that can't be saved, though a stalled disk holds that answer up.
 - A connection is closed after 30 silent minutes, a line of over 8,192 bytes or one that's unfinished after 5 minutes, a code that no voyage has, or a first line that isn't a command. It's reset if a reply takes over 16 MB to build, as `VOYAGES` does for some 40,000 routes.
