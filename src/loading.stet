@@ -34,6 +34,8 @@ pub fn LoadingTable.capacity(self) -> Kilograms {
 
 pub fn LoadingTable.empty_draught(self) -> Millimetres { @rows[0].draught }
 
+pub fn LoadingTable.full_draught(self) -> Millimetres { @rows[@rows.size - 1].draught }
+
 // ## Draught
 
 // The exact draught isn't a whole number of millimetres, so these two compare it without dividing.
@@ -103,6 +105,12 @@ pub fn LoadingTable.heaviest_within(self, draught: Int) -> Kilograms? {
   }
 
   limit
+}
+
+// Returns the weight on board at a draught, rounded down, or none if that's outside the table.
+pub fn LoadingTable.weight_at(self, draught: Millimetres) -> Kilograms? {
+  if draught > @full_draught() { return none }
+  @heaviest_within(draught)
 }
 
 // Returns the least weight that sinks the boat to a draught, or none if a full load doesn't.

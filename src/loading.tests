@@ -29,3 +29,17 @@ test "the table is never extended past its ends" {
   expect loading.lightest_reaching(-5) == 0 and loading.lightest_reaching(600) == 0
   expect loading.lightest_reaching(1_600) == 3_000 and loading.lightest_reaching(1_601) is none
 }
+
+test "a draught gives a weight that's rounded down, from the first row to the last" {
+  loading = table_of([(600, 0), (900, 1_000), (1_600, 3_000)]) else panic("that's a table")
+  expect loading.weight_at(599) is none and loading.weight_at(600) == 0
+  expect loading.weight_at(602) == 6 and loading.weight_at(900) == 1_000
+  expect loading.weight_at(901) == 1_002
+  expect loading.weight_at(1_600) == 3_000 and loading.weight_at(1_601) is none
+}
+
+test "a draught gives a weight on the steepest table, the flattest and the largest" {
+  expect table_of([(0, 0), (1, 100_000_000)])?.weight_at(1) == 100_000_000
+  expect table_of([(0, 0), (1_000_000, 1)])?.weight_at(999_999) == 0
+  expect table_of([(0, 0), (1_000_000, 100_000_000)])?.weight_at(999_999) == 99_999_900
+}
