@@ -875,6 +875,116 @@ test "whatever fails, a DIVERT that was answered is kept" {
   })
 }
 
+// ## Reporting a draught
+
+test "a draught gives the cargo, and a millimetre can decide whether the boat goes on" {
+  with_server(() => {
+    _ = set_out_by("ann", "CONFIRM river 700 0\nAT molenkade\nLEVEL molenwaal 2.2")
+    expect last_line(send("ann", "DRAUGHT 1.901")) == "OK WAIT at molenkade"
+    expect first_line(send("ann", "RANGE")).ends_with("; lighten by 0.52 t")
+
+    answer = send("ann", "DRAUGHT 1.9")
+    expect answer.lines()[..2] == [
+      "  a draught of 1.90 m is 636 t on board",
+      "  at molenkade with 636 t of cargo and 0 t of ballast",
+    ]
+    expect last_line(answer) == "OK GO to graanwerf"
+    expect timeless_lines(answer)[1..] == timeless_lines(send("ann", "CARGO 636"))
+  })
+}
+
+test "the ballast is taken off a draught's weight once, and that cargo is kept" {
+  with_server(() => {
+    code = set_out_by("ann", "CONFIRM river 500 100")
+    for _ in 0..2 {
+      answer = send("ann", "DRAUGHT 2")
+      expect first_line(answer) == "a draught of 2.00 m is 688 t on board"
+      expect last_line(answer) == "OK GO to molenkade"
+    }
+
+    power_loss()
+    start([])
+    expect last_line(send("later", "RESUME {code}\nSHOW"))
+      == "OK at zandhaven with 588 t of cargo and 100 t of ballast"
+  })
+}
+
+test "a draught settles the unloading at this berth" {
+  with_server(() => {
+    _ = set_out_by("ann", "UNLOAD graanwerf 150\nCONFIRM river 700 0\nAT graanwerf")
+    answer = send("ann", "DRAUGHT 1.735")
+    expect first_line(answer) == "a draught of 1.735 m is 550.2 t on board"
+    expect last_line(answer) == "OK GO to veendorp, lower the wheelhouse for kerkbrug"
+    expect not send("ann", "SHOW").contains("unload")
+  })
+}
+
+test "a draught's weight is rounded down, and the table's first and last rows are inside it" {
+  with_server(() => {
+    _ = set_out_by("ann", "TABLE 0.6=0 1.3=400 2.6=1000\nCONFIRM river 500 0")
+    for (line, weighed, later) in [
+      ("DRAUGHT 0.9", "0.90 m is 171.428 t", "adjust ballast"),
+      ("DRAUGHT 0.6", "0.60 m is 0 t", "wait"),
+      ("DRAUGHT 2.6", "2.60 m is 1000 t", "wait"),
+    ] {
+      answer = send("ann", line)
+      expect first_line(answer) == "a draught of {weighed} on board"
+      expect last_line(answer) == "OK GO to molenkade; then {later} at graanwerf"
+    }
+  })
+}
+
+const outside_table = "ERR load: the loading table runs from 0.60 m to 2.60 m"
+
+test "a draught is refused if it's malformed, outside the table or too light for the ballast" {
+  with_server(() => {
+    _ = set_out_by("ann", "CONFIRM river 500 200")
+    saved = stored_rows()
+    for draught in ["0.599", "2.601", "190", "0", "1000"] {
+      expect send("ann", "DRAUGHT {draught}") == outside_table
+    }
+
+    expect send("ann", "DRAUGHT 1") == "ERR load: 192 t on board is less than 200 t of ballast"
+    for draught in ["1,9", "", "1.9 2", "1.9001", "-1.9", "1000.001"] {
+      expect send("ann", "DRAUGHT {draught}").starts_with("ERR usage: DRAUGHT <metres> - ")
+    }
+
+    expect last_line(send("ann", "SHOW"))
+      == "OK at zandhaven with 500 t of cargo and 200 t of ballast"
+    expect stored_rows() == saved
+  })
+}
+
+test "a draught is for a voyage, and has to cover the unloading ahead" {
+  with_server(() => {
+    expect send("ann", "HELP").contains("\n  DRAUGHT <metres> - ")
+    enter_inquiry("ann")
+    expect send("ann", "DRAUGHT 2")
+      == "ERR mode: that's for a voyage, so CONFIRM a load or RESUME one first"
+
+    _ = set_out_by("ann", "UNLOAD graanwerf 150\nCONFIRM river 700 0")
+    expect send("ann", "DRAUGHT 0.8") == "ERR load: 150 t to unload is more than 96 t of cargo"
+  })
+}
+
+test "a draught is taken with the route lost, and its own refusals come before a lost voyage's" {
+  with_server(() => {
+    code = set_out_by("ann", "CONFIRM river 500 200")
+    write_file("chart.txt", samples.chart_text.replace(" river ", " other "))
+    start([])
+    expect last_line(send("later", "RESUME {code}\nDRAUGHT 2")) == chart_has_changed
+    expect last_line(send("later", "SHOW"))
+      == "OK at zandhaven with 488 t of cargo and 200 t of ballast"
+
+    write_file("chart.txt", samples.chart_text.replace("zandhaven-veendorp", "other"))
+    start([])
+    _ = send("at-last", "RESUME {code}")
+    expect send("at-last", "DRAUGHT 3") == outside_table
+    expect send("at-last", "DRAUGHT 1") == "ERR load: 192 t on board is less than 200 t of ballast"
+    expect send("at-last", "DRAUGHT 2") == "ERR name: the chart no longer has this route"
+  })
+}
+
 // ## Who can reach a voyage
 
 const no_such_code = "ERR code: no voyage has that code, or it has ended"
@@ -919,7 +1029,7 @@ test "a code is given once, and is never saved or logged" {
 fn try_everything(connection: Str) -> Text {
   asking: List<Text> = ["HELP", "VOYAGES", "SHOW", "ADVICE", "RANGE", "PLAN river 500 0"]
   reporting: List<Text> = ["LEVEL molenwaal 2", "UNLOAD graanwerf 9", "AT molenkade", "CARGO 400"]
-  commands = asking + reporting + ["BALLAST 5", "DIVERT canal", "SHOW", "FINISH"]
+  commands = asking + reporting + ["BALLAST 5", "DRAUGHT 1.5", "DIVERT canal", "SHOW", "FINISH"]
   setting_out = samples.boat_lines + samples.voyage_lines + ["CONFIRM river 500 0"]
   lines = commands + setting_out + commands + ["RESUME {"0".repeat(32)}"]
   expect Verb.all.all(verb => {

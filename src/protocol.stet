@@ -25,6 +25,7 @@ pub table Verb | arguments: Str              | purpose: Str {
   at           | "<berth>"                   | "under way: where the boat is now"
   cargo        | "<tonnes>"                  | "under way: the cargo now on board"
   ballast      | "<tonnes>"                  | "under way: the ballast now on board"
+  draught      | "<metres>"                  | "under way: the draught on the marks, for the cargo"
   divert       | "<route>"                   | "under way: go on by another route"
   advice       | ""                          | "under way: where to wait or adjust ballast"
   finish       | ""                          | "under way: end the voyage"
@@ -107,6 +108,7 @@ fn parse_arguments(verb: Verb, arguments: [Str]) -> Command? {
     (:at, [berth]) => :report(:at(try Name.of(berth)))
     (:cargo, [weight]) => :report(:cargo(try parse_tonnes(weight)))
     (:ballast, [weight]) => :report(:ballast(try parse_tonnes(weight)))
+    (:draught, [draught]) => :report(:draught(try parse_metres(draught)))
     (:divert, [route]) => :report(:divert(try Name.of(route)))
     (:advice, []) => :advice
     (:finish, []) => :finish

@@ -199,8 +199,7 @@ fn Session.follow(edit self, waterways: Chart, key: logbook.Key, command: Comman
       }
 
       answer = @advise(waterways, sailing)
-      :divert(route) = report else return answer
-      Reply { ..answer, details: ["now on route {route}"] + answer.details }
+      Reply { ..answer, details: wording.receipt(report, sailing) + answer.details }
     }
     :advice => @advise(waterways, logbook.find(key))
     :range => replan.ranges(logbook.find(key), @doubts(), waterways)

@@ -26,7 +26,8 @@ test "after any command, a connection holds no more memory than the listener cou
   asking: List<Text> = ["VOYAGE v0", "LEVEL g 0", "UNLOAD b 5"]
   anytime: List<Text> = ["VOYAGES", "SHOW", "HELP", "RANGE", "PLAN r 500 0"]
   sailing: List<Text> = [
-    "CONFIRM r 500 0", "AT b", "CARGO 495", "BALLAST 5", "DIVERT r", "ADVICE", "RESUME",
+    "CONFIRM r 500 0", "AT b", "CARGO 495", "BALLAST 5", "DRAUGHT 1.6", "DIVERT r", "ADVICE",
+    "RESUME",
   ]
   lines = samples.boat_lines + asking + anytime + sailing + anytime + ["FINISH", "QUIT"]
   expect Verb.all.all(verb => lines.any(line => line.cut(' ').0 == verb.name.upper_ascii()))

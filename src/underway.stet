@@ -11,7 +11,7 @@ import ./plan { Load, makes_sense }
 import ./replan
 import ./reply { Refusal }
 import ./trip { Drops, MissedStop, Trip, is_drop_set, set_drop }
-import ./units { Kilograms, Name }
+import ./units { Kilograms, Millimetres, Name, metres, tonnes }
 
 // The route is kept by its name, so that a correction to the chart reaches boats that have left.
 pub type Underway {
@@ -145,6 +145,7 @@ pub type Report =
   | at(Name)
   | cargo(Kilograms)
   | ballast(Kilograms)
+  | draught(Millimetres)  // It stands for the cargo that the loading table gives.
   | divert(route: Name)
 
 // The report names a place that it may, and leaves a load that the boat can hold and unload.
@@ -159,6 +160,9 @@ spec fn Underway.can_take(self, report: Report, doubts: [Figure], waterways: Cha
     :at(berth) => route is some(charted) and @has_unloaded_before(charted, berth)
     :cargo(weight) => to_unload - (@drops.get(@berth) else 0) <= weight <= @boat.loading.capacity()
     :ballast(weight) => weight <= @boat.tanks
+    :draught(draught) => @boat.loading.weight_at(draught) is some(weight)
+      and to_unload - (@drops.get(@berth) else 0) <= weight - @load.ballast
+      and @load.ballast <= weight
     :divert(name) => replan.may_divert(self, doubts, waterways, name)
   }
 }
@@ -231,8 +235,9 @@ pub fn Underway.after(
       and replan.can_go_by(result, route)
   }
 
-  // DIVERT has words of its own for a voyage that the chart has lost, so it's checked first.
+  // These two have refusals of their own, which come before that for a voyage the chart has lost.
   if report is :divert(route) { replan.check_diversion(self, doubts, waterways, route) }
+  if report is :draught(draught) { _ = @cargo_at(draught) }
   voyage = waterways.voyages.get(@voyage) else fail lost_route()
   var next = self
   match report {
@@ -251,16 +256,34 @@ pub fn Underway.after(
       @check_can_move_to(@route_on(waterways) else fail lost_route(), berth)
       next.berth = berth
     }
-    :cargo(weight) => {
-      next.load.cargo = weight
-      set_drop(edit next.drops, @berth, 0)  // Whatever was to be unloaded here is now settled.
-    }
+    :cargo(weight) => next.set_cargo(weight)
+    :draught(draught) => next.set_cargo(@cargo_at(draught))
     :ballast(weight) => next.load.ballast = weight
     :divert(route) => next.route = route
   }
 
   plan.check_load(next.boat, next.drops, next.load)
   next
+}
+
+fn Underway.set_cargo(edit self, weight: Kilograms) {
+  @load.cargo = weight
+  set_drop(edit @drops, @berth, 0)  // Whatever was to be unloaded here is now settled.
+}
+
+fn Underway.cargo_at(self, draught: Millimetres) -> Kilograms {
+  loading = @boat.loading
+  weight = loading.weight_at(draught) else {
+    span = "from {metres(loading.empty_draught())} to {metres(loading.full_draught())}"
+    fail Refusal(:load, "the loading table runs {span}")
+  }
+
+  ballast = @load.ballast
+  if weight < ballast {
+    fail Refusal(:load, "{tonnes(weight)} on board is less than {tonnes(ballast)} of ballast")
+  }
+
+  weight - ballast
 }
 
 fn lost_route() -> Refusal { Refusal(:name, "the chart no longer has this route") }

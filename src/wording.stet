@@ -8,7 +8,7 @@ import ./plan { Setting, Step, Verdict }
 import ./protocol { BoatEntry }
 import ./reply { Reply }
 import ./trip { MissedStop, Trip }
-import ./underway { Underway }
+import ./underway { Report, Underway }
 import ./units { Kilograms, Name, metres, tonnes }
 import ./waiting { Barrier, Holdup }
 
@@ -60,6 +60,18 @@ pub fn voyage(sailing: Underway, waterways: Chart) -> Reply {
 pub fn position(sailing: Underway) -> Text {
   load = sailing.load
   "at {sailing.berth} with {tonnes(load.cargo)} of cargo and {tonnes(load.ballast)} of ballast"
+}
+
+// The lines that come before the advice, once a report has been saved in this voyage.
+pub fn receipt(report: Report, sailing: Underway) -> List<Text> {
+  match report {
+    :draught(draught) => {
+      weight = sailing.load.cargo + sailing.load.ballast
+      ["a draught of {metres(draught)} is {tonnes(weight)} on board"]
+    }
+    :divert(route) => ["now on route {route}"]
+    else => []
+  }
 }
 
 pub fn send_again(doubts: [Figure]) -> Text {
