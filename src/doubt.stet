@@ -19,6 +19,7 @@ pub fn Figure.on_voyage(self, gauges: [Name]) -> Figure? {
 
 pub table Figure.is_settled_by(self, report: Report) -> Bool {
   :cargo              | :cargo(_)        => true
+  :cargo              | :draught(_)      => true
   :ballast            | :ballast(_)      => true
   :level(none)        | :level(_, _)     => true
   :level(some(gauge)) | :level(given, _) => gauge == given

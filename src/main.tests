@@ -510,6 +510,7 @@ const openings: List<Text> = [
   "TANKS",
   "CAGRO",
   "Divert",
+  "Draught",
 ]
 
 const endings: List<Text> = ["", "5,4", "2000", "1 2 3", "unknown", "molenkade"]
@@ -526,6 +527,7 @@ const sound_reports: List<Text> = [
   "AT graanwerf",
   "AT veendorp",
   "DIVERT river",
+  "DRAUGHT 2",
 ]
 
 fn random_line(edit rng: random.Rng) -> Text {
@@ -537,7 +539,7 @@ fn random_line(edit rng: random.Rng) -> Text {
 fn figure_in(line: Str) -> Text? {
   gauges = ["bovenrijn", "molenwaal", "veenmeer", "kanaal"]
   match line.lower_ascii().words().list() {
-    ["cargo", ..] => "CARGO"
+    ["cargo", ..] | ["draught", ..] => "CARGO"
     ["ballast", ..] => "BALLAST"
     ["divert", ..] => "DIVERT"
     ["level", gauge, ..] if gauges.has(gauge) => "LEVEL {gauge}"
@@ -567,7 +569,7 @@ test "whatever is refused, and why, the boat is held back just while a figure is
   with_server(() => {
     var rng = random.new(1), doubts = List<Text>(), seen = List<Text>()
     var other = set_out("mate"), code = set_out("ann")
-    for _ in 0..600 {
+    for _ in 0..900 {
       match rng.below(40) {
         0 => _ = send("ann", "RESUME {code}")
         1 => {
@@ -982,6 +984,41 @@ test "a draught is taken with the route lost, and its own refusals come before a
     expect send("at-last", "DRAUGHT 3") == outside_table
     expect send("at-last", "DRAUGHT 1") == "ERR load: 192 t on board is less than 200 t of ballast"
     expect send("at-last", "DRAUGHT 2") == "ERR name: the chart no longer has this route"
+  })
+}
+
+test "a refused DRAUGHT leaves the cargo in doubt, and either report of it ends that doubt" {
+  with_server(() => {
+    _ = set_out_by("ann", "UNLOAD graanwerf 150\nCONFIRM river 500 100")
+    refused = each("DRAUGHT 1,9", "DRAUGHT 190", "DRAUGHT 0.7", "DRAUGHT 1", "CARGO 1100")
+    expect send("ann", refused).starts_with("ERR ")
+    expect last_line(send("ann", "BALLAST 100")) == wait_for_resending("zandhaven", "CARGO")
+    expect send("ann", "RANGE") == "ERR doubt: a report was refused, so send CARGO again"
+    expect last_line(send("ann", each("DRAUGHT 2", "CARGO 588"))) == "OK GO to molenkade"
+  })
+}
+
+test "a draught that can't be saved leaves the cargo in doubt" {
+  with_server(() => {
+    _ = set_out_by("ann", "CONFIRM river 700 0")
+    set_disk_fault(:full)
+    expect send("ann", "DRAUGHT 2").starts_with("ERR down: ")
+    expect last_line(send("ann", "ADVICE")) == wait_for_resending("zandhaven", "CARGO")
+  })
+}
+
+test "while the ballast is in doubt, a draught goes by the saved one, and the boat still waits" {
+  with_server(() => {
+    _ = set_out_by("ann", "CONFIRM river 500 0")
+    expect send("ann", "BALLAST 1OO").starts_with("ERR usage: ")
+    answer = send("ann", "DRAUGHT 2")
+    expect answer.lines()[1] == "  at zandhaven with 688 t of cargo and 0 t of ballast"
+    expect last_line(answer) == wait_for_resending("zandhaven", "BALLAST")
+
+    expect first_line(send("ann", "BALLAST 100"))
+      == "at zandhaven with 688 t of cargo and 100 t of ballast"
+    expect send("ann", "DRAUGHT 2").lines()[1]
+      == "  at zandhaven with 588 t of cargo and 100 t of ballast"
   })
 }
 

@@ -75,7 +75,7 @@ pub fn figure_in(line: [u8]) -> Figure? {
   first = try words.first()
   if first.starts_with("divert") { return :divert }  // even with the space left out
   match try Verb.from_name(first) {
-    :cargo => :cargo
+    :cargo | :draught => :cargo
     :ballast => :ballast
     :level => :level(Name.of(words.get(1) else ""))
     else => none
