@@ -1022,6 +1022,38 @@ test "while the ballast is in doubt, a draught goes by the saved one, and the bo
   })
 }
 
+test "a draught that races with BALLAST goes by the ballast that was saved before it" {
+  with_server(() => {
+    _ = send("mate", "RESUME {set_out_by("ann", "CONFIRM river 500 0")}")
+    (weighed, pumped) = simulate(only: [], () => {
+      tasks.all(() => send("ann", "DRAUGHT 2"), () => send("mate", "BALLAST 100"))
+    })
+
+    was_pumped_first = first_line(pumped).contains("500 t of cargo")
+    (cargo, ballast) = if was_pumped_first { (588, 100) } else { (688, 0) }
+    expect weighed.lines()[..2] == [
+      "  a draught of 2.00 m is 688 t on board",
+      "  at zandhaven with {cargo} t of cargo and {ballast} t of ballast",
+    ]
+    expect last_line(send("ann", "SHOW"))
+      == "OK at zandhaven with {cargo} t of cargo and 100 t of ballast"
+  })
+}
+
+test "whatever fails, a draught that was answered is kept" {
+  with_server(() => {
+    code = set_out_by("ann", "CONFIRM river 500 100")
+    answer = simulate(() => last_line(send("ann", "DRAUGHT 2")))
+    power_loss()
+    start([])
+
+    shown = last_line(send("later", "RESUME {code}\nSHOW"))
+    was_dropped = shown == "OK at zandhaven with 500 t of cargo and 100 t of ballast"
+      and not answer.starts_with("OK")
+    expect shown == "OK at zandhaven with 588 t of cargo and 100 t of ballast" or was_dropped
+  })
+}
+
 // ## Who can reach a voyage
 
 const no_such_code = "ERR code: no voyage has that code, or it has ended"

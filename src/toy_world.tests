@@ -57,6 +57,22 @@ pub fn random_world(edit rng: random.Rng) -> World {
 
 pub fn World.capacity(self) -> Int { @rows[@rows.size - 1].1 }
 
+// Returns the most kilograms that leave the boat no deeper than a draught within its table.
+pub fn World.weight_at(self, draught: Int) -> Int? {
+  var weights = List<Int>()
+  for i in 1..@rows.size {
+    (from_draught, from_weight) = @rows[i - 1]
+    (to_draught, to_weight) = @rows[i]
+    if not from_draught <= draught <= to_draught { continue }
+    for weight in from_weight..=to_weight {
+      scaled = from_draught * (to_weight - weight) + to_draught * (weight - from_weight)
+      if scaled <= draught * (to_weight - from_weight) { weights.push(weight) }
+    }
+  }
+
+  weights.max()
+}
+
 pub fn World.passes(self, stretch: Stretch, weight: Int) -> Bool {
   next = @rows[1..].find_where(row => weight <= row.1) else return false
   (from_draught, from_weight) = @rows[next]

@@ -30,6 +30,7 @@ type Report =
   | at(Int)
   | cargo(Int)
   | ballast(Int)
+  | draught(Int)
 
 fn Report.line(self) -> Text {
   match self {
@@ -39,6 +40,7 @@ fn Report.line(self) -> Text {
     :at(berth) => "AT b{berth}"
     :cargo(weight) => "CARGO {decimal(weight)}"
     :ballast(weight) => "BALLAST {decimal(weight)}"
+    :draught(draught) => "DRAUGHT {decimal(draught)}"
   }
 }
 
@@ -67,6 +69,11 @@ fn Model.after(self, report: Report) -> Model {
       if @at < stretches.size { next.world.stretches[@at].drop = 0 }
     }
     :ballast(weight) => next.ballast = weight
+    :draught(draught) => {
+      weight = @world.weight_at(draught) else fail Refused.load
+      if weight < @ballast { fail Refused.load }
+      return @after(:cargo(weight - @ballast))
+    }
   }
 
   to_unload = next.world.stretches.sum(stretch => stretch.drop)
@@ -85,7 +92,7 @@ fn Model.figure_in(self, report: Report) -> Text? {
   match report {
     :level(gauge, _) if gauges.has(gauge) => "LEVEL g{gauge}"
     :level(_, _) if not gauges.is_empty() => "LEVEL"
-    :cargo(_) => "CARGO"
+    :cargo(_) | :draught(_) => "CARGO"
     :ballast(_) => "BALLAST"
     else => none
   }
@@ -226,17 +233,21 @@ fn levels_that_pass(world: World, spot: Spot, weight: Int) -> List<Int> {
 
 // ## A voyage
 
-// Some of these name a place that isn't on the route, or a weight that's just too much.
+// Some of these name a place that isn't on the route, or a figure that's just out of range.
 fn random_report(model: Model, edit rng: random.Rng) -> Report {
   world = model.world
   low = rng.below(15) - 7
-  match rng.below(12) {
+  match rng.below(14) {
     0 => :level(rng.below(3), none)
     1..=4 => :level(rng.below(2), (low, low + rng.below(4)))
     5 => :unload(rng.below(world.stretches.size + 1), rng.below(5))
     6 | 7 => :at(rng.below(world.stretches.size + 2))
     8 => :cargo(rng.below(world.capacity() + 2))
     9 => :cargo(max(model.cargo - (world.stretches.get(model.at)?.drop else 0), 0))
+    10 | 11 => {
+      (empty, full) = (world.rows[0].0, world.rows[world.rows.size - 1].0)
+      :draught(empty - 1 + rng.below(full - empty + 3))
+    }
     else => :ballast(rng.below(world.tanks + 2))
   }
 }
@@ -306,7 +317,12 @@ fn sail(edit rng: random.Rng) -> List<Text> {
       continue
     }
 
-    expect answer == model.advice()
+    var weighed = List<Text>()
+    if report is :draught(draught) and world.weight_at(draught) is some(weight) {
+      weighed.push("a draught of {shown_length(draught)} is {shown(weight)} on board")
+    }
+
+    expect answer == weighed + model.advice()
     expect_no_doubt_elsewhere(model, code)
   }
 
@@ -326,7 +342,7 @@ test "the advice after each report agrees with sailing the rest of the route" {
   details = ["wheelhouse", " and s", "unknown", "or higher", "or lower", "boat needs", "too wide"]
   refusals = ["refused: name", "refused: missing", "refused: load", "was refused"]
   dead_ends = ["STOP at", "then stop at", ", stop at b2", "the leg to b1; then"]
-  for words in moves[..] + stops + dead_ends + details + refusals {
+  for words in moves[..] + stops + dead_ends + details + refusals + ["a draught of"] {
     expect seen.count(line => line.contains(words)) > 20
   }
 }
