@@ -107,8 +107,23 @@ pub fn LoadingTable.heaviest_within(self, draught: Int) -> Kilograms? {
   limit
 }
 
+// The weight is what the straight line between two rows gives for the draught, less under a
+// kilogram. Both sides are multiplied by the rows' difference in draught, so nothing is rounded.
+pub spec fn LoadingTable.gives(self, draught: Int, weight: Int) -> Bool {
+  any i in 1..@rows.size {
+    lighter = @rows[i - 1]
+    heavier = @rows[i]
+    span = heavier.draught - lighter.draught
+    exact = lighter.weight * span + (draught - lighter.draught) * (heavier.weight - lighter.weight)
+    lighter.draught <= draught <= heavier.draught and weight * span <= exact < (weight + 1) * span
+  }
+}
+
 // Returns the weight on board at a draught, rounded down, or none if that's outside the table.
 pub fn LoadingTable.weight_at(self, draught: Millimetres) -> Kilograms? {
+  claim (result is not none) == (@rows[0].draught <= draught <= @rows[@rows.size - 1].draught)
+  claim if result is some(weight) { @gives(draught, weight) }
+
   if draught > @full_draught() { return none }
   @heaviest_within(draught)
 }

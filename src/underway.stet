@@ -198,7 +198,11 @@ pub fn Underway.after(
   }
 
   claim if succeeds {
-    result.load.cargo == if report is :cargo(weight) { weight } else { @load.cargo }
+    match report {
+      :cargo(weight) => result.load.cargo == weight
+      :draught(draught) => @boat.loading.gives(draught, result.load.cargo + result.load.ballast)
+      else => result.load.cargo == @load.cargo
+    }
   }
 
   claim if succeeds {
@@ -215,7 +219,7 @@ pub fn Underway.after(
   claim if succeeds {
     match report {
       :unload(berth, weight) => is_drop_set(@drops, result.drops, berth, weight)
-      :cargo(_) => is_drop_set(@drops, result.drops, @berth, 0)
+      :cargo(_) | :draught(_) => is_drop_set(@drops, result.drops, @berth, 0)
       else => identical(result.drops, @drops)
     }
   }
@@ -305,4 +309,33 @@ fn Underway.check_can_move_to(self, route: Route, berth: Name) {
   if berths[..position].first_where(passed => @drops.has(passed)) is some(passed) {
     fail Refusal(:missing, "the unloading at {passed} isn't reported: send AT {passed}, then CARGO")
   }
+}
+
+// ## A draught is a report of the cargo
+
+type Outcome = taken(Underway) | refused(Refusal)
+
+// Unless a draught is outside the table or too light for the ballast, it leaves the same voyage as
+// CARGO would, or gets the same refusal. Nothing calls this.
+pub fn draught_goes_as_cargo(
+  sailing: Underway,
+  waterways: Chart,
+  draught: Millimetres,
+  doubts: [Figure],
+  now: Moment,
+) -> ProofOnly<Bool> fails nothing {
+  claim result
+
+  by_draught = Outcome.taken(sailing.after(waterways, :draught(draught), doubts, now)) catch e {
+    :refused(e)
+  }
+
+  weight = sailing.boat.loading.weight_at(draught) else return proof_only(by_draught is :refused(_))
+  left =
+    Kilograms.of(weight - sailing.load.ballast) else return proof_only(by_draught is :refused(_))
+  by_cargo = Outcome.taken(sailing.after(waterways, :cargo(left), doubts, now)) catch e {
+    :refused(e)
+  }
+
+  proof_only(identical(by_draught, by_cargo))
 }
