@@ -178,6 +178,14 @@ try:
     assert skipper.send("CARGO 600")[-1].endswith("so send DIVERT again")
     answer = skipper.send(f"DIVERT detour-{last}")
     assert answer[0] == f"  now on route detour-{last}" and answer[-1].startswith("OK GO to b2,")
+
+    outside = "ERR load: the loading table runs from 0.60 m to 2.198 m"
+    assert skipper.send("DRAUGHT 1000".ljust(MAX_LINE)) == [outside]
+    assert skipper.send("ADVICE")[-1].endswith("so send CARGO again")
+    assert skipper.send("DRAUGHT 2.198")[0] == "  a draught of 2.198 m is 799 t on board"
+    assert skipper.send("DRAUGHT 1.801")[0] == "  a draught of 1.801 m is 600.5 t on board"
+    assert skipper.send("RANGE")[-2].endswith("; lighten by 0.5 t")
+    assert skipper.send("DRAUGHT 1.8")[1:-2] == answer[1:-2]
 finally:
     server.kill()
     server.wait()
