@@ -47,7 +47,7 @@ The owner has settled the first nine.
 - The gauge that a refused `LEVEL` names is its second word, and may be behind the boat or on another of the voyage's routes. A refused line that begins with `DIVERT` leaves that doubt even with no space after it, as in `DIVERTlink`. A figure that's refused again keeps its place among the doubts.
 - An inquiry is lost when its connection ends. Only a confirmed voyage is saved, and its boat, margins and destination are then fixed.
 - Under way, planned unloading counts as done only when `CARGO` or `DRAUGHT` is reported at that berth, and `AT` a later berth is refused until then. `AT` may go back. The cargo can't be less than the unloading that's planned further on, so change that first.
-- A draught isn't saved, only the cargo that it gives, and the advice goes by that weight. A later `BALLAST` leaves that cargo as it is. A refused `DRAUGHT` leaves the cargo in doubt, and an accepted `CARGO` or `DRAUGHT` ends that doubt.
+- A draught isn't saved, only the cargo that it gives, and the advice goes by that weight, which may be under a kilogram too light. A later `BALLAST` leaves that cargo as it is.
 - Advice uses the chart that the server last started with. If the route, the boat's berth or a stop for unloading is gone from it, or the route ends anywhere but at the voyage's destination, the advice is to wait. Reports are still taken while the route is there. With only the voyage there, `AT` and a new unloading are refused, and `DIVERT` to the lost route is refused as unknown. A voyage that was saved with no destination goes by the chart's.
 - There may be 10,000 open voyages, and 500 from one address. When a new one needs room, it replaces the one that's been unused longest, if that's over 90 days. An address that has its 500 can replace only its own. Each report is a use. So are `RESUME`, `ADVICE`, `SHOW`, `RANGE` and `PLAN`, once the last use is over a day old, and they're answered even if that can't be saved, though a stalled disk holds that answer up.
 - A connection is closed after 30 silent minutes, a line of over 8,192 bytes or one that's unfinished after 5 minutes, a code that no voyage has, or a first line that isn't a command. It's reset if a reply takes over 16 MB to build, as `VOYAGES` does for some 40,000 routes.

@@ -46,6 +46,16 @@ Send one command on a line, in metres and tonnes with up to three decimals. A re
 | `BALLAST 150` | `OK GO to veendorp, lower the wheelhouse for kerkbrug` |
 | `AT veendorp` | `OK ARRIVED at veendorp, and FINISH ends the voyage` |
 
+### Reporting a draught
+Under way, `DRAUGHT <metres>` reports the cargo by what you read off the hull's marks. The weight on board is what your table gives for that draught, on a straight line between its rows, and rounded down to a kilogram. The cargo is that weight less the ballast that you last reported, so **if you've pumped ballast, report `BALLAST` before `DRAUGHT`.** If that `BALLAST` was refused or came late, send `DRAUGHT` again once it's accepted, since the server won't ask for it.
+
+From there it goes as `CARGO` would, and settles the unloading at this berth. With 100 t of ballast, the reply to `DRAUGHT 2` begins:
+
+      a draught of 2.00 m is 688 t on board
+      at zandhaven with 588 t of cargo and 100 t of ballast
+
+It's refused if it's outside your table, if the weight is less than the ballast, or if `CARGO` would refuse that cargo.
+
 ### Lightening or changing route
 Under way, `RANGE` and `PLAN` look from the berth that you last reported to your destination, with the saved boat, levels and remaining unloading. **You're taken to be lying at the berth that you last reported,** so if you've left it, send `AT` from the next one first. With 700 t at molenkade, molenwaal at 2.2 and nothing to unload, `RANGE` gets:
 
@@ -53,14 +63,14 @@ Under way, `RANGE` and `PLAN` look from the berth that you last reported to your
       canal: no range: it doesn't call at molenkade
     OK at molenkade with 700 t of cargo and 0 t of ballast
 
-A range is followed by `the cargo fits`, `lighten by N t` or `N t too light`. Cargo means what's on board before any unloading that's still planned at this berth, so lightening is on top of that. Report what's left after both with one `CARGO`. `PLAN` tries any load on the rest of a route, and neither changes the voyage. `LEVEL` and `SHOW` go by the gauges of all the voyage's routes, and levels from the inquiry still count.
+A range is followed by `the cargo fits`, `lighten by N t` or `N t too light`. Cargo means what's on board before any unloading that's still planned at this berth, so lightening is on top of that. Report what's left after both with one `CARGO` or `DRAUGHT`. `PLAN` tries any load on the rest of a route, and neither changes the voyage. `LEVEL` and `SHOW` go by the gauges of all the voyage's routes, and levels from the inquiry still count.
 
 `DIVERT <route>` moves the voyage to another of its routes, exactly when `RANGE` says that the cargo fits there, though the ballast may still need adjusting. It changes nothing else, and every connection then goes by the new route. `DIVERT` to the route that you're on needs no range, so it's safe to send again. If the chart has lost your route, you can still report levels, the load and changes to planned unloading, and then divert.
 
 All three are refused if the chart has lost the voyage or ends it elsewhere, if you've arrived, or while a cargo, ballast or level is in doubt on that connection.
 
 ### When a report is refused
-Under way, a `CARGO`, `BALLAST`, `LEVEL` or `DIVERT` line that gets any `ERR` leaves that figure in doubt, until a report of the same figure is accepted. If a `LEVEL` named no gauge of the voyage, any accepted `LEVEL` will do, and on a voyage with no gauges it leaves no doubt. To stay on your route after a refused `DIVERT`, send `DIVERT` with its name. While there's a doubt, a last line that would begin with GO or ADJUST names the figures instead, oldest doubt first:
+Under way, a `CARGO`, `BALLAST`, `LEVEL` or `DIVERT` line that gets any `ERR` leaves that figure in doubt, until a report of the same figure is accepted. `DRAUGHT` counts as `CARGO` for both, so a refused one is asked for as `CARGO`, and either will do. If a `LEVEL` named no gauge of the voyage, any accepted `LEVEL` will do, and on a voyage with no gauges it leaves no doubt. To stay on your route after a refused `DIVERT`, send `DIVERT` with its name. While there's a doubt, a last line that would begin with GO or ADJUST names the figures instead, oldest doubt first:
 
     OK WAIT at zandhaven: a report was refused, so send LEVEL bovenrijn and BALLAST again
 
@@ -105,7 +115,8 @@ These hold for any boat, route and levels. They take the draught to be level, an
 ### A voyage
 - An inquiry has only the levels that you gave and haven't replaced or withdrawn, and a refused command leaves it as it was.
 - A voyage begins at its route's first berth, bound for its last, with the boat, levels, unloading and load that the inquiry had, and only if that cargo can be carried.
-- A report changes just what it's about, to just what it says, and `CARGO` also settles the unloading at that berth. So only `DIVERT` changes the route, and it changes nothing else. The boat, margins and destination never change. At each change, the store also checks that they don't, and that a new route changes nothing else.
+- A report changes just what it's about, to just what it says, and `CARGO` or `DRAUGHT` also settles the unloading at that berth. So only `DIVERT` changes the route, and it changes nothing else. The boat, margins and destination never change. At each change, the store also checks that they don't, and that a new route changes nothing else.
+- After an accepted `DRAUGHT`, your cargo and ballast together are what your table gives for that draught, less under a kilogram. It's refused if it's outside the table or the weight is less than the ballast. Otherwise it leaves the same voyage as `CARGO` with that cargo would, or gets the same refusal.
 - `DIVERT` is accepted exactly when the chart has the voyage, that route and your destination, you haven't arrived, no cargo, ballast or level is in doubt, and either it's the route that you're on or your cargo can go that way. That means that from your berth it makes every planned unloading, and some ballast on each leg keeps both margins.
 - `RANGE` and `PLAN` never change a voyage. They're only answered if the chart has the voyage and your destination, you haven't arrived, and no cargo, ballast or level is in doubt.
 - Any other report is refused exactly when the voyage has left the chart, it's `AT` or a new unloading and the route has, it names a place that it may not, it would pass a stop whose unloading isn't reported, or the load wouldn't fit the boat or cover the unloading.
@@ -128,6 +139,7 @@ These take the store's word for its tables, and for having put a change on disk.
 - That an inquiry keeps the boat and the unloading as you entered them, and that `RANGE` and `PLAN` hand them to the calculation.
 - Every word of the advice under way, which is compared with such a model over runs of random reports and chart corrections. It covers the move, each leg's line, the later stops and the oldest level.
 - That `RANGE` and `PLAN` under way hand the saved cargo and the rest of each route to the calculation, and the words and order of their refusals and `DIVERT`'s. The limits, the amounts to lighten and the verdicts are compared with a model that tries every cargo, over runs of random reports on three routes.
+- The line that gives a draught's weight, and the words and order of `DRAUGHT`'s own refusals. That weight is compared with a model that tries every kilogram.
 - Which figure a refused line is about, which accepted reports count as that figure, and the words that ask for it again.
 - Which places are named when a route has no range or no level will do, the berths listed for adjusting ballast, and that the wheelhouse is called down only where some ballast in the leg's range needs it.
 - That a wait counts on the most ballast that the beds allow, and that with exactly enough room it misses by a millimetre at most.
