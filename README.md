@@ -99,32 +99,40 @@ A chart with a mistake stops the server from starting. A shallow, bridge or lock
 ## What's proved
 The proofs start from a chart and a command that have been read. Apart from GO, ARRIVED and holding back ADJUST, they stop before the results are put into words, and none covers sending a reply.
 
+They go by the chart and by the figures that the server has accepted, so they can't tell when those differ from your real boat or the real water. **Keeping your margins always counts on lowering the wheelhouse where a leg's line says to.**
+
 ### The calculation
 These hold for any boat, route and levels. They take the draught to be level, and to follow a straight line between the loading table's rows.
-- A route's range holds exactly the cargoes, to the kilogram, that are within the loading table and for which some ballast on each leg keeps both margins at every obstacle. So its limits round toward safety, and leave nothing out.
+- A route's range holds exactly the cargoes, to the kilogram, that are within the loading table and can sail every leg: after the planned unloading, some ballast keeps both margins at each obstacle. So its limits round toward safety, and leave nothing out.
 - Each limit of a range names a place that stops the boat one kilogram past it.
 - A cargo is found to fit exactly when it's in the range. If it's above or below the range, changing it by the amount found is enough, and a kilogram less isn't.
-- A load is approved exactly when its cargo is in the range, and never if a gauge on the route has no level.
-- Any ballast in a leg's range keeps both margins, with the wheelhouse lowered only where the plan says.
-- A plan finds that a load keeps your margins exactly when it does on every leg with the ballast that you gave, and the wheelhouse lowered where the plan says. It finds that a load can't be confirmed exactly when it wouldn't be approved.
+- A load is approved exactly when its cargo is in the range, and never if a gauge on the route has no level. Its ballast may still need adjusting.
+- Any ballast in a leg's range keeps both margins on that leg.
+- A plan finds that a load keeps your margins exactly when it does on every leg with the ballast that you gave. It finds that a load can't be confirmed exactly when it wouldn't be approved.
 - You're told that no level will do for a leg exactly when the hull doesn't fit a place, or a bed and an underside on one gauge leave too little room. Then no level and no load would get the boat through.
-- If every gauge on a leg is known, then the strictest level that a wait names for each lets that cargo sail the leg, with the ballast that it names. This leaves out a leg with exactly the room that the boat needs, and a level that's beyond what `LEVEL` takes.
+- If every gauge on a leg is known, then the strictest level that a wait names for each lets that cargo sail the leg, with the ballast that it names. That's for exactly that level, since water that goes further may close another place. The proof leaves out the two cases under "When a leg can't be sailed".
 - The ballast that a wait names fits the tanks and the loading table. With it, and the wheelhouse lowered, each level named is just enough for that place's bed or underside.
 - A wait gives at least one reason, and lists as unknown exactly the leg's gauges that have no level.
 
 ### A voyage
+Besides the refusals given here, any report is refused if it can't be saved, or if the voyage has ended.
 - An inquiry has only the levels that you gave and haven't replaced or withdrawn, and a refused command leaves it as it was.
 - A voyage begins at its route's first berth, bound for its last, with the boat, levels, unloading and load that the inquiry had, and only if that cargo can be carried.
-- A report changes just what it's about, to just what it says, and `CARGO` or `DRAUGHT` also settles the unloading at that berth. So only `DIVERT` changes the route, and it changes nothing else. The boat, margins and destination never change. At each change, the store also checks that they don't, and that a new route changes nothing else.
-- After an accepted `DRAUGHT`, your cargo and ballast together are what your table gives for that draught, less under a kilogram. It's refused if it's outside the table or the weight is less than the ballast. Otherwise it leaves the same voyage as `CARGO` with that cargo would, or gets the same refusal.
-- `DIVERT` is accepted exactly when the chart has the voyage, that route and your destination, you haven't arrived, no cargo, ballast or level is in doubt, and either it's the route that you're on or your cargo can go that way. That means that from your berth it makes every planned unloading, and some ballast on each leg keeps both margins.
-- `RANGE` and `PLAN` never change a voyage. They're only answered if the chart has the voyage and your destination, you haven't arrived, and no cargo, ballast or level is in doubt.
-- Any other report is refused exactly when the voyage has left the chart, it's `AT` or a new unloading and the route has, it names a place that it may not, it would pass a stop whose unloading isn't reported, or the load wouldn't fit the boat or cover the unloading.
+- A report changes just what it's about, to just what it says, and `CARGO` or `DRAUGHT` also settles the unloading at that berth, even if nothing was taken off. So only `DIVERT` changes the route, and it changes nothing else. The boat, margins and destination never change. At each change, the store also checks that they don't, and that a new route changes nothing else.
+- Right after an accepted `DRAUGHT`, your saved cargo and ballast together are what your table gives for that draught, less under a kilogram. A later `BALLAST` changes that total.
+- `DRAUGHT` is refused if it's outside the table, or if its weight is less than the saved ballast. Otherwise it leaves the same voyage, or gets the same refusal, as `CARGO` would for that weight less the ballast.
+- `RANGE` and `PLAN` never change a voyage. They and `DIVERT` are refused if the chart has lost the voyage or ends it elsewhere, if you've arrived, or while a cargo, ballast or level is in doubt.
+- Apart from that, `DIVERT` is accepted exactly when it names a route of the voyage, and either you're on that route or your cargo can go that way. That means that from your berth the route makes every planned unloading, and some ballast on each leg keeps both margins.
+- `LEVEL`, `AT`, `UNLOAD`, `CARGO` and `BALLAST` are refused exactly when one of these is so:
+  - The chart has lost the voyage. For `AT` or a new unloading, losing the route is enough.
+  - `LEVEL` names no gauge of the voyage, `AT` names no berth of your route, or a new unloading isn't at a berth that you have yet to leave.
+  - `AT` would pass a berth whose unloading isn't reported.
+  - The cargo would be more than the loading table holds or less than what's still to be unloaded, or the ballast would be more than the tanks hold.
 - The legs ahead are the chart's, from the berth that you last reported to the end of the route.
-- The advice's last line begins with GO exactly when no figure is in doubt, the chart still has your route, stops and destination, there's nothing to unload here, and the boat as last reported keeps both margins to the next berth. It names that berth, and each place where the wheelhouse has to be down. It never says GO if a gauge on that leg has no level.
+- The advice's last line begins with GO exactly when no figure is in doubt, the chart still has your route, stops and destination, there's nothing to unload here, and the saved cargo and ballast keep both margins to the next berth. It names that berth, and each place where the wheelhouse has to be down. It never says GO if a gauge on that leg has no level.
 - The advice says ARRIVED only when the berth that you last reported is the destination that you confirmed, and it names that berth. This leaves out a voyage that was saved before destinations were kept, which goes by the chart's.
-- A refused line that's read as a report of a figure leaves it in doubt. While the connection holds that voyage, the doubt ends exactly when such a report is accepted. Until then no reply begins with GO, and no advice with ADJUST.
-- With nothing to unload, and leaving doubts aside, the next move is to wait or stop only when no ballast would do. It's then to stop exactly when the hull doesn't fit or there's too little room, as above. Any ballast in an ADJUST keeps both margins.
+- A refused line that's recognized as a report of the cargo, the ballast, a level or the route leaves that figure in doubt. While that connection holds the voyage, the doubt ends exactly when such a report is accepted. Until then no reply begins with GO, and no advice with ADJUST. Recognizing the line is only tested, and **a misspelt command, such as `DRAFT 2` or `CARGO550`, leaves no doubt.** Nor does a refused `AT` or `UNLOAD`, or any line in an inquiry.
+- Unless there's unloading here, a doubt or a changed chart, the next move is to wait or stop only when no ballast would get the cargo to the next berth. It's then to stop exactly when no level will do. Any ballast in an ADJUST keeps both margins to the next berth.
 
 ### Your code
 These take the store's word for its tables, and for having put a change on disk.
