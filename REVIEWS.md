@@ -25,3 +25,32 @@ Each of these follows a ticket or a gap that README.md or NOTES.md names, but co
    - After `TABLE 0.6=0 1.3=400 2.6=1000`, `TANKS 0`, `CONFIRM river 500 0` and `AT graanwerf`, `DRAUGHT 1.1` meets kerkbrug's margin exactly, but gets WAIT for being `0.001 t too light`.
    - After `TANKS 0` and `HEIGHT 6.5 5.6`, `PLAN river 500.5 0` asks for veenmeer at -0.961 m or lower, and there for -0.96 m or higher. No level suits that cargo.
    - After `TABLE 0.6=0 2.6=1`, `TANKS 0`, `CONFIRM river 0.7 0`, `AT molenkade` and `LEVEL molenwaal 2.2`, `DRAUGHT 1.901` gets GO, a millimetre into the margin below.
+
+## 2027-01-09, a second review, of 19da4c6
+**One bug found,** in a quota. None was found in the ranges or the advice.
+
+### The bug: each restart lets an address open another 500 voyages
+- **Input:** Start the server with the sample chart and an empty data folder. From one address, open 500 connections in turn, and on each send the ten lines that begin TICKET.md's cases, and then `CONFIRM river 700 0`. A 501st gets `ERR full`. Stop the server, start it on the same data, and send the same again from the same address.
+- **The right answer:** `ERR full: too many voyages are open, and FINISH ends one`. NOTES.md allows 500 open voyages from one address, and all 500 are still open.
+- **What it did:** It gave a code and `OK GO to molenkade`, and took 499 more before it refused one. That's so after SIGTERM and after a kill. After 19 restarts, 127.0.0.1 held all 10,000 voyages, and the first `CONFIRM` from 127.0.0.2 got `ERR full`. So one address can shut every other skipper out, though NOTES.md says that it takes 20. Every change to the chart needs a restart.
+
+### What else was tried
+These were tried on the built server, and all went as the documents say:
+- A skipper who does just what the advice says, on 4,151 voyages over 120 random charts, with changing levels. Each GO kept both margins in exact fractions, the levels that each of 1,058 waits named opened the leg, no ADJUST was needless, and every boat arrived.
+- Charts that change under a saved voyage: a renamed berth, stop, gauge or destination, berths that swap places, and a new bridge. A chart with a byte order mark is read, and one that isn't UTF-8 is refused.
+- Voyages that were saved by the builds of c98b143 and f150570, and then resumed with this one.
+- Eight skippers reporting through 20 kills, 20 shutdowns and 20 handovers by `STET_TAKE_OVER`. No report that got `OK` was lost.
+- 40,000 reports and 3,000 voyages on one connection, a server that's short of memory, and clients that never read or that close their sending side.
+- The limits of 30 silent minutes and 5 for a line, on either side and in real time. Also numbers that would overflow, and control bytes in a line.
+
+Replacing a voyage after 90 days wasn't tried.
+
+### For the owner to decide
+These go on from the eight above, and begin with the same ten lines. The worst is first.
+
+9. **A refused correction to the boat or its margins doesn't hold up `CONFIRM`.** `MARGINS 0,5 0,5` is refused, and `CONFIRM river 790 0` then gets GO on the earlier margins, which are fixed for the voyage. With the margins that were meant, veengat allows 636 t. This is gap 3's first case, but here no later report can mend it.
+10. **A Dutch thousands point is read as a decimal point.** After `CONFIRM river 700 0` and `LEVEL bovenrijn 6.5`, `CARGO 1.000` is taken as 1 t, and ends `OK GO to molenkade; …`. `CARGO 1000` gets WAIT. Only the reply's lines above the last say `1 t`.
+11. **A saved level is kept when the chart moves its gauge's zero.** After `CONFIRM river 700 0`, `LEVEL bovenrijn 5.5` gets WAIT. Start the server with each `level=7.00` changed to `level=5.00`, as for a gauge that now reads 2 m less. `RESUME` says GO, in the same water. Renaming the gauge does make the boat wait, so should README.md tell the operator to do that?
+12. **`RANGE`, `PLAN` and `SHOW` don't say how old a level is.** Under way, `PLAN canal 700 0` ends `OK this load keeps your margins` on the inquiry's level for kanaal. The advice gives an age only for the route that the boat is on, so that one's age isn't seen before `DIVERT`.
+13. **Skippers behind one tunnel share one address's 500 voyages.** README.md suggests a tunnel. With 500 voyages that had ARRIVED and weren't finished, the next `CONFIRM` got `ERR full`, and only their own codes can end them in under 90 days. Today a restart hides this, so weigh it when the bug is mended.
+14. **`VOYAGES` can reset the connection well before the 40,000 routes that NOTES.md mentions.** On one river of 120 harbours named `haven-N`, with a voyage from each to every other, its 14,280 routes go over the 16 MB. There's no `ERR`, and the inquiry is lost. With 100 harbours it's answered.
