@@ -1054,6 +1054,54 @@ test "whatever fails, a draught that was answered is kept" {
   })
 }
 
+// ## Ballast that's reported after a draught
+
+const ballast_changed = "the ballast changed after your draught, so send DRAUGHT or CARGO"
+
+// Sends each line in turn, and checks the last line of its reply.
+fn expect_dialogue(connection: Str, turns: [(Text, Text)]) {
+  for (line, ending) in turns { expect last_line(send(connection, line)) == ending }
+}
+
+test "a BALLAST that a draught didn't allow for holds the boat until its cargo is reported again" {
+  with_server(() => {
+    _ = set_out_by("ann", "CONFIRM river 700 100\nAT molenkade\nLEVEL molenwaal 2.2\nDRAUGHT 2.024")
+    expect_dialogue("ann", [
+      ("BALLAST 0", "OK WAIT at molenkade: {ballast_changed}"),
+      ("BALLAST 0", "OK WAIT at molenkade: {ballast_changed}"),
+      ("SHOW", "OK at molenkade with 600.48 t of cargo and 0 t of ballast"),
+      ("RANGE", "ERR doubt: {ballast_changed}"),
+      ("DRAUGHT 2.024", "OK WAIT at molenkade"),
+      ("DRAUGHT 1.9", "OK GO to graanwerf"),
+    ])
+  })
+}
+
+test "a draught is refused while the ballast is in doubt, and is then asked for as CARGO" {
+  with_server(() => {
+    _ = set_out_by("ann", "CONFIRM river 100 0\nAT graanwerf")
+    expect send("ann", "BALLAST 1OO").starts_with("ERR usage: ")
+    expect_dialogue("ann", [
+      ("DRAUGHT 1", "ERR doubt: a report was refused, so send BALLAST again"),
+      ("BALLAST 100", wait_for_resending("graanwerf", "CARGO")),
+      ("DRAUGHT 1", "OK ADJUST: take in ballast to between 148 t and 200 t, and report BALLAST"),
+      ("BALLAST 150", "OK WAIT at graanwerf: {ballast_changed}"),
+      ("DRAUGHT 1.105", "OK GO to veendorp, lower the wheelhouse for kerkbrug"),
+    ])
+  })
+}
+
+test "BALLAST leaves no doubt if it's the same, at another berth, or after a CARGO" {
+  with_server(() => {
+    _ = set_out_by("ann", "CONFIRM river 500 100\nDRAUGHT 2")
+    expect_dialogue("ann", [
+      ("BALLAST 100", "OK GO to molenkade"),
+      ("AT molenkade\nBALLAST 0", "OK GO to graanwerf"),
+      ("DRAUGHT 1.8\nCARGO 584\nBALLAST 50", "OK GO to graanwerf"),
+    ])
+  })
+}
+
 // ## Who can reach a voyage
 
 const no_such_code = "ERR code: no voyage has that code, or it has ended"
