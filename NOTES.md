@@ -1,8 +1,7 @@
 # Notes
 
 ## Open questions about the spec
-1. Should a `DRAUGHT` that's taken while the ballast is in doubt leave the cargo in doubt too? It's taken as `CARGO` would be, so it uses the saved ballast, and the boat then waits only for `BALLAST`. With 0 t saved and `BALLAST 1OO` refused, `DRAUGHT 2` saves all 688 t as cargo. `BALLAST 100` then ends the doubt, and the advice is for 788 t until `DRAUGHT` is sent again. README.md says to send it again, but the server doesn't ask for it.
-2. Should a refused `DRAUGHT` be asked for by its own name? Rule 11 means that it leaves the cargo in doubt, and the words for that are `send CARGO again`, though `DRAUGHT` will do too.
+None.
 
 ## Rules that must always hold
 1. A voyage that's approved keeps my margins above and below the boat at every listed obstacle.
@@ -47,7 +46,8 @@ The owner has settled the first nine.
 - The gauge that a refused `LEVEL` names is its second word, and may be behind the boat or on another of the voyage's routes. A refused line that begins with `DIVERT` leaves that doubt even with no space after it, as in `DIVERTlink`. A figure that's refused again keeps its place among the doubts.
 - An inquiry is lost when its connection ends. Only a confirmed voyage is saved, and its boat, margins and destination are then fixed.
 - Under way, planned unloading counts as done only when `CARGO` or `DRAUGHT` is reported at that berth, and `AT` a later berth is refused until then. `AT` may go back. The cargo can't be less than the unloading that's planned further on, so change that first.
-- A draught isn't saved, only the cargo that it gives, and the advice goes by that weight, which may be under a kilogram too light. A later `BALLAST` leaves that cargo as it is.
+- A draught isn't saved, only the cargo that it gives, and the advice goes by that weight, which may be under a kilogram too light. A later `BALLAST` leaves that cargo as it is, even when it puts it in doubt.
+- The doubt after a draught stays if the boat moves on, or if the ballast goes back to what was subtracted. It begins whenever the saved berth is the draught's, even if the boat has been elsewhere since. `RANGE`, `PLAN` and `DIVERT` leave a refused `DIVERT` out of the doubts, so beside just that one they still say that the ballast changed.
 - Advice uses the chart that the server last started with. If the route, the boat's berth or a stop for unloading is gone from it, or the route ends anywhere but at the voyage's destination, the advice is to wait. Reports are still taken while the route is there. With only the voyage there, `AT` and a new unloading are refused, and `DIVERT` to the lost route is refused as unknown. A voyage that was saved with no destination goes by the chart's.
 - There may be 10,000 open voyages, and 500 from one address. When a new one needs room, it replaces the one that's been unused longest, if that's over 90 days. An address that has its 500 can replace only its own. Each report is a use. So are `RESUME`, `ADVICE`, `SHOW`, `RANGE` and `PLAN`, once the last use is over a day old, and they're answered even if that can't be saved, though a stalled disk holds that answer up.
 - A connection is closed after 30 silent minutes, a line of over 8,192 bytes or one that's unfinished after 5 minutes, a code that no voyage has, or a first line that isn't a command. It's reset if a reply takes over 16 MB to build, as `VOYAGES` does for some 40,000 routes.

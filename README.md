@@ -47,14 +47,20 @@ Send one command on a line, in metres and tonnes with up to three decimals. A re
 | `AT veendorp` | `OK ARRIVED at veendorp, and FINISH ends the voyage` |
 
 ### Reporting a draught
-Under way, `DRAUGHT <metres>` reports the cargo by what you read off the hull's marks. The weight on board is what your table gives for that draught, on a straight line between its rows, and rounded down to a kilogram. The cargo is that weight less the ballast that you last reported, so **if you've pumped ballast, report `BALLAST` before `DRAUGHT`.** If that `BALLAST` was refused or came late, send `DRAUGHT` again once it's accepted, since the server won't ask for it.
+Under way, `DRAUGHT <metres>` reports the cargo by what you read off the hull's marks. The weight on board is what your table gives for that draught, on a straight line between its rows, and rounded down to a kilogram. The cargo is that weight less the ballast that you last reported, so **if you've pumped ballast, report `BALLAST` before `DRAUGHT`.**
 
 From there it goes as `CARGO` would, and settles the unloading at this berth. With 100 t of ballast, the reply to `DRAUGHT 2` begins:
 
       a draught of 2.00 m is 688 t on board
       at zandhaven with 588 t of cargo and 100 t of ballast
 
-It's refused if it's outside your table, if the weight is less than the ballast, or if `CARGO` would refuse that cargo.
+It's refused while the ballast is in doubt, if it's outside your table, if the weight is less than the ballast, or if `CARGO` would refuse that cargo.
+
+If the last cargo that you reported on this connection was a `DRAUGHT` at this berth, a `BALLAST` other than the one that it subtracted is saved, and puts the cargo in doubt:
+
+    OK WAIT at molenkade: the ballast changed after your draught, so send DRAUGHT or CARGO
+
+If a refused report is in doubt too, it's asked for as `CARGO` among the others. **Ballast that's reported late from another berth or connection goes unnoticed,** and so it does if you've resumed a different voyage in between. Then send `DRAUGHT` again yourself.
 
 ### Lightening or changing route
 Under way, `RANGE` and `PLAN` look from the berth that you last reported to your destination, with the saved boat, levels and remaining unloading. **You're taken to be lying at the berth that you last reported,** so if you've left it, send `AT` from the next one first. With 700 t at molenkade, molenwaal at 2.2 and nothing to unload, `RANGE` gets:
@@ -120,7 +126,7 @@ Besides the refusals given here, any report is refused if it can't be saved, or 
 - A voyage begins at its route's first berth, bound for its last, with the boat, levels, unloading and load that the inquiry had, and only if that cargo can be carried.
 - A report changes just what it's about, to just what it says, and `CARGO` or `DRAUGHT` also settles the unloading at that berth, even if nothing was taken off. So only `DIVERT` changes the route, and it changes nothing else. The boat, margins and destination never change. At each change, the store also checks that they don't, and that a new route changes nothing else.
 - Right after an accepted `DRAUGHT`, your saved cargo and ballast together are what your table gives for that draught, less under a kilogram. A later `BALLAST` changes that total.
-- `DRAUGHT` is refused if it's outside the table, or if its weight is less than the saved ballast. Otherwise it leaves the same voyage, or gets the same refusal, as `CARGO` would for that weight less the ballast.
+- `DRAUGHT` is refused while the ballast is in doubt, if it's outside the table, or if its weight is less than the saved ballast. Otherwise it leaves the same voyage, or gets the same refusal, as `CARGO` would for that weight less the ballast.
 - `RANGE` and `PLAN` never change a voyage. They and `DIVERT` are refused if the chart has lost the voyage or ends it elsewhere, if you've arrived, or while a cargo, ballast or level is in doubt.
 - Apart from that, `DIVERT` is accepted exactly when it names a route of the voyage, and either you're on that route or your cargo can go that way. That means that from your berth the route makes every planned unloading, and some ballast on each leg keeps both margins.
 - `LEVEL`, `AT`, `UNLOAD`, `CARGO` and `BALLAST` are refused exactly when one of these is so:
@@ -132,6 +138,7 @@ Besides the refusals given here, any report is refused if it can't be saved, or 
 - The advice's last line begins with GO exactly when no figure is in doubt, the chart still has your route, stops and destination, there's nothing to unload here, and the saved cargo and ballast keep both margins to the next berth. It names that berth, and each place where the wheelhouse has to be down. It never says GO if a gauge on that leg has no level.
 - The advice says ARRIVED only when the berth that you last reported is the destination that you confirmed, and it names that berth. This leaves out a voyage that was saved before destinations were kept, which goes by the chart's.
 - A refused line that's recognized as a report of the cargo, the ballast, a level or the route leaves that figure in doubt. While that connection holds the voyage, the doubt ends exactly when such a report is accepted. Until then no reply begins with GO, and no advice with ADJUST. Recognizing the line is only tested, and **a misspelt command, such as `DRAFT 2` or `CARGO550`, leaves no doubt.** Nor does a refused `AT` or `UNLOAD`, or any line in an inquiry.
+- An accepted line puts the cargo in doubt exactly when it's a `BALLAST` at the berth of a `DRAUGHT` that subtracted another amount, and that draught is the last cargo that the connection reported since it took up the voyage. That doubt holds the boat back, and ends, as a refused `CARGO`'s does. No other accepted line begins a doubt.
 - Unless there's unloading here, a doubt or a changed chart, the next move is to wait or stop only when no ballast would get the cargo to the next berth. It's then to stop exactly when no level will do. Any ballast in an ADJUST keeps both margins to the next berth.
 
 ### Your code
@@ -148,6 +155,7 @@ These take the store's word for its tables, and for having put a change on disk.
 - Every word of the advice under way, which is compared with such a model over runs of random reports and chart corrections. It covers the move, each leg's line, the later stops and the oldest level.
 - That `RANGE` and `PLAN` under way hand the saved cargo and the rest of each route to the calculation, and the words and order of their refusals and `DIVERT`'s. The limits, the amounts to lighten and the verdicts are compared with a model that tries every cargo, over runs of random reports on three routes.
 - The line that gives a draught's weight, and the words and order of `DRAUGHT`'s own refusals. That weight is compared with a model that tries every kilogram.
+- That once you've sent your real ballast and your real cargo or draught at a berth, in any order and with any of them mistyped, you're only told to move on your real load.
 - Which figure a refused line is about, which accepted reports count as that figure, and the words that ask for it again.
 - Which places are named when a route has no range or no level will do, the berths listed for adjusting ballast, and that the wheelhouse is called down only where some ballast in the leg's range needs it.
 - That a wait counts on the most ballast that the beds allow, and that with exactly enough room it misses by a millimetre at most.

@@ -1,10 +1,15 @@
 // A figure is in doubt from when a report of it is refused until one is accepted. The saved figure
-// may then be out of date, and the skipper may have missed the refusal.
+// may then be out of date, and the skipper may have missed the refusal. A cargo that was worked out
+// from a draught is in doubt too, once the ballast that was subtracted turns out to be another.
 import ./underway { Report }
 import ./units { Name }
 
-// A level has no gauge if it isn't known which one was meant.
-pub type Figure = cargo | ballast | level(gauge: Name?) | divert
+pub type Figure =
+  | cargo
+  | cargo_by_draught  // No report was refused, but the ballast has changed since the draught.
+  | ballast
+  | level(gauge: Name?)  // It has no gauge if it isn't known which one was meant.
+  | divert
 
 // Returns the figure that's in doubt after a refused report of this one, on a voyage with these
 // gauges. Only a gauge that the skipper can report is asked for, or the boat would wait for good.
@@ -20,6 +25,8 @@ pub fn Figure.on_voyage(self, gauges: [Name]) -> Figure? {
 pub table Figure.is_settled_by(self, report: Report) -> Bool {
   :cargo              | :cargo(_)        => true
   :cargo              | :draught(_)      => true
+  :cargo_by_draught   | :cargo(_)        => true
+  :cargo_by_draught   | :draught(_)      => true
   :ballast            | :ballast(_)      => true
   :level(none)        | :level(_, _)     => true
   :level(some(gauge)) | :level(given, _) => gauge == given

@@ -7,6 +7,7 @@ import server/scenarios {
   checkpoint, close, count_files_containing, move_clock, power_loss, stored_rows, send_sigterm,
   set_disk_fault, start, write_bytes, write_file,
 }
+import ./doubt_model { Doubts }
 import ./protocol { Verb }
 import ./samples { linked_chart }
 
@@ -555,19 +556,24 @@ fn timeless_lines(answer: Str) -> List<Text> {
 
 // Nothing of the mate's is ever refused, so the mate gets the advice as it is with no doubt.
 // Returns the skipper's last line.
-fn compare_with_mate(code: Str, doubts: [Text]) -> Text {
+fn compare_with_mate(code: Str, doubts: Doubts) -> Text {
   var expected = timeless_lines(send("mate", "RESUME {code}"))
   move = expected.pop() else panic("there's no advice")
-  is_held = not doubts.is_empty() and (move.starts_with("OK GO") or move.starts_with("OK ADJUST"))
+  is_moved = move.starts_with("OK GO") or move.starts_with("OK ADJUST")
   berth = expected[0].words().list()[1]
-  summary = if is_held { wait_for_resending(berth, doubts.join(" and ")) } else { move }
+  summary = if is_moved and doubts.words() is some(words) {
+    "OK WAIT at {berth}: {words}"
+  } else {
+    move
+  }
+
   expect timeless_lines(send("ann", "ADVICE")) == expected + [summary]
   summary
 }
 
 test "whatever is refused, and why, the boat is held back just while a figure is in doubt" {
   with_server(() => {
-    var rng = random.new(1), doubts = List<Text>(), seen = List<Text>()
+    var rng = random.new(1), doubts = Doubts(), seen = List<Text>()
     var other = set_out("mate"), code = set_out("ann")
     for _ in 0..900 {
       match rng.below(40) {
@@ -575,18 +581,18 @@ test "whatever is refused, and why, the boat is held back just while a figure is
         1 => {
           swap(edit code, edit other)
           _ = send("ann", "RESUME {code}")
-          doubts.clear()
+          doubts = Doubts()
         }
         2 => {
           close("ann")
           _ = send("ann", "RESUME {code}")
-          doubts.clear()
+          doubts = Doubts()
         }
         3 => {
           _ = send("ann", "FINISH")
           expect send("ann", "CARGO 5\nLEVEL bovenrijn").lines().all(it => it.starts_with("ERR "))
           code = set_out("ann")
-          doubts.clear()
+          doubts = Doubts()
         }
         choice => {
           line = random_line(edit rng)
@@ -596,9 +602,11 @@ test "whatever is refused, and why, the boat is held back just while a figure is
           seen.push(last_line(answer))
           if figure_in(line) is some(figure) {
             if answer.starts_with("ERR ") {
-              doubts.push_unique(figure)
+              doubts.refuse(figure)
             } else {
-              doubts.retain(doubt => doubt != figure and not figure.starts_with("{doubt} "))
+              position =
+                answer.cut_text("  at ").1?.words().list() else panic("there's no position")
+              doubts.accept(line, figure, berth: position[0], ballast: position[7])
             }
           }
         }
@@ -616,6 +624,7 @@ test "whatever is refused, and why, the boat is held back just while a figure is
       "send LEVEL again",
       "send LEVEL veenmeer",
       " and LEVEL",
+      "the ballast changed",
     ]
     for words in refusals[..] + figures + ["OK GO", "OK ADJUST", "OK ARRIVED"] {
       expect seen.count(line => line.contains(words)) > 3
@@ -1007,21 +1016,6 @@ test "a draught that can't be saved leaves the cargo in doubt" {
   })
 }
 
-test "while the ballast is in doubt, a draught goes by the saved one, and the boat still waits" {
-  with_server(() => {
-    _ = set_out_by("ann", "CONFIRM river 500 0")
-    expect send("ann", "BALLAST 1OO").starts_with("ERR usage: ")
-    answer = send("ann", "DRAUGHT 2")
-    expect answer.lines()[1] == "  at zandhaven with 688 t of cargo and 0 t of ballast"
-    expect last_line(answer) == wait_for_resending("zandhaven", "BALLAST")
-
-    expect first_line(send("ann", "BALLAST 100"))
-      == "at zandhaven with 688 t of cargo and 100 t of ballast"
-    expect send("ann", "DRAUGHT 2").lines()[1]
-      == "  at zandhaven with 588 t of cargo and 100 t of ballast"
-  })
-}
-
 test "a draught that races with BALLAST goes by the ballast that was saved before it" {
   with_server(() => {
     _ = send("mate", "RESUME {set_out_by("ann", "CONFIRM river 500 0")}")
@@ -1099,6 +1093,52 @@ test "BALLAST leaves no doubt if it's the same, at another berth, or after a CAR
       ("AT molenkade\nBALLAST 0", "OK GO to graanwerf"),
       ("DRAUGHT 1.8\nCARGO 584\nBALLAST 50", "OK GO to graanwerf"),
     ])
+  })
+}
+
+test "while the ballast is in doubt, any draught asks for just that, and changes nothing" {
+  with_server(() => {
+    _ = set_out_by("ann", "CONFIRM river 500 0\nLEVEL kanaal 0,5\nBALLAST 1OO")
+    saved = stored_rows()
+    for line in ["DRAUGHT 2", "DRAUGHT 190", "DRAUGHT 2"] {
+      expect send("ann", line) == "ERR doubt: a report was refused, so send BALLAST again"
+    }
+
+    expect send("ann", "DRAUGHT 1,9").starts_with("ERR usage: ") and stored_rows() == saved
+    expect last_line(send("ann", "BALLAST 100"))
+      == wait_for_resending("zandhaven", "LEVEL kanaal and CARGO")
+    expect send("ann", "DRAUGHT 2").lines()[1]
+      == "  at zandhaven with 588 t of cargo and 100 t of ballast"
+  })
+}
+
+test "beside a refusal, a changed ballast is asked for as CARGO, and only a cargo ends its doubt" {
+  with_server(() => {
+    code = set_out_by("ann", "CONFIRM river 500 100\nDRAUGHT 2\nBALLAST 0")
+    expect_dialogue("ann", [
+      ("BALLAST 1OO\nADVICE", wait_for_resending("zandhaven", "CARGO and BALLAST")),
+      ("BALLAST 100", "OK WAIT at zandhaven: {ballast_changed}"),
+      ("AT molenkade\nRESUME {code}", "OK WAIT at molenkade: {ballast_changed}"),
+      ("PLAN river 500 0", "ERR doubt: {ballast_changed}"),
+      ("DIVERT river", "ERR doubt: {ballast_changed}"),
+      ("ADVICE", wait_for_resending("molenkade", "CARGO and DIVERT")),
+      ("RANGE", "ERR doubt: {ballast_changed}"),
+      ("CARGO 5OO\nADVICE", wait_for_resending("molenkade", "CARGO and DIVERT")),
+      ("RANGE", "ERR doubt: a report was refused, so send CARGO again"),
+      ("CARGO 500\nDIVERT river", "OK GO to graanwerf"),
+    ])
+  })
+}
+
+test "a draught's berth and ballast are the saved ones, whichever connection reported them" {
+  with_server(() => {
+    _ = send("mate", "RESUME {set_out_by("ann", "CONFIRM river 500 0")}\nBALLAST 100")
+    expect last_line(send("ann", "DRAUGHT 2\nBALLAST 100")) == "OK GO to molenkade"
+    expect last_line(send("mate", "BALLAST 0\nAT molenkade")) == "OK GO to graanwerf"
+    expect last_line(send("ann", "BALLAST 50")) == "OK GO to graanwerf"
+
+    _ = send("mate", "AT zandhaven")
+    expect last_line(send("ann", "BALLAST 50")) == "OK WAIT at zandhaven: {ballast_changed}"
   })
 }
 

@@ -8,16 +8,20 @@ import ./logbook
 import ./protocol { Command }
 import ./replan
 import ./reply { Refusal, Reply }
-import ./underway { Underway }
-import ./units { Name }
+import ./underway { Report, Underway }
+import ./units { Kilograms, Name }
 import ./wording
+
+// Where a draught was read, and the ballast that was subtracted from its weight.
+data Weighing { berth: Name, ballast: Kilograms }
 
 // The voyage that a connection follows. Its name never changes, and is kept here too so that
 // refusing a line needn't wait for the logbook.
 type Followed {
   key: logbook.Key,
   voyage: Name,
-  doubts: List<Figure> = [],  // oldest first
+  doubts: List<Figure> = [],   // oldest first
+  weighing: Weighing? = none,  // if the last cargo that this connection reported was a draught
 }
 
 fn Followed.new(key: logbook.Key, sailing: Underway) -> Followed {
@@ -29,6 +33,21 @@ fn Followed.figure_in(self, waterways: Chart, line: [u8]) -> Figure? {
   named = try protocol.figure_in(line)
   if named is not :level(_) { return named }  // Finding the gauges reads every route.
   named.on_voyage((try waterways.voyages.get(@voyage)).gauges())
+}
+
+// Brings the doubts up to date with a report that was accepted, and left the voyage as `saved`.
+fn Followed.accept(edit self, report: Report, saved: Underway) {
+  @doubts.retain(figure => not figure.is_settled_by(report))
+  match report {
+    :cargo(_) => @weighing = none
+    :draught(_) => @weighing = Weighing { berth: saved.berth, ballast: saved.load.ballast }
+    :ballast(weight) => {
+      if @weighing is some(last) and last.berth == saved.berth and last.ballast != weight {
+        @doubts.push_unique(:cargo_by_draught)
+      }
+    }
+    :level(_, _) | :unload(_, _) | :at(_) | :divert(_) => {}
+  }
 }
 
 pub type Session { source: u64, inquiry: Inquiry, voyage: Followed? = none }
@@ -56,7 +75,8 @@ pub fn Session.answer(edit self, waterways: Chart, line: [u8]) -> Reply {
     @doubts().has(figure)
   }
 
-  // No refusal ends a doubt, or changes which voyage the connection holds.
+  // No refusal ends a doubt, forgets a draught, or changes which voyage the connection holds.
+  claim if fails { @voyage?.weighing == (old @voyage)?.weighing }
   claim if fails {
     @voyage?.key == (old @voyage)?.key and @doubts().starts_with((old self).doubts())
   }
@@ -145,13 +165,30 @@ fn Session.run(edit self, waterways: Chart, command: Command) -> Reply {
     }
   }
 
-  // While the connection holds the same voyage, only a report of that figure ends a doubt.
+  // While the connection holds the same voyage, only a report of that figure ends a doubt. The only
+  // accepted line that begins one is a BALLAST that the last draught didn't allow for.
   claim if succeeds {
     every figure: Figure {
-      @doubts().has(figure)
-        == (@voyage?.key == held
-          and (old self).doubts().has(figure)
-          and not (command is :report(report) and figure.is_settled_by(report)))
+      is_kept = @voyage?.key == held
+        and (old self).doubts().has(figure)
+        and not (command is :report(report) and figure.is_settled_by(report))
+      is_begun = figure is :cargo_by_draught
+        and command is :report(:ballast(weight))
+        and (old @voyage)?.weighing is some(last)
+        and last.ballast != weight
+        and any logbook.record(_, _, _, _) returned saved { saved.berth == last.berth }
+      @doubts().has(figure) == (is_kept or is_begun)
+    }
+  }
+
+  // A draught is remembered as it was saved, until the next report of the cargo or another voyage.
+  claim if succeeds and @voyage is some(followed) {
+    match command {
+      :report(:draught(_)) => any logbook.record(_, _, _, _) returned saved {
+        followed.weighing == Weighing { berth: saved.berth, ballast: saved.load.ballast }
+      }
+      :report(:cargo(_)) => followed.weighing is none
+      else => followed.weighing == if followed.key == held { (old @voyage)?.weighing } else { none }
     }
   }
 
@@ -194,10 +231,7 @@ fn Session.follow(edit self, waterways: Chart, key: logbook.Key, command: Comman
   match command {
     :report(report) => {
       sailing = logbook.record(key, waterways, report, @doubts())
-      if edit @voyage is some(followed) {
-        followed.doubts.retain(figure => not figure.is_settled_by(report))
-      }
-
+      if edit @voyage is some(followed) { followed.accept(report, sailing) }
       answer = @advise(waterways, sailing)
       Reply { ..answer, details: wording.receipt(report, sailing) + answer.details }
     }

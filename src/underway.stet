@@ -12,6 +12,7 @@ import ./replan
 import ./reply { Refusal }
 import ./trip { Drops, MissedStop, Trip, is_drop_set, set_drop }
 import ./units { Kilograms, Millimetres, Name, metres, tonnes }
+import ./wording
 
 // The route is kept by its name, so that a correction to the chart reaches boats that have left.
 pub type Underway {
@@ -160,7 +161,8 @@ spec fn Underway.can_take(self, report: Report, doubts: [Figure], waterways: Cha
     :at(berth) => route is some(charted) and @has_unloaded_before(charted, berth)
     :cargo(weight) => to_unload - (@drops.get(@berth) else 0) <= weight <= @boat.loading.capacity()
     :ballast(weight) => weight <= @boat.tanks
-    :draught(draught) => @boat.loading.weight_at(draught) is some(weight)
+    :draught(draught) => not doubts.has(:ballast)
+      and @boat.loading.weight_at(draught) is some(weight)
       and to_unload - (@drops.get(@berth) else 0) <= weight - @load.ballast
       and @load.ballast <= weight
     :divert(name) => replan.may_divert(self, doubts, waterways, name)
@@ -241,7 +243,7 @@ pub fn Underway.after(
 
   // These two have refusals of their own, which come before that for a voyage the chart has lost.
   if report is :divert(route) { replan.check_diversion(self, doubts, waterways, route) }
-  if report is :draught(draught) { _ = @cargo_at(draught) }
+  if report is :draught(draught) { _ = @cargo_at(draught, doubts) }
   voyage = waterways.voyages.get(@voyage) else fail lost_route()
   var next = self
   match report {
@@ -261,7 +263,7 @@ pub fn Underway.after(
       next.berth = berth
     }
     :cargo(weight) => next.set_cargo(weight)
-    :draught(draught) => next.set_cargo(@cargo_at(draught))
+    :draught(draught) => next.set_cargo(@cargo_at(draught, doubts))
     :ballast(weight) => next.load.ballast = weight
     :divert(route) => next.route = route
   }
@@ -275,7 +277,8 @@ fn Underway.set_cargo(edit self, weight: Kilograms) {
   set_drop(edit @drops, @berth, 0)  // Whatever was to be unloaded here is now settled.
 }
 
-fn Underway.cargo_at(self, draught: Millimetres) -> Kilograms {
+fn Underway.cargo_at(self, draught: Millimetres, doubts: [Figure]) -> Kilograms {
+  if doubts.has(:ballast) { fail Refusal(:doubt, wording.send_again([:ballast])) }
   loading = @boat.loading
   weight = loading.weight_at(draught) else {
     span = "from {metres(loading.empty_draught())} to {metres(loading.full_draught())}"
@@ -315,8 +318,8 @@ fn Underway.check_can_move_to(self, route: Route, berth: Name) {
 
 type Outcome = taken(Underway) | refused(Refusal)
 
-// Unless a draught is outside the table or too light for the ballast, it leaves the same voyage as
-// CARGO would, or gets the same refusal. Nothing calls this.
+// Unless the ballast is in doubt, or a draught is outside the table or too light for the ballast,
+// it leaves the same voyage as CARGO would, or gets the same refusal. Nothing calls this.
 pub fn draught_goes_as_cargo(
   sailing: Underway,
   waterways: Chart,
@@ -330,6 +333,7 @@ pub fn draught_goes_as_cargo(
     :refused(e)
   }
 
+  if doubts.has(:ballast) { return proof_only(by_draught is :refused(_)) }
   weight = sailing.boat.loading.weight_at(draught) else return proof_only(by_draught is :refused(_))
   left =
     Kilograms.of(weight - sailing.load.ballast) else return proof_only(by_draught is :refused(_))

@@ -5,6 +5,7 @@ import system { FakeDisk }
 import tasks
 import server/saved_state
 import ./chart_file
+import ./doubt_model { Doubts }
 import ./logbook { database }
 import ./reply { Refusal }
 import ./session { Session }
@@ -19,7 +20,7 @@ data Model {
   cargo: Int,
   ballast: Int,
   minutes_old: List<Int> = [0, 0],  // for each gauge's level
-  doubts: List<Text> = [],          // as the advice names them, oldest first
+  doubts: Doubts = Doubts(),
 }
 
 // ## Reports
@@ -44,7 +45,7 @@ fn Report.line(self) -> Text {
   }
 }
 
-type Refused = name | missing | load
+type Refused = name | missing | load | doubt
 
 fn Model.after(self, report: Report) -> Model {
   stretches = @world.stretches
@@ -64,15 +65,13 @@ fn Model.after(self, report: Report) -> Model {
       if stretches[..berth].any(stretch => stretch.drop > 0) { fail Refused.missing }
       next.at = berth
     }
-    :cargo(weight) => {
-      next.cargo = weight
-      if @at < stretches.size { next.world.stretches[@at].drop = 0 }
-    }
+    :cargo(weight) => next.set_cargo(weight)
     :ballast(weight) => next.ballast = weight
     :draught(draught) => {
+      if @doubts.has("BALLAST") { fail Refused.doubt }
       weight = @world.weight_at(draught) else fail Refused.load
       if weight < @ballast { fail Refused.load }
-      return @after(:cargo(weight - @ballast))
+      next.set_cargo(weight - @ballast)
     }
   }
 
@@ -81,9 +80,16 @@ fn Model.after(self, report: Report) -> Model {
     fail Refused.load
   }
 
-  next.doubts.retain(doubt => doubt != @figure_in(report))
-  if report is :level(_, _) { next.doubts.retain(doubt => doubt != "LEVEL") }
+  if @figure_in(report) is some(figure) {
+    next.doubts.accept(report.line(), figure, berth: "b{next.at}", ballast: shown(next.ballast))
+  }
+
   next
+}
+
+fn Model.set_cargo(edit self, weight: Int) {
+  @cargo = weight
+  if @at < @world.stretches.size { @world.stretches[@at].drop = 0 }
 }
 
 // Returns what's in doubt if this report is refused.
@@ -168,8 +174,8 @@ fn Model.advice(self) -> List<Text> {
     lines.push("oldest level ahead: g{gauge}, given {minutes / 60} h {minutes % 60} min ago")
   }
 
-  if not @doubts.is_empty() and (move.starts_with("GO") or move.starts_with("ADJUST")) {
-    return lines + ["WAIT at b{@at}: a report was refused, so send {@doubts.join(" and ")} again"]
+  if @doubts.words() is some(words) and (move.starts_with("GO") or move.starts_with("ADJUST")) {
+    return lines + ["WAIT at b{@at}: {words}"]
   }
 
   lines + [if later.is_empty() { move } else { "{move}; then {later.join(", ")}" }]
@@ -273,9 +279,10 @@ fn ask(edit skipper: Session, world: World, line: Str) -> List<Text> {
 
 // A doubt hides the move, so that's compared on another connection.
 fn expect_no_doubt_elsewhere(model: Model, code: Str) {
-  if model.doubts.is_empty() { return }
+  if model.doubts.words() is none { return }
   var mate = Session(0)
-  expect ask(edit mate, model.world, "RESUME {code}") == Model { ..model, doubts: [] }.advice()
+  expect ask(edit mate, model.world, "RESUME {code}")
+    == Model { ..model, doubts: Doubts() }.advice()
 }
 
 // No two levels are given in the same minute, so one of them is always the oldest.
@@ -311,7 +318,7 @@ fn sail(edit rng: random.Rng) -> List<Text> {
     seen.extend(answer)
     model = model.after(report) catch reason {
       expect answer == ["refused: {reason.name}"]
-      if model.figure_in(report) is some(figure) { model.doubts.push_unique(figure) }
+      if model.figure_in(report) is some(figure) { model.doubts.refuse(figure) }
       expect ask(edit skipper, model.world, "ADVICE") == model.advice()
       expect_no_doubt_elsewhere(model, code)
       continue
@@ -340,9 +347,10 @@ test "the advice after each report agrees with sailing the rest of the route" {
   moves = ["GO to", "WAIT at", "ADJUST: take in", "ADJUST: pump out", "UNLOAD ", "ARRIVED at"]
   stops = ["CARGO; then", "then wait at", "then adjust", ", wait at b2", ", adjust ballast at b2"]
   details = ["wheelhouse", " and s", "unknown", "or higher", "or lower", "boat needs", "too wide"]
-  refusals = ["refused: name", "refused: missing", "refused: load", "was refused"]
+  refusals = ["refused: name", "refused: missing", "refused: load", "refused: doubt"]
+  doubts = ["was refused", "the ballast changed"]
   dead_ends = ["STOP at", "then stop at", ", stop at b2", "the leg to b1; then"]
-  for words in moves[..] + stops + dead_ends + details + refusals + ["a draught of"] {
+  for words in moves[..] + stops + dead_ends + details + refusals + doubts + ["a draught of"] {
     expect seen.count(line => line.contains(words)) > 20
   }
 }

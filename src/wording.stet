@@ -75,13 +75,18 @@ pub fn receipt(report: Report, sailing: Underway) -> List<Text> {
 }
 
 pub fn send_again(doubts: [Figure]) -> Text {
-  "a report was refused, so send {doubts.map(doubted => figure(doubted)).join(" and ")} again"
+  if doubts is [:cargo_by_draught] {
+    return "the ballast changed after your draught, so send DRAUGHT or CARGO"
+  }
+
+  figures = Set.of(doubts.map(doubted => figure(doubted))).keys()  // CARGO may be there twice.
+  "a report was refused, so send {figures.join(" and ")} again"
 }
 
 // Returns the words that begin a report of it.
 fn figure(doubted: Figure) -> Text {
   match doubted {
-    :cargo => "CARGO"
+    :cargo | :cargo_by_draught => "CARGO"
     :ballast => "BALLAST"
     :level(some(gauge)) => "LEVEL {gauge}"
     :level(none) => "LEVEL"
