@@ -1142,6 +1142,43 @@ test "a draught's berth and ballast are the saved ones, whichever connection rep
   })
 }
 
+// ## Refused corrections in an inquiry
+
+fn refusal_for_doubt(figures: Str) -> Text {
+  "ERR doubt: a report was refused, so send {figures} again"
+}
+
+test "a refused correction holds up RANGE, PLAN and CONFIRM until it's accepted" {
+  with_server(() => {
+    enter_inquiry("ann")
+    _ = send("ann", samples.curved_table)
+    for line in ["MARGINS 0,5 0,5", "LEVEL bovenrijn 5,5"] {
+      expect send("ann", line).starts_with("ERR usage: ")
+    }
+
+    for line in ["RANGE", "PLAN river 790 0", "CONFIRM river 790 0"] {
+      expect send("ann", line) == refusal_for_doubt("MARGINS and LEVEL bovenrijn")
+    }
+
+    _ = send("ann", "MARGINS 0.5 0.5\nLEVEL bovenrijn 7")
+    expect send("ann", "CONFIRM river 790 0")
+      == "ERR unsafe: river: from 136 t (headroom at kerkbrug) to 636 t (depth at veengat)"
+    expect last_line(send("ann", "CONFIRM river 600 0")) == "OK GO to molenkade"
+  })
+}
+
+test "a refused level counts only while the selected voyage has its gauge" {
+  with_server(() => {
+    enter_inquiry("ann")
+    expect send("ann", "LEVEL molenwaal 2,2").starts_with("ERR usage: ")
+    _ = send("ann", "VOYAGE zandhaven-oudestad\nLEVEL stad 0.5")
+    expect first_line(send("ann", "RANGE")).starts_with("town: from ")
+
+    _ = send("ann", "VOYAGE zandhaven-veendorp")
+    expect send("ann", "RANGE") == refusal_for_doubt("LEVEL molenwaal")
+  })
+}
+
 // ## Who can reach a voyage
 
 const no_such_code = "ERR code: no voyage has that code, or it has ended"
