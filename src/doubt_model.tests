@@ -33,6 +33,17 @@ pub fn Doubts.accept(edit self, line: Str, figure: Str, berth: Str, ballast: Str
   }
 }
 
+// In an inquiry whose selected voyage has these gauges, returns the doubts that count.
+pub fn Doubts.counting_with(self, gauges: [Text]) -> Doubts {
+  figures = @figures.filter(figure => match figure.cut(' ') {
+    ("LEVEL", some(gauge)) => gauges.has(gauge)
+    ("LEVEL", none) => not gauges.is_empty()
+    else => true
+  })
+
+  Doubts { ..self, figures }
+}
+
 // Returns the words that ask for the figures.
 pub fn Doubts.words(self) -> Text? {
   if @figures.is_empty() { return none }

@@ -1,15 +1,20 @@
 // Skippers who make mistakes. These tests say what such a skipper must never be told.
 import random
 import system { FakeDisk }
+import ./chart_file
+import ./doubt_model { Doubts }
 import ./logbook { database }
-import ./samples { boat_lines, sample_chart, voyage_lines }
+import ./samples { boat_lines, voyage_lines }
 import ./toy_world { decimal }
 
 with Fs, Disk, FileInfo, FileControl = FakeDisk.new()
 
+// The sample chart, and a voyage with no gauges.
+const chart_text: Text = "{samples.chart_text.utf8_lossy()}route open river zandhaven oudestad"
+
 // Returns the reply's last line.
 fn Session.say(edit self, line: Str) -> Text {
-  answer = @answer(sample_chart(), line) catch Refusal(refusal) {
+  answer = @answer(chart_file.parse(chart_text), line) catch Refusal(refusal) {
     return refusal.wire_text().trim_end()
   }
 
@@ -70,5 +75,104 @@ test "once its ballast and cargo are sent, in any order, a boat is only moved on
       skipper.say_all(["AT {berth}"])
       stay_at(berth, edit skipper, edit rng)
     }
+  }
+}
+
+// ## Corrections in an inquiry
+
+const gauges_by_voyage = Map<Text, List<Text>>.of_pairs([
+  ("zandhaven-veendorp", ["bovenrijn", "molenwaal", "veenmeer", "kanaal"]),
+  ("zandhaven-oudestad", ["bovenrijn", "stad"]),
+  ("open", []),
+])
+
+const entries: List<Text> = boat_lines + voyage_lines + [
+  "VOYAGE zandhaven-oudestad",
+  "VOYAGE open",
+  "LEVEL stad 0.5",
+  "LEVEL molenwaal unknown",
+  "LEVEL",
+  "LEVEL bovenrjin 7",
+  "UNLOAD graanwerf 5",
+  "CARGO 5",
+  "BALLAST 5",
+  "DRAUGHT 2",
+  "DIVERT river",
+  "MARGNS 0.5 0.5",
+]
+
+const requests: List<Text> = [
+  "RANGE",
+  "PLAN river 500 0",
+  "PLAN sea 500 0",
+  "PLAN river",
+  "CONFIRM river 500 0",
+  "CONFIRM town 500 0",
+  "CONFIRM river 999 0",
+  "CONFIRM river 2000 0",
+]
+
+// Returns the figure that a line is about, where the selected voyage has these gauges.
+fn figure_entered(line: Str, gauges: [Text]) -> Text? {
+  match line.words().list() {
+    ["LEVEL", gauge, ..] if gauges.has(gauge) => "LEVEL {gauge}"
+    ["LEVEL", ..] if not gauges.is_empty() => "LEVEL"
+    [verb, ..] if boat_lines.any(entry => entry.starts_with("{verb} ")) => verb
+    else => none
+  }
+}
+
+// Returns the reply that a connection would get, and leaves it as it was.
+fn Session.trial(self, line: Str) -> Text {
+  var twin = copy self
+  answer = twin.say(line)
+  _ = twin.say("FINISH")
+  answer
+}
+
+// The mate only sends the lines that were accepted. Returns the skipper's answers to the requests.
+fn inquire(edit rng: random.Rng) -> List<Text> {
+  var skipper = Session(0), mate = Session(0), doubts = Doubts()
+  var gauges = List<Text>(), seen = List<Text>()
+  var lines = if rng.below(4) == 0 { List<Text>() } else { boat_lines + voyage_lines }
+  for _ in 0..20 {
+    lines.push("{entries[rng.below(entries.size)]}{if rng.below(8) == 0 { ",5" } else { "" }}")
+  }
+
+  for line in lines {
+    figure = figure_entered(line, gauges)
+    if skipper.say(line).starts_with("OK ") {
+      mate.say_all([line])
+      if figure is some(accepted) { doubts.settle(accepted) }
+      if line.strip_prefix("VOYAGE ") is some(name) { gauges = gauges_by_voyage[name] }
+    } else if figure is some(refused) {
+      doubts.refuse(refused)
+    }
+
+    request = requests[rng.below(requests.size)]
+    var expected = mate.trial(request)
+    if doubts.counting_with(gauges).words() is some(words) {
+      is_first = expected.starts_with("ERR usage") or expected.starts_with("ERR missing")
+      if not is_first { expected = "ERR doubt: {words}" }
+    }
+
+    expect skipper.trial(request) == expected
+    seen.push(expected)
+  }
+
+  seen
+}
+
+test "an inquiry is answered exactly when no figure that counts was refused since it was accepted" {
+  var rng = random.new(7), seen = List<Text>()
+  with saved_state.Store = database.open_in("data") {
+    for _ in 0..200 { seen.append(inquire(edit rng)) }
+  }
+
+  // Each kind of answer has to be common, or this shows little.
+  figures = ["TABLE", "HULL", "HEIGHT", "TANKS", "MARGINS", "LEVEL again", "LEVEL molenwaal"]
+  others = ["OK GO", "OK next", "ERR usage", "ERR missing", "ERR name", "ERR load", "ERR unsafe"]
+  for words in figures.map(figure => "send {figure}") + others.map(other => Text(other)) {
+    expect seen.count(line => line.contains(words)) > 10
   }
 }
