@@ -14,7 +14,7 @@ None.
 8. When a wait names levels, and every gauge on that leg is known, entering the strictest one named for each gauge lets that cargo sail the leg, but for the limits that README.md gives.
 9. I'm told that no level will do only when none would.
 10. "This load keeps your margins" means that it does on every leg, with the ballast that I gave.
-11. I'm never told to go on while a figure that I sent on this connection is in doubt.
+11. No voyage is confirmed, and I'm never told to go on, while a figure that counts on this connection is in doubt.
 12. A server that has started has every obstacle of its chart on a route.
 13. I'm told ARRIVED only at the destination that I confirmed, unless my voyage was saved before destinations were kept.
 14. My route changes only by `DIVERT`, and only to one where my cargo can keep both margins all the way to my destination, and make every planned unloading.
@@ -42,8 +42,8 @@ The owner has settled the first nine.
 - A berth has no depth of its own. If it's shallow, the chart has to list a shallow on each side of it.
 - Nothing about the boat has a default, and a number with more than three decimals is refused and not rounded. Lengths and levels go up to 1,000 m, and weights to 100,000 t.
 - A route that doesn't call at a berth with planned unloading has no range. Selecting another voyage cancels the unloading, and keeps the levels.
-- A refused command changes no inquiry or voyage, so in an inquiry the level before a refused `LEVEL` still counts. After `ERR down` it may have been saved. Any report is safe to send again, but a second `CONFIRM` makes a second voyage.
-- The gauge that a refused `LEVEL` names is its second word, and may be behind the boat or on another of the voyage's routes. A refused line that begins with `DIVERT` leaves that doubt even with no space after it, as in `DIVERTlink`. A figure that's refused again keeps its place among the doubts.
+- A refused command changes no figure of an inquiry or voyage, so `SHOW` lists the earlier one while it's in doubt, and the `next:` line doesn't ask for it. After `ERR down` it may have been saved. Any report is safe to send again, but a second `CONFIRM` makes a second voyage.
+- The gauge that a refused `LEVEL` names is its second word, and may be behind the boat or on another of the voyage's routes. A refused line that begins with `DIVERT` leaves that doubt even with no space after it, as in `DIVERTlink`. A figure that's refused again keeps its place among the doubts, and so does a level while another voyage is selected.
 - An inquiry is lost when its connection ends. Only a confirmed voyage is saved, and its boat, margins and destination are then fixed.
 - Under way, planned unloading counts as done only when `CARGO` or `DRAUGHT` is reported at that berth, and `AT` a later berth is refused until then. `AT` may go back. The cargo can't be less than the unloading that's planned further on, so change that first.
 - A draught isn't saved, only the cargo that it gives, and the advice goes by that weight, which may be under a kilogram too light. A later `BALLAST` leaves that cargo as it is, even when it puts it in doubt.

@@ -80,6 +80,12 @@ Under way, a `CARGO`, `BALLAST`, `LEVEL` or `DIVERT` line that gets any `ERR` le
 
     OK WAIT at zandhaven: a report was refused, so send LEVEL bovenrijn and BALLAST again
 
+In an inquiry, a refused `TABLE`, `HULL`, `HEIGHT`, `TANKS`, `MARGINS` or `LEVEL` is in doubt until the same is accepted, or until `CONFIRM` or `RESUME` ends the inquiry. Meanwhile `RANGE`, `PLAN` and `CONFIRM` get this, ahead of every refusal but `ERR usage` and `ERR missing`:
+
+    ERR doubt: a report was refused, so send MARGINS and LEVEL bovenrijn again
+
+A level's doubt is as under way, but counts only while the selected voyage has that gauge, or has any gauge if it named none. With no voyage selected, `LEVEL` leaves no doubt.
+
 **Doubts aren't saved.** They belong to that connection, and go when it ends, finishes the voyage or resumes a different one. Any other connection is advised from the figures that were last saved, so after you reconnect, send again whatever didn't get `OK`.
 
 ### When a leg can't be sailed
@@ -122,7 +128,8 @@ These hold for any boat, route and levels. They take the draught to be level, an
 
 ### A voyage
 Besides the refusals given here, any report is refused if it can't be saved, or if the voyage has ended.
-- An inquiry has only the levels that you gave and haven't replaced or withdrawn, and a refused command leaves it as it was.
+- An inquiry has only the levels that you gave and haven't replaced or withdrawn, and a refused command changes none of its figures.
+- In an inquiry, a refused line that's recognized as a part of the boat or a level leaves that figure in doubt. While the inquiry lasts, the doubt ends exactly when that figure is accepted. While one counts, `RANGE` and `PLAN` are refused, and no voyage is begun. Recognizing the line is only tested.
 - A voyage begins at its route's first berth, bound for its last, with the boat, levels, unloading and load that the inquiry had, and only if that cargo can be carried.
 - A report changes just what it's about, to just what it says, and `CARGO` or `DRAUGHT` also settles the unloading at that berth, even if nothing was taken off. So only `DIVERT` changes the route, and it changes nothing else. The boat, margins and destination never change. At each change, the store also checks that they don't, and that a new route changes nothing else.
 - Right after an accepted `DRAUGHT`, your saved cargo and ballast together are what your table gives for that draught, less under a kilogram. A later `BALLAST` changes that total.
@@ -137,7 +144,7 @@ Besides the refusals given here, any report is refused if it can't be saved, or 
 - The legs ahead are the chart's, from the berth that you last reported to the end of the route.
 - The advice's last line begins with GO exactly when no figure is in doubt, the chart still has your route, stops and destination, there's nothing to unload here, and the saved cargo and ballast keep both margins to the next berth. It names that berth, and each place where the wheelhouse has to be down. It never says GO if a gauge on that leg has no level.
 - The advice says ARRIVED only when the berth that you last reported is the destination that you confirmed, and it names that berth. This leaves out a voyage that was saved before destinations were kept, which goes by the chart's.
-- A refused line that's recognized as a report of the cargo, the ballast, a level or the route leaves that figure in doubt. While that connection holds the voyage, the doubt ends exactly when such a report is accepted. Until then no reply begins with GO, and no advice with ADJUST. Recognizing the line is only tested, and **a misspelt command, such as `DRAFT 2` or `CARGO550`, leaves no doubt.** Nor does a refused `AT` or `UNLOAD`, or any line in an inquiry.
+- A refused line that's recognized as a report of the cargo, the ballast, a level or the route leaves that figure in doubt. While that connection holds the voyage, the doubt ends exactly when such a report is accepted. Until then no reply begins with GO, and no advice with ADJUST. Recognizing the line is only tested, and **a misspelt command, such as `DRAFT 2` or `CARGO550`, leaves no doubt.** Nor does a refused `AT` or `UNLOAD`.
 - An accepted line puts the cargo in doubt exactly when it's a `BALLAST` at the berth of a `DRAUGHT` that subtracted another amount, and that draught is the last cargo that the connection reported since it took up the voyage. That doubt holds the boat back, and ends, as a refused `CARGO`'s does. No other accepted line begins a doubt.
 - Unless there's unloading here, a doubt or a changed chart, the next move is to wait or stop only when no ballast would get the cargo to the next berth. It's then to stop exactly when no level will do. Any ballast in an ADJUST keeps both margins to the next berth.
 
@@ -151,7 +158,7 @@ These take the store's word for its tables, and for having put a change on disk.
 ## What's only tested
 - Reading the chart and the commands, and putting the results into words. The way from the chart's text to the replies is compared with a model that tries every load.
 - That a chart is refused if it has an obstacle on no route, which is checked at every start.
-- That an inquiry keeps the boat and the unloading as you entered them, and that `RANGE` and `PLAN` hand them to the calculation.
+- That an inquiry keeps the boat and the unloading as you entered them, and that `RANGE` and `PLAN` hand them to the calculation. Also where `ERR doubt` comes among its refusals, over runs of random entries.
 - Every word of the advice under way, which is compared with such a model over runs of random reports and chart corrections. It covers the move, each leg's line, the later stops and the oldest level.
 - That `RANGE` and `PLAN` under way hand the saved cargo and the rest of each route to the calculation, and the words and order of their refusals and `DIVERT`'s. The limits, the amounts to lighten and the verdicts are compared with a model that tries every cargo, over runs of random reports on three routes.
 - The line that gives a draught's weight, and the words and order of `DRAUGHT`'s own refusals. That weight is compared with a model that tries every kilogram.

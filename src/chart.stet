@@ -68,6 +68,8 @@ pub spec fn Voyage.has_gauge(self, gauge: Name) -> Bool {
 }
 
 pub fn Voyage.gauges(self) -> List<Name> {
+  claim every gauge: Name { result.has(gauge) == @has_gauge(gauge) }
+
   Set.of(@routes.flat_map(route => gauges_on(route.legs))).keys()
 }
 

@@ -2,6 +2,7 @@
 import ./boat { AirDraught, Boat, Hull, Margins }
 import ./cargo { can_carry }
 import ./chart { Chart, Route, Voyage }
+import ./doubt { Figure }
 import ./levels { Forecast, Levels, is_level_set, set_level }
 import ./loading { LoadingTable }
 import ./plan { Load, makes_sense }
@@ -22,6 +23,7 @@ pub type Inquiry {
   voyage: Frozen<Voyage>? = none,
   levels: Levels = Map(),
   drops: Drops = Map(),
+  pub readonly doubts: List<Figure> = [],  // oldest first, even those about another voyage's gauges
 }
 
 pub fn Inquiry.new() -> Inquiry {
@@ -64,7 +66,16 @@ pub fn Inquiry.run(edit self, waterways: Chart, command: Command, now: Moment) -
     }
   }
 
-  match command {
+  // A doubt ends exactly when that figure is accepted, and until then no load is worked out.
+  claim if succeeds {
+    every figure: Figure {
+      @doubts.has(figure) == ((old @doubts).has(figure) and not figure.is_settled_by(command))
+    }
+  }
+
+  claim if succeeds and command is :range | :plan(_, _) { not (old self).is_in_doubt() }
+
+  answer = match command {
     :boat(entry) => @enter(entry)
     :voyage(name) => @select(waterways, name)
     :report(:level(gauge, forecast)) => @expect_level(gauge, forecast, now)
@@ -74,6 +85,50 @@ pub fn Inquiry.run(edit self, waterways: Chart, command: Command, now: Moment) -
     :show => @show()
     else => fail Refusal(:mode, "that's for a voyage, so CONFIRM a load or RESUME one first")
   }
+
+  @doubts.retain(figure => not figure.is_settled_by(command))
+  answer
+}
+
+// Returns the figure that's in doubt if this line is refused.
+pub fn Inquiry.figure_in(self, line: [u8]) -> Figure? {
+  named = try protocol.figure_in(line)
+  match named {
+    :boat(_) => named
+    :level(_) => named.on_voyage((try @voyage).gauges())
+    else => none
+  }
+}
+
+pub fn Inquiry.note_refusal(edit self, line: [u8]) {
+  claim identical(self, Inquiry { ..old self, doubts: @doubts })
+
+  if @figure_in(line) is some(figure) { @doubts.push_unique(figure) }
+}
+
+// A level counts only if the selected voyage has its gauge, or has any gauge if it named none.
+pub spec fn Inquiry.is_in_doubt(self) -> Bool {
+  voyage = @voyage else return false
+  any figure in @doubts {
+    match figure {
+      :level(some(gauge)) => voyage.has_gauge(gauge)
+      :level(none) => any gauge: Name { voyage.has_gauge(gauge) }
+      else => true
+    }
+  }
+}
+
+// Returns the selected voyage, unless a figure that counts on it is in doubt.
+fn Inquiry.voyage_to_plan(self) -> Frozen<Voyage> {
+  claim succeeds == (@voyage is not none and not @is_in_doubt())
+  claim if succeeds { identical(some(result), @voyage) }
+
+  voyage = @voyage else fail missing(:voyage)
+  if @doubts.is_empty() { return voyage }  // Finding the gauges reads every route.
+  gauges = voyage.gauges()
+  figures = @doubts.filter(figure => figure.on_voyage(gauges) == figure)
+  if not figures.is_empty() { fail Refusal(:doubt, wording.send_again(figures)) }
+  voyage
 }
 
 fn Inquiry.enter(edit self, entry: BoatEntry) -> Reply {
@@ -119,7 +174,7 @@ fn Inquiry.plan_unloading(edit self, berth: Name, weight: Kilograms) -> Reply {
 
 fn Inquiry.ranges(self) -> Reply {
   vessel = @boat()
-  voyage = @voyage else fail missing(:voyage)
+  voyage = @voyage_to_plan()
   Reply {
     details: voyage.routes.map(route => "{route.name}: {@describe_range(vessel, route)}"),
     summary: "next: {Verb.plan.usage()}",
@@ -135,10 +190,10 @@ fn Inquiry.describe_range(self, vessel: Boat, route: Route) -> Text {
 }
 
 fn Inquiry.trip_by(self, name: Name) -> Trip {
-  claim if succeeds { @describes(result, name) }
+  claim if succeeds { @describes(result, name) and not @is_in_doubt() }
 
   vessel = @boat()
-  voyage = @voyage else fail missing(:voyage)
+  voyage = @voyage_to_plan()
   route = voyage.route(name)
   Trip(vessel, @levels, route.legs, @drops) catch stop {
     fail Refusal(:load, "{name} {wording.missed(stop)}")
@@ -170,6 +225,7 @@ spec fn Inquiry.describes(self, trip: Trip, name: Name) -> Bool {
 
 pub fn Inquiry.confirm(self, route: Name, load: Load) -> Underway {
   claim if succeeds { result.voyage == @voyage?.name and result.route == route }
+  claim if succeeds { not @is_in_doubt() }
 
   claim if succeeds { makes_sense(result.boat, result.drops, result.load) }
 

@@ -1179,6 +1179,21 @@ test "a refused level counts only while the selected voyage has its gauge" {
   })
 }
 
+test "an inquiry's doubts end with it, and a refused boat leaves none under way" {
+  with_server(() => {
+    code = set_out("mate")
+    enter_inquiry("ann")
+    _ = send("ann", "TANKS 2OO\nLEVEL kanaal 0,5")
+    expect last_line(send("ann", "RESUME {code}")) == "OK GO to molenkade"
+    expect last_line(send("ann", "MARGINS 0.5 0.5\nHULL 67\nADVICE")) == "OK GO to molenkade"
+
+    _ = send("ann", "FINISH")
+    enter_inquiry("ann")
+    _ = send("ann", "LEVEL kanaal 0,5\nVOYAGE zandhaven-oudestad\nLEVEL stad 0.5")
+    expect last_line(send("ann", "CONFIRM town 500 0")).starts_with("OK GO to oudestad")
+  })
+}
+
 // ## Who can reach a voyage
 
 const no_such_code = "ERR code: no voyage has that code, or it has ended"

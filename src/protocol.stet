@@ -75,6 +75,11 @@ pub fn figure_in(line: [u8]) -> Figure? {
   first = try words.first()
   if first.starts_with("divert") { return :divert }  // even with the space left out
   match try Verb.from_name(first) {
+    :table => :boat(:table)
+    :hull => :boat(:hull)
+    :height => :boat(:height)
+    :tanks => :boat(:tanks)
+    :margins => :boat(:margins)
     :cargo | :draught => :cargo
     :ballast => :ballast
     :level => :level(Name.of(words.get(1) else ""))

@@ -256,7 +256,7 @@ fn sail(edit rng: random.Rng) -> List<Text> {
   var skipper = Session(0), seen = List<Text>()
   for line in world.lines() { _ = model.ask(edit skipper, line) }
   for gauge, water in world.water {
-    if water is some((low, high)) {
+    if model.has_gauge(gauge) and water is some((low, high)) {
       _ = model.ask(edit skipper, "LEVEL g{gauge} {decimal(low)} {decimal(high)}")
     }
   }

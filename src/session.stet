@@ -31,13 +31,16 @@ fn Followed.new(key: logbook.Key, sailing: Underway) -> Followed {
 // Returns the figure that's in doubt if this line is refused.
 fn Followed.figure_in(self, waterways: Chart, line: [u8]) -> Figure? {
   named = try protocol.figure_in(line)
-  if named is not :level(_) { return named }  // Finding the gauges reads every route.
-  named.on_voyage((try waterways.voyages.get(@voyage)).gauges())
+  match named {
+    :boat(_) => none  // It's fixed, so nothing could end that doubt.
+    :level(_) => named.on_voyage((try waterways.voyages.get(@voyage)).gauges())
+    else => named
+  }
 }
 
 // Brings the doubts up to date with a report that was accepted, and left the voyage as `saved`.
 fn Followed.accept(edit self, report: Report, saved: Underway) {
-  @doubts.retain(figure => not figure.is_settled_by(report))
+  @doubts.retain(figure => not figure.is_settled_by(:report(report)))
   match report {
     :cargo(_) => @weighing = none
     :draught(_) => @weighing = Weighing { berth: saved.berth, ballast: saved.load.ballast }
@@ -75,8 +78,13 @@ pub fn Session.answer(edit self, waterways: Chart, line: [u8]) -> Reply {
     @doubts().has(figure)
   }
 
+  claim if fails and old @voyage is none and (old @inquiry).figure_in(line) is some(figure) {
+    @inquiry.doubts.has(figure)
+  }
+
   // No refusal ends a doubt, forgets a draught, or changes which voyage the connection holds.
   claim if fails { @voyage?.weighing == (old @voyage)?.weighing }
+  claim if fails { @inquiry.doubts.starts_with(old @inquiry.doubts) }
   claim if fails {
     @voyage?.key == (old @voyage)?.key and @doubts().starts_with((old self).doubts())
   }
@@ -87,8 +95,10 @@ pub fn Session.answer(edit self, waterways: Chart, line: [u8]) -> Reply {
   }
 
   @run(waterways, protocol.parse(line)) catch e {
-    if edit @voyage is some(followed) and followed.figure_in(waterways, line) is some(figure) {
-      followed.doubts.push_unique(figure)
+    if edit @voyage is some(followed) {
+      if followed.figure_in(waterways, line) is some(figure) { followed.doubts.push_unique(figure) }
+    } else {
+      @inquiry.note_refusal(line)
     }
 
     fail e
@@ -98,7 +108,7 @@ pub fn Session.answer(edit self, waterways: Chart, line: [u8]) -> Reply {
 fn Session.run(edit self, waterways: Chart, command: Command) -> Reply {
   spec held = (old @voyage)?.key
 
-  claim if fails { identical(@voyage, old @voyage) }
+  claim if fails { identical(self, old self) }
 
   // A connection comes to hold a voyage only by sending its code, or by beginning it.
   claim if @voyage?.key != held and @voyage?.key is some(key) {
@@ -171,7 +181,7 @@ fn Session.run(edit self, waterways: Chart, command: Command) -> Reply {
     every figure: Figure {
       is_kept = @voyage?.key == held
         and (old self).doubts().has(figure)
-        and not (command is :report(report) and figure.is_settled_by(report))
+        and not figure.is_settled_by(command)
       is_begun = figure is :cargo_by_draught
         and command is :report(:ballast(weight))
         and (old @voyage)?.weighing is some(last)
@@ -191,6 +201,16 @@ fn Session.run(edit self, waterways: Chart, command: Command) -> Reply {
       else => followed.weighing == if followed.key == held { (old @voyage)?.weighing } else { none }
     }
   }
+
+  // While an inquiry lasts, only that figure ends a doubt, and no voyage is begun while one counts.
+  claim if succeeds and held is none and @voyage is none {
+    every figure: Figure {
+      @inquiry.doubts.has(figure)
+        == ((old @inquiry).doubts.has(figure) and not figure.is_settled_by(command))
+    }
+  }
+
+  claim before logbook.begin(_, _, _) { not (old @inquiry).is_in_doubt() }
 
   // Whatever the command, the boat is never sent on while a figure is in doubt.
   claim if succeeds and not @doubts().is_empty() { not result.summary.starts_with("GO") }

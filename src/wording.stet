@@ -86,6 +86,7 @@ pub fn send_again(doubts: [Figure]) -> Text {
 // Returns the words that begin a report of it.
 fn figure(doubted: Figure) -> Text {
   match doubted {
+    :boat(part) => part.name.upper_ascii()
     :cargo | :cargo_by_draught => "CARGO"
     :ballast => "BALLAST"
     :level(some(gauge)) => "LEVEL {gauge}"
