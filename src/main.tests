@@ -1194,6 +1194,25 @@ test "an inquiry's doubts end with it, and a refused boat leaves none under way"
   })
 }
 
+// ## Misspelt commands
+
+const unknown_command = "ERR unknown: HELP lists the commands"
+
+test "an unknown line with a digit in it could be any figure, and one without leaves no doubt" {
+  with_server(() => {
+    _ = set_out_by("ann", "CONFIRM river 600 0\nAT molenkade\nLEVEL molenwaal 2.2")
+    expect_dialogue("ann", [
+      ("ADVCE", unknown_command),
+      ("ADVICE", "OK GO to graanwerf"),
+      (each("DRAFT 2.1", "DRAUGHT2.1", "CARGO740", "LEVELmolenwaal 2"), unknown_command),
+      ("ADVICE", wait_for_resending("molenkade", "BALLAST and CARGO and LEVEL")),
+      ("BALLAST 0\nLEVEL molenwaal 2.2", wait_for_resending("molenkade", "CARGO")),
+      ("DRAUGHT 2.1", "OK WAIT at molenkade"),
+      ("CARGO 600", "OK GO to graanwerf"),
+    ])
+  })
+}
+
 // ## Who can reach a voyage
 
 const no_such_code = "ERR code: no voyage has that code, or it has ended"
