@@ -176,3 +176,37 @@ test "an inquiry is answered exactly when no figure that counts was refused sinc
     expect seen.count(line => line.contains(words)) > 10
   }
 }
+
+// ## Typing mistakes
+
+// Returns the line with each character left out, doubled, replaced, or swapped with the next.
+fn slips_of(line: Str) -> List<Text> {
+  var slips = List<Text>()
+  for i in 0..line.size {
+    (before, typed, after) = (line[..i], line[i..i + 1], line[i + 1..])
+    for instead in ["", typed.repeat(2), " ", ",", "x", "0", "\u{e9}"] {
+      slips.push("{before}{instead}{after}")
+    }
+
+    if not after.is_empty() { slips.push("{before}{after[..1]}{typed}{after[1..]}") }
+  }
+
+  slips
+}
+
+test "whichever slip gets a report refused, the boat is held until that figure is reported" {
+  figures: List<Text> = ["BALLAST 20", "CARGO 600", "LEVEL molenwaal 2.9"]
+  (report, figure) = each((figures[0], 0), (figures[1], 1), ("DRAUGHT 1.84", 1), (figures[2], 2))
+  with saved_state.Store = database.open_in("data") {
+    under_way = after_inquiry(["CONFIRM river 600 20"])
+    for slip in slips_of(report) {
+      var skipper = copy under_way
+      skipper.say_all(figures)
+      if skipper.say(slip).starts_with("OK ") { continue }
+
+      skipper.say_all(figures[..figure] + figures[figure + 1..])
+      expect skipper.say("ADVICE").starts_with("OK WAIT at zandhaven: a report was refused")
+      expect skipper.say(report) == "OK GO to molenkade"
+    }
+  }
+}
