@@ -43,7 +43,7 @@ The owner has settled the first nine.
 - Nothing about the boat has a default, and a number with more than three decimals is refused and not rounded. Lengths and levels go up to 1,000 m, and weights to 100,000 t.
 - A route that doesn't call at a berth with planned unloading has no range. Selecting another voyage cancels the unloading, and keeps the levels.
 - A refused command changes no figure of an inquiry or voyage, so `SHOW` lists the earlier one while it's in doubt, and the `next:` line doesn't ask for it. After `ERR down` it may have been saved. Any report is safe to send again, but a second `CONFIRM` makes a second voyage.
-- The gauge that a refused `LEVEL` names is its second word, and may be behind the boat or on another of the voyage's routes. A refused line that begins with `DIVERT` leaves that doubt even with no space after it, as in `DIVERTlink`. A figure that's refused again keeps its place among the doubts, and so does a level while another voyage is selected.
+- The gauge that a refused `LEVEL` names is its second word, and may be behind the boat or on another of the voyage's routes. A refused line that begins with `DIVERT` leaves that doubt even with no space after it, as in `DIVERTlink`, and no other, even if it has a digit. A digit is one of 0 to 9. A figure that's refused again keeps its place among the doubts, and so does a level while another voyage is selected.
 - An inquiry is lost when its connection ends. Only a confirmed voyage is saved, and its boat, margins and destination are then fixed.
 - Under way, planned unloading counts as done only when `CARGO` or `DRAUGHT` is reported at that berth, and `AT` a later berth is refused until then. `AT` may go back. The cargo can't be less than the unloading that's planned further on, so change that first.
 - A draught isn't saved, only the cargo that it gives, and the advice goes by that weight, which may be under a kilogram too light. A later `BALLAST` leaves that cargo as it is, even when it puts it in doubt.

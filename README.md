@@ -80,6 +80,8 @@ Under way, a `CARGO`, `BALLAST`, `LEVEL` or `DIVERT` line that gets any `ERR` le
 
     OK WAIT at zandhaven: a report was refused, so send LEVEL bovenrijn and BALLAST again
 
+Under way, any other line that gets `ERR unknown` and has a digit in it, such as `DRAFT 2.1` or `CARGO740`, could be any figure. It leaves `BALLAST`, `CARGO` and `LEVEL` in doubt, in that order, the last as if it named no gauge. **A misspelt command leaves no doubt in an inquiry, or if it has no digit,** as in `LEVL kanaal unknown`.
+
 In an inquiry, a refused `TABLE`, `HULL`, `HEIGHT`, `TANKS`, `MARGINS` or `LEVEL` is in doubt until the same is accepted, or until `CONFIRM` or `RESUME` ends the inquiry. Meanwhile `RANGE`, `PLAN` and `CONFIRM` get this, ahead of every refusal but `ERR usage` and `ERR missing`:
 
     ERR doubt: a report was refused, so send MARGINS and LEVEL bovenrijn again
@@ -144,7 +146,7 @@ Besides the refusals given here, any report is refused if it can't be saved, or 
 - The legs ahead are the chart's, from the berth that you last reported to the end of the route.
 - The advice's last line begins with GO exactly when no figure is in doubt, the chart still has your route, stops and destination, there's nothing to unload here, and the saved cargo and ballast keep both margins to the next berth. It names that berth, and each place where the wheelhouse has to be down. It never says GO if a gauge on that leg has no level.
 - The advice says ARRIVED only when the berth that you last reported is the destination that you confirmed, and it names that berth. This leaves out a voyage that was saved before destinations were kept, which goes by the chart's.
-- A refused line that's recognized as a report of the cargo, the ballast, a level or the route leaves that figure in doubt. While that connection holds the voyage, the doubt ends exactly when such a report is accepted. Until then no reply begins with GO, and no advice with ADJUST. Recognizing the line is only tested, and **a misspelt command, such as `DRAFT 2` or `CARGO550`, leaves no doubt.** Nor does a refused `AT` or `UNLOAD`.
+- A refused line that's recognized as a report of the cargo, the ballast, a level or the route leaves that figure in doubt. While that connection holds the voyage, the doubt ends exactly when such a report is accepted. Until then no reply begins with GO, and no advice with ADJUST. The same goes for each figure that an unknown line with a digit could be. Recognizing the line is only tested, and **a refused `AT` or `UNLOAD` leaves no doubt.**
 - An accepted line puts the cargo in doubt exactly when it's a `BALLAST` at the berth of a `DRAUGHT` that subtracted another amount, and that draught is the last cargo that the connection reported since it took up the voyage. That doubt holds the boat back, and ends, as a refused `CARGO`'s does. No other accepted line begins a doubt.
 - Unless there's unloading here, a doubt or a changed chart, the next move is to wait or stop only when no ballast would get the cargo to the next berth. It's then to stop exactly when no level will do. Any ballast in an ADJUST keeps both margins to the next berth.
 
@@ -163,7 +165,7 @@ These take the store's word for its tables, and for having put a change on disk.
 - That `RANGE` and `PLAN` under way hand the saved cargo and the rest of each route to the calculation, and the words and order of their refusals and `DIVERT`'s. The limits, the amounts to lighten and the verdicts are compared with a model that tries every cargo, over runs of random reports on three routes.
 - The line that gives a draught's weight, and the words and order of `DRAUGHT`'s own refusals. That weight is compared with a model that tries every kilogram.
 - That once you've sent your real ballast and your real cargo or draught at a berth, in any order and with any of them mistyped, you're only told to move on your real load.
-- Which figure a refused line is about, which accepted reports count as that figure, and the words that ask for it again.
+- Which figures a refused line is about, which accepted lines count as that figure, and the words that ask for it again. Each kind of slip is tried at every character of a `BALLAST`, `CARGO`, `DRAUGHT` and `LEVEL`.
 - Which places are named when a route has no range or no level will do, the berths listed for adjusting ballast, and that the wheelhouse is called down only where some ballast in the leg's range needs it.
 - That a wait counts on the most ballast that the beds allow, and that with exactly enough room it misses by a millimetre at most.
 - That `CONFIRM` takes every load that's approved, and gives the code that it saved the voyage under.

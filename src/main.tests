@@ -484,6 +484,8 @@ test "a refused level leaves no doubt on a voyage with no gauges, where none cou
     _ = send("ann", (samples.boat_lines + ["VOYAGE open", "CONFIRM water 700 0"]).join("\n"))
     expect send("ann", each("LEVEL g 0", "LEVEL")).starts_with("ERR ")
     expect last_line(send("ann", "ADVICE")) == "OK GO to b"
+    expect last_line(send("ann", "LEVL g 0\nADVICE"))
+      == wait_for_resending("a", "BALLAST and CARGO")
   })
 }
 
@@ -600,7 +602,9 @@ test "whatever is refused, and why, the boat is held back just while a figure is
           answer = send("ann", line)
           if choice < 7 { set_disk_fault(:ok) }
           seen.push(last_line(answer))
-          if figure_in(line) is some(figure) {
+          if line.starts_with("CAGRO") and line.bytes.any(byte => byte.is_digit()) {
+            for figure in ["BALLAST", "CARGO", "LEVEL"] { doubts.refuse(figure) }
+          } else if figure_in(line) is some(figure) {
             if answer.starts_with("ERR ") {
               doubts.refuse(figure)
             } else {
@@ -810,7 +814,7 @@ test "any line that begins with DIVERT leaves a doubt if it's refused, even by t
   with_linked_server(() => {
     _ = set_out("ann")
     set_disk_fault(:full, optional: true)
-    line = each("DIVERT link", "DIVERT", " divert the link", "DIVERTlink")
+    line = each("DIVERT link", "DIVERT", " divert the link", "DIVERTlink", "DIVERTlink2")
     expect send("ann", line).starts_with("ERR ")
     set_disk_fault(:ok)
     expect last_line(send("ann", "ADVICE")) == wait_for_resending("zandhaven", "DIVERT")

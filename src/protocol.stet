@@ -87,6 +87,15 @@ pub fn figure_in(line: [u8]) -> Figure? {
   }
 }
 
+// A line that's no command, but has a number in it, may be a misspelt report.
+pub fn is_unknown_with_digit(line: [u8]) -> Bool {
+  _ = parse(line) catch refusal {
+    return refusal.reason is :unknown and line.any(byte => byte.is_digit())
+  }
+
+  false
+}
+
 fn parse_arguments(verb: Verb, arguments: [Str]) -> Command? {
   match (verb, arguments) {
     (:table, _) => :boat(:table(try parse_table(arguments)))

@@ -28,14 +28,19 @@ fn Followed.new(key: logbook.Key, sailing: Underway) -> Followed {
   Followed { key, voyage: sailing.voyage }
 }
 
-// Returns the figure that's in doubt if this line is refused.
-fn Followed.figure_in(self, waterways: Chart, line: [u8]) -> Figure? {
-  named = try protocol.figure_in(line)
-  match named {
-    :boat(_) => none  // It's fixed, so nothing could end that doubt.
-    :level(_) => named.on_voyage((try waterways.voyages.get(@voyage)).gauges())
-    else => named
+// Returns the figures that are in doubt if this line is refused.
+fn Followed.figures_in(self, waterways: Chart, line: [u8]) -> List<Figure> {
+  meant: List<Figure> = match protocol.figure_in(line) {
+    some(named) => [named]
+    none if protocol.is_unknown_with_digit(line) => [:ballast, :cargo, :level(none)]
+    none => []
   }
+
+  meant.filter_map(figure => match figure {
+    :boat(_) => none  // It's fixed, so nothing could end that doubt.
+    :level(_) => figure.on_voyage((try waterways.voyages.get(@voyage)).gauges())
+    else => figure
+  })
 }
 
 // Brings the doubts up to date with a report that was accepted, and left the voyage as `saved`.
@@ -74,8 +79,8 @@ pub fn Session.greeting(self) -> Reply {
 
 // Every line comes through here, so a report is left in doubt whichever step refuses it.
 pub fn Session.answer(edit self, waterways: Chart, line: [u8]) -> Reply {
-  claim if fails and (old @voyage)?.figure_in(waterways, line) is some(figure) {
-    @doubts().has(figure)
+  claim if fails and old @voyage is some(followed) {
+    every figure in followed.figures_in(waterways, line) { @doubts().has(figure) }
   }
 
   claim if fails and old @voyage is none and (old @inquiry).figure_in(line) is some(figure) {
@@ -96,7 +101,7 @@ pub fn Session.answer(edit self, waterways: Chart, line: [u8]) -> Reply {
 
   @run(waterways, protocol.parse(line)) catch e {
     if edit @voyage is some(followed) {
-      if followed.figure_in(waterways, line) is some(figure) { followed.doubts.push_unique(figure) }
+      for figure in followed.figures_in(waterways, line) { followed.doubts.push_unique(figure) }
     } else {
       @inquiry.note_refusal(line)
     }
