@@ -1217,6 +1217,28 @@ test "an unknown line with a digit in it could be any figure, and one without le
   })
 }
 
+// ## Reports before unloading
+
+const still_to_unload = "ERR load: 150 t is still to be unloaded at graanwerf, so unload it first, or change it with UNLOAD"
+
+test "a report that doesn't show half of the unloading gone is refused, and the unloading stays" {
+  with_server(() => {
+    _ = set_out_by("ann", "UNLOAD graanwerf 150\nCONFIRM river 250 0\nAT graanwerf")
+    for line in ["DRAUGHT 1.121", "CARGO 250", "CARGO 175.001"] {
+      expect send("ann", line) == still_to_unload
+    }
+
+    expect send("ann", "SHOW").contains("\n  unload at graanwerf: 150 t\n")
+    if each(true, false) {
+      adjust = "OK ADJUST: take in ballast to between 65 t and 200 t, and report BALLAST"
+      expect_dialogue("ann", [("CARGO 175", adjust), ("CARGO 175", adjust)])
+    } else {
+      expect last_line(send("ann", "UNLOAD graanwerf 0\nCARGO 250"))
+        == "OK GO to veendorp, lower the wheelhouse for kerkbrug"
+    }
+  })
+}
+
 // ## Who can reach a voyage
 
 const no_such_code = "ERR code: no voyage has that code, or it has ended"
