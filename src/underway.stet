@@ -226,6 +226,15 @@ pub fn Underway.after(
     }
   }
 
+  // Planned unloading goes only by UNLOAD, or by a report that shows at least half of it gone.
+  claim if succeeds {
+    every berth, planned in @drops {
+      result.drops.get(berth) == planned
+        or (report is :unload(named, _) and named == berth)
+        or (berth == @berth and 2 * (@load.cargo - result.load.cargo) >= planned)
+    }
+  }
+
   // A refusal leaves the advice resting on older news, so there's none without need.
   claim if makes_sense(@boat, @drops, @load) { succeeds == @can_take(report, doubts, waterways) }
 
