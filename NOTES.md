@@ -1,7 +1,7 @@
 # Notes
 
 ## Open questions about the spec
-None.
+1. Should unloading come back if the draught that settled it turns out to be wrong? With 250 t of cargo, 100 t of ballast and 150 t to unload at graanwerf, I pump the tanks dry and send `DRAUGHT 1.121` before `BALLAST 0`. That shows 100 t gone, so it settles the unloading. `BALLAST 0` puts the cargo in doubt, but the next `DRAUGHT 1.121` gets GO with all 250 t on board and nothing left to unload. README.md warns of it.
 
 ## Rules that must always hold
 1. A voyage that's approved keeps my margins above and below the boat at every listed obstacle.
@@ -22,6 +22,7 @@ None.
 16. `RANGE` and `PLAN` never change my voyage.
 17. After an accepted `DRAUGHT`, my cargo and ballast together are what my table gives for that draught, less under a kilogram.
 18. `DRAUGHT` changes nothing in my voyage that `CARGO` wouldn't.
+19. Under way, planned unloading goes only by `UNLOAD`, or by a report that shows at least half of it gone.
 
 ## Other rules
 The owner has settled the first nine.
@@ -45,7 +46,7 @@ The owner has settled the first nine.
 - A refused command changes no figure of an inquiry or voyage, so `SHOW` lists the earlier one while it's in doubt, and the `next:` line doesn't ask for it. After `ERR down` it may have been saved. Any report is safe to send again, but a second `CONFIRM` makes a second voyage.
 - The gauge that a refused `LEVEL` names is its second word, and may be behind the boat or on another of the voyage's routes. A refused line that begins with `DIVERT` leaves that doubt even with no space after it, as in `DIVERTlink`, and no other, even if it has a digit. A digit is one of 0 to 9. A figure that's refused again keeps its place among the doubts, and so does a level while another voyage is selected.
 - An inquiry is lost when its connection ends. Only a confirmed voyage is saved, and its boat, margins and destination are then fixed.
-- Under way, planned unloading counts as done only when `CARGO` or `DRAUGHT` is reported at that berth, and `AT` a later berth is refused until then. `AT` may go back. The cargo can't be less than the unloading that's planned further on, so change that first.
+- Under way, planned unloading counts as done only when `CARGO` or `DRAUGHT` is accepted at that berth, and `AT` a later berth is refused until then. `AT` may go back. The cargo can't be less than the unloading that's planned further on, so change that first.
 - A draught isn't saved, only the cargo that it gives, and the advice goes by that weight, which may be under a kilogram too light. A later `BALLAST` leaves that cargo as it is, even when it puts it in doubt.
 - The doubt after a draught stays if the boat moves on, or if the ballast goes back to what was subtracted. It begins whenever the saved berth is the draught's, even if the boat has been elsewhere since. `RANGE`, `PLAN` and `DIVERT` leave a refused `DIVERT` out of the doubts, so beside just that one they still say that the ballast changed.
 - Advice uses the chart that the server last started with. If the route, the boat's berth or a stop for unloading is gone from it, or the route ends anywhere but at the voyage's destination, the advice is to wait. Reports are still taken while the route is there. With only the voyage there, `AT` and a new unloading are refused, and `DIVERT` to the lost route is refused as unknown. A voyage that was saved with no destination goes by the chart's.

@@ -62,6 +62,13 @@ If the last cargo that you reported on this connection was a `DRAUGHT` at this b
 
 If a refused report is in doubt too, it's asked for as `CARGO` among the others. **Ballast that's reported late from another berth or connection goes unnoticed,** and so it does if you've resumed a different voyage in between. Then send `DRAUGHT` again yourself.
 
+### Reporting the unloading
+At a berth with unloading planned, `CARGO` or `DRAUGHT` has to lower the saved cargo by at least half of it, and then settles all of it. Otherwise, unless there's another reason to refuse it, it gets:
+
+    ERR load: 150 t is still to be unloaded at graanwerf, so unload it first, or change it with UNLOAD
+
+To take on cargo there as well, report the unloading first. **Ballast that you've pumped out and not reported looks like unloaded cargo to `DRAUGHT`,** and unloading that it has settled only comes back by `UNLOAD`.
+
 ### Lightening or changing route
 Under way, `RANGE` and `PLAN` look from the berth that you last reported to your destination, with the saved boat, levels and remaining unloading. **You're taken to be lying at the berth that you last reported,** so if you've left it, send `AT` from the next one first. With 700 t at molenkade, molenwaal at 2.2 and nothing to unload, `RANGE` gets:
 
@@ -133,7 +140,8 @@ Besides the refusals given here, any report is refused if it can't be saved, or 
 - An inquiry has only the levels that you gave and haven't replaced or withdrawn, and a refused command changes none of its figures.
 - In an inquiry, a refused line that's recognized as a part of the boat or a level leaves that figure in doubt. While the inquiry lasts, the doubt ends exactly when that figure is accepted. While one counts, `RANGE` and `PLAN` are refused, and no voyage is begun. Recognizing the line is only tested.
 - A voyage begins at its route's first berth, bound for its last, with the boat, levels, unloading and load that the inquiry had, and only if that cargo can be carried.
-- A report changes just what it's about, to just what it says, and `CARGO` or `DRAUGHT` also settles the unloading at that berth, even if nothing was taken off. So only `DIVERT` changes the route, and it changes nothing else. The boat, margins and destination never change. At each change, the store also checks that they don't, and that a new route changes nothing else.
+- A report changes just what it's about, to just what it says, and `CARGO` or `DRAUGHT` also settles the unloading at that berth. So only `DIVERT` changes the route, and it changes nothing else. The boat, margins and destination never change. At each change, the store also checks that they don't, and that a new route changes nothing else.
+- Planned unloading goes only by `UNLOAD`, or by a report at that berth which lowers the saved cargo by at least half of it.
 - Right after an accepted `DRAUGHT`, your saved cargo and ballast together are what your table gives for that draught, less under a kilogram. A later `BALLAST` changes that total.
 - `DRAUGHT` is refused while the ballast is in doubt, if it's outside the table, or if its weight is less than the saved ballast. Otherwise it leaves the same voyage, or gets the same refusal, as `CARGO` would for that weight less the ballast.
 - `RANGE` and `PLAN` never change a voyage. They and `DIVERT` are refused if the chart has lost the voyage or ends it elsewhere, if you've arrived, or while a cargo, ballast or level is in doubt.
@@ -143,6 +151,7 @@ Besides the refusals given here, any report is refused if it can't be saved, or 
   - `LEVEL` names no gauge of the voyage, `AT` names no berth of your route, or a new unloading isn't at a berth that you have yet to leave.
   - `AT` would pass a berth whose unloading isn't reported.
   - The cargo would be more than the loading table holds or less than what's still to be unloaded, or the ballast would be more than the tanks hold.
+  - `CARGO` doesn't lower the saved cargo by at least half of the unloading that's planned at this berth.
 - The legs ahead are the chart's, from the berth that you last reported to the end of the route.
 - The advice's last line begins with GO exactly when no figure is in doubt, the chart still has your route, stops and destination, there's nothing to unload here, and the saved cargo and ballast keep both margins to the next berth. It names that berth, and each place where the wheelhouse has to be down. It never says GO if a gauge on that leg has no level.
 - The advice says ARRIVED only when the berth that you last reported is the destination that you confirmed, and it names that berth. This leaves out a voyage that was saved before destinations were kept, which goes by the chart's.

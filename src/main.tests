@@ -1239,6 +1239,37 @@ test "a report that doesn't show half of the unloading gone is refused, and the 
   })
 }
 
+test "that refusal comes after the others, and leaves the cargo in doubt as they do" {
+  with_server(() => {
+    _ = set_out_by("ann", "UNLOAD graanwerf 150\nCONFIRM river 250 0\nAT graanwerf")
+    expect_dialogue("ann", [
+      ("CARGO 1001", "ERR load: the loading table ends at 1000 t"),
+      ("DRAUGHT 2.7", outside_table),
+    ])
+
+    _ = set_out_by("bo", "UNLOAD graanwerf 150\nCONFIRM river 250 0\nAT graanwerf")
+    expect_dialogue("bo", [
+      ("CARGO 251", still_to_unload),
+      ("UNLOAD graanwerf 0", wait_for_resending("graanwerf", "CARGO")),
+    ])
+  })
+}
+
+test "two connections that report the unloading at once are both answered" {
+  with_server(() => {
+    code = set_out_by("ann", "UNLOAD graanwerf 150\nCONFIRM river 700 0\nAT graanwerf")
+    _ = send("mate", "RESUME {code}")
+    (first, second) = simulate(only: [], () => {
+      tasks.all(
+        () => last_line(send("ann", "CARGO 550")),
+        () => last_line(send("mate", "CARGO 550")),
+      )
+    })
+
+    expect first == "OK GO to veendorp, lower the wheelhouse for kerkbrug" and second == first
+  })
+}
+
 // ## Who can reach a voyage
 
 const no_such_code = "ERR code: no voyage has that code, or it has ended"

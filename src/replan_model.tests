@@ -210,7 +210,8 @@ fn Model.try_level(edit self, edit skipper: Session, gauge: Int, level: Int) {
 }
 
 fn Model.try_cargo(edit self, edit skipper: Session, cargo: Int) {
-  is_allowed = @drops.sum() - @drops[@at] <= cargo <= @world.capacity()
+  is_unloaded = @drops[@at] == 0 or @cargo - cargo >= @drops[@at].ceil_div(2)
+  is_allowed = is_unloaded and @drops.sum() - @drops[@at] <= cargo <= @world.capacity()
   if @report(edit skipper, "CARGO {decimal(cargo)}", "CARGO", is_allowed) {
     @cargo = cargo
     @drops[@at] = 0

@@ -149,7 +149,8 @@ pub type Report =
   | draught(Millimetres)  // It stands for the cargo that the loading table gives.
   | divert(route: Name)
 
-// The report names a place that it may, and leaves a load that the boat can hold and unload.
+// The report names a place that it may, and leaves a load that the boat can hold and unload. A
+// cargo also shows half of this berth's unloading gone.
 spec fn Underway.can_take(self, report: Report, doubts: [Figure], waterways: Chart) -> Bool {
   voyage = waterways.voyages.get(@voyage) else return false
   route = @route_on(waterways)
@@ -160,13 +161,19 @@ spec fn Underway.can_take(self, report: Report, doubts: [Figure], waterways: Cha
       and (@drops.has(berth) or (route is some(charted) and @has_yet_to_leave(charted, berth)))
     :at(berth) => route is some(charted) and @has_unloaded_before(charted, berth)
     :cargo(weight) => to_unload - (@drops.get(@berth) else 0) <= weight <= @boat.loading.capacity()
+      and @shows_unloading(weight)
     :ballast(weight) => weight <= @boat.tanks
     :draught(draught) => not doubts.has(:ballast)
       and @boat.loading.weight_at(draught) is some(weight)
       and to_unload - (@drops.get(@berth) else 0) <= weight - @load.ballast
       and @load.ballast <= weight
+      and @shows_unloading(weight - @load.ballast)
     :divert(name) => replan.may_divert(self, doubts, waterways, name)
   }
+}
+
+spec fn Underway.shows_unloading(self, cargo: Int) -> Bool {
+  if @drops.get(@berth) is some(planned) { 2 * (@load.cargo - cargo) >= planned }
 }
 
 spec fn Underway.has_yet_to_leave(self, route: Route, berth: Name) -> Bool {
@@ -278,12 +285,22 @@ pub fn Underway.after(
   }
 
   plan.check_load(next.boat, next.drops, next.load)
+  if report is :cargo(_) | :draught(_) { @check_has_unloaded(next.load.cargo) }
   next
 }
 
 fn Underway.set_cargo(edit self, weight: Kilograms) {
   @load.cargo = weight
   set_drop(edit @drops, @berth, 0)  // Whatever was to be unloaded here is now settled.
+}
+
+// A cargo that was measured before unloading mustn't settle it.
+fn Underway.check_has_unloaded(self, cargo: Kilograms) {
+  planned = @drops.get(@berth) else return
+  if 2 * (@load.cargo - cargo) < planned {
+    left = "{tonnes(planned)} is still to be unloaded at {@berth}"
+    fail Refusal(:load, "{left}, so unload it first, or change it with UNLOAD")
+  }
 }
 
 fn Underway.cargo_at(self, draught: Millimetres, doubts: [Figure]) -> Kilograms {

@@ -88,8 +88,10 @@ fn Model.after(self, report: Report) -> Model {
 }
 
 fn Model.set_cargo(edit self, weight: Int) {
-  @cargo = weight
-  if @at < @world.stretches.size { @world.stretches[@at].drop = 0 }
+  gone = replace(edit @cargo, weight) - weight
+  edit stretch = @world.stretches.get(@at) else return
+  if stretch.drop > 0 and gone < stretch.drop.ceil_div(2) { fail Refused.load }
+  stretch.drop = 0
 }
 
 // Returns what's in doubt if this report is refused.
