@@ -4,8 +4,8 @@ import random
 import sha256
 import tasks
 import server/scenarios {
-  checkpoint, close, count_files_containing, move_clock, power_loss, stored_rows, send_sigterm,
-  set_disk_fault, start, write_bytes, write_file,
+  checkpoint, close, count_files_containing, kill, move_clock, power_loss, stored_rows,
+  send_sigterm, set_disk_fault, start, write_bytes, write_file,
 }
 import ./doubt_model { Doubts }
 import ./protocol { Verb }
@@ -1267,6 +1267,50 @@ test "two connections that report the unloading at once are both answered" {
     })
 
     expect first == "OK GO to veendorp, lower the wheelhouse for kerkbrug" and second == first
+  })
+}
+
+// ## An address's quota
+
+// Sends the lines on a connection of their own. All of a scene's clients have the same address.
+fn call_with(lines: [Text]) -> Text {
+  answer = send("caller", lines.join("\n"))
+  close("caller")
+  answer
+}
+
+fn try_to_set_out() -> Text {
+  call_with(samples.boat_lines + samples.voyage_lines + ["CONFIRM river 700 0"])
+}
+
+// A scene can't show that an address is known again by a new process, so test/run.py does.
+test "an address can have just 500 voyages open, however the server is stopped and started" {
+  with_server(() => {
+    var codes = List<Text>(), rng = random.new(8)
+    for _ in 0..500 {
+      codes.push(code_in(try_to_set_out()) else panic("there's room for 500"))
+    }
+
+    for round in 0..12 {
+      for _ in 0..rng.below(3) {
+        code = codes.swap_remove(rng.below(codes.size))
+        expect last_line(call_with(["RESUME {code}", "FINISH"])).starts_with("OK next: TABLE")
+      }
+
+      match round % 3 {
+        0 => send_sigterm()
+        1 => kill()
+        else => power_loss()
+      }
+
+      start([])
+      while codes.size < 500 {
+        codes.push(code_in(try_to_set_out()) else panic("there's room"))
+      }
+
+      expect last_line(try_to_set_out())
+        == "ERR full: too many voyages are open, and FINISH ends one"
+    }
   })
 }
 

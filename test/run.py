@@ -1,7 +1,7 @@
 #!/usr/bin/env python3
 """Tries the built server on real sockets: a bad chart, the longest line on a very long route,
-many skippers at once, a kill, a shutdown, a chart of many voyages, a voyage of many routes, and idle
-connections in little memory. The test runner sets PROGRAM and PORT."""
+many skippers at once, a quota across a kill and a shutdown, a chart of many voyages, a voyage of many
+routes, and idle connections in little memory. The test runner sets PROGRAM and PORT."""
 import os
 import re
 import socket
@@ -12,11 +12,12 @@ from itertools import combinations
 PORT = int(os.environ["PORT"])
 COMMAND = [os.environ["PROGRAM"], "--listen", f"127.0.0.1:{PORT}", "--chart", "test.chart"]
 LEGS, GAUGES, MAX_LINE, MAX_PER_ADDRESS, HARBOURS, DETOURS = 200, 100, 8192, 500, 30, 100
+FULL = "ERR full: too many voyages are open, and FINISH ends one"
 
 
 class Skipper:
-    def __init__(self):
-        self.socket = socket.create_connection(("127.0.0.1", PORT), timeout=60)
+    def __init__(self, address="127.0.0.1"):
+        self.socket = socket.create_connection(("127.0.0.1", PORT), 60, (address, 0))
         self.replies = self.socket.makefile()
         self.read()
 
@@ -87,8 +88,8 @@ def start(*options, **settings):
     return server
 
 
-def inquire():
-    skipper = Skipper()
+def inquire(address="127.0.0.1"):
+    skipper = Skipper(address)
     lines = [longest_table(), "HULL 67 8.2", "HEIGHT 6.5 4.5", "TANKS 100", "MARGINS 0.3 0.2"]
     for line in lines + ["VOYAGE long"] + [f"LEVEL g{i} 0" for i in range(GAUGES)]:
         assert skipper.send(line)[-1].startswith("OK"), line
@@ -145,11 +146,21 @@ try:
     server.wait()
     server = start()
     assert Skipper().send(f"RESUME {code}")[-1] == advice
+    assert confirm(None) == FULL
 
     server.terminate()
     assert server.wait(30) == 0
+    server = start()
+    assert confirm(None) == FULL
+    assert inquire("127.0.0.2").send("CONFIRM river 700 0")[-1].startswith("OK GO to b1")
+
+    skipper = Skipper("127.0.0.2")
+    skipper.send(f"RESUME {code}")
+    skipper.send("FINISH")
+    assert "RESUME" in confirm(None) and confirm(None) == FULL
 finally:
     server.kill()
+    server.wait()
 
 write_chart(network_chart())
 server = start("--data", "network")
