@@ -23,6 +23,7 @@
 17. After an accepted `DRAUGHT`, my cargo and ballast together are what my table gives for that draught, less under a kilogram.
 18. `DRAUGHT` changes nothing in my voyage that `CARGO` wouldn't.
 19. Under way, planned unloading goes only by `UNLOAD`, or by a report that shows at least half of it gone.
+20. No address can open more than 500 voyages at a time, however often the server restarts.
 
 ## Other rules
 The owner has settled the first nine.
@@ -50,5 +51,5 @@ The owner has settled the first nine.
 - A draught isn't saved, only the cargo that it gives, and the advice goes by that weight, which may be under a kilogram too light. A later `BALLAST` leaves that cargo as it is, even when it puts it in doubt.
 - The doubt after a draught stays if the boat moves on, or if the ballast goes back to what was subtracted. It begins whenever the saved berth is the draught's, even if the boat has been elsewhere since. `RANGE`, `PLAN` and `DIVERT` leave a refused `DIVERT` out of the doubts, so beside just that one they still say that the ballast changed.
 - Advice uses the chart that the server last started with. If the route, the boat's berth or a stop for unloading is gone from it, or the route ends anywhere but at the voyage's destination, the advice is to wait. Reports are still taken while the route is there. With only the voyage there, `AT` and a new unloading are refused, and `DIVERT` to the lost route is refused as unknown. A voyage that was saved with no destination goes by the chart's.
-- There may be 10,000 open voyages, and 500 from one address. When a new one needs room, it replaces the one that's been unused longest, if that's over 90 days. An address that has its 500 can replace only its own. Each report is a use. So are `RESUME`, `ADVICE`, `SHOW`, `RANGE` and `PLAN`, once the last use is over a day old, and they're answered even if that can't be saved, though a stalled disk holds that answer up.
+- There may be 10,000 open voyages, and 500 from one address. All of an IPv6 /48 is one address. A voyage counts toward the address that confirmed it, whichever resumes it, unless it was saved by a build whose count ended at each restart. When a new one needs room, it replaces the one that's been unused longest, if that's over 90 days. An address that has its 500 can replace only its own. Each report is a use. So are `RESUME`, `ADVICE`, `SHOW`, `RANGE` and `PLAN`, once the last use is over a day old, and they're answered even if that can't be saved, though a stalled disk holds that answer up.
 - A connection is closed after 30 silent minutes, a line of over 8,192 bytes or one that's unfinished after 5 minutes, a code that no voyage has, or a first line that isn't a command. It's reset if a reply takes over 16 MB to build, as `VOYAGES` does for some 40,000 routes.

@@ -11,6 +11,8 @@ Connect to that port with any line-based client, such as netcat. sample.chart is
 
 **The server is for a trusted network or an encrypted tunnel.** The connection isn't encrypted, and anyone who can reach it may make an inquiry and begin voyages. It trusts the machine's clock.
 
+An address may have 500 voyages open, and a restart doesn't forget them. **Skippers behind one tunnel share those 500, so each should `FINISH` their voyage,** even once it has arrived. A number that stands for the address is saved with the voyage, and someone with the data folder could work the address out from it.
+
 ## The dialogue
 Send one command on a line, in metres and tonnes with up to three decimals. A reply is any number of indented lines, and then one that begins with `OK` or `ERR`. The server asks for what it needs next, and `HELP` lists every command. These lines make an inquiry:
 
@@ -181,6 +183,6 @@ These take the store's word for its tables, and for having put a change on disk.
 - That a code which is nearly right is refused, and that no code is saved or logged. That two codes never share a voyage rests on SHA-256.
 - That a stranger's whole dialogue is the same whether or not another voyage is open, and that three connections taking random turns each see just their own.
 - That a saved voyage survives crashes, a bad disk and simultaneous reports, and that looking at it counts as using it.
-- The quotas, and that the voyage which is replaced is the one that's been unused longest.
+- The quotas, that they hold across a shutdown, a kill or a power cut, and that the voyage which is replaced is the one that's been unused longest.
 - That a voyage with no saved destination goes by the chart's.
 - 500 voyages on a route of 2,000 obstacles, a voyage of 101 such routes, a chart of 870 voyages, and that a connection keeps no copy of the chart.

@@ -2,6 +2,7 @@
 import error
 import net
 import tasks
+import server/account
 import server/listener
 import ./chart { Chart }
 import ./reply { Refusal }
@@ -20,7 +21,9 @@ pub const options: listener.Options = listener.Options {
 }
 
 pub fn handle_connection(edit connection: listener.Connection, waterways: Chart) {
-  var dialogue = Session(connection.source())
+  // The source is saved with a voyage, so it can't be connection.source(), which a restart changes.
+  address = connection.address() else return  // The client has already gone.
+  var dialogue = Session(account.source_of(address))
   connection.send(dialogue.greeting().wire_text())
   var has_sent_line = false
   loop {
