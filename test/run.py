@@ -96,6 +96,10 @@ def inquire(address="127.0.0.1"):
     return skipper
 
 
+def doubt(figures):
+    return f"ERR doubt: a report was refused, so send {' and '.join(figures)} again"
+
+
 def confirm(_):
     skipper = inquire()
     limits = skipper.send("RANGE")[0]
@@ -197,6 +201,19 @@ try:
     assert skipper.send("DRAUGHT 1.801")[0] == "  a draught of 1.801 m is 600.5 t on board"
     assert skipper.send("RANGE")[-2].endswith("; lighten by 0.5 t")
     assert skipper.send("DRAUGHT 1.8")[1:-2] == answer[1:-2]
+
+    changed = "the ballast changed after your draught, so send DRAUGHT or CARGO"
+    assert skipper.send("BALLAST 1")[-1] == f"OK WAIT at b1: {changed}"
+    assert skipper.send("DRAFT ".ljust(MAX_LINE, "1"))[-1].startswith("ERR unknown")
+    assert skipper.send("RANGE") == [doubt(["CARGO", "BALLAST", "LEVEL"])]
+
+    skipper = inquire()
+    levels = [f"LEVEL g{i}" for i in range(GAUGES)] + [f"LEVEL side-{i}" for i in range(DETOURS)]
+    figures = ["TABLE", "HULL", "HEIGHT", "TANKS", "MARGINS"] + levels
+    for figure in figures:
+        assert skipper.send(f"{figure} ".ljust(MAX_LINE, "x"))[-1].startswith("ERR usage")
+    for line in ["RANGE", "PLAN river 700 0", "CONFIRM river 700 0"]:
+        assert skipper.send(line) == [doubt(figures)], line
 finally:
     server.kill()
     server.wait()
