@@ -158,7 +158,7 @@ Besides the refusals given here, any report is refused if it can't be saved, or 
 - The advice's last line begins with GO exactly when no figure is in doubt, the chart still has your route, stops and destination, there's nothing to unload here, and the saved cargo and ballast keep both margins to the next berth. It names that berth, and each place where the wheelhouse has to be down. It never says GO if a gauge on that leg has no level.
 - The advice says ARRIVED only when the berth that you last reported is the destination that you confirmed, and it names that berth. This leaves out a voyage that was saved before destinations were kept, which goes by the chart's.
 - A refused line that's recognized as a report of the cargo, the ballast, a level or the route leaves that figure in doubt. While that connection holds the voyage, the doubt ends exactly when such a report is accepted. Until then no reply begins with GO, and no advice with ADJUST. The same goes for each figure that an unknown line with a digit could be. Recognizing the line is only tested, and **a refused `AT` or `UNLOAD` leaves no doubt.**
-- An accepted line puts the cargo in doubt exactly when it's a `BALLAST` at the berth of a `DRAUGHT` that subtracted another amount, and that draught is the last cargo that the connection reported since it took up the voyage. That doubt holds the boat back, and ends, as a refused `CARGO`'s does. No other accepted line begins a doubt.
+- An accepted line puts the cargo in doubt exactly when it's a `BALLAST` at the berth of a `DRAUGHT` that subtracted another amount, and that draught is the last cargo that the connection reported since it took up the voyage. That doubt holds the boat back, and ends, as a refused `CARGO`'s does. Under way, no other accepted line begins a doubt.
 - Unless there's unloading here, a doubt or a changed chart, the next move is to wait or stop only when no ballast would get the cargo to the next berth. It's then to stop exactly when no level will do. Any ballast in an ADJUST keeps both margins to the next berth.
 
 ### Your code

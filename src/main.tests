@@ -1116,6 +1116,15 @@ test "while the ballast is in doubt, any draught asks for just that, and changes
   })
 }
 
+test "a ballast that can't be saved holds up a draught too" {
+  with_server(() => {
+    _ = set_out_by("ann", "CONFIRM river 500 0")
+    set_disk_fault(:full)
+    expect send("ann", "BALLAST 100").starts_with("ERR down: ")
+    expect send("ann", "DRAUGHT 2") == refusal_for_doubt("BALLAST")
+  })
+}
+
 test "beside a refusal, a changed ballast is asked for as CARGO, and only a cargo ends its doubt" {
   with_server(() => {
     code = set_out_by("ann", "CONFIRM river 500 100\nDRAUGHT 2\nBALLAST 0")

@@ -216,6 +216,9 @@ fn Session.run(edit self, waterways: Chart, command: Command) -> Reply {
   }
 
   claim before logbook.begin(_, _, _) { not (old @inquiry).is_in_doubt() }
+  claim if succeeds and held is none and command is :range | :plan(_, _) {
+    not (old @inquiry).is_in_doubt()
+  }
 
   // Whatever the command, the boat is never sent on while a figure is in doubt.
   claim if succeeds and not @doubts().is_empty() { not result.summary.starts_with("GO") }
