@@ -1,8 +1,5 @@
 # Notes
 
-## Open questions about the spec
-1. Should unloading come back if the draught that settled it turns out to be wrong? With 250 t of cargo, 100 t of ballast and 150 t to unload at graanwerf, I pump the tanks dry and send `DRAUGHT 1.121` before `BALLAST 0`. That shows 100 t gone, so it settles the unloading. `BALLAST 0` puts the cargo in doubt, but the next `DRAUGHT 1.121` gets GO with all 250 t on board and nothing left to unload. README.md warns of it.
-
 ## Rules that must always hold
 1. A voyage that's approved keeps my margins above and below the boat at every listed obstacle.
 2. I can really carry any cargo in the range that I'm given: its limits round toward safety.
@@ -26,7 +23,6 @@
 20. No address can open more than 500 voyages at a time, however often the server restarts.
 
 ## Other rules
-The owner has settled the first nine.
 - A chart's mistakes are printed in quotes, as `line 2: "depth is missing"`, but for `line 8: kerkbrug is on no route`.
 - The server is for a trusted network or an encrypted tunnel. Codes travel unencrypted, anyone can tell that a quota is reached, and 20 addresses can fill the server.
 - The machine's clock is trusted. While it's over 90 days fast, a new voyage at a full quota may replace one that's in use, and a level that's given while it's fast is later shown as newer than it is.
