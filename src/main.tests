@@ -126,6 +126,35 @@ test "a load whose ballast has to be adjusted is confirmed, and the boat isn't s
   })
 }
 
+test "SHOW lists the same figures in an inquiry and under way, but for the other routes" {
+  with_server(() => {
+    enter_inquiry("ann")
+    _ = send("ann", "{samples.curved_table}\nUNLOAD graanwerf 150\nLEVEL bovenrijn 6.8 7.1")
+    shown = send("ann", "SHOW")
+    expect shown == """
+        table: 3 rows, draws 0.60 m empty, carries 1000 t
+        hull: 67.00 m long, 8.20 m wide
+        height: 6.50 m above the water when empty, 4.50 m lowered
+        tanks: 200 t
+        margins: 0.30 m above, 0.20 m below
+        zandhaven-veendorp, route river: zandhaven, molenkade, graanwerf, veendorp
+        zandhaven-veendorp, route canal: zandhaven, sluiskade, veendorp
+        level at bovenrijn: 6.80 m to 7.10 m
+        level at molenwaal: 3.00 m
+        level at veenmeer: -0.40 m
+        level at kanaal: 1.00 m
+        unload at graanwerf: 150 t
+      OK next: RANGE, or first UNLOAD <berth> <tonnes> - cargo to leave on the way, or 0
+      """
+
+    _ = send("ann", "CONFIRM river 700 20")
+    expect send("ann", "SHOW").lines()
+      == shown.lines()[..6]
+        + shown.lines()[7..12]
+        + ["OK at zandhaven with 700 t of cargo and 20 t of ballast"]
+  })
+}
+
 test "a voyage takes reports, keeps its boat and margins fixed, and ends" {
   with_server(() => {
     code = set_out("ann")
@@ -218,6 +247,38 @@ test "a voyage that has left the chart takes no reports" {
     ] {
       expect send("later", line) == "ERR name: the chart no longer has this route"
     }
+  })
+}
+
+test "with its voyage lost, each report is refused in its own words, and may leave a doubt" {
+  with_server(() => {
+    code = set_out_by("ann", "CONFIRM river 500 200")
+    write_file("chart.txt", samples.chart_text.replace("zandhaven-veendorp", "other"))
+    start([])
+    _ = send("later", "RESUME {code}")
+    expect_dialogue("later", [
+      ("DIVERT canal", "ERR name: the chart no longer has this voyage"),
+      ("BALLAST 0", "ERR name: the chart no longer has this route"),
+      ("DRAUGHT 3", refusal_for_doubt("BALLAST")),
+      ("DIVERT canal", "ERR name: the chart no longer has this voyage"),
+    ])
+  })
+}
+
+test "a gauge that's renamed when its zero moves has no level, so the boat waits for a new one" {
+  with_server(() => {
+    code = set_out_by("ann", "CONFIRM river 700 0")
+    expect last_line(send("ann", "LEVEL bovenrijn 5.5")) == "OK WAIT at zandhaven"
+    write_file(
+      "chart.txt",
+      samples.chart_text.replace("gauge=bovenrijn level=7.00", "gauge=bovenrijn-2 level=5.00"),
+    )
+    start([])
+
+    answer = send("later", "RESUME {code}")
+    expect answer.contains("\n    the level at bovenrijn-2 is unknown\n")
+    expect last_line(answer) == "OK WAIT at zandhaven"
+    expect last_line(send("later", "LEVEL bovenrijn-2 5")) == "OK GO to molenkade"
   })
 }
 
@@ -1143,6 +1204,29 @@ test "beside a refusal, a changed ballast is asked for as CARGO, and only a carg
   })
 }
 
+test "a cargo that's refused after the ballast changed keeps its place, and is asked for once" {
+  with_server(() => {
+    _ = set_out_by("ann", "CONFIRM river 500 100\nDRAUGHT 2\nBALLAST 0")
+    for line in ["LEVEL kanaal 0,5", "CARGO 5OO"] { expect send("ann", line).starts_with("ERR ") }
+    expect_dialogue("ann", [
+      ("ADVICE", wait_for_resending("zandhaven", "CARGO and LEVEL kanaal")),
+      ("LEVEL kanaal 1", wait_for_resending("zandhaven", "CARGO")),
+      ("CARGO 588", "OK GO to molenkade"),
+    ])
+  })
+}
+
+test "a draught is remembered when its own voyage is resumed, and forgotten when another is" {
+  with_server(() => {
+    own = set_out_by("ann", "CONFIRM river 500 100")
+    other = set_out_by("bo", "CONFIRM river 500 100")
+    expect_dialogue("ann", [
+      ("DRAUGHT 2\nRESUME {own}\nBALLAST 0", "OK WAIT at zandhaven: {ballast_changed}"),
+      ("BALLAST 100\nDRAUGHT 2\nRESUME {other}\nRESUME {own}\nBALLAST 0", "OK GO to molenkade"),
+    ])
+  })
+}
+
 test "a draught's berth and ballast are the saved ones, whichever connection reported them" {
   with_server(() => {
     _ = send("mate", "RESUME {set_out_by("ann", "CONFIRM river 500 0")}\nBALLAST 100")
@@ -1189,6 +1273,23 @@ test "a refused level counts only while the selected voyage has its gauge" {
 
     _ = send("ann", "VOYAGE zandhaven-veendorp")
     expect send("ann", "RANGE") == refusal_for_doubt("LEVEL molenwaal")
+  })
+}
+
+test "a refused part of the boat counts on any voyage, and so does a level that named no gauge" {
+  with_server(() => {
+    enter_inquiry("ann")
+    _ = send("ann", samples.curved_table)
+    for line in ["TANKS 1OO", "LEVEL bovenrjin 5"] { expect send("ann", line).starts_with("ERR ") }
+    expect send("ann", "SHOW").contains("\n  tanks: 200 t\n")
+
+    _ = send("ann", "VOYAGE zandhaven-oudestad")
+    expect send("ann", "RANGE") == refusal_for_doubt("TANKS and LEVEL")
+    _ = send("ann", "LEVEL stad 0.5")
+    expect send("ann", "RANGE") == refusal_for_doubt("TANKS")
+    _ = send("ann", "TANKS 100")
+    expect first_line(send("ann", "RANGE"))
+      == "town: from 284 t (headroom at stadsbrug) to 740 t (depth at stadsplaat)"
   })
 }
 
@@ -1260,6 +1361,24 @@ test "that refusal comes after the others, and leaves the cargo in doubt as they
     expect_dialogue("bo", [
       ("CARGO 251", still_to_unload),
       ("UNLOAD graanwerf 0", wait_for_resending("graanwerf", "CARGO")),
+    ])
+  })
+}
+
+test "unloading that a draught has settled by mistake comes back only by UNLOAD" {
+  with_server(() => {
+    _ = set_out_by("ann", "UNLOAD graanwerf 150\nCONFIRM river 250 100\nAT graanwerf")
+    _ = send("ann", "DRAUGHT 1.121\nBALLAST 0")
+    expect_dialogue("ann", [
+      ("DRAUGHT 1.121", "OK GO to veendorp, lower the wheelhouse for kerkbrug"),
+      (
+        "UNLOAD graanwerf 150",
+        "OK UNLOAD 150 t at graanwerf, and report CARGO; then adjust ballast at graanwerf",
+      ),
+      (
+        "DRAUGHT 0.809",
+        "OK ADJUST: take in ballast to between 139.68 t and 200 t, and report BALLAST",
+      ),
     ])
   })
 }

@@ -171,6 +171,11 @@ server = start("--data", "network")
 try:
     listed = Skipper().send("VOYAGES")
     assert listed[-1] == "OK 870 voyages" and len(listed) == 871, listed[-1]
+
+    second = [COMMAND[0], "--listen", f"127.0.0.1:{PORT + 1}", *COMMAND[3:], "--data", "network"]
+    refused = subprocess.run(second, capture_output=True, text=True, timeout=60)
+    assert refused.returncode == 3, refused
+    assert Skipper().send("VOYAGES") == listed
 finally:
     server.kill()
     server.wait()
