@@ -2,7 +2,7 @@
 import ./cargo { can_sail }
 import ./chart { Chart, gauges_on }
 import ./clearance { clears_leg }
-import ./doubt { Figure }
+import ./doubt { Doubts }
 import ./plan { Load, Setting, Step, is_safe, keeps_margins }
 import ./reply { Reply }
 import ./trip { Trip }
@@ -61,7 +61,7 @@ spec fn says_go(summary: Str, berth: Name, lower_at: [Name]) -> Bool {
   summary.starts_with("GO to {berth}, lower the wheelhouse for {lower_at.join(" and ")}")
 }
 
-pub fn advise(sailing: Underway, doubts: [Figure], waterways: Chart, now: Moment) -> Reply {
+pub fn advise(sailing: Underway, doubts: Doubts, waterways: Chart, now: Moment) -> Reply {
   claim result.summary.starts_with("GO") == (doubts.is_empty() and may_go_on(sailing, waterways))
   claim if result.summary.starts_with("ADJUST") { doubts.is_empty() }
 
@@ -105,7 +105,7 @@ pub fn advise(sailing: Underway, doubts: [Figure], waterways: Chart, now: Moment
   details = [position] + wording.steps(trip, steps) + oldest_level(trip, now)
   move = next_move(trip, load)
   if move is :go(_) | :adjust(_) and not doubts.is_empty() {
-    return Reply { details, summary: "WAIT at {leg.from}: {wording.send_again(doubts)}" }
+    return Reply { details, summary: "WAIT at {leg.from}: {doubts.request()}" }
   }
 
   action = match move {

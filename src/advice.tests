@@ -5,7 +5,7 @@ import ./underway { Report }
 import ./units { Name, Reading }
 
 fn summary_after(reports: [Report]) -> Text {
-  advise(after_reports(reports), [], sample_chart(), Moment.epoch()).summary
+  advise(after_reports(reports), Doubts(), sample_chart(), Moment.epoch()).summary
 }
 
 fn level(gauge: Name, reading: Reading) -> Report {
@@ -13,16 +13,19 @@ fn level(gauge: Name, reading: Reading) -> Report {
 }
 
 test "advice shows the way ahead, and how old its levels are" {
-  expect advise(after_reports([:at("molenkade")]), [], sample_chart(), Moment.epoch() + 26h + 5m)
-      .wire_text()
-    == """
-        at molenkade with 700 t of cargo and 0 t of ballast
-        molenkade to graanwerf: cargo 700 t, keep ballast between 0 t and 200 t
-        graanwerf to veendorp: unload 150 t, cargo 550 t, keep ballast between 0 t and 200 t, lower the wheelhouse for kerkbrug
-        oldest level ahead: molenwaal, given 26 h 5 min ago
-      OK GO to graanwerf
+  expect advise(
+    after_reports([:at("molenkade")]),
+    Doubts(),
+    sample_chart(),
+    Moment.epoch() + 26h + 5m,
+  ).wire_text() == """
+      at molenkade with 700 t of cargo and 0 t of ballast
+      molenkade to graanwerf: cargo 700 t, keep ballast between 0 t and 200 t
+      graanwerf to veendorp: unload 150 t, cargo 550 t, keep ballast between 0 t and 200 t, lower the wheelhouse for kerkbrug
+      oldest level ahead: molenwaal, given 26 h 5 min ago
+    OK GO to graanwerf
 
-      """
+    """
 }
 
 test "the boat waits at the last berth before water that's too low, or unknown" {
@@ -64,7 +67,7 @@ test "falling water calls for pumping out, and then for lightering" {
 // Returns the advice after the operator has replaced a word in the chart.
 fn summary_if_chart_has(word: Str, in_place_of: Str) -> Text {
   changed = chart_file.parse(samples.chart_text.utf8_lossy().replace(in_place_of, word))
-  advise(after_reports([]), [], changed, Moment.epoch()).summary
+  advise(after_reports([]), Doubts(), changed, Moment.epoch()).summary
 }
 
 test "a correction to the chart reaches a boat that has already set out" {
@@ -84,8 +87,8 @@ test "however its route is redrawn, a boat is only advised toward the berth it s
   redrawn = chart_file.parse("berth {listed}\nroute zandhaven-veendorp river {listed}")
   var sailing = after_reports([:unload("graanwerf", 0)])
   for i, berth in berths {
-    sailing = sailing.after(redrawn, :at(berth), [], Moment.epoch())
-    expect advise(sailing, [], redrawn, Moment.epoch()).summary
+    sailing = sailing.after(redrawn, :at(berth), Doubts(), Moment.epoch())
+    expect advise(sailing, Doubts(), redrawn, Moment.epoch()).summary
       == if berths.last() != "veendorp" {
         "WAIT: the chart has changed, and no longer has this route with these stops"
       } else if berth == "veendorp" {

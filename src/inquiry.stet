@@ -2,7 +2,7 @@
 import ./boat { AirDraught, Boat, Hull, Margins }
 import ./cargo { can_carry }
 import ./chart { Chart, Route, Voyage }
-import ./doubt { Figure }
+import ./doubt { Doubts }
 import ./levels { Forecast, Levels, is_level_set, set_level }
 import ./loading { LoadingTable }
 import ./plan { Load, makes_sense }
@@ -20,10 +20,9 @@ pub type Inquiry {
   air_draught: AirDraught? = none,
   tanks: Kilograms? = none,
   margins: Margins? = none,
-  voyage: Frozen<Voyage>? = none,
+  pub readonly voyage: Frozen<Voyage>? = none,
   levels: Levels = Map(),
   drops: Drops = Map(),
-  pub readonly doubts: List<Figure> = [],  // oldest first, even those about another voyage's gauges
 }
 
 pub fn Inquiry.new() -> Inquiry {
@@ -55,7 +54,13 @@ pub fn Inquiry.prompt(self) -> Text {
   "next: RANGE, or first {Verb.unload.usage()}"
 }
 
-pub fn Inquiry.run(edit self, waterways: Chart, command: Command, now: Moment) -> Reply {
+pub fn Inquiry.run(
+  edit self,
+  waterways: Chart,
+  command: Command,
+  doubts: Doubts,
+  now: Moment,
+) -> Reply {
   claim if fails { identical(self, old self) }
 
   // The only levels are those that the skipper gave, and hasn't replaced or withdrawn.
@@ -66,68 +71,32 @@ pub fn Inquiry.run(edit self, waterways: Chart, command: Command, now: Moment) -
     }
   }
 
-  // A doubt ends exactly when that figure is accepted, and until then no load is worked out.
-  claim if succeeds {
-    every figure: Figure {
-      @doubts.has(figure) == ((old @doubts).has(figure) and not figure.is_settled_by(command))
-    }
-  }
+  // No load is worked out while a doubt counts.
+  claim if succeeds and command is :range | :plan(_, _) { not (old self).is_held_up_by(doubts) }
 
-  claim if succeeds and command is :range | :plan(_, _) { not (old self).is_in_doubt() }
-
-  answer = match command {
+  match command {
     :boat(entry) => @enter(entry)
     :voyage(name) => @select(waterways, name)
     :report(:level(gauge, forecast)) => @expect_level(gauge, forecast, now)
     :report(:unload(berth, weight)) => @plan_unloading(berth, weight)
-    :range => @ranges()
-    :plan(route, load) => @preview(route, load)
+    :range => @ranges(doubts)
+    :plan(route, load) => @preview(route, load, doubts)
     :show => @show()
     else => fail Refusal(:mode, "that's for a voyage, so CONFIRM a load or RESUME one first")
   }
-
-  @doubts.retain(figure => not figure.is_settled_by(command))
-  answer
 }
 
-// Returns the figure that's in doubt if this line is refused.
-pub fn Inquiry.figure_in(self, line: [u8]) -> Figure? {
-  named = try protocol.figure_in(line)
-  match named {
-    :boat(_) => named
-    :level(_) => named.on_voyage((try @voyage).gauges())
-    else => none
-  }
-}
-
-pub fn Inquiry.note_refusal(edit self, line: [u8]) {
-  claim identical(self, Inquiry { ..old self, doubts: @doubts })
-
-  if @figure_in(line) is some(figure) { @doubts.push_unique(figure) }
-}
-
-// A level counts only if the selected voyage has its gauge, or has any gauge if it named none.
-pub spec fn Inquiry.is_in_doubt(self) -> Bool {
-  voyage = @voyage else return false
-  any figure in @doubts {
-    match figure {
-      :level(some(gauge)) => voyage.has_gauge(gauge)
-      :level(none) => any gauge: Name { voyage.has_gauge(gauge) }
-      else => true
-    }
-  }
+pub spec fn Inquiry.is_held_up_by(self, doubts: Doubts) -> Bool {
+  @voyage is some(voyage) and doubts.hold_up_inquiry(voyage)
 }
 
 // Returns the selected voyage, unless a figure that counts on it is in doubt.
-fn Inquiry.voyage_to_plan(self) -> Frozen<Voyage> {
-  claim succeeds == (@voyage is not none and not @is_in_doubt())
+fn Inquiry.voyage_to_plan(self, doubts: Doubts) -> Frozen<Voyage> {
+  claim succeeds == (@voyage is not none and not @is_held_up_by(doubts))
   claim if succeeds { identical(some(result), @voyage) }
 
   voyage = @voyage else fail missing(:voyage)
-  if @doubts.is_empty() { return voyage }  // Finding the gauges reads every route.
-  gauges = voyage.gauges()
-  figures = @doubts.filter(figure => figure.on_voyage(gauges) == figure)
-  if not figures.is_empty() { fail Refusal(:doubt, wording.send_again(figures)) }
+  doubts.check_for_inquiry(voyage)
   voyage
 }
 
@@ -172,9 +141,9 @@ fn Inquiry.plan_unloading(edit self, berth: Name, weight: Kilograms) -> Reply {
   Reply { details: [wording.unloading(berth, weight)], summary: @prompt() }
 }
 
-fn Inquiry.ranges(self) -> Reply {
+fn Inquiry.ranges(self, doubts: Doubts) -> Reply {
   vessel = @boat()
-  voyage = @voyage_to_plan()
+  voyage = @voyage_to_plan(doubts)
   Reply {
     details: voyage.routes.map(route => "{route.name}: {@describe_range(vessel, route)}"),
     summary: "next: {Verb.plan.usage()}",
@@ -189,19 +158,19 @@ fn Inquiry.describe_range(self, vessel: Boat, route: Route) -> Text {
   wording.range_on(trip)
 }
 
-fn Inquiry.trip_by(self, name: Name) -> Trip {
-  claim if succeeds { @describes(result, name) and not @is_in_doubt() }
+fn Inquiry.trip_by(self, name: Name, doubts: Doubts) -> Trip {
+  claim if succeeds { @describes(result, name) and not @is_held_up_by(doubts) }
 
   vessel = @boat()
-  voyage = @voyage_to_plan()
+  voyage = @voyage_to_plan(doubts)
   route = voyage.route(name)
   Trip(vessel, @levels, route.legs, @drops) catch stop {
     fail Refusal(:load, "{name} {wording.missed(stop)}")
   }
 }
 
-fn Inquiry.preview(self, route: Name, load: Load) -> Reply {
-  trip = @trip_by(route)
+fn Inquiry.preview(self, route: Name, load: Load, doubts: Doubts) -> Reply {
+  trip = @trip_by(route, doubts)
   plan.check_load(trip.boat, trip.drops, load)
   Reply {
     details: wording.steps(trip, plan.steps_for(trip, load)),
@@ -223,9 +192,9 @@ spec fn Inquiry.describes(self, trip: Trip, name: Name) -> Bool {
     and any route in voyage.routes { route.name == name and identical(route.legs, trip.legs) }
 }
 
-pub fn Inquiry.confirm(self, route: Name, load: Load) -> Underway {
+pub fn Inquiry.confirm(self, route: Name, load: Load, doubts: Doubts) -> Underway {
   claim if succeeds { result.voyage == @voyage?.name and result.route == route }
-  claim if succeeds { not @is_in_doubt() }
+  claim if succeeds { not @is_held_up_by(doubts) }
 
   claim if succeeds { makes_sense(result.boat, result.drops, result.load) }
 
@@ -241,7 +210,7 @@ pub fn Inquiry.confirm(self, route: Name, load: Load) -> Underway {
     }
   }
 
-  trip = @trip_by(route)
+  trip = @trip_by(route, doubts)
   plan.check_load(trip.boat, trip.drops, load)
   voyage = @voyage else fail missing(:voyage)
   underway.confirm(voyage.name, route, trip, load)

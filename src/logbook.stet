@@ -8,7 +8,7 @@ import server/rules
 import server/saved_state
 import server/store
 import ./chart { Chart }
-import ./doubt { Figure }
+import ./doubt { Doubts }
 import ./reply { Refusal }
 import ./underway { Report, Underway }
 
@@ -160,7 +160,7 @@ fn State.record(
   key: Key,
   waterways: Chart,
   report: Report,
-  doubts: [Figure],
+  doubts: Doubts,
   now: Moment,
 ) -> Underway {
   claim @voyages.differs_only_at(old @voyages, key.hash)
@@ -239,9 +239,9 @@ pub fn begin(key: Key, sailing: Underway, source: u64) {
 }
 
 // The voyage is read inside the change, since another connection may be reporting on it too.
-pub fn record(key: Key, waterways: Chart, report: Report, doubts: [Figure]) -> Underway {
+pub fn record(key: Key, waterways: Chart, report: Report, doubts: Doubts) -> Underway {
   claim before State.record(_, asked, _, given, doubted, _) {
-    asked == key and given == report and doubted == doubts
+    asked == key and given == report and identical(doubted, doubts)
   }
 
   claim if succeeds {

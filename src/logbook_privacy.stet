@@ -2,7 +2,7 @@
 part of logbook
 
 // All that can be asked of a saved voyage.
-pub type Request = find | record(Report, doubts: List<Figure>) | finish
+pub type Request = find | record(Report, doubts: Doubts) | finish
 
 type Outcome = shown(Underway) | finished | refused(Refusal)
 

@@ -7,7 +7,7 @@ import server/scenarios {
   checkpoint, close, count_files_containing, kill, move_clock, power_loss, stored_rows,
   send_sigterm, set_disk_fault, start, write_bytes, write_file,
 }
-import ./doubt_model { Doubts }
+import ./doubt_model { ModelDoubts }
 import ./protocol { Verb }
 import ./samples { linked_chart }
 
@@ -619,7 +619,7 @@ fn timeless_lines(answer: Str) -> List<Text> {
 
 // Nothing of the mate's is ever refused, so the mate gets the advice as it is with no doubt.
 // Returns the skipper's last line.
-fn compare_with_mate(code: Str, doubts: Doubts) -> Text {
+fn compare_with_mate(code: Str, doubts: ModelDoubts) -> Text {
   var expected = timeless_lines(send("mate", "RESUME {code}"))
   move = expected.pop() else panic("there's no advice")
   is_moved = move.starts_with("OK GO") or move.starts_with("OK ADJUST")
@@ -636,7 +636,7 @@ fn compare_with_mate(code: Str, doubts: Doubts) -> Text {
 
 test "whatever is refused, and why, the boat is held back just while a figure is in doubt" {
   with_server(() => {
-    var rng = random.new(1), doubts = Doubts(), seen = List<Text>()
+    var rng = random.new(1), doubts = ModelDoubts(), seen = List<Text>()
     var other = set_out("mate"), code = set_out("ann")
     for _ in 0..900 {
       match rng.below(40) {
@@ -644,18 +644,18 @@ test "whatever is refused, and why, the boat is held back just while a figure is
         1 => {
           swap(edit code, edit other)
           _ = send("ann", "RESUME {code}")
-          doubts = Doubts()
+          doubts = ModelDoubts()
         }
         2 => {
           close("ann")
           _ = send("ann", "RESUME {code}")
-          doubts = Doubts()
+          doubts = ModelDoubts()
         }
         3 => {
           _ = send("ann", "FINISH")
           expect send("ann", "CARGO 5\nLEVEL bovenrijn").lines().all(it => it.starts_with("ERR "))
           code = set_out("ann")
-          doubts = Doubts()
+          doubts = ModelDoubts()
         }
         choice => {
           line = random_line(edit rng)

@@ -3,6 +3,7 @@
 import random
 import ./chart { Chart }
 import ./chart_file
+import ./doubt { Doubts }
 import ./inquiry { Inquiry }
 import ./protocol
 import ./toy_world { Spot, Stretch, World, decimal, random_world, shown }
@@ -12,7 +13,7 @@ fn World.entered(self) -> (Chart, Inquiry) {
   waterways = chart_file.parse(@chart_text())
   var skipper = Inquiry()
   for line in @lines() {
-    _ = skipper.run(waterways, protocol.parse(line), Moment.epoch())
+    _ = skipper.run(waterways, protocol.parse(line), Doubts(), Moment.epoch())
   }
 
   (waterways, skipper)
@@ -24,12 +25,12 @@ fn compare(world: World) -> Bool {
   var workable = List<Int>()
   for cargo in 0..30 {
     :confirm(route, load) = protocol.parse("CONFIRM r {decimal(cargo)} 0") else panic("not parsed")
-    is_confirmed = (skipper.confirm(route, load).load.cargo == cargo) catch _ { false }
+    is_confirmed = (skipper.confirm(route, load, Doubts()).load.cargo == cargo) catch _ { false }
     expect is_confirmed == world.carries(cargo)
     if is_confirmed { workable.push(cargo) }
   }
 
-  range = skipper.run(waterways, :range, Moment.epoch()).details[0]
+  range = skipper.run(waterways, :range, Doubts(), Moment.epoch()).details[0]
   if workable.is_empty() {
     expect range.starts_with("r: no range: ")
     return false
@@ -80,7 +81,7 @@ test "a plan's verdict agrees with sailing the route, for every cargo and ballas
     for cargo in world.stretches.sum(stretch => stretch.drop)..=world.capacity() {
       for ballast in 0..=world.tanks {
         command = protocol.parse("PLAN r {decimal(cargo)} {decimal(ballast)}")
-        verdict = skipper.run(waterways, command, Moment.epoch()).summary
+        verdict = skipper.run(waterways, command, Doubts(), Moment.epoch()).summary
         expect verdict == world.verdict(cargo, ballast)
         verdicts.push(verdict)
       }
@@ -145,8 +146,12 @@ type Outcome = sailed | hopeless | gauge_unknown | waited | waited_with_no_room_
 fn follow_plan(world: World, cargo: Int) -> Outcome {
   stretch = world.stretches[0]
   var (waterways, skipper) = world.entered()
-  lines =
-    skipper.run(waterways, protocol.parse("PLAN r {decimal(cargo)} 0"), Moment.epoch()).details
+  lines = skipper.run(
+    waterways,
+    protocol.parse("PLAN r {decimal(cargo)} 0"),
+    Doubts(),
+    Moment.epoch(),
+  ).details
   is_hopeless = lines[0].ends_with(", can't be sailed at any level")
   is_wait = lines[0].ends_with(", wait at b0")
   expect (is_hopeless or is_wait) == not world.sails(stretch, cargo)

@@ -1,6 +1,5 @@
 // Parses a line into a command. Upper and lower case mean the same.
 import ./boat { AirDraught, Hull, Margins }
-import ./doubt { Figure }
 import ./levels { Forecast }
 import ./loading { LoadingTable, Row }
 import ./plan { Load }
@@ -66,34 +65,6 @@ pub fn parse(line: [u8]) -> Command {
   verb =
     Verb.from_name(words.first() else "") else fail Refusal(:unknown, "HELP lists the commands")
   parse_arguments(verb, words[1..]) else fail Refusal(:usage, verb.usage())
-}
-
-// Returns the figure that a line is about, even if the rest of it can't be parsed.
-pub fn figure_in(line: [u8]) -> Figure? {
-  text = line.utf8_lossy().lower_ascii()
-  words = text.words().list()
-  first = try words.first()
-  if first.starts_with("divert") { return :divert }  // even with the space left out
-  match try Verb.from_name(first) {
-    :table => :boat(:table)
-    :hull => :boat(:hull)
-    :height => :boat(:height)
-    :tanks => :boat(:tanks)
-    :margins => :boat(:margins)
-    :cargo | :draught => :cargo
-    :ballast => :ballast
-    :level => :level(Name.of(words.get(1) else ""))
-    else => none
-  }
-}
-
-// A line that's no command, but has a number in it, may be a misspelt report.
-pub fn is_unknown_with_digit(line: [u8]) -> Bool {
-  _ = parse(line) catch refusal {
-    return refusal.reason is :unknown and line.any(byte => byte.is_digit())
-  }
-
-  false
 }
 
 fn parse_arguments(verb: Verb, arguments: [Str]) -> Command? {

@@ -1,7 +1,7 @@
 // Looks at the rest of a voyage by any of its routes, from the berth that was last reported.
 import ./cargo { can_sail }
 import ./chart { Chart, Route, Voyage }
-import ./doubt { Figure }
+import ./doubt { Doubts }
 import ./plan { Load }
 import ./reply { Refusal, Reply }
 import ./underway { Underway }
@@ -10,9 +10,9 @@ import ./wording
 
 // The chart has the voyage and its destination, the boat isn't there yet, and no cargo, ballast or
 // level is in doubt.
-pub spec fn may_replan(sailing: Underway, doubts: [Figure], waterways: Chart) -> Bool {
+pub spec fn may_replan(sailing: Underway, doubts: Doubts, waterways: Chart) -> Bool {
   voyage = waterways.voyages.get(sailing.voyage) else return false
-  (every figure in doubts { figure is :divert }) and every route in voyage.routes {
+  (every figure, _ in doubts.causes { figure is :divert }) and every route in voyage.routes {
     end = route.legs[route.legs.size - 1].to
     end != sailing.berth and (sailing.destination is none or sailing.destination == end)
   }
@@ -20,7 +20,7 @@ pub spec fn may_replan(sailing: Underway, doubts: [Figure], waterways: Chart) ->
 
 fn lost_voyage() -> Refusal { Refusal(:name, "the chart no longer has this voyage") }
 
-fn voyage_to_replan(sailing: Underway, doubts: [Figure], waterways: Chart) -> Frozen<Voyage> {
+fn voyage_to_replan(sailing: Underway, doubts: Doubts, waterways: Chart) -> Frozen<Voyage> {
   claim succeeds == may_replan(sailing, doubts, waterways)
   claim if succeeds {
     identical(some(result), waterways.voyages.get(sailing.voyage))
@@ -32,13 +32,11 @@ fn voyage_to_replan(sailing: Underway, doubts: [Figure], waterways: Chart) -> Fr
     fail Refusal(:mode, "the boat has arrived")
   }
 
-  // A refused DIVERT doesn't count, or nothing could end that doubt.
-  figures = doubts.filter(figure => figure is not :divert)
-  if not figures.is_empty() { fail Refusal(:doubt, wording.send_again(figures)) }
+  doubts.check_for_replanning()
   voyage
 }
 
-pub fn ranges(sailing: Underway, doubts: [Figure], waterways: Chart) -> Reply {
+pub fn ranges(sailing: Underway, doubts: Doubts, waterways: Chart) -> Reply {
   claim succeeds == may_replan(sailing, doubts, waterways)
 
   voyage = voyage_to_replan(sailing, doubts, waterways)
@@ -58,7 +56,7 @@ fn range_line(sailing: Underway, route: Route) -> Text {
 
 pub fn preview(
   sailing: Underway,
-  doubts: [Figure],
+  doubts: Doubts,
   waterways: Chart,
   name: Name,
   load: Load,
@@ -90,12 +88,12 @@ pub spec fn can_go_by(sailing: Underway, route: Route) -> Bool {
     }
 }
 
-pub spec fn may_divert(sailing: Underway, doubts: [Figure], waterways: Chart, name: Name) -> Bool {
+pub spec fn may_divert(sailing: Underway, doubts: Doubts, waterways: Chart, name: Name) -> Bool {
   route = waterways.route(sailing.voyage, name) else return false
   may_replan(sailing, doubts, waterways) and (name == sailing.route or can_go_by(sailing, route))
 }
 
-pub fn check_diversion(sailing: Underway, doubts: [Figure], waterways: Chart, name: Name) {
+pub fn check_diversion(sailing: Underway, doubts: Doubts, waterways: Chart, name: Name) {
   claim succeeds == may_divert(sailing, doubts, waterways, name)
 
   voyage = voyage_to_replan(sailing, doubts, waterways)

@@ -2,6 +2,7 @@
 import ./boat { AirDraught, Boat, Hull, Margins }
 import ./chart { Chart, Leg, Obstacle }
 import ./chart_file
+import ./doubt { Doubts }
 import ./inquiry { Inquiry }
 import ./levels { Forecast, Level, Levels, set_level }
 import ./loading { LoadingTable, Row }
@@ -78,7 +79,7 @@ pub fn sample_chart() -> Chart {
 
 // Returns the reply to a line, without going through a connection.
 pub fn say(edit skipper: Inquiry, line: Str) -> Text {
-  answer = skipper.run(sample_chart(), protocol.parse(line), Moment.epoch())
+  answer = skipper.run(sample_chart(), protocol.parse(line), Doubts(), Moment.epoch())
       .wire_text() catch refusal {
     refusal.wire_text()
   }
@@ -102,7 +103,7 @@ pub fn set_out(cargo: Kilograms) -> Underway? {
 pub fn after_reports(reports: [Report]) -> Underway {
   var sailing = set_out(700_000) else panic("that load is in the range")
   for report in reports {
-    sailing = sailing.after(sample_chart(), report, [], Moment.epoch())
+    sailing = sailing.after(sample_chart(), report, Doubts(), Moment.epoch())
   }
 
   sailing

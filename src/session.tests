@@ -2,7 +2,7 @@
 import random
 import system { FakeDisk }
 import ./chart_file
-import ./doubt_model { Doubts }
+import ./doubt_model { ModelDoubts }
 import ./logbook { database }
 import ./samples { boat_lines, voyage_lines }
 import ./toy_world { decimal }
@@ -132,7 +132,7 @@ fn Session.trial(self, line: Str) -> Text {
 
 // The mate only sends the lines that were accepted. Returns the skipper's answers to the requests.
 fn inquire(edit rng: random.Rng) -> List<Text> {
-  var skipper = Session(0), mate = Session(0), doubts = Doubts()
+  var skipper = Session(0), mate = Session(0), doubts = ModelDoubts()
   var gauges = List<Text>(), seen = List<Text>()
   var lines = if rng.below(4) == 0 { List<Text>() } else { boat_lines + voyage_lines }
   for _ in 0..20 {

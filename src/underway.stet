@@ -5,14 +5,13 @@ import server/store
 import ./boat { Boat }
 import ./cargo { can_carry }
 import ./chart { Chart, Leg, Route }
-import ./doubt { Figure }
+import ./doubt { Doubts }
 import ./levels { Forecast, Levels, is_level_set, set_level }
 import ./plan { Load, makes_sense }
 import ./replan
 import ./reply { Refusal }
 import ./trip { Drops, MissedStop, Trip, is_drop_set, set_drop }
 import ./units { Kilograms, Millimetres, Name, metres, tonnes }
-import ./wording
 
 // The route is kept by its name, so that a correction to the chart reaches boats that have left.
 pub type Underway {
@@ -151,7 +150,7 @@ pub type Report =
 
 // The report names a place that it may, and leaves a load that the boat can hold and unload. A
 // cargo also shows half of this berth's unloading gone.
-spec fn Underway.can_take(self, report: Report, doubts: [Figure], waterways: Chart) -> Bool {
+spec fn Underway.can_take(self, report: Report, doubts: Doubts, waterways: Chart) -> Bool {
   voyage = waterways.voyages.get(@voyage) else return false
   route = @route_on(waterways)
   to_unload = @drops.values().sum(weight => Int(weight))
@@ -163,7 +162,7 @@ spec fn Underway.can_take(self, report: Report, doubts: [Figure], waterways: Cha
     :cargo(weight) => to_unload - (@drops.get(@berth) else 0) <= weight <= @boat.loading.capacity()
       and @shows_unloading(weight)
     :ballast(weight) => weight <= @boat.tanks
-    :draught(draught) => not doubts.has(:ballast)
+    :draught(draught) => not doubts.causes.has(:ballast)
       and @boat.loading.weight_at(draught) is some(weight)
       and to_unload - (@drops.get(@berth) else 0) <= weight - @load.ballast
       and @load.ballast <= weight
@@ -191,7 +190,7 @@ pub fn Underway.after(
   self,
   waterways: Chart,
   report: Report,
-  doubts: [Figure],
+  doubts: Doubts,
   now: Moment,
 ) -> Underway {
   // A report changes just what it's about, to just what it says.
@@ -303,8 +302,8 @@ fn Underway.check_has_unloaded(self, cargo: Kilograms) {
   }
 }
 
-fn Underway.cargo_at(self, draught: Millimetres, doubts: [Figure]) -> Kilograms {
-  if doubts.has(:ballast) { fail Refusal(:doubt, wording.send_again([:ballast])) }
+fn Underway.cargo_at(self, draught: Millimetres, doubts: Doubts) -> Kilograms {
+  doubts.check_for_draught()
   loading = @boat.loading
   weight = loading.weight_at(draught) else {
     span = "from {metres(loading.empty_draught())} to {metres(loading.full_draught())}"
@@ -350,7 +349,7 @@ pub fn draught_goes_as_cargo(
   sailing: Underway,
   waterways: Chart,
   draught: Millimetres,
-  doubts: [Figure],
+  doubts: Doubts,
   now: Moment,
 ) -> ProofOnly<Bool> fails nothing {
   claim result
@@ -359,7 +358,7 @@ pub fn draught_goes_as_cargo(
     :refused(e)
   }
 
-  if doubts.has(:ballast) { return proof_only(by_draught is :refused(_)) }
+  if doubts.causes.has(:ballast) { return proof_only(by_draught is :refused(_)) }
   weight = sailing.boat.loading.weight_at(draught) else return proof_only(by_draught is :refused(_))
   left =
     Kilograms.of(weight - sailing.load.ballast) else return proof_only(by_draught is :refused(_))

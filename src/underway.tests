@@ -39,7 +39,7 @@ test "a voyage that was saved with no destination goes by the chart's, even afte
     "berth zandhaven molenkade\nroute zandhaven-veendorp river zandhaven molenkade"
   )
   saved = Underway { ..after_reports([:unload("graanwerf", 0)]), destination: none }
-  sailing = saved.after(sample_chart(), :at("molenkade"), [], Moment.epoch())
+  sailing = saved.after(sample_chart(), :at("molenkade"), Doubts(), Moment.epoch())
   expect sailing.ahead(shortened)?.legs.size == 0
   expect sailing.ahead(sample_chart())?.legs.size == 2
 }
@@ -49,11 +49,11 @@ test "a voyage that was saved with no destination can divert, and goes by the ch
   level = Report.level("kanaal", Forecast { low: 1_000, high: 1_000 })
   sailing = after_reports([:unload("graanwerf", 0), :at("molenkade"), level])
   saved = Underway { ..sailing, destination: none }
-  diverted = saved.after(linked, :divert("link"), [], Moment.epoch())
+  diverted = saved.after(linked, :divert("link"), Doubts(), Moment.epoch())
   expect diverted == Underway { ..saved, route: "link" }
 
-  arrived = diverted.after(linked, :at("veendorp"), [], Moment.epoch())
-  expect arrived.after(linked, :divert("river"), [], Moment.epoch()) fails Refusal {
+  arrived = diverted.after(linked, :at("veendorp"), Doubts(), Moment.epoch())
+  expect arrived.after(linked, :divert("river"), Doubts(), Moment.epoch()) fails Refusal {
     reason: :mode,
     ..,
   }

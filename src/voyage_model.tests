@@ -5,7 +5,7 @@ import system { FakeDisk }
 import tasks
 import server/saved_state
 import ./chart_file
-import ./doubt_model { Doubts }
+import ./doubt_model { ModelDoubts }
 import ./logbook { database }
 import ./reply { Refusal }
 import ./session { Session }
@@ -20,7 +20,7 @@ data Model {
   cargo: Int,
   ballast: Int,
   minutes_old: List<Int> = [0, 0],  // for each gauge's level
-  doubts: Doubts = Doubts(),
+  doubts: ModelDoubts = ModelDoubts(),
 }
 
 // ## Reports
@@ -284,7 +284,7 @@ fn expect_no_doubt_elsewhere(model: Model, code: Str) {
   if model.doubts.words() is none { return }
   var mate = Session(0)
   expect ask(edit mate, model.world, "RESUME {code}")
-    == Model { ..model, doubts: Doubts() }.advice()
+    == Model { ..model, doubts: ModelDoubts() }.advice()
 }
 
 // No two levels are given in the same minute, so one of them is always the oldest.

@@ -2,7 +2,6 @@
 import ./cargo
 import ./chart { Chart, Leg }
 import ./clearance { Blockage, Limit, Window }
-import ./doubt { Figure }
 import ./levels { Levels }
 import ./plan { Setting, Step, Verdict }
 import ./protocol { BoatEntry }
@@ -71,27 +70,6 @@ pub fn receipt(report: Report, sailing: Underway) -> List<Text> {
     }
     :divert(route) => ["now on route {route}"]
     else => []
-  }
-}
-
-pub fn send_again(doubts: [Figure]) -> Text {
-  if doubts is [:cargo_by_draught] {
-    return "the ballast changed after your draught, so send DRAUGHT or CARGO"
-  }
-
-  figures = Set.of(doubts.map(doubted => figure(doubted))).keys()  // CARGO may be there twice.
-  "a report was refused, so send {figures.join(" and ")} again"
-}
-
-// Returns the words that begin a report of it.
-fn figure(doubted: Figure) -> Text {
-  match doubted {
-    :boat(part) => part.name.upper_ascii()
-    :cargo | :cargo_by_draught => "CARGO"
-    :ballast => "BALLAST"
-    :level(some(gauge)) => "LEVEL {gauge}"
-    :level(none) => "LEVEL"
-    :divert => "DIVERT"
   }
 }
 
