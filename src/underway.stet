@@ -4,7 +4,7 @@
 import server/store
 import ./boat { Boat }
 import ./cargo { can_carry }
-import ./chart { Chart, Leg, Route }
+import ./chart { Chart, Leg, Route, Voyage }
 import ./doubt { Doubts }
 import ./levels { Forecast, Levels, is_level_set, set_level }
 import ./plan { Load, makes_sense }
@@ -256,52 +256,72 @@ pub fn Underway.after(
       and replan.can_go_by(result, route)
   }
 
-  // These two have refusals of their own, which come before that for a voyage the chart has lost.
-  if report is :divert(route) { replan.check_diversion(self, doubts, waterways, route) }
-  if report is :draught(draught) { _ = @cargo_at(draught, doubts) }
-  voyage = waterways.voyages.get(@voyage) else fail lost_route()
-  var next = self
   match report {
-    :level(gauge, forecast) => {
-      voyage.check_gauge(gauge)
-      set_level(edit next.levels, gauge, forecast, now)
-    }
-    :unload(berth, weight) => {
-      if not @drops.has(berth) {
-        @check_can_unload_at(@route_on(waterways) else fail lost_route(), berth)
-      }
-
-      set_drop(edit next.drops, berth, weight)
-    }
-    :at(berth) => {
-      @check_can_move_to(@route_on(waterways) else fail lost_route(), berth)
-      next.berth = berth
-    }
-    :cargo(weight) => next.set_cargo(weight)
-    :draught(draught) => next.set_cargo(@cargo_at(draught, doubts))
-    :ballast(weight) => next.load.ballast = weight
-    :divert(route) => next.route = route
+    :level(gauge, forecast) => @with_level(waterways, gauge, forecast, now)
+    :unload(berth, weight) => @with_unloading(waterways, berth, weight)
+    :at(berth) => @at_berth(waterways, berth)
+    :cargo(weight) => @with_cargo(waterways, weight)
+    :ballast(weight) => @with_ballast(waterways, weight)
+    :draught(draught) => @with_cargo(waterways, @cargo_at(draught, doubts))
+    :divert(route) => @by_route(waterways, route, doubts)
   }
+}
 
-  plan.check_load(next.boat, next.drops, next.load)
-  if report is :cargo(_) | :draught(_) { @check_has_unloaded(next.load.cargo) }
+// ## Each report's checks
+// A report gets the first refusal that applies, so their order shows in the replies.
+
+fn Underway.with_level(
+  self,
+  waterways: Chart,
+  gauge: Name,
+  forecast: Forecast?,
+  now: Moment,
+) -> Underway {
+  @voyage_to_report_on(waterways).check_gauge(gauge)
+  var next = self
+  set_level(edit next.levels, gauge, forecast, now)
+  next.check_load()
   next
 }
 
-fn Underway.set_cargo(edit self, weight: Kilograms) {
-  @load.cargo = weight
-  set_drop(edit @drops, @berth, 0)  // Whatever was to be unloaded here is now settled.
-}
-
-// A cargo that was measured before unloading mustn't settle it.
-fn Underway.check_has_unloaded(self, cargo: Kilograms) {
-  planned = @drops.get(@berth) else return
-  if 2 * (@load.cargo - cargo) < planned {
-    left = "{tonnes(planned)} is still to be unloaded at {@berth}"
-    fail Refusal(:load, "{left}, so unload it first, or change it with UNLOAD")
+// Unloading that's already planned can be changed even if the chart has lost the route.
+fn Underway.with_unloading(self, waterways: Chart, berth: Name, weight: Kilograms) -> Underway {
+  _ = @voyage_to_report_on(waterways)
+  if not @drops.has(berth) {
+    @check_can_unload_at(@route_on(waterways) else fail off_chart(), berth)
   }
+
+  var next = self
+  set_drop(edit next.drops, berth, weight)
+  next.check_load()
+  next
 }
 
+fn Underway.at_berth(self, waterways: Chart, berth: Name) -> Underway {
+  @check_can_move_to(@route_on(waterways) else fail off_chart(), berth)
+  @check_load()
+  Underway { ..self, berth }
+}
+
+fn Underway.with_cargo(self, waterways: Chart, weight: Kilograms) -> Underway {
+  _ = @voyage_to_report_on(waterways)
+  var next = self
+  next.load.cargo = weight
+  set_drop(edit next.drops, @berth, 0)  // Whatever was to be unloaded here is now settled.
+  next.check_load()
+  @check_has_unloaded(weight)
+  next
+}
+
+fn Underway.with_ballast(self, waterways: Chart, weight: Kilograms) -> Underway {
+  _ = @voyage_to_report_on(waterways)
+  var next = self
+  next.load.ballast = weight
+  next.check_load()
+  next
+}
+
+// Returns the cargo that a draught stands for, which is then checked as any other is.
 fn Underway.cargo_at(self, draught: Millimetres, doubts: Doubts) -> Kilograms {
   doubts.check_for_draught()
   loading = @boat.loading
@@ -318,7 +338,32 @@ fn Underway.cargo_at(self, draught: Millimetres, doubts: Doubts) -> Kilograms {
   weight - ballast
 }
 
-fn lost_route() -> Refusal { Refusal(:name, "the chart no longer has this route") }
+fn Underway.by_route(self, waterways: Chart, route: Name, doubts: Doubts) -> Underway {
+  replan.check_diversion(self, doubts, waterways, route)
+  @check_load()
+  Underway { ..self, route }
+}
+
+// ## The checks themselves
+
+// A report is refused in these words whether the chart has lost just its route or its whole voyage.
+// Only replanning, which can do without the route, says that it's the voyage.
+fn off_chart() -> Refusal { Refusal(:name, "the chart no longer has this route") }
+
+fn Underway.voyage_to_report_on(self, waterways: Chart) -> read Frozen<Voyage> {
+  waterways.voyages.get(@voyage) else fail off_chart()
+}
+
+fn Underway.check_load(self) { plan.check_load(@boat, @drops, @load) }
+
+// A cargo that was measured before unloading mustn't settle it.
+fn Underway.check_has_unloaded(self, cargo: Kilograms) {
+  planned = @drops.get(@berth) else return
+  if 2 * (@load.cargo - cargo) < planned {
+    left = "{tonnes(planned)} is still to be unloaded at {@berth}"
+    fail Refusal(:load, "{left}, so unload it first, or change it with UNLOAD")
+  }
+}
 
 fn Underway.check_can_unload_at(self, route: Route, berth: Name) {
   claim succeeds == @has_yet_to_leave(route, berth)
