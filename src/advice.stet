@@ -3,6 +3,7 @@ import ./cargo { can_sail }
 import ./chart { Chart, gauges_on }
 import ./clearance { clears_leg }
 import ./doubt { Doubts }
+import ./lookahead
 import ./plan { Load, Setting, Step, is_safe, keeps_margins }
 import ./reply { Reply }
 import ./trip { Trip }
@@ -102,7 +103,7 @@ pub fn advise(sailing: Underway, doubts: Doubts, waterways: Chart, now: Moment) 
   }
 
   steps = plan.steps_for(trip, load)
-  details = [position] + wording.steps(trip, steps) + oldest_level(trip, now)
+  details = [position] + lookahead.leg_lines(trip, steps) + oldest_level(trip, now)
   move = next_move(trip, load)
   if move is :go(_) | :adjust(_) and not doubts.is_empty() {
     return Reply { details, summary: "WAIT at {leg.from}: {doubts.request()}" }

@@ -5,6 +5,7 @@ import ./chart { Chart, Route, Voyage }
 import ./doubt { Doubts }
 import ./levels { Forecast, Levels, is_level_set, set_level }
 import ./loading { LoadingTable }
+import ./lookahead
 import ./plan { Load, makes_sense }
 import ./protocol { BoatEntry, Command, Verb }
 import ./reply { Refusal, Reply }
@@ -145,37 +146,32 @@ fn Inquiry.ranges(self, doubts: Doubts) -> Reply {
   vessel = @boat()
   voyage = @voyage_to_plan(doubts)
   Reply {
-    details: voyage.routes.map(route => "{route.name}: {@describe_range(vessel, route)}"),
+    details: voyage.routes.map(route => {
+      lookahead.range_line(route.name, none, () => @trip_by(vessel, route))
+    }),
     summary: "next: {Verb.plan.usage()}",
   }
 }
 
-fn Inquiry.describe_range(self, vessel: Boat, route: Route) -> Text {
-  trip = Trip(vessel, @levels, route.legs, @drops) catch stop {
-    return "no range: it {wording.missed(stop)}"
-  }
-
-  wording.range_on(trip)
+fn Inquiry.trip_by(self, vessel: Boat, route: Route) -> Trip {
+  Trip(vessel, @levels, route.legs, @drops)
 }
 
-fn Inquiry.trip_by(self, name: Name, doubts: Doubts) -> Trip {
-  claim if succeeds { @describes(result, name) and not @is_held_up_by(doubts) }
+// Returns the selected voyage, and the trip by its route of this name.
+fn Inquiry.choose_route(self, name: Name, doubts: Doubts) -> (Frozen<Voyage>, Trip) {
+  claim if succeeds { @describes(result.1, name) and not @is_held_up_by(doubts) }
+  claim if succeeds { identical(some(result.0), @voyage) }
 
   vessel = @boat()
   voyage = @voyage_to_plan(doubts)
   route = voyage.route(name)
-  Trip(vessel, @levels, route.legs, @drops) catch stop {
-    fail Refusal(:load, "{name} {wording.missed(stop)}")
-  }
+  trip = @trip_by(vessel, route) catch stop { fail lookahead.refusal_for(name, stop) }
+  (voyage, trip)
 }
 
 fn Inquiry.preview(self, route: Name, load: Load, doubts: Doubts) -> Reply {
-  trip = @trip_by(route, doubts)
-  plan.check_load(trip.boat, trip.drops, load)
-  Reply {
-    details: wording.steps(trip, plan.steps_for(trip, load)),
-    summary: wording.verdict(plan.verdict(trip, load)),
-  }
+  (_, trip) = @choose_route(route, doubts)
+  lookahead.plan_reply(trip, load, wording.verdict)
 }
 
 // The trip is by the selected voyage's route of this name, with everything as it was entered.
@@ -210,11 +206,10 @@ pub fn Inquiry.confirm(self, route: Name, load: Load, doubts: Doubts) -> Underwa
     }
   }
 
-  trip = @trip_by(route, doubts)
+  (voyage, trip) = @choose_route(route, doubts)
   plan.check_load(trip.boat, trip.drops, load)
-  voyage = @voyage else fail missing(:voyage)
   underway.confirm(voyage.name, route, trip, load)
-    else fail Refusal(:unsafe, "{route}: {wording.range_on(trip)}")
+    else fail Refusal(:unsafe, "{route}: {lookahead.range_on(trip, none)}")
 }
 
 fn Inquiry.show(self) -> Reply {

@@ -2,6 +2,7 @@
 import ./cargo { can_sail }
 import ./chart { Chart, Route, Voyage }
 import ./doubt { Doubts }
+import ./lookahead
 import ./plan { Load }
 import ./reply { Refusal, Reply }
 import ./underway { Underway }
@@ -47,11 +48,7 @@ pub fn ranges(sailing: Underway, doubts: Doubts, waterways: Chart) -> Reply {
 }
 
 fn range_line(sailing: Underway, route: Route) -> Text {
-  trip = sailing.trip_by(route) catch stop {
-    return "{route.name}: no range: it {wording.missed(stop)}"
-  }
-
-  "{route.name}: {wording.fit_on(trip, sailing.load.cargo)}"
+  lookahead.range_line(route.name, sailing.load.cargo, () => sailing.trip_by(route))
 }
 
 pub fn preview(
@@ -65,12 +62,8 @@ pub fn preview(
 
   voyage = voyage_to_replan(sailing, doubts, waterways)
   route = voyage.route(name)
-  trip = sailing.trip_by(route) catch stop { fail Refusal(:load, "{name} {wording.missed(stop)}") }
-  plan.check_load(trip.boat, trip.drops, load)
-  Reply {
-    details: wording.steps(trip, plan.steps_for(trip, load)),
-    summary: wording.verdict_under_way(plan.verdict(trip, load)),
-  }
+  trip = sailing.trip_by(route) catch stop { fail lookahead.refusal_for(name, stop) }
+  lookahead.plan_reply(trip, load, wording.verdict_under_way)
 }
 
 // ## Changing route

@@ -1,15 +1,15 @@
-// Puts entries and results into words. It decides nothing.
-import ./cargo
+// Puts entries and results into words. Its callers have already worked the results out.
+import ./cargo { Fit }
 import ./chart { Chart, Leg }
 import ./clearance { Blockage, Limit, Window }
 import ./levels { Levels }
-import ./plan { Setting, Step, Verdict }
+import ./plan { Setting, Verdict }
 import ./protocol { BoatEntry }
 import ./reply { Reply }
-import ./trip { MissedStop, Trip }
+import ./trip { MissedStop }
 import ./underway { Report, Underway }
 import ./units { Kilograms, Name, metres, tonnes }
-import ./waiting { Barrier, Holdup }
+import ./waiting { Barrier, Holdup, Outlook }
 
 pub fn boat_entry(entry: BoatEntry) -> Text {
   match entry {
@@ -75,17 +75,11 @@ pub fn receipt(report: Report, sailing: Underway) -> List<Text> {
 
 // ## Cargo ranges
 
-pub fn range_on(trip: Trip) -> Text {
-  range = cargo.cargo_range(trip) catch reason { return "no range: {blockage(reason)}" }
-  limits(range)
-}
-
-pub fn fit_on(trip: Trip, on_board: Kilograms) -> Text {
-  (range, fit) = cargo.fit(trip, on_board) catch reason { return "no range: {blockage(reason)}" }
-  match fit {
-    :fits => "{limits(range)}; the cargo fits"
-    :too_heavy(excess) => "{limits(range)}; lighten by {tonnes(excess)}"
-    :too_light(lack) => "{limits(range)}; {tonnes(lack)} too light"
+pub fn fit(judged: Fit) -> Text {
+  match judged {
+    :fits => "the cargo fits"
+    :too_heavy(excess) => "lighten by {tonnes(excess)}"
+    :too_light(lack) => "{tonnes(lack)} too light"
   }
 }
 
@@ -96,7 +90,7 @@ pub fn missed(stop: MissedStop) -> Text {
   }
 }
 
-fn limits(range: Window) -> Text { "from {limit(range.least)} to {limit(range.most)}" }
+pub fn limits(range: Window) -> Text { "from {limit(range.least)} to {limit(range.most)}" }
 
 fn limit(bound: Limit) -> Text {
   cause = match bound.cause {
@@ -109,7 +103,7 @@ fn limit(bound: Limit) -> Text {
   "{tonnes(bound.weight)} ({cause} {bound.place})"
 }
 
-fn blockage(reason: Blockage) -> Text {
+pub fn blockage(reason: Blockage) -> Text {
   match reason {
     :no_level(gauge) => "the level at {gauge} is unknown"
     :too_large(place) => "the boat is too long or too wide for {place}"
@@ -125,31 +119,17 @@ fn blockage(reason: Blockage) -> Text {
 
 // ## Plans
 
-pub fn steps(trip: Trip, planned: [Step]) -> List<Text> {
-  var lines = List<Text>()
-  for i, step in planned {
-    leg = trip.legs[i]
-    drop = trip.drop_before(leg)
-    unload = if drop > 0 { "unload {tonnes(drop)}, " } else { "" }
-    start = "{leg.from} to {leg.to}: {unload}cargo {tonnes(step.cargo)}"
-    if step.setting is some(setting) {
-      lines.push("{start}, {ballast(step.ballast, setting)}{wheelhouse(setting)}")
-      continue
-    }
+pub fn leg_start(leg: Leg, drop: Kilograms, cargo_left: Int) -> Text {
+  unload = if drop > 0 { "unload {tonnes(drop)}, " } else { "" }
+  "{leg.from} to {leg.to}: {unload}cargo {tonnes(cargo_left)}"
+}
 
-    match waiting.outlook(trip.boat, trip.levels, leg, step.cargo) {
-      :hopeless(reasons) => {
-        lines.push("{start}, can't be sailed at any level")
-        for reason in reasons { lines.push("  {barrier(reason)}") }
-      }
-      :wait(reasons) => {
-        lines.push("{start}, wait at {leg.from}")
-        for reason in reasons { lines.push("  {holdup(reason)}") }
-      }
-    }
+pub fn blocked_leg(start: Str, leg: Leg, outlook: Outlook) -> List<Text> {
+  match outlook {
+    :hopeless(reasons) =>
+      ["{start}, can't be sailed at any level"] + reasons.map(reason => "  {barrier(reason)}")
+    :wait(reasons) => ["{start}, wait at {leg.from}"] + reasons.map(reason => "  {holdup(reason)}")
   }
-
-  lines
 }
 
 pub fn verdict(judged: Verdict) -> Text {
