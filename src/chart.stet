@@ -85,7 +85,3 @@ pub fn Voyage.route(self, name: Name) -> read Route {
   @routes.first_where(route => route.name == name)
     else fail Refusal(:name, "{name} isn't a route of this voyage")
 }
-
-pub fn Voyage.describe_routes(self) -> List<Text> {
-  @routes.map(route => "{@name}, route {route.name}: {route.berths().join(", ")}")
-}

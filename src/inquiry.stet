@@ -115,7 +115,7 @@ fn Inquiry.enter(edit self, entry: BoatEntry) -> Reply {
 
 fn Inquiry.select(edit self, waterways: Chart, name: Name) -> Reply {
   voyage = waterways.voyages.get(name) else fail Refusal(:name, "VOYAGES doesn't list {name}")
-  var details = voyage.describe_routes()
+  var details = wording.routes(voyage)
   if @voyage?.name != name and not @drops.is_empty() {
     @drops.clear()
     details.push("the unloading for the other voyage is canceled")
@@ -220,12 +220,5 @@ fn Inquiry.show(self) -> Reply {
   if @tanks is some(tanks) { entries.push(:tanks(tanks)) }
   if @margins is some(margins) { entries.push(:margins(margins)) }
 
-  var details = entries.map(entry => wording.boat_entry(entry))
-  if @voyage is some(voyage) {
-    details.append(voyage.describe_routes())
-    for gauge in voyage.gauges() { details.push(wording.level(@levels, gauge)) }
-  }
-
-  for berth, weight in @drops { details.push(wording.unloading(berth, weight)) }
-  Reply { details, summary: @prompt() }
+  Reply { details: wording.figures(entries, @voyage, none, @levels, @drops), summary: @prompt() }
 }

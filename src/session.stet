@@ -191,7 +191,7 @@ fn Session.run(edit self, waterways: Chart, command: Command) -> Reply {
 
   match command {
     :voyages => Reply {
-      details: waterways.voyages.values().flat_map(voyage => voyage.describe_routes()),
+      details: waterways.voyages.values().flat_map(voyage => wording.routes(voyage)),
       summary: waterways.voyages.size.with_noun("voyage", "voyages"),
     }
     :help => Reply { details: protocol.help(), summary: "numbers take up to three decimals" }
@@ -244,7 +244,7 @@ fn Session.follow(edit self, waterways: Chart, key: logbook.Key, command: Comman
     :advice => @advise(waterways, logbook.find(key))
     :range => replan.ranges(logbook.find(key), @doubts, waterways)
     :plan(route, load) => replan.preview(logbook.find(key), @doubts, waterways, route, load)
-    :show => wording.voyage(logbook.find(key), waterways)
+    :show => logbook.find(key).show(waterways)
     :finish => {
       logbook.finish(key)
       self = Session(@source)  // The old inquiry's levels are out of date by now.

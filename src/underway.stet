@@ -8,10 +8,12 @@ import ./chart { Chart, Leg, Route, Voyage }
 import ./doubt { Doubts }
 import ./levels { Forecast, Levels, is_level_set, set_level }
 import ./plan { Load, makes_sense }
+import ./protocol { BoatEntry }
 import ./replan
-import ./reply { Refusal }
+import ./reply { Refusal, Reply }
 import ./trip { Drops, MissedStop, Trip, is_drop_set, set_drop }
 import ./units { Kilograms, Millimetres, Name, metres, tonnes }
+import ./wording
 
 // The route is kept by its name, so that a correction to the chart reaches boats that have left.
 pub type Underway {
@@ -137,6 +139,22 @@ pub fn Underway.trip_by(self, route: Route) -> Trip {
   position = route.berths().find(@berth) else fail MissedStop.start(@berth)
   Trip(@boat, @levels, copy route.legs[position..], @drops)
 }
+
+pub fn Underway.show(self, waterways: Chart) -> Reply {
+  entries: List<BoatEntry> = [
+    :table(@boat.loading),
+    :hull(@boat.hull),
+    :height(@boat.air_draught),
+    :tanks(@boat.tanks),
+    :margins(@boat.margins),
+  ]
+  Reply {
+    details: wording.figures(entries, waterways.voyages.get(@voyage), @route, @levels, @drops),
+    summary: wording.position(self),
+  }
+}
+
+// ## Reports
 
 // Each report gives a whole value and not a difference, so it's safe to send one again.
 pub type Report =

@@ -1,12 +1,11 @@
 // Puts entries and results into words. Its callers have already worked the results out.
 import ./cargo { Fit }
-import ./chart { Chart, Leg }
+import ./chart { Leg, Route, Voyage }
 import ./clearance { Blockage, Limit, Window }
 import ./levels { Levels }
 import ./plan { Setting, Verdict }
 import ./protocol { BoatEntry }
-import ./reply { Reply }
-import ./trip { MissedStop }
+import ./trip { Drops, MissedStop }
 import ./underway { Report, Underway }
 import ./units { Kilograms, Name, metres, tonnes }
 import ./waiting { Barrier, Holdup, Outlook }
@@ -34,26 +33,35 @@ pub fn level(levels: Levels, gauge: Name) -> Text {
 
 pub fn unloading(berth: Name, weight: Kilograms) -> Text { "unload at {berth}: {tonnes(weight)}" }
 
-pub fn voyage(sailing: Underway, waterways: Chart) -> Reply {
-  vessel = sailing.boat
-  entries: List<BoatEntry> = [
-    :table(vessel.loading),
-    :hull(vessel.hull),
-    :height(vessel.air_draught),
-    :tanks(vessel.tanks),
-    :margins(vessel.margins),
-  ]
-  var details = entries.map(entry => boat_entry(entry))
-  if sailing.route_on(waterways) is some(route) {
-    details.push("{sailing.voyage}, route {route.name}: {route.berths().join(", ")}")
+fn route_line(voyage: Voyage, route: Route) -> Text {
+  "{voyage.name}, route {route.name}: {route.berths().join(", ")}"
+}
+
+pub fn routes(voyage: Voyage) -> List<Text> {
+  voyage.routes.map(route => route_line(voyage, route))
+}
+
+// Returns the lines of the reply to SHOW. They have each route of the voyage, unless one is chosen.
+pub fn figures(
+  entries: [BoatEntry],
+  voyage: read Voyage?,
+  chosen_route: Name?,
+  levels: Levels,
+  drops: Drops,
+) -> List<Text> {
+  var lines = entries.map(entry => boat_entry(entry))
+  if voyage is some(charted) {
+    for route in charted.routes {
+      if chosen_route is none or chosen_route == route.name {
+        lines.push(route_line(charted, route))
+      }
+    }
+
+    for gauge in charted.gauges() { lines.push(level(levels, gauge)) }
   }
 
-  if waterways.voyages.get(sailing.voyage) is some(charted) {
-    for gauge in charted.gauges() { details.push(level(sailing.levels, gauge)) }
-  }
-
-  for berth, weight in sailing.drops { details.push(unloading(berth, weight)) }
-  Reply { details, summary: position(sailing) }
+  for berth, weight in drops { lines.push(unloading(berth, weight)) }
+  lines
 }
 
 pub fn position(sailing: Underway) -> Text {
