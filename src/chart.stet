@@ -26,8 +26,8 @@ pub data Voyage { name: Name, routes: List<Route> }
 // A voyage may be large, so every connection shares the one copy.
 pub data Chart { voyages: Map<Name, Frozen<Voyage>> }
 
-pub fn Chart.route(self, voyage: Name, name: Name) -> read Route? {
-  (try @voyages.get(voyage)).routes.first_where(route => route.name == name)
+pub fn Chart.route(self, voyage_name: Name, name: Name) -> read Route? {
+  (try @voyages.get(voyage_name)).routes.first_where(route => route.name == name)
 }
 
 pub fn Route.origin(self) -> Name { @legs[0].from }

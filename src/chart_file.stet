@@ -59,8 +59,11 @@ fn Draft.add_line(edit self, words: [Str], line_number: Int) {
       obstacle = parse_obstacle(words[0], parse_name(name), words[2..])
       @add_place(obstacle.name, :obstacle(obstacle, line_number))
     }
-    ["route", voyage, name, origin, ..] => {
-      @add_route(parse_name(voyage), @parse_route(parse_name(name), parse_name(origin), words[4..]))
+    ["route", voyage_name, name, origin, ..] => {
+      @add_route(
+        parse_name(voyage_name),
+        @parse_route(parse_name(name), parse_name(origin), words[4..]),
+      )
     }
     else => fail Problem("expected a berth, shallow, bridge, lock or route, with its names")
   }

@@ -189,7 +189,10 @@ spec fn Inquiry.describes(self, trip: Trip, name: Name) -> Bool {
 }
 
 pub fn Inquiry.confirm(self, route: Name, load: Load, doubts: Doubts) -> Underway {
-  claim if succeeds { result.voyage == @voyage?.name and result.route == route }
+  claim if succeeds {
+    result.voyage_name == @voyage?.name and result.route == route
+  }
+
   claim if succeeds { not @is_held_up_by(doubts) }
 
   claim if succeeds { makes_sense(result.boat, result.drops, result.load) }

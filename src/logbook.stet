@@ -40,6 +40,7 @@ const look_noted_after: Duration = 24h
 // of its last report or noted look.
 data Entry { sailing: Underway, source: u64, reported_at: Moment }
 
+// The 90 days are spelled out, so that a slip in `abandoned_after` can't change the claims too.
 spec fn Entry.is_abandoned(self, now: Moment) -> Bool { now - @reported_at > 24h * 90 }
 
 data EntryIndexes { source: store.Index<u64>, reported_at: store.Index<Moment> }
@@ -58,7 +59,7 @@ pub State is store.Tables
 pub State is saved_state.Stored {
   fn rules(before: State, after: State, edit tx: saved_state.Tx) {
     is_fixed = after.voyages.all_changes(before.voyages, (_, was, now) => match (was, now) {
-      (some(earlier), some(later)) => earlier.sailing.voyage == later.sailing.voyage
+      (some(earlier), some(later)) => earlier.sailing.voyage_name == later.sailing.voyage_name
         and earlier.sailing.destination == later.sailing.destination
         and earlier.sailing.boat == later.sailing.boat
         and (earlier.sailing.route == later.sailing.route
@@ -86,7 +87,7 @@ spec fn State.has_voyage(self, key: Key, sailing: Underway) -> Bool {
   @voyages.row(key.hash) is some(entry) and identical(entry.sailing, sailing)
 }
 
-fn State.voyage(self, key: Key) -> Underway {
+fn State.sailing(self, key: Key) -> Underway {
   claim succeeds == (@voyages.row(key.hash) is not none)
   claim if succeeds { @has_voyage(key, result) }
 
@@ -175,7 +176,7 @@ fn State.record(
     @has_voyage(key, result) and @voyages.row(key.hash)?.reported_at == now
   }
 
-  sailing = @voyage(key).after(waterways, report, doubts, now)
+  sailing = @sailing(key).after(waterways, report, doubts, now)
   @replace(key, sailing, now)
   sailing
 }
@@ -203,7 +204,7 @@ fn State.finish(edit self, key: Key) {
 
 pub fn find(key: Key) -> Underway {
   claim if succeeds {
-    any State.voyage(_, asked) returned found { asked == key and identical(found, result) }
+    any State.sailing(_, asked) returned found { asked == key and identical(found, result) }
   }
 
   claim before State.note_look(_, asked, _) { asked == key }
@@ -219,7 +220,7 @@ pub fn find(key: Key) -> Underway {
     }
   }
 
-  database.state().voyage(key)
+  database.state().sailing(key)
 }
 
 // Each of these returns once its change is on disk.

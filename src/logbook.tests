@@ -29,11 +29,11 @@ test "a voyage is removed only if it has been unused for 90 days, and its room i
   expect open(edit state, "c", 1, day(90)) fails Refusal { reason: :full, .. }
 
   open(edit state, "c", 2, day(91))
-  expect state.voyage(key_for("quiet")).berth == "zandhaven"
+  expect state.sailing(key_for("quiet")).berth == "zandhaven"
 
   open(edit state, "d", 3, day(91))
-  expect state.voyage(key_for("quiet")) fails Refusal { reason: :code, .. }
-  expect state.voyage(key_for("active")).berth == "zandhaven"
+  expect state.sailing(key_for("quiet")) fails Refusal { reason: :code, .. }
+  expect state.sailing(key_for("active")).berth == "zandhaven"
 }
 
 test "an address that's at its own quota doesn't take the voyage of another" {
@@ -42,7 +42,7 @@ test "an address that's at its own quota doesn't take the voyage of another" {
   for code in ["a", "b"] { open(edit state, code, 1, day(1)) }
 
   open(edit state, "c", 1, day(100))
-  expect state.voyage(key_for("laid-up")).berth == "zandhaven"
+  expect state.sailing(key_for("laid-up")).berth == "zandhaven"
 }
 
 test "one new voyage doesn't empty the logbook when the clock jumps a year ahead" {
@@ -100,9 +100,16 @@ test "a voyage whose skipper only asks for advice isn't taken to be abandoned"
   }
 }
 
-fn voyage_of(voyage: Name, route: Name, vessel: Boat, cargo: Int, to: Name = "b") -> Underway {
+fn sailing_of(
+  voyage_name: Name,
+  route: Name,
+  vessel: Boat,
+  cargo: Int,
+  to: Name = "b",
+) -> Underway {
   trip = Trip(vessel, water(0, 0), [leg_of("a", [], to)], Map())
-  underway.confirm(voyage, route, trip, Load { cargo, ballast: 0 }) else panic("it's open water")
+  underway.confirm(voyage_name, route, trip, Load { cargo, ballast: 0 })
+    else panic("it's open water")
 }
 
 // Returns whether the store's rules let one voyage be saved over another.
@@ -116,13 +123,13 @@ fn may_become(was: Underway, now: Underway) -> Bool {
 }
 
 test "the store takes a new load or a new route, but not both, and no new boat, margins or end" {
-  was = voyage_of("v", "r", barge(), 5)
-  expect may_become(was, voyage_of("v", "r", barge(), 6))
-  expect may_become(was, voyage_of("v", "other", barge(), 5))
+  was = sailing_of("v", "r", barge(), 5)
+  expect may_become(was, sailing_of("v", "r", barge(), 6))
+  expect may_become(was, sailing_of("v", "other", barge(), 5))
 
   reckless = Boat { ..barge(), margins: Margins { above: 0, below: 0 } }
-  expect not may_become(was, voyage_of("v", "r", reckless, 5))
-  expect not may_become(was, voyage_of("v", "other", barge(), 6))
-  expect not may_become(was, voyage_of("other", "r", barge(), 5))
-  expect not may_become(was, voyage_of("v", "r", barge(), 5, to: "other"))
+  expect not may_become(was, sailing_of("v", "r", reckless, 5))
+  expect not may_become(was, sailing_of("v", "other", barge(), 6))
+  expect not may_become(was, sailing_of("other", "r", barge(), 5))
+  expect not may_become(was, sailing_of("v", "r", barge(), 5, to: "other"))
 }

@@ -14,7 +14,7 @@ fn outcome_of(
   now: Moment,
 ) -> Outcome {
   match request {
-    :find => :shown(state.voyage(key))
+    :find => :shown(state.sailing(key))
     :record(report, doubts) => :shown(state.record(key, waterways, report, doubts, now))
     :finish => {
       state.finish(key)

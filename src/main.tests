@@ -1514,7 +1514,7 @@ type Caller = ann | bo | cy
 
 type Action =
   | confirm(Caller)
-  | resume(Caller, voyage: u8)
+  | resume(Caller, choice: u8)
   | ballast(Caller, tonnes: u8)
   | finish(Caller)
   | hang_up(Caller)

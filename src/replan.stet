@@ -12,7 +12,7 @@ import ./wording
 // The chart has the voyage and its destination, the boat isn't there yet, and no cargo, ballast or
 // level is in doubt.
 pub spec fn may_replan(sailing: Underway, doubts: Doubts, waterways: Chart) -> Bool {
-  voyage = waterways.voyages.get(sailing.voyage) else return false
+  voyage = waterways.voyages.get(sailing.voyage_name) else return false
   (every figure, _ in doubts.causes { figure is :divert }) and every route in voyage.routes {
     end = route.legs[route.legs.size - 1].to
     end != sailing.berth and (sailing.destination is none or sailing.destination == end)
@@ -24,10 +24,10 @@ fn lost_voyage() -> Refusal { Refusal(:name, "the chart no longer has this voyag
 fn voyage_to_replan(sailing: Underway, doubts: Doubts, waterways: Chart) -> Frozen<Voyage> {
   claim succeeds == may_replan(sailing, doubts, waterways)
   claim if succeeds {
-    identical(some(result), waterways.voyages.get(sailing.voyage))
+    identical(some(result), waterways.voyages.get(sailing.voyage_name))
   }
 
-  voyage = waterways.voyages.get(sailing.voyage) else fail lost_voyage()
+  voyage = waterways.voyages.get(sailing.voyage_name) else fail lost_voyage()
   if not voyage.routes.all(route => sailing.is_bound_for_end_of(route)) { fail lost_voyage() }
   if voyage.routes.any(route => route.destination() == sailing.berth) {
     fail Refusal(:mode, "the boat has arrived")
@@ -82,7 +82,7 @@ pub spec fn can_go_by(sailing: Underway, route: Route) -> Bool {
 }
 
 pub spec fn may_divert(sailing: Underway, doubts: Doubts, waterways: Chart, name: Name) -> Bool {
-  route = waterways.route(sailing.voyage, name) else return false
+  route = waterways.route(sailing.voyage_name, name) else return false
   may_replan(sailing, doubts, waterways) and (name == sailing.route or can_go_by(sailing, route))
 }
 

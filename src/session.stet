@@ -14,17 +14,17 @@ import ./wording
 
 // The voyage that a connection follows. Its name never changes, and is kept here too so that
 // refusing a line needn't wait for the logbook.
-type Followed { key: logbook.Key, voyage: Name }
+type Followed { key: logbook.Key, voyage_name: Name }
 
 pub type Session {
   source: u64,
   inquiry: Inquiry,
-  voyage: Followed? = none,
+  followed: Followed? = none,
   doubts: Doubts = Doubts(),  // about the voyage that it follows, or else the inquiry
 }
 
 pub fn Session.new(source: u64) -> Session {
-  claim result.voyage is none
+  claim result.followed is none
 
   Session { source, inquiry: Inquiry() }
 }
@@ -69,19 +69,20 @@ pub fn Session.answer(edit self, waterways: Chart, line: [u8]) -> Reply {
 }
 
 fn Session.doubts_left_by(self, waterways: Chart, line: [u8], is_unknown: Bool) -> List<Figure> {
-  match @voyage {
-    some(followed) => doubt.left_under_way(line, is_unknown, waterways.voyages.get(followed.voyage))
+  match @followed {
+    some(followed) =>
+      doubt.left_under_way(line, is_unknown, waterways.voyages.get(followed.voyage_name))
     none => doubt.left_in_inquiry(line, @inquiry.voyage)
   }
 }
 
 fn Session.run(edit self, waterways: Chart, command: Command) -> Reply {
-  spec held = (old @voyage)?.key
+  spec held = (old @followed)?.key
 
   claim if fails { identical(self, old self) }
 
   // A connection comes to hold a voyage only by sending its code, or by beginning it.
-  claim if @voyage?.key != held and @voyage?.key is some(key) {
+  claim if @followed?.key != held and @followed?.key is some(key) {
     match command {
       :resume(code) => key == logbook.key_for(code)
       :confirm(_, _) => any logbook.new_code() returned code { key == logbook.key_for(code) }
@@ -89,7 +90,7 @@ fn Session.run(edit self, waterways: Chart, command: Command) -> Reply {
     }
   }
 
-  claim if succeeds and command is :resume(code) { @voyage?.key == logbook.key_for(code) }
+  claim if succeeds and command is :resume(code) { @followed?.key == logbook.key_for(code) }
 
   // It reads no other voyage, and changes that one only as the command says.
   claim before logbook.find(key) {
@@ -137,7 +138,7 @@ fn Session.run(edit self, waterways: Chart, command: Command) -> Reply {
   }
 
   // Under way, the reply's last line is that of the advice.
-  claim if succeeds and @voyage is not none {
+  claim if succeeds and @followed is not none {
     if command is :confirm(_, _) | :resume(_) | :report(_) | :advice {
       any advice.advise(_, doubts, _, _) returned answer {
         result.summary == answer.summary and identical(doubts, @doubts)
@@ -150,7 +151,7 @@ fn Session.run(edit self, waterways: Chart, command: Command) -> Reply {
   // allow for.
   claim if succeeds {
     every figure: Figure {
-      is_kept = @voyage?.key == held
+      is_kept = @followed?.key == held
         and (old @doubts).causes.has(figure)
         and not figure.is_settled_by(command)
       is_begun = figure is :cargo
@@ -174,7 +175,7 @@ fn Session.run(edit self, waterways: Chart, command: Command) -> Reply {
         @doubts.weighing == Weighing { berth: saved.berth, ballast: saved.load.ballast }
       }
       :report(:cargo(_)) => @doubts.weighing is none
-      else => @doubts.weighing == if @voyage?.key == held { (old @doubts).weighing } else { none }
+      else => @doubts.weighing == if @followed?.key == held { (old @doubts).weighing } else { none }
     }
   }
 
@@ -185,7 +186,7 @@ fn Session.run(edit self, waterways: Chart, command: Command) -> Reply {
   }
 
   // Whatever the command, the boat is never sent on while a figure is in doubt.
-  claim if succeeds and @voyage is not none and not @doubts.is_empty() {
+  claim if succeeds and @followed is not none and not @doubts.is_empty() {
     not result.summary.starts_with("GO")
   }
 
@@ -197,9 +198,9 @@ fn Session.run(edit self, waterways: Chart, command: Command) -> Reply {
     :help => Reply { details: protocol.help(), summary: "numbers take up to three decimals" }
     :quit => Reply { summary: "goodbye", is_last: true }
     :resume(code) => @resume(waterways, logbook.key_for(code))
-    :confirm(route, load) if @voyage is none =>
+    :confirm(route, load) if @followed is none =>
       @begin(waterways, @inquiry.confirm(route, load, @doubts))
-    else => match @voyage {
+    else => match @followed {
       some(followed) => @follow(waterways, followed.key, command)
       none => @inquire(waterways, command)
     }
@@ -224,12 +225,12 @@ fn Session.begin(edit self, waterways: Chart, sailing: Underway) -> Reply {
 
 fn Session.resume(edit self, waterways: Chart, key: logbook.Key) -> Reply {
   sailing = logbook.find(key)
-  if @voyage?.key != key { @take_up(key, sailing) }
+  if @followed?.key != key { @take_up(key, sailing) }
   @advise(waterways, sailing)
 }
 
 fn Session.take_up(edit self, key: logbook.Key, sailing: Underway) {
-  @voyage = Followed { key, voyage: sailing.voyage }
+  @followed = Followed { key, voyage_name: sailing.voyage_name }
   @doubts = Doubts()
 }
 

@@ -17,7 +17,7 @@ import ./wording
 
 // The route is kept by its name, so that a correction to the chart reaches boats that have left.
 pub type Underway {
-  pub readonly voyage: Name,
+  pub readonly voyage_name: Name,
   pub readonly route: Name,
   pub readonly berth: Name,  // where the boat is, or the last one that it left
   pub readonly boat: Boat,
@@ -29,7 +29,8 @@ pub type Underway {
   pub readonly destination: Name? = none,
 }
 
-pub Underway is store.Row
+// The field keeps the name that earlier builds saved it under.
+pub Underway is store.Row { voyage_name as "voyage" }
 
 pub spec fn Underway.agrees_with(self, trip: Trip) -> Bool {
   identical(@boat, trip.boat) and identical(@levels, trip.levels) and identical(@drops, trip.drops)
@@ -43,14 +44,14 @@ pub fn Underway.has_same_figures_as(self, other: Underway) -> Bool {
 }
 
 // This is the only way to begin a voyage.
-pub fn confirm(voyage: Name, route: Name, trip: Trip, load: Load) -> Underway? {
+pub fn confirm(voyage_name: Name, route: Name, trip: Trip, load: Load) -> Underway? {
   require trip.legs.size >= 1
 
   claim (result is not none) == can_carry(trip, load.cargo)
 
   // The voyage begins at the first berth, with just what was approved.
   claim if result is some(begun) {
-    begun.voyage == voyage and begun.route == route and begun.berth == trip.legs[0].from
+    begun.voyage_name == voyage_name and begun.route == route and begun.berth == trip.legs[0].from
   }
 
   claim if result is some(begun) { begun.destination == trip.legs.last()?.to }
@@ -58,7 +59,7 @@ pub fn confirm(voyage: Name, route: Name, trip: Trip, load: Load) -> Underway? {
 
   if not plan.is_approved(trip, load) { return none }
   Underway {
-    voyage,
+    voyage_name,
     route,
     berth: trip.legs[0].from,
     boat: trip.boat,
@@ -72,14 +73,14 @@ pub fn confirm(voyage: Name, route: Name, trip: Trip, load: Load) -> Underway? {
 pub fn Underway.route_on(self, waterways: Chart) -> Route? {
   claim match result {
     some(found) => found.name == @route
-      and waterways.voyages.get(@voyage) is some(voyage)
+      and waterways.voyages.get(@voyage_name) is some(voyage)
       and any route in voyage.routes { identical(route, found) }
-    none => if waterways.voyages.get(@voyage) is some(voyage) {
+    none => if waterways.voyages.get(@voyage_name) is some(voyage) {
       every route in voyage.routes { route.name != @route }
     }
   }
 
-  waterways.route(@voyage, @route)
+  waterways.route(@voyage_name, @route)
 }
 
 // The charted legs from the boat's berth to the end of its route.
@@ -149,7 +150,7 @@ pub fn Underway.show(self, waterways: Chart) -> Reply {
     :margins(@boat.margins),
   ]
   Reply {
-    details: wording.figures(entries, waterways.voyages.get(@voyage), @route, @levels, @drops),
+    details: wording.figures(entries, waterways.voyages.get(@voyage_name), @route, @levels, @drops),
     summary: wording.position(self),
   }
 }
@@ -169,7 +170,7 @@ pub type Report =
 // The report names a place that it may, and leaves a load that the boat can hold and unload. A
 // cargo also shows half of this berth's unloading gone.
 spec fn Underway.can_take(self, report: Report, doubts: Doubts, waterways: Chart) -> Bool {
-  voyage = waterways.voyages.get(@voyage) else return false
+  voyage = waterways.voyages.get(@voyage_name) else return false
   route = @route_on(waterways)
   to_unload = @drops.values().sum(weight => Int(weight))
   match report {
@@ -212,7 +213,10 @@ pub fn Underway.after(
   now: Moment,
 ) -> Underway {
   // A report changes just what it's about, to just what it says.
-  claim if succeeds { result.voyage == @voyage and identical(result.boat, @boat) }
+  claim if succeeds {
+    result.voyage_name == @voyage_name and identical(result.boat, @boat)
+  }
+
   claim if succeeds { result.destination == @destination }
 
   claim if succeeds {
@@ -369,7 +373,7 @@ fn Underway.by_route(self, waterways: Chart, route: Name, doubts: Doubts) -> Und
 fn off_chart() -> Refusal { Refusal(:name, "the chart no longer has this route") }
 
 fn Underway.voyage_to_report_on(self, waterways: Chart) -> read Frozen<Voyage> {
-  waterways.voyages.get(@voyage) else fail off_chart()
+  waterways.voyages.get(@voyage_name) else fail off_chart()
 }
 
 fn Underway.check_load(self) { plan.check_load(@boat, @drops, @load) }

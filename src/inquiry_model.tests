@@ -1,4 +1,4 @@
-// Compares the dialogue with a slow model, from the chart's text to the words of the reply. The
+// Compares an inquiry with a slow model, from the chart's text to the words of the reply. The
 // model tries every kilogram of cargo and ballast on toy boats, and calls nothing of the program's.
 import random
 import ./chart { Chart }
