@@ -95,6 +95,12 @@ fn Figure.on_voyage(self, gauges: [Name]) -> Figure? {
 
 // A figure that's already in doubt keeps its place.
 pub fn Doubts.note_refused(edit self, figures: [Figure]) {
+  claim every figure: Figure {
+    @causes.get(figure) == if figures.has(figure) { :refused } else { (old @causes).get(figure) }
+  }
+
+  claim @causes.keys().starts_with((old @causes).keys())
+
   for figure in figures { @causes[figure] = :refused }
 }
 

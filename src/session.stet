@@ -41,7 +41,12 @@ pub fn Session.answer(edit self, waterways: Chart, line: [u8]) -> Reply {
   // A refusal changes just the doubts that the line leaves, and those only to :refused.
   claim if fails {
     is_unknown = fails Refusal { reason: :unknown, .. }
-    left = (old self).doubts_left_by(waterways, line, is_unknown)
+    left = if old @followed is some(followed) {
+      doubt.left_under_way(line, is_unknown, waterways.voyages.get(followed.voyage_name))
+    } else {
+      doubt.left_in_inquiry(line, (old @inquiry).voyage)
+    }
+
     every figure: Figure {
       @doubts.causes.get(figure)
         == if left.has(figure) { :refused } else { (old @doubts).causes.get(figure) }
@@ -224,6 +229,8 @@ fn Session.begin(edit self, waterways: Chart, sailing: Underway) -> Reply {
 }
 
 fn Session.resume(edit self, waterways: Chart, key: logbook.Key) -> Reply {
+  claim @followed?.key == if succeeds { key } else { (old @followed)?.key }
+
   sailing = logbook.find(key)
   if @followed?.key != key { @take_up(key, sailing) }
   @advise(waterways, sailing)
