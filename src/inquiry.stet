@@ -146,15 +146,18 @@ fn Inquiry.ranges(self, doubts: Doubts) -> Reply {
   vessel = @boat()
   voyage = @voyage_to_plan(doubts)
   Reply {
-    details: voyage.routes.map(route => {
-      lookahead.range_line(route.name, none, () => @trip_by(vessel, route))
-    }),
+    details: voyage.routes.map(route => @range_line(vessel, route)),
     summary: "next: {Verb.plan.usage()}",
   }
 }
 
-fn Inquiry.trip_by(self, vessel: Boat, route: Route) -> Trip {
-  Trip(vessel, @levels, route.legs, @drops)
+// The trip is made here, since RANGE is slower on long routes if a helper returns it.
+fn Inquiry.range_line(self, vessel: Boat, route: Route) -> Text {
+  trip = Trip(vessel, @levels, route.legs, @drops) catch stop {
+    return lookahead.line_for_missed(route.name, stop)
+  }
+
+  lookahead.range_line(route.name, trip, none)
 }
 
 // Returns the selected voyage, and the trip by its route of this name.
@@ -165,7 +168,10 @@ fn Inquiry.choose_route(self, name: Name, doubts: Doubts) -> (Frozen<Voyage>, Tr
   vessel = @boat()
   voyage = @voyage_to_plan(doubts)
   route = voyage.route(name)
-  trip = @trip_by(vessel, route) catch stop { fail lookahead.refusal_for(name, stop) }
+  trip = Trip(vessel, @levels, route.legs, @drops) catch stop {
+    fail lookahead.refusal_for_missed(name, stop)
+  }
+
   (voyage, trip)
 }
 
@@ -212,7 +218,7 @@ pub fn Inquiry.confirm(self, route: Name, load: Load, doubts: Doubts) -> Underwa
   (voyage, trip) = @choose_route(route, doubts)
   plan.check_load(trip.boat, trip.drops, load)
   underway.confirm(voyage.name, route, trip, load)
-    else fail Refusal(:unsafe, "{route}: {lookahead.range_on(trip, none)}")
+    else fail Refusal(:unsafe, lookahead.range_line(route, trip, none))
 }
 
 fn Inquiry.show(self) -> Reply {

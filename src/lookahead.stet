@@ -9,29 +9,24 @@ import ./waiting
 import ./wording
 
 // Returns a route's line in the reply to RANGE. Under way, it also judges the cargo on board.
-pub fn range_line(
-  route: Name,
-  on_board: Kilograms?,
-  find_trip: fn() -> Trip fails MissedStop,
-) -> Text {
-  trip = find_trip() catch stop { return "{route}: no range: it {wording.missed(stop)}" }
-  "{route}: {range_on(trip, on_board)}"
-}
-
-pub fn range_on(trip: Trip, on_board: Kilograms?) -> Text {
+pub fn range_line(route: Name, trip: Trip, on_board: Kilograms?) -> Text {
   match on_board {
     some(weight) => {
       (range, fit) = cargo.fit(trip, weight)
-      "{wording.limits(range)}; {wording.fit(fit)}"
+      "{route}: {wording.limits(range)}; {wording.fit(fit)}"
     }
-    none => wording.limits(cargo.cargo_range(trip))
+    none => "{route}: {wording.limits(cargo.cargo_range(trip))}"
   } catch reason {
-    "no range: {wording.blockage(reason)}"
+    "{route}: no range: {wording.blockage(reason)}"
   }
 }
 
-// A load can't be tried on a route that misses a stop.
-pub fn refusal_for(route: Name, stop: MissedStop) -> Refusal {
+// A route that misses a stop has no trip. RANGE gives it this line, and a load on it is refused.
+pub fn line_for_missed(route: Name, stop: MissedStop) -> Text {
+  "{route}: no range: it {wording.missed(stop)}"
+}
+
+pub fn refusal_for_missed(route: Name, stop: MissedStop) -> Refusal {
   Refusal(:load, "{route} {wording.missed(stop)}")
 }
 

@@ -48,7 +48,8 @@ pub fn ranges(sailing: Underway, doubts: Doubts, waterways: Chart) -> Reply {
 }
 
 fn range_line(sailing: Underway, route: Route) -> Text {
-  lookahead.range_line(route.name, sailing.load.cargo, () => sailing.trip_by(route))
+  trip = sailing.trip_by(route) catch stop { return lookahead.line_for_missed(route.name, stop) }
+  lookahead.range_line(route.name, trip, sailing.load.cargo)
 }
 
 pub fn preview(
@@ -62,7 +63,7 @@ pub fn preview(
 
   voyage = voyage_to_replan(sailing, doubts, waterways)
   route = voyage.route(name)
-  trip = sailing.trip_by(route) catch stop { fail lookahead.refusal_for(name, stop) }
+  trip = sailing.trip_by(route) catch stop { fail lookahead.refusal_for_missed(name, stop) }
   lookahead.plan_reply(trip, load, wording.verdict_under_way)
 }
 
