@@ -1,8 +1,10 @@
-import ./samples { boat_lines, curved_table, say, voyage_lines }
+import ./dialogue { say }
+import ./samples { boat_lines, curved_table, sample_chart, voyage_lines }
+import ./session { Session }
 
 test "the dialogue asks for each part of the boat in turn" {
-  var skipper = Inquiry()
-  expect say(edit skipper, "SHOW").starts_with("OK next: TABLE ")
+  var skipper = Session(0)
+  expect say(edit skipper, sample_chart(), "SHOW").starts_with("OK next: TABLE ")
   for (line, next) in [
     ("TABLE 0.6=0 2.6=1000", "HULL"),
     ("MARGINS 0.3 0.2", "HULL"),
@@ -13,18 +15,18 @@ test "the dialogue asks for each part of the boat in turn" {
     ("LEVEL bovenrijn 7", "LEVEL stad"),
     ("LEVEL stad 0.4 0.6", "RANGE"),
   ] {
-    expect say(edit skipper, line).contains("\nOK next: {next}")
+    expect say(edit skipper, sample_chart(), line).contains("\nOK next: {next}")
   }
 }
 
 test "a later entry replaces an earlier one, and a refused one doesn't" {
-  var skipper = Inquiry()
-  for line in boat_lines { _ = say(edit skipper, line) }
-  _ = say(edit skipper, "TANKS 150.5")
+  var skipper = Session(0)
+  for line in boat_lines { _ = say(edit skipper, sample_chart(), line) }
+  _ = say(edit skipper, sample_chart(), "TANKS 150.5")
 
   bad = each("HULL 0 8", "HULL 67", "HEIGHT 4 5", "HEIGHT 0", "TANKS -1", "MARGINS 0.3 -0.1")
-  expect say(edit skipper, bad).starts_with("ERR usage: {bad.cut(' ').0} <")
-  expect say(edit skipper, "SHOW").lines()[..5] == [
+  expect say(edit skipper, sample_chart(), bad).starts_with("ERR usage: {bad.cut(' ').0} <")
+  expect say(edit skipper, sample_chart(), "SHOW").lines()[..5] == [
     "  table: 2 rows, draws 0.60 m empty, carries 1000 t",
     "  hull: 67.00 m long, 8.20 m wide",
     "  height: 6.50 m above the water when empty, 4.50 m lowered",
@@ -35,12 +37,12 @@ test "a later entry replaces an earlier one, and a refused one doesn't" {
 
 // Returns the reply to a request, after the sample boat and voyage and these further lines.
 fn answer_after(lines: [Text], request: Str) -> Text {
-  var skipper = Inquiry()
+  var skipper = Session(0)
   for line in boat_lines + voyage_lines + lines {
-    expect not say(edit skipper, line).starts_with("ERR")
+    expect not say(edit skipper, sample_chart(), line).starts_with("ERR")
   }
 
-  say(edit skipper, request)
+  say(edit skipper, sample_chart(), request)
 }
 
 // Returns the range for the river, and for the canal.
@@ -87,26 +89,29 @@ test "a route that no cargo can take says which places are at odds" {
 }
 
 test "an entry that's out of turn, or names something that isn't on the voyage, is refused" {
-  var skipper = Inquiry()
-  expect say(edit skipper, "RANGE").starts_with("ERR missing: TABLE")
-  expect say(edit skipper, "LEVEL kanaal 1").starts_with("ERR missing: VOYAGE")
+  var skipper = Session(0)
+  expect say(edit skipper, sample_chart(), "RANGE").starts_with("ERR missing: TABLE")
+  expect say(edit skipper, sample_chart(), "LEVEL kanaal 1").starts_with("ERR missing: VOYAGE")
 
-  for line in boat_lines + voyage_lines { _ = say(edit skipper, line) }
+  for line in boat_lines + voyage_lines { _ = say(edit skipper, sample_chart(), line) }
   for line in [
     "VOYAGE x", "LEVEL stad 1", "UNLOAD zandhaven 1", "UNLOAD veendorp 1", "UNLOAD kerkbrug 1",
   ] {
-    expect say(edit skipper, line).starts_with("ERR name: ")
+    expect say(edit skipper, sample_chart(), line).starts_with("ERR name: ")
   }
 
-  expect say(edit skipper, "LEVEL kanaal 2 1").starts_with("ERR usage: LEVEL")
+  expect say(edit skipper, sample_chart(), "LEVEL kanaal 2 1").starts_with("ERR usage: LEVEL")
 }
 
 test "selecting another voyage cancels the unloading, and selecting the same one doesn't" {
-  var skipper = Inquiry()
-  for line in voyage_lines + ["UNLOAD molenkade 5", voyage_lines[0]] { _ = say(edit skipper, line) }
-  expect say(edit skipper, "SHOW").contains("unload at molenkade: 5 t")
-  expect say(edit skipper, "VOYAGE zandhaven-oudestad").contains("canceled")
-  expect not say(edit skipper, "SHOW").contains("unload at")
+  var skipper = Session(0)
+  for line in voyage_lines + ["UNLOAD molenkade 5", voyage_lines[0]] {
+    _ = say(edit skipper, sample_chart(), line)
+  }
+
+  expect say(edit skipper, sample_chart(), "SHOW").contains("unload at molenkade: 5 t")
+  expect say(edit skipper, sample_chart(), "VOYAGE zandhaven-oudestad").contains("canceled")
+  expect not say(edit skipper, sample_chart(), "SHOW").contains("unload at")
 }
 
 test "a plan gives each leg's unloading, ballast and wheelhouse" {

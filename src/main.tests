@@ -7,6 +7,7 @@ import server/scenarios {
   checkpoint, close, count_files_containing, kill, move_clock, power_loss, stored_rows,
   send_sigterm, set_disk_fault, start, write_bytes, write_file,
 }
+import ./dialogue { first_line, last_line }
 import ./doubt_model { ModelDoubts }
 import ./protocol { Verb }
 import ./samples { linked_chart }
@@ -78,8 +79,6 @@ test "a shutdown doesn't wait for an idle skipper" {
 }
 
 // ## Voyages
-
-fn last_line(text: Str) -> Text { text.lines().last() else "" }
 
 const chart_has_changed =
   "OK WAIT: the chart has changed, and no longer has this route with these stops"
@@ -707,8 +706,6 @@ fn with_linked_server(scenario: fn()) {
     scenario,
   )
 }
-
-fn first_line(text: Str) -> Text { text.cut('\n').0.trim() }
 
 test "RANGE looks from the boat's berth, and lightening by what it says is just enough" {
   with_linked_server(() => {

@@ -4,8 +4,8 @@ import random
 import system { FakeDisk }
 import server/saved_state
 import ./chart_file
+import ./dialogue { lines_of, say }
 import ./logbook { database }
-import ./reply { Refusal }
 import ./session { Session }
 import ./toy_world { Spot, Stretch, World, decimal, random_world, shown }
 
@@ -76,13 +76,8 @@ fn Model.workable(self, way: Way) -> List<Int> {
   List.filled_by(@world.capacity() + 1, cargo => cargo).filter(cargo => rest.carries(cargo))
 }
 
-// Returns the reply's lines, or a refusal's.
 fn Model.ask(self, edit skipper: Session, line: Str) -> List<Text> {
-  answer = skipper.answer(chart_file.parse(@chart_text()), line) catch Refusal(refusal) {
-    return [refusal.wire_text().trim_end()]
-  }
-
-  answer.details + ["OK {answer.summary}"]
+  lines_of(say(edit skipper, chart_file.parse(@chart_text()), line))
 }
 
 // ## The three commands

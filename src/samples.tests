@@ -3,11 +3,9 @@ import ./boat { AirDraught, Boat, Hull, Margins }
 import ./chart { Chart, Leg, Obstacle }
 import ./chart_file
 import ./doubt { Doubts }
-import ./inquiry { Inquiry }
 import ./levels { Forecast, Level, Levels, set_level }
 import ./loading { LoadingTable, Row }
 import ./plan { Load }
-import ./protocol
 import ./trip { Trip }
 import ./underway { Report, Underway }
 import ./units { Kilograms, Millimetres, Name, Reading }
@@ -75,16 +73,6 @@ pub const voyage_lines: List<Text> = [
 
 pub fn sample_chart() -> Chart {
   chart_file.parse(chart_text.utf8_lossy()) catch _ { panic("the sample chart has a mistake") }
-}
-
-// Returns the reply to a line, without going through a connection.
-pub fn say(edit skipper: Inquiry, line: Str) -> Text {
-  answer = skipper.run(sample_chart(), protocol.parse(line), Doubts(), Moment.epoch())
-      .wire_text() catch refusal {
-    refusal.wire_text()
-  }
-
-  answer.trim_end()
 }
 
 // Tries to set out by the river, with 150 t to leave at graanwerf.

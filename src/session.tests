@@ -2,6 +2,7 @@
 import random
 import system { FakeDisk }
 import ./chart_file
+import ./dialogue { last_line, say }
 import ./doubt_model { ModelDoubts }
 import ./logbook { database }
 import ./samples { boat_lines, voyage_lines }
@@ -12,17 +13,12 @@ with Fs, Disk, FileInfo, FileControl = FakeDisk.new()
 // The sample chart, and a voyage with no gauges.
 const chart_text: Text = "{samples.chart_text.utf8_lossy()}route open river zandhaven oudestad"
 
-// Returns the reply's last line.
-fn Session.say(edit self, line: Str) -> Text {
-  answer = @answer(chart_file.parse(chart_text), line) catch Refusal(refusal) {
-    return refusal.wire_text().trim_end()
-  }
-
-  "OK {answer.summary}"
+fn Session.last_line_for(edit self, line: Str) -> Text {
+  last_line(say(edit self, chart_file.parse(chart_text), line))
 }
 
 fn Session.say_all(edit self, lines: [Text]) {
-  for line in lines { expect @say(line).starts_with("OK ") }
+  for line in lines { expect @last_line_for(line).starts_with("OK ") }
 }
 
 fn after_inquiry(lines: [Text]) -> Session {
@@ -54,17 +50,17 @@ fn stay_at(berth: Str, edit skipper: Session, edit rng: random.Rng) {
       :cargo => "{cargo}"
     }
 
-    _ = skipper.say("{kind.name} {figure}{if rng.below(4) == 0 { "t" } else { "" }}")
+    _ = skipper.last_line_for("{kind.name} {figure}{if rng.below(4) == 0 { "t" } else { "" }}")
     if kind is :ballast { has_sent_ballast = true } else { has_sent_cargo = true }
-    if has_sent_ballast and has_sent_cargo and skipper.say("SHOW") != real {
-      expect not is_told_to_move(skipper.say("ADVICE"))
-      expect skipper.say("RANGE").starts_with("ERR doubt: ")
+    if has_sent_ballast and has_sent_cargo and skipper.last_line_for("SHOW") != real {
+      expect not is_told_to_move(skipper.last_line_for("ADVICE"))
+      expect skipper.last_line_for("RANGE").starts_with("ERR doubt: ")
     }
   }
 
   // The two in the right order always set the boat free.
   skipper.say_all(["BALLAST {ballast}", "DRAUGHT {draught}"])
-  expect skipper.say("RANGE") == real and is_told_to_move(skipper.say("ADVICE"))
+  expect skipper.last_line_for("RANGE") == real and is_told_to_move(skipper.last_line_for("ADVICE"))
 }
 
 test "once its ballast and cargo are sent, in any order, a boat is only moved on its real load" {
@@ -125,8 +121,8 @@ fn figure_entered(line: Str, gauges: [Text]) -> Text? {
 // Returns the reply that a connection would get, and leaves it as it was.
 fn Session.trial(self, line: Str) -> Text {
   var twin = copy self
-  answer = twin.say(line)
-  _ = twin.say("FINISH")
+  answer = twin.last_line_for(line)
+  _ = twin.last_line_for("FINISH")
   answer
 }
 
@@ -141,7 +137,7 @@ fn inquire(edit rng: random.Rng) -> List<Text> {
 
   for line in lines {
     figure = figure_entered(line, gauges)
-    if skipper.say(line).starts_with("OK ") {
+    if skipper.last_line_for(line).starts_with("OK ") {
       mate.say_all([line])
       if figure is some(accepted) { doubts.settle(accepted) }
       if line.strip_prefix("VOYAGE ") is some(name) { gauges = gauges_by_voyage[name] }
@@ -202,11 +198,12 @@ test "whichever slip gets a report refused, the boat is held until that figure i
     for slip in slips_of(report) {
       var skipper = copy under_way
       skipper.say_all(figures)
-      if skipper.say(slip).starts_with("OK ") { continue }
+      if skipper.last_line_for(slip).starts_with("OK ") { continue }
 
       skipper.say_all(figures[..figure] + figures[figure + 1..])
-      expect skipper.say("ADVICE").starts_with("OK WAIT at zandhaven: a report was refused")
-      expect skipper.say(report) == "OK GO to molenkade"
+      expect skipper.last_line_for("ADVICE")
+        .starts_with("OK WAIT at zandhaven: a report was refused")
+      expect skipper.last_line_for(report) == "OK GO to molenkade"
     }
   }
 }

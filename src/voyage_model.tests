@@ -5,9 +5,9 @@ import system { FakeDisk }
 import tasks
 import server/saved_state
 import ./chart_file
+import ./dialogue { lines_of, say }
 import ./doubt_model { ModelDoubts }
 import ./logbook { database }
-import ./reply { Refusal }
 import ./session { Session }
 import ./toy_world { Spot, Stretch, World, decimal, random_world, shown, shown_length }
 
@@ -177,10 +177,10 @@ fn Model.advice(self) -> List<Text> {
   }
 
   if @doubts.words() is some(words) and (move.starts_with("GO") or move.starts_with("ADJUST")) {
-    return lines + ["WAIT at b{@at}: {words}"]
+    return lines + ["OK WAIT at b{@at}: {words}"]
   }
 
-  lines + [if later.is_empty() { move } else { "{move}; then {later.join(", ")}" }]
+  lines + [if later.is_empty() { "OK {move}" } else { "OK {move}; then {later.join(", ")}" }]
 }
 
 fn ballasts(world: World) -> List<Int> { List.filled_by(world.tanks + 1, amount => amount) }
@@ -270,13 +270,8 @@ fn resurvey(edit world: World, edit rng: random.Rng) {
   }
 }
 
-// Returns the reply's lines, or just the reason for a refusal.
 fn ask(edit skipper: Session, world: World, line: Str) -> List<Text> {
-  answer = skipper.answer(chart_file.parse(world.chart_text()), line) catch Refusal(refusal) {
-    return ["refused: {refusal.reason.name}"]
-  }
-
-  answer.details + [answer.summary]
+  lines_of(say(edit skipper, chart_file.parse(world.chart_text()), line))
 }
 
 // A doubt hides the move, so that's compared on another connection.
@@ -293,7 +288,7 @@ fn Model.pass_time(edit self, minutes: Int) {
   for edit age in @minutes_old { age += minutes }
 }
 
-// Returns each line that the skipper was sent under way.
+// Returns each line that the skipper was sent under way, with just the reason for a refusal.
 fn sail(edit rng: random.Rng) -> List<Text> {
   world = random_world(edit rng)
   workable =
@@ -317,15 +312,16 @@ fn sail(edit rng: random.Rng) -> List<Text> {
     if rng.below(20) == 0 { resurvey(edit model.world, edit rng) }
     report = random_report(model, edit rng)
     answer = ask(edit skipper, model.world, report.line())
-    seen.extend(answer)
     model = model.after(report) catch reason {
-      expect answer == ["refused: {reason.name}"]
+      expect answer is [refusal] and refusal.starts_with("ERR {reason.name}: ")
+      seen.push("refused: {reason.name}")
       if model.figure_in(report) is some(figure) { model.doubts.refuse(figure) }
       expect ask(edit skipper, model.world, "ADVICE") == model.advice()
       expect_no_doubt_elsewhere(model, code)
       continue
     }
 
+    seen.extend(answer)
     var weighed = List<Text>()
     if report is :draught(draught) and world.weight_at(draught) is some(weight) {
       weighed.push("a draught of {shown_length(draught)} is {shown(weight)} on board")
