@@ -21,3 +21,9 @@ pub fn lines_of(answer: Str) -> List<Text> {
 pub fn first_line(answer: Str) -> Text { answer.cut('\n').0.trim() }
 
 pub fn last_line(answer: Str) -> Text { answer.lines().last() else "" }
+
+// A random run shows little unless each kind of answer is common in it. A kind is some of its
+// words.
+pub fn expect_common(kinds: [Str], seen: [Text], more_than: Int) {
+  expect kinds.filter(words => seen.count(line => line.contains(words)) <= more_than) == []
+}

@@ -3,6 +3,7 @@
 import random
 import ./chart { Chart }
 import ./chart_file
+import ./dialogue { expect_common }
 import ./doubt { Doubts }
 import ./inquiry { Inquiry }
 import ./protocol
@@ -88,10 +89,7 @@ test "a plan's verdict agrees with sailing the route, for every cargo and ballas
     }
   }
 
-  // Each kind of verdict has to be common, or this shows little.
-  for words in ["load keeps", "can't", "at b0,", "at b1,", " and b"] {
-    expect verdicts.count(verdict => verdict.contains(words)) > 20
-  }
+  expect_common(["load keeps", "can't", "at b0,", "at b1,", " and b"], verdicts, more_than: 20)
 }
 
 // ## Waiting

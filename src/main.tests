@@ -7,7 +7,7 @@ import server/scenarios {
   checkpoint, close, count_files_containing, kill, move_clock, power_loss, stored_rows,
   send_sigterm, set_disk_fault, start, write_bytes, write_file,
 }
-import ./dialogue { first_line, last_line }
+import ./dialogue { expect_common, first_line, last_line }
 import ./doubt_model { ModelDoubts }
 import ./protocol { Verb }
 import ./samples { linked_chart }
@@ -679,7 +679,6 @@ test "whatever is refused, and why, the boat is held back just while a figure is
       seen.push(compare_with_mate(code, doubts))
     }
 
-    // Each kind of answer has to be common, or this shows little.
     refusals = ["ERR unknown", "ERR usage", "ERR name", "ERR load", "ERR down"]
     figures = [
       "send CARGO",
@@ -690,9 +689,7 @@ test "whatever is refused, and why, the boat is held back just while a figure is
       " and LEVEL",
       "the ballast changed",
     ]
-    for words in refusals[..] + figures + ["OK GO", "OK ADJUST", "OK ARRIVED"] {
-      expect seen.count(line => line.contains(words)) > 3
-    }
+    expect_common(refusals[..] + figures + ["OK GO", "OK ADJUST", "OK ARRIVED"], seen, more_than: 3)
   })
 }
 

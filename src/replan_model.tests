@@ -4,7 +4,7 @@ import random
 import system { FakeDisk }
 import server/saved_state
 import ./chart_file
-import ./dialogue { lines_of, say }
+import ./dialogue { expect_common, lines_of, say }
 import ./logbook { database }
 import ./session { Session }
 import ./toy_world { Spot, Stretch, World, decimal, random_world, shown }
@@ -291,11 +291,8 @@ test "RANGE, PLAN and DIVERT agree with trying every cargo on the rest of each r
     for _ in 0..300 { seen.append(sail(edit rng)) }
   }
 
-  // Each kind of answer has to be common, or this shows little.
   ranges = ["fits", "lighten by 0.001 t", "too light", "it doesn't call at b1", "to unload"]
   verdicts = ["load keeps", "cargo keeps", "can't go"]
   refusals = ["ERR name", "ERR mode", "ERR doubt", "ERR load", "ERR unsafe"]
-  for words in ranges[..] + verdicts + refusals + ["diverted", "stayed"] {
-    expect seen.count(line => line.contains(words)) > 20
-  }
+  expect_common(ranges[..] + verdicts + refusals + ["diverted", "stayed"], seen, more_than: 20)
 }

@@ -2,7 +2,7 @@
 import random
 import system { FakeDisk }
 import ./chart_file
-import ./dialogue { last_line, say }
+import ./dialogue { expect_common, last_line, say }
 import ./doubt_model { ModelDoubts }
 import ./logbook { database }
 import ./samples { boat_lines, voyage_lines }
@@ -165,12 +165,10 @@ test "an inquiry is answered exactly when no figure that counts was refused sinc
     for _ in 0..200 { seen.append(inquire(edit rng)) }
   }
 
-  // Each kind of answer has to be common, or this shows little.
-  figures = ["TABLE", "HULL", "HEIGHT", "TANKS", "MARGINS", "LEVEL again", "LEVEL molenwaal"]
+  parts = ["send TABLE", "send HULL", "send HEIGHT", "send TANKS", "send MARGINS"]
+  levels = ["send LEVEL again", "send LEVEL molenwaal"]
   others = ["OK GO", "OK next", "ERR usage", "ERR missing", "ERR name", "ERR load", "ERR unsafe"]
-  for words in figures.map(figure => "send {figure}") + others.map(other => Text(other)) {
-    expect seen.count(line => line.contains(words)) > 10
-  }
+  expect_common(parts[..] + levels + others, seen, more_than: 10)
 }
 
 // ## Typing mistakes

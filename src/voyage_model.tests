@@ -5,7 +5,7 @@ import system { FakeDisk }
 import tasks
 import server/saved_state
 import ./chart_file
-import ./dialogue { lines_of, say }
+import ./dialogue { expect_common, lines_of, say }
 import ./doubt_model { ModelDoubts }
 import ./logbook { database }
 import ./session { Session }
@@ -341,14 +341,12 @@ test "the advice after each report agrees with sailing the rest of the route" {
     for _ in 0..600 { seen.append(sail(edit rng)) }
   }
 
-  // Each kind of advice has to be common, or this shows little.
   moves = ["GO to", "WAIT at", "ADJUST: take in", "ADJUST: pump out", "UNLOAD ", "ARRIVED at"]
   stops = ["CARGO; then", "then wait at", "then adjust", ", wait at b2", ", adjust ballast at b2"]
   details = ["wheelhouse", " and s", "unknown", "or higher", "or lower", "boat needs", "too wide"]
   refusals = ["refused: name", "refused: missing", "refused: load", "refused: doubt"]
   doubts = ["was refused", "the ballast changed"]
   dead_ends = ["STOP at", "then stop at", ", stop at b2", "the leg to b1; then"]
-  for words in moves[..] + stops + dead_ends + details + refusals + doubts + ["a draught of"] {
-    expect seen.count(line => line.contains(words)) > 20
-  }
+  kinds = moves[..] + stops + dead_ends + details + refusals + doubts + ["a draught of"]
+  expect_common(kinds, seen, more_than: 20)
 }
