@@ -44,6 +44,12 @@ pub fn ModelDoubts.counting_with(self, gauges: [Text]) -> ModelDoubts {
   ModelDoubts { ..self, figures }
 }
 
+pub fn ModelDoubts.without(self, figure: Str) -> ModelDoubts {
+  var rest = self
+  rest.settle(figure)
+  rest
+}
+
 // Returns the words that ask for the figures.
 pub fn ModelDoubts.words(self) -> Text? {
   if @figures.is_empty() { return none }

@@ -5,6 +5,7 @@ import system { FakeDisk }
 import server/saved_state
 import ./chart_file
 import ./dialogue { expect_common, lines_of, say }
+import ./doubt_model { ModelDoubts }
 import ./logbook { database }
 import ./session { Session }
 import ./toy_world { Spot, Stretch, World, decimal, random_world, shown }
@@ -31,7 +32,7 @@ data Model {
   cargo: Int = 0,
   ballast: Int = 0,
   drops: List<Int> = [0, 0, 0, 0],  // for each berth
-  doubts: List<Text> = [],
+  doubts: ModelDoubts = ModelDoubts(),
 }
 
 fn Model.chart_text(self) -> Text {
@@ -84,9 +85,7 @@ fn Model.ask(self, edit skipper: Session, line: Str) -> List<Text> {
 
 fn Model.first_refusal(self) -> Text? {
   if @at == destination { return "ERR mode: the boat has arrived" }
-  figures = @doubts.filter(doubt => doubt != "DIVERT")
-  if figures.is_empty() { return none }
-  "ERR doubt: a report was refused, so send {figures.join(" and ")} again"
+  @doubts.without("DIVERT").words().map(words => "ERR doubt: {words}")
 }
 
 fn Model.expect_range(self, way: Way, line: Str) {
@@ -154,7 +153,7 @@ fn Model.try_divert(edit self, edit skipper: Session, name: Str) -> List<Text> {
     if name == @route or @workable(way).has(@cargo) {
       expect answer == ["now on route {name}"] + @ask(edit skipper, "ADVICE")
       was_changed = replace(edit @route, name) != name
-      @doubts.retain(doubt => doubt != "DIVERT")
+      @doubts.settle("DIVERT")
       return [if was_changed { "diverted" } else { "stayed" }]
     }
 
@@ -164,7 +163,7 @@ fn Model.try_divert(edit self, edit skipper: Session, name: Str) -> List<Text> {
     expect answer == ["ERR name: {name} isn't a route of this voyage"]
   }
 
-  @doubts.push_unique("DIVERT")
+  @doubts.refuse("DIVERT")
   answer
 }
 
@@ -180,11 +179,7 @@ fn Model.report(
 ) -> Bool {
   expect @ask(edit skipper, line)[0].starts_with("ERR") != is_allowed
   if figure is some(named) {
-    if is_allowed {
-      @doubts.retain(doubt => doubt != named and not named.starts_with("{doubt} "))
-    } else {
-      @doubts.push_unique(named)
-    }
+    if is_allowed { @doubts.settle(named) } else { @doubts.refuse(named) }
   }
 
   is_allowed
@@ -235,7 +230,8 @@ fn Model.next_berth(self) -> Text? {
   way = try @way(@route)
   rest = try @rest_of(way)
   stretch = try rest.stretches.first()
-  is_ready = @doubts.is_empty() and stretch.drop == 0 and rest.passes(stretch, @cargo + @ballast)
+  is_ready =
+    @doubts.words() is none and stretch.drop == 0 and rest.passes(stretch, @cargo + @ballast)
   if is_ready { "b{way.berths[way.berths.size - rest.stretches.size]}" } else { none }
 }
 
