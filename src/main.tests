@@ -10,22 +10,14 @@ import server/scenarios {
 import ./dialogue { expect_common, first_line, last_line }
 import ./doubt_model { ModelDoubts }
 import ./protocol { Verb }
-import ./samples { linked_chart }
+import ./samples { curved_table, inquiry_lines, linked_chart, straight_table }
+import ./scenes/scene {
+  chart_has_changed, code_in, enter_inquiry, expect_dialogue, no_such_code, outside_table,
+  refusal_for_doubt, send, set_out, timeless_lines, wait_for_resending, with_linked_server,
+  with_server,
+}
 
 with scenarios
-
-const settings = ["--listen", "127.0.0.1:8090", "--chart", "chart.txt"]
-
-fn with_server(scenario: fn()) {
-  scenarios.run(main, settings: settings, files: [("chart.txt", samples.chart_text)], scenario)
-}
-
-// Sends a line on the named connection, which stays open. Returns the reply without any greeting.
-fn send(connection: Str, line: Str) -> Text {
-  reply = write_bytes(connection, "{line}\n", 10s).bytes().utf8_lossy()
-  if not reply.starts_with("  Barge") { return reply.trim_end() }
-  reply.lines()[2..].join("\n")
-}
 
 test "the server greets a skipper, and takes a loading table" {
   with_server(() => {
@@ -80,31 +72,9 @@ test "a shutdown doesn't wait for an idle skipper" {
 
 // ## Voyages
 
-const chart_has_changed =
-  "OK WAIT: the chart has changed, and no longer has this route with these stops"
-
-fn enter_inquiry(connection: Str) {
-  lines = samples.boat_lines + samples.voyage_lines
-  expect not send(connection, lines.join("\n")).contains("ERR")
-}
-
-fn code_in(answer: Str) -> Text? { (try answer.cut_text("send RESUME ").1).cut('\n').0 }
-
-// Confirms 700 t by the river, and returns the voyage's code.
-fn set_out(connection: Str) -> Text {
-  enter_inquiry(connection)
-  code_in(send(connection, "CONFIRM river 700 0")) else panic("the load wasn't confirmed")
-}
-
-// The same with README.md's loading table, and with these lines in place of that CONFIRM.
-fn set_out_by(connection: Str, lines: Str) -> Text {
-  enter_inquiry(connection)
-  code_in(send(connection, "{samples.curved_table}\n{lines}")) else panic("it wasn't confirmed")
-}
-
 test "a load is confirmed only inside its range, and with every level known" {
   with_server(() => {
-    enter_inquiry("ann")
+    enter_inquiry("ann", straight_table)
     expect send("ann", "CONFIRM river 800.001 0")
       == "ERR unsafe: river: from 50 t (headroom at kerkbrug) to 800 t (depth at veengat)"
     expect send("ann", "ADVICE").starts_with("ERR mode: ")
@@ -118,8 +88,8 @@ test "a load is confirmed only inside its range, and with every level known" {
 
 test "a load whose ballast has to be adjusted is confirmed, and the boat isn't sent on yet" {
   with_server(() => {
-    enter_inquiry("ann")
-    _ = send("ann", "{samples.curved_table}\nLEVEL bovenrijn 5.4")
+    enter_inquiry("ann", curved_table)
+    _ = send("ann", "LEVEL bovenrijn 5.4")
     expect last_line(send("ann", "CONFIRM river 100 200"))
       == "OK ADJUST: pump out ballast to between 0 t and 92 t, and report BALLAST; then adjust ballast at graanwerf"
   })
@@ -127,8 +97,8 @@ test "a load whose ballast has to be adjusted is confirmed, and the boat isn't s
 
 test "SHOW lists the same figures in an inquiry and under way, but for the other routes" {
   with_server(() => {
-    enter_inquiry("ann")
-    _ = send("ann", "{samples.curved_table}\nUNLOAD graanwerf 150\nLEVEL bovenrijn 6.8 7.1")
+    enter_inquiry("ann", curved_table)
+    _ = send("ann", "UNLOAD graanwerf 150\nLEVEL bovenrijn 6.8 7.1")
     shown = send("ann", "SHOW")
     expect shown == """
         table: 3 rows, draws 0.60 m empty, carries 1000 t
@@ -156,7 +126,7 @@ test "SHOW lists the same figures in an inquiry and under way, but for the other
 
 test "a voyage takes reports, keeps its boat and margins fixed, and ends" {
   with_server(() => {
-    code = set_out("ann")
+    code = set_out("ann", straight_table)
     for line in ["MARGINS 0 0", "CONFIRM river 100 0", "VOYAGE zandhaven-oudestad"] {
       expect send("ann", line).starts_with("ERR mode: ")
     }
@@ -172,8 +142,8 @@ test "a voyage takes reports, keeps its boat and margins fixed, and ends" {
 
 test "the voyage in README.md goes as it says, though the power fails after every report" {
   with_server(() => {
-    enter_inquiry("ann")
-    _ = send("ann", "{samples.curved_table}\nLEVEL bovenrijn 6.8 7.1\nUNLOAD graanwerf 150")
+    enter_inquiry("ann", curved_table)
+    _ = send("ann", "LEVEL bovenrijn 6.8 7.1\nUNLOAD graanwerf 150")
     expect send("ann", "RANGE")
       .contains("190 t (headroom at kerkbrug) to 896 t (depth at zandplaat)")
     code = code_in(send("ann", "CONFIRM river 700 0")) else panic("the load wasn't confirmed")
@@ -204,7 +174,7 @@ test "the voyage in README.md goes as it says, though the power fails after ever
 
 test "a boat whose route has left the chart can't move, and its voyage is kept for when it's back" {
   with_server(() => {
-    code = set_out("ann")
+    code = set_out("ann", straight_table)
     write_file("chart.txt", samples.chart_text.replace(" river ", " other "))
     start([])
     expect last_line(send("later", "RESUME {code}")).starts_with("OK WAIT: the chart has changed")
@@ -218,7 +188,7 @@ test "a boat whose route has left the chart can't move, and its voyage is kept f
 
 test "with its route lost, a voyage still takes levels, its load and changes to planned unloading" {
   with_server(() => {
-    code = set_out_by("ann", "UNLOAD graanwerf 150\nCONFIRM river 700 0")
+    code = set_out("ann", curved_table, "UNLOAD graanwerf 150\nCONFIRM river 700 0")
     write_file("chart.txt", samples.chart_text.replace(" river ", " other "))
     start([])
     _ = send("later", "RESUME {code}")
@@ -237,7 +207,7 @@ test "with its route lost, a voyage still takes levels, its load and changes to 
 
 test "a voyage that has left the chart takes no reports" {
   with_server(() => {
-    code = set_out("ann")
+    code = set_out("ann", straight_table)
     write_file("chart.txt", samples.chart_text.replace("zandhaven-veendorp", "other"))
     start([])
     expect last_line(send("later", "RESUME {code}")) == chart_has_changed
@@ -251,7 +221,7 @@ test "a voyage that has left the chart takes no reports" {
 
 test "with its voyage lost, each report is refused in its own words, and may leave a doubt" {
   with_server(() => {
-    code = set_out_by("ann", "CONFIRM river 500 200")
+    code = set_out("ann", curved_table, "CONFIRM river 500 200")
     write_file("chart.txt", samples.chart_text.replace("zandhaven-veendorp", "other"))
     start([])
     _ = send("later", "RESUME {code}")
@@ -266,7 +236,7 @@ test "with its voyage lost, each report is refused in its own words, and may lea
 
 test "a gauge that's renamed when its zero moves has no level, so the boat waits for a new one" {
   with_server(() => {
-    code = set_out_by("ann", "CONFIRM river 700 0")
+    code = set_out("ann", curved_table)
     expect last_line(send("ann", "LEVEL bovenrijn 5.5")) == "OK WAIT at zandhaven"
     write_file(
       "chart.txt",
@@ -283,7 +253,7 @@ test "a gauge that's renamed when its zero moves has no level, so the boat waits
 
 test "under way, a level may be given for any route of the voyage, and for no other" {
   with_server(() => {
-    _ = set_out("ann")
+    _ = set_out("ann", straight_table)
     expect send("ann", "SHOW").contains("\n  level at kanaal: 1.00 m\n")
     expect last_line(send("ann", "LEVEL kanaal unknown")) == "OK GO to molenkade"
     expect send("ann", "SHOW").contains("\n  level at kanaal: unknown\n")
@@ -294,7 +264,7 @@ test "under way, a level may be given for any route of the voyage, and for no ot
 
 test "a boat whose route is cut short at its berth isn't told that it has arrived" {
   with_server(() => {
-    code = set_out_by("ann", "CONFIRM river 700 0\nAT graanwerf")
+    code = set_out("ann", curved_table, "CONFIRM river 700 0\nAT graanwerf")
     gone = ["kerkbrug", "veengat", "oostsluis", "kanaalbrug"]
     lines = samples.chart_text.utf8_lossy()
       .replace(" kerkbrug veengat veendorp", "")
@@ -316,7 +286,7 @@ test "a boat whose route is cut short at its berth isn't told that it has arrive
 
 test "a boat under way is told when a corrected chart leaves it no level to wait for" {
   with_server(() => {
-    code = set_out_by("ann", "CONFIRM river 700 0")
+    code = set_out("ann", curved_table)
     write_file("chart.txt", samples.chart_text.replace("headroom=4.30", "headroom=3.10"))
     start([])
 
@@ -337,7 +307,7 @@ test "a boat under way is told when a corrected chart leaves it no level to wait
 
 test "a boat unloads before a leg that no level will open, and is told that it stops there" {
   with_server(() => {
-    code = set_out_by("ann", "UNLOAD graanwerf 150\nCONFIRM river 700 0")
+    code = set_out("ann", curved_table, "UNLOAD graanwerf 150\nCONFIRM river 700 0")
     write_file("chart.txt", samples.chart_text.replace("headroom=4.30", "headroom=3.10"))
     start([])
     expect last_line(send("later", "RESUME {code}\nAT graanwerf"))
@@ -347,8 +317,8 @@ test "a boat unloads before a leg that no level will open, and is told that it s
 
 test "only a voyage's own code reaches it" {
   with_server(() => {
-    _ = set_out("ann")
-    code = set_out("bo")
+    _ = set_out("ann", straight_table)
+    code = set_out("bo", straight_table)
     expect last_line(send("bo-2", "RESUME {code}\nLEVEL bovenrijn 6")) == "OK WAIT at zandhaven"
     expect last_line(send("bo", "ADVICE")) == "OK WAIT at zandhaven"
     expect last_line(send("ann", "ADVICE")) == "OK GO to molenkade"
@@ -360,7 +330,7 @@ test "only a voyage's own code reaches it" {
 
 test "a line that's cut off by a lost connection isn't run" {
   with_server(() => {
-    code = set_out("ann")
+    code = set_out("ann", straight_table)
     _ = write_bytes("ann", "LEVEL bovenrijn 6", 1s)  // It was going to be 6.9.
     close("ann")
     expect last_line(send("later", "RESUME {code}")) == "OK GO to molenkade"
@@ -369,7 +339,7 @@ test "a line that's cut off by a lost connection isn't run" {
 
 test "reports that two connections send at once are both kept" {
   with_server(() => {
-    _ = send("mate", "RESUME {set_out("ann")}")
+    _ = send("mate", "RESUME {set_out("ann", straight_table)}")
     simulate(only: [], () => {
       _ = tasks.all(() => send("ann", "BALLAST 20"), () => send("mate", "AT molenkade"))
     })
@@ -381,7 +351,7 @@ test "reports that two connections send at once are both kept" {
 
 test "a report that races with FINISH doesn't bring the voyage back" {
   with_server(() => {
-    code = set_out("ann")
+    code = set_out("ann", straight_table)
     _ = send("mate", "RESUME {code}")
     simulate(only: [], () => {
       _ = tasks.all(() => send("ann", "FINISH"), () => send("mate", "BALLAST 20"))
@@ -393,7 +363,7 @@ test "a report that races with FINISH doesn't bring the voyage back" {
 
 test "a report that can't be saved says so, and gives no advice" {
   with_server(() => {
-    _ = set_out("ann")
+    _ = set_out("ann", straight_table)
     set_disk_fault(:full)
     expect send("ann", "LEVEL bovenrijn 6").starts_with("ERR down: ")
     set_disk_fault(:ok)
@@ -403,7 +373,7 @@ test "a report that can't be saved says so, and gives no advice" {
 
 test "asking for advice is noted once a day, and needs no room on the disk" {
   with_server(() => {
-    code = set_out("ann")
+    code = set_out("ann", straight_table)
     saved = stored_rows()
     move_clock(23h)
     _ = send("ann", "ADVICE")
@@ -422,9 +392,9 @@ test "asking for advice is noted once a day, and needs no room on the disk" {
 
 test "a look that has to be noted waits for a stalled disk, and no other look does" {
   with_server(() => {
-    _ = set_out("ann")
+    _ = set_out("ann", straight_table)
     move_clock(25h)
-    _ = set_out("bo")
+    _ = set_out("bo", straight_table)
     set_disk_fault(:slow(1m))
     expect send("ann", "ADVICE") == ""
     expect last_line(send("bo", "ADVICE")) == "OK GO to molenkade"
@@ -436,7 +406,7 @@ test "a look that has to be noted waits for a stalled disk, and no other look do
 
 test "a look that's being noted doesn't undo a report, or bring back a finished voyage" {
   with_server(() => {
-    code = set_out("ann")
+    code = set_out("ann", straight_table)
     _ = send("mate", "RESUME {code}")
     move_clock(25h)
     line = each("BALLAST 20", "FINISH")
@@ -455,7 +425,7 @@ test "a look that's being noted doesn't undo a report, or bring back a finished 
 
 test "whatever fails, a report that was answered is kept" {
   with_server(() => {
-    code = set_out("ann")
+    code = set_out("ann", straight_table)
     answer = simulate(() => last_line(send("ann", "LEVEL bovenrijn 6")))
     power_loss()
     start([])
@@ -468,7 +438,7 @@ test "whatever fails, a report that was answered is kept" {
 
 test "whatever fails, a code that was given out still works" {
   with_server(() => {
-    enter_inquiry("ann")
+    enter_inquiry("ann", straight_table)
     code = code_in(simulate(() => send("ann", "CONFIRM river 700 0"))) else return
     power_loss()
     start([])
@@ -478,13 +448,9 @@ test "whatever fails, a code that was given out still works" {
 
 // ## Refused reports
 
-fn wait_for_resending(berth: Str, figures: Str) -> Text {
-  "OK WAIT at {berth}: a report was refused, so send {figures} again"
-}
-
 test "after a refused CARGO the boat waits, and only a CARGO that's accepted sends it on" {
   with_server(() => {
-    code = set_out_by("ann", "CONFIRM river 700 0")
+    code = set_out("ann", curved_table)
     before = send("ann", "ADVICE")
     expect send("ann", "CARGO 1100") == "ERR load: the loading table ends at 1000 t"
 
@@ -500,7 +466,7 @@ test "after a refused CARGO the boat waits, and only a CARGO that's accepted sen
 
 test "each figure in doubt is asked for once, oldest first" {
   with_server(() => {
-    _ = set_out_by("ann", "CONFIRM river 700 0")
+    _ = set_out("ann", curved_table)
     for line in ["LEVEL bovenrijn 5,4", "BALLAST 250", "LEVEL bovenrijn"] {
       expect send("ann", line).starts_with("ERR ")
     }
@@ -515,7 +481,7 @@ test "each figure in doubt is asked for once, oldest first" {
 
 test "a misspelled gauge holds back ADJUST, on that connection alone, until any level is given" {
   with_server(() => {
-    code = set_out_by("ann", "CONFIRM river 100 0")
+    code = set_out("ann", curved_table, "CONFIRM river 100 0")
     adjust = "OK ADJUST: take in ballast to between 140 t and 200 t, and report BALLAST"
     expect last_line(send("ann", "AT graanwerf")) == adjust
     expect send("ann", "AT nowhere").starts_with("ERR name: ")
@@ -530,7 +496,7 @@ test "a misspelled gauge holds back ADJUST, on that connection alone, until any 
 
 test "a level that can't be saved is in doubt" {
   with_server(() => {
-    _ = set_out_by("ann", "CONFIRM river 700 0")
+    _ = set_out("ann", curved_table)
     set_disk_fault(:full)
     expect send("ann", "LEVEL bovenrijn 6.9").starts_with("ERR down: ")
     expect last_line(send("ann", "ADVICE")) == wait_for_resending("zandhaven", "LEVEL bovenrijn")
@@ -551,7 +517,7 @@ test "a refused level leaves no doubt on a voyage with no gauges, where none cou
 
 test "a malformed report is refused at once, and isn't a use of the voyage" {
   with_server(() => {
-    _ = set_out("ann")
+    _ = set_out("ann", straight_table)
     saved = stored_rows()
     move_clock(25h)
     expect send("ann", "LEVEL bovenrijn 5,4").starts_with("ERR usage: ")
@@ -611,11 +577,6 @@ fn figure_in(line: Str) -> Text? {
   }
 }
 
-// A minute may end between two replies, so this leaves out the age of the levels.
-fn timeless_lines(answer: Str) -> List<Text> {
-  answer.lines().filter(line => not line.starts_with("  oldest level")).map(line => Text(line))
-}
-
 // Nothing of the mate's is ever refused, so the mate gets the advice as it is with no doubt.
 // Returns the skipper's last line.
 fn compare_with_mate(code: Str, doubts: ModelDoubts) -> Text {
@@ -636,7 +597,7 @@ fn compare_with_mate(code: Str, doubts: ModelDoubts) -> Text {
 test "whatever is refused, and why, the boat is held back just while a figure is in doubt" {
   with_server(() => {
     var rng = random.new(1), doubts = ModelDoubts(), seen = List<Text>()
-    var other = set_out("mate"), code = set_out("ann")
+    var other = set_out("mate", straight_table), code = set_out("ann", straight_table)
     for _ in 0..900 {
       match rng.below(40) {
         0 => _ = send("ann", "RESUME {code}")
@@ -653,7 +614,7 @@ test "whatever is refused, and why, the boat is held back just while a figure is
         3 => {
           _ = send("ann", "FINISH")
           expect send("ann", "CARGO 5\nLEVEL bovenrijn").lines().all(it => it.starts_with("ERR "))
-          code = set_out("ann")
+          code = set_out("ann", straight_table)
           doubts = ModelDoubts()
         }
         choice => {
@@ -695,18 +656,9 @@ test "whatever is refused, and why, the boat is held back just while a figure is
 
 // ## Lightening and changing route
 
-fn with_linked_server(scenario: fn()) {
-  scenarios.run(
-    main,
-    settings: settings,
-    files: [("chart.txt", linked_chart().into_bytes())],
-    scenario,
-  )
-}
-
 test "RANGE looks from the boat's berth, and lightening by what it says is just enough" {
   with_linked_server(() => {
-    _ = set_out_by("ann", "CONFIRM river 700 0\nAT molenkade")
+    _ = set_out("ann", curved_table, "CONFIRM river 700 0\nAT molenkade")
     _ = send("ann", "LEVEL bovenrijn unknown\nLEVEL molenwaal 2.2")
     expect send("ann", "RANGE") == """
         river: from 40 t (headroom at kerkbrug) to 636 t (depth at molenbocht); lighten by 64 t
@@ -722,7 +674,7 @@ test "RANGE looks from the boat's berth, and lightening by what it says is just 
 
 test "lightening is on top of the unloading that's planned at this berth" {
   with_linked_server(() => {
-    _ = set_out_by("ann", "UNLOAD graanwerf 150\nCONFIRM river 800 0\nAT graanwerf")
+    _ = set_out("ann", curved_table, "UNLOAD graanwerf 150\nCONFIRM river 800 0\nAT graanwerf")
     _ = send("ann", "LEVEL veenmeer -0.8")
     expect first_line(send("ann", "RANGE"))
       == "river: from 150 t (empty hold leaving graanwerf) to 734 t (depth at veengat); lighten by 66 t"
@@ -733,7 +685,7 @@ test "lightening is on top of the unloading that's planned at this berth" {
 
 test "a boat may be too light, and its range never goes past its loading table" {
   with_linked_server(() => {
-    _ = set_out_by("ann", "CONFIRM river 100 0\nAT graanwerf\nLEVEL veenmeer 0.5")
+    _ = set_out("ann", curved_table, "CONFIRM river 100 0\nAT graanwerf\nLEVEL veenmeer 0.5")
     expect first_line(send("ann", "RANGE"))
       == "river: from 488 t (headroom at kerkbrug) to 1000 t (full load leaving graanwerf); 388 t too light"
 
@@ -745,7 +697,7 @@ test "a boat may be too light, and its range never goes past its loading table" 
 
 test "a route that misses the boat's berth has no range for that reason, before any other" {
   with_linked_server(() => {
-    _ = set_out_by("ann", "UNLOAD graanwerf 150\nCONFIRM river 700 0\nAT molenkade")
+    _ = set_out("ann", curved_table, "UNLOAD graanwerf 150\nCONFIRM river 700 0\nAT molenkade")
     _ = send("ann", "LEVEL kanaal unknown")
     expect send("ann", "RANGE").lines()[1..3] == [
       "  canal: no range: it doesn't call at molenkade",
@@ -756,7 +708,7 @@ test "a route that misses the boat's berth has no range for that reason, before 
 
 test "PLAN tries a load on the rest of any route, and the advice stays as it was" {
   with_linked_server(() => {
-    _ = set_out_by("ann", "CONFIRM river 700 0\nAT molenkade\nLEVEL molenwaal 2.2")
+    _ = set_out("ann", curved_table, "CONFIRM river 700 0\nAT molenkade\nLEVEL molenwaal 2.2")
     expect send("ann", "PLAN river 600 100") == """
         molenkade to graanwerf: cargo 600 t, pump out ballast to between 0 t and 36 t
         graanwerf to veendorp: cargo 600 t, keep ballast between 0 t and 192 t, lower the wheelhouse for kerkbrug
@@ -771,7 +723,7 @@ test "PLAN tries a load on the rest of any route, and the advice stays as it was
 
 test "PLAN under way refuses what it does in an inquiry, and leaves no doubt" {
   with_linked_server(() => {
-    _ = set_out_by("ann", "UNLOAD graanwerf 150\nCONFIRM river 700 0\nAT molenkade")
+    _ = set_out("ann", curved_table, "UNLOAD graanwerf 150\nCONFIRM river 700 0\nAT molenkade")
     for (line, refusal) in [
       ("PLAN town 700 0", "name: town isn't a route of this voyage"),
       ("PLAN canal 2000 0", "load: canal doesn't call at molenkade"),
@@ -790,7 +742,8 @@ test "PLAN under way refuses what it does in an inquiry, and leaves no doubt" {
 test "replanning is refused for a lost voyage, then for a boat that has arrived, then for a doubt" {
   with_linked_server(() => {
     line = each("RANGE", "PLAN link 600 100", "DIVERT link", "DIVERT river", "DIVERT sea")
-    code = set_out_by("ann", "CONFIRM river 700 0\nLEVEL kanaal 0,5\nCARGO\nLEVEL stad 0")
+    code =
+      set_out("ann", curved_table, "CONFIRM river 700 0\nLEVEL kanaal 0,5\nCARGO\nLEVEL stad 0")
     expect send("ann", line)
       == "ERR doubt: a report was refused, so send LEVEL kanaal and CARGO and LEVEL again"
 
@@ -814,7 +767,7 @@ test "replanning is refused for a lost voyage, then for a boat that has arrived,
 test "RANGE and PLAN are a use of the voyage, and change nothing else" {
   with_linked_server(() => {
     line = each("RANGE", "PLAN link 600 100")
-    _ = set_out("ann")
+    _ = set_out("ann", straight_table)
     saved = stored_rows()
     shown = send("ann", "SHOW")
     expect last_line(send("ann", line)).starts_with("OK ") and stored_rows() == saved
@@ -827,7 +780,7 @@ test "RANGE and PLAN are a use of the voyage, and change nothing else" {
 
 test "DIVERT moves the voyage for every connection, and is kept" {
   with_linked_server(() => {
-    code = set_out_by("ann", "CONFIRM river 700 200\nAT molenkade\nLEVEL bovenrijn 6.2")
+    code = set_out("ann", curved_table, "CONFIRM river 700 200\nAT molenkade\nLEVEL bovenrijn 6.2")
     _ = send("mate", "RESUME {code}")
     answer = send("ann", "DIVERT link")
     expect timeless_lines(answer)
@@ -850,7 +803,7 @@ test "DIVERT moves the voyage for every connection, and is kept" {
 
 test "a refused DIVERT holds the boat back until one is accepted" {
   with_linked_server(() => {
-    _ = set_out_by("ann", "CONFIRM river 700 0\nAT molenkade")
+    _ = set_out("ann", curved_table, "CONFIRM river 700 0\nAT molenkade")
     expect send("ann", "LEVEL kanaal 0,5").starts_with("ERR usage: ")
     for line in ["RANGE", "DIVERT link", "RANGE"] {
       expect send("ann", line) == "ERR doubt: a report was refused, so send LEVEL kanaal again"
@@ -867,7 +820,7 @@ test "a refused DIVERT holds the boat back until one is accepted" {
 
 test "any line that begins with DIVERT leaves a doubt if it's refused, even by the disk" {
   with_linked_server(() => {
-    _ = set_out("ann")
+    _ = set_out("ann", straight_table)
     set_disk_fault(:full, optional: true)
     line = each("DIVERT link", "DIVERT", " divert the link", "DIVERTlink", "DIVERTlink2")
     expect send("ann", line).starts_with("ERR ")
@@ -881,7 +834,7 @@ test "DIVERT needs a route of the voyage, with every level ahead on it known" {
     expect send("ann", "HELP").contains("\n  DIVERT <route> - ")
     expect send("ann", "DIVERT link") == send("ann", "AT molenkade")
 
-    _ = set_out_by("ann", "CONFIRM river 700 0\nAT molenkade")
+    _ = set_out("ann", curved_table, "CONFIRM river 700 0\nAT molenkade")
     expect send("ann", "SHOW").contains("\n  level at kanaal: 1.00 m\n")
     expect last_line(send("ann", "LEVEL kanaal unknown")) == "OK GO to graanwerf"
     for (line, refusal) in [
@@ -897,7 +850,7 @@ test "DIVERT needs a route of the voyage, with every level ahead on it known" {
 
 test "a boat whose route has left the chart can give up its unloading, and go another way" {
   with_linked_server(() => {
-    code = set_out_by("ann", "UNLOAD graanwerf 150\nCONFIRM river 700 0\nAT molenkade")
+    code = set_out("ann", curved_table, "UNLOAD graanwerf 150\nCONFIRM river 700 0\nAT molenkade")
     gone = ["molenbocht", "kerkbrug", "veengat"]
     lines = linked_chart().lines().filter(line => not gone.any(name => line.contains(name)))
     write_file("chart.txt", lines.join("\n"))
@@ -918,7 +871,7 @@ test "a boat whose route has left the chart can give up its unloading, and go an
 
 test "a DIVERT that races with another report is judged by whichever was saved first" {
   with_linked_server(() => {
-    code = set_out_by("ann", "CONFIRM river 700 0\nAT molenkade")
+    code = set_out("ann", curved_table, "CONFIRM river 700 0\nAT molenkade")
     _ = send("mate", "RESUME {code}")
     line = each("AT graanwerf", "UNLOAD graanwerf 5")
     (diverted, reported) = simulate(only: [], () => {
@@ -934,7 +887,7 @@ test "a DIVERT that races with another report is judged by whichever was saved f
 
 test "whatever fails, a DIVERT that was answered is kept" {
   with_linked_server(() => {
-    code = set_out_by("ann", "CONFIRM river 700 0\nAT molenkade")
+    code = set_out("ann", curved_table, "CONFIRM river 700 0\nAT molenkade")
     answer = simulate(() => last_line(send("ann", "DIVERT link")))
     power_loss()
     start([])
@@ -949,7 +902,7 @@ test "whatever fails, a DIVERT that was answered is kept" {
 
 test "a draught gives the cargo, and a millimetre can decide whether the boat goes on" {
   with_server(() => {
-    _ = set_out_by("ann", "CONFIRM river 700 0\nAT molenkade\nLEVEL molenwaal 2.2")
+    _ = set_out("ann", curved_table, "CONFIRM river 700 0\nAT molenkade\nLEVEL molenwaal 2.2")
     expect last_line(send("ann", "DRAUGHT 1.901")) == "OK WAIT at molenkade"
     expect first_line(send("ann", "RANGE")).ends_with("; lighten by 0.52 t")
 
@@ -965,7 +918,7 @@ test "a draught gives the cargo, and a millimetre can decide whether the boat go
 
 test "the ballast is taken off a draught's weight once, and that cargo is kept" {
   with_server(() => {
-    code = set_out_by("ann", "CONFIRM river 500 100")
+    code = set_out("ann", curved_table, "CONFIRM river 500 100")
     for _ in 0..2 {
       answer = send("ann", "DRAUGHT 2")
       expect first_line(answer) == "a draught of 2.00 m is 688 t on board"
@@ -981,7 +934,7 @@ test "the ballast is taken off a draught's weight once, and that cargo is kept" 
 
 test "a draught settles the unloading at this berth" {
   with_server(() => {
-    _ = set_out_by("ann", "UNLOAD graanwerf 150\nCONFIRM river 700 0\nAT graanwerf")
+    _ = set_out("ann", curved_table, "UNLOAD graanwerf 150\nCONFIRM river 700 0\nAT graanwerf")
     answer = send("ann", "DRAUGHT 1.735")
     expect first_line(answer) == "a draught of 1.735 m is 550.2 t on board"
     expect last_line(answer) == "OK GO to veendorp, lower the wheelhouse for kerkbrug"
@@ -991,7 +944,7 @@ test "a draught settles the unloading at this berth" {
 
 test "a draught's weight is rounded down, and the table's first and last rows are inside it" {
   with_server(() => {
-    _ = set_out_by("ann", "TABLE 0.6=0 1.3=400 2.6=1000\nCONFIRM river 500 0")
+    _ = set_out("ann", "TABLE 0.6=0 1.3=400 2.6=1000", "CONFIRM river 500 0")
     for (line, weighed, later) in [
       ("DRAUGHT 0.9", "0.90 m is 171.428 t", "adjust ballast"),
       ("DRAUGHT 0.6", "0.60 m is 0 t", "wait"),
@@ -1004,11 +957,9 @@ test "a draught's weight is rounded down, and the table's first and last rows ar
   })
 }
 
-const outside_table = "ERR load: the loading table runs from 0.60 m to 2.60 m"
-
 test "a draught is refused if it's malformed, outside the table or too light for the ballast" {
   with_server(() => {
-    _ = set_out_by("ann", "CONFIRM river 500 200")
+    _ = set_out("ann", curved_table, "CONFIRM river 500 200")
     saved = stored_rows()
     for draught in ["0.599", "2.601", "190", "0", "1000"] {
       expect send("ann", "DRAUGHT {draught}") == outside_table
@@ -1028,18 +979,18 @@ test "a draught is refused if it's malformed, outside the table or too light for
 test "a draught is for a voyage, and has to cover the unloading ahead" {
   with_server(() => {
     expect send("ann", "HELP").contains("\n  DRAUGHT <metres> - ")
-    enter_inquiry("ann")
+    enter_inquiry("ann", straight_table)
     expect send("ann", "DRAUGHT 2")
       == "ERR mode: that's for a voyage, so CONFIRM a load or RESUME one first"
 
-    _ = set_out_by("ann", "UNLOAD graanwerf 150\nCONFIRM river 700 0")
+    _ = set_out("ann", curved_table, "UNLOAD graanwerf 150\nCONFIRM river 700 0")
     expect send("ann", "DRAUGHT 0.8") == "ERR load: 150 t to unload is more than 96 t of cargo"
   })
 }
 
 test "a draught is taken with the route lost, and its own refusals come before a lost voyage's" {
   with_server(() => {
-    code = set_out_by("ann", "CONFIRM river 500 200")
+    code = set_out("ann", curved_table, "CONFIRM river 500 200")
     write_file("chart.txt", samples.chart_text.replace(" river ", " other "))
     start([])
     expect last_line(send("later", "RESUME {code}\nDRAUGHT 2")) == chart_has_changed
@@ -1057,7 +1008,7 @@ test "a draught is taken with the route lost, and its own refusals come before a
 
 test "a refused DRAUGHT leaves the cargo in doubt, and either report of it ends that doubt" {
   with_server(() => {
-    _ = set_out_by("ann", "UNLOAD graanwerf 150\nCONFIRM river 500 100")
+    _ = set_out("ann", curved_table, "UNLOAD graanwerf 150\nCONFIRM river 500 100")
     refused = each("DRAUGHT 1,9", "DRAUGHT 190", "DRAUGHT 0.7", "DRAUGHT 1", "CARGO 1100")
     expect send("ann", refused).starts_with("ERR ")
     expect last_line(send("ann", "BALLAST 100")) == wait_for_resending("zandhaven", "CARGO")
@@ -1068,7 +1019,7 @@ test "a refused DRAUGHT leaves the cargo in doubt, and either report of it ends 
 
 test "a draught that can't be saved leaves the cargo in doubt" {
   with_server(() => {
-    _ = set_out_by("ann", "CONFIRM river 700 0")
+    _ = set_out("ann", curved_table)
     set_disk_fault(:full)
     expect send("ann", "DRAUGHT 2").starts_with("ERR down: ")
     expect last_line(send("ann", "ADVICE")) == wait_for_resending("zandhaven", "CARGO")
@@ -1077,7 +1028,7 @@ test "a draught that can't be saved leaves the cargo in doubt" {
 
 test "a draught that races with BALLAST goes by the ballast that was saved before it" {
   with_server(() => {
-    _ = send("mate", "RESUME {set_out_by("ann", "CONFIRM river 500 0")}")
+    _ = send("mate", "RESUME {set_out("ann", curved_table, "CONFIRM river 500 0")}")
     (weighed, pumped) = simulate(only: [], () => {
       tasks.all(() => send("ann", "DRAUGHT 2"), () => send("mate", "BALLAST 100"))
     })
@@ -1095,7 +1046,7 @@ test "a draught that races with BALLAST goes by the ballast that was saved befor
 
 test "whatever fails, a draught that was answered is kept" {
   with_server(() => {
-    code = set_out_by("ann", "CONFIRM river 500 100")
+    code = set_out("ann", curved_table, "CONFIRM river 500 100")
     answer = simulate(() => last_line(send("ann", "DRAUGHT 2")))
     power_loss()
     start([])
@@ -1111,14 +1062,13 @@ test "whatever fails, a draught that was answered is kept" {
 
 const ballast_changed = "the ballast changed after your draught, so send DRAUGHT or CARGO"
 
-// Sends each line in turn, and checks the last line of its reply.
-fn expect_dialogue(connection: Str, turns: [(Text, Text)]) {
-  for (line, ending) in turns { expect last_line(send(connection, line)) == ending }
-}
-
 test "a BALLAST that a draught didn't allow for holds the boat until its cargo is reported again" {
   with_server(() => {
-    _ = set_out_by("ann", "CONFIRM river 700 100\nAT molenkade\nLEVEL molenwaal 2.2\nDRAUGHT 2.024")
+    _ = set_out(
+      "ann",
+      curved_table,
+      "CONFIRM river 700 100\nAT molenkade\nLEVEL molenwaal 2.2\nDRAUGHT 2.024",
+    )
     expect_dialogue("ann", [
       ("BALLAST 0", "OK WAIT at molenkade: {ballast_changed}"),
       ("BALLAST 0", "OK WAIT at molenkade: {ballast_changed}"),
@@ -1132,7 +1082,7 @@ test "a BALLAST that a draught didn't allow for holds the boat until its cargo i
 
 test "a draught is refused while the ballast is in doubt, and is then asked for as CARGO" {
   with_server(() => {
-    _ = set_out_by("ann", "CONFIRM river 100 0\nAT graanwerf")
+    _ = set_out("ann", curved_table, "CONFIRM river 100 0\nAT graanwerf")
     expect send("ann", "BALLAST 1OO").starts_with("ERR usage: ")
     expect_dialogue("ann", [
       ("DRAUGHT 1", "ERR doubt: a report was refused, so send BALLAST again"),
@@ -1146,7 +1096,7 @@ test "a draught is refused while the ballast is in doubt, and is then asked for 
 
 test "BALLAST leaves no doubt if it's the same, at another berth, or after a CARGO" {
   with_server(() => {
-    _ = set_out_by("ann", "CONFIRM river 500 100\nDRAUGHT 2")
+    _ = set_out("ann", curved_table, "CONFIRM river 500 100\nDRAUGHT 2")
     expect_dialogue("ann", [
       ("BALLAST 100", "OK GO to molenkade"),
       ("AT molenkade\nBALLAST 0", "OK GO to graanwerf"),
@@ -1157,7 +1107,7 @@ test "BALLAST leaves no doubt if it's the same, at another berth, or after a CAR
 
 test "while the ballast is in doubt, any draught asks for just that, and changes nothing" {
   with_server(() => {
-    _ = set_out_by("ann", "CONFIRM river 500 0\nLEVEL kanaal 0,5\nBALLAST 1OO")
+    _ = set_out("ann", curved_table, "CONFIRM river 500 0\nLEVEL kanaal 0,5\nBALLAST 1OO")
     saved = stored_rows()
     for line in ["DRAUGHT 2", "DRAUGHT 190", "DRAUGHT 2"] {
       expect send("ann", line) == "ERR doubt: a report was refused, so send BALLAST again"
@@ -1173,7 +1123,7 @@ test "while the ballast is in doubt, any draught asks for just that, and changes
 
 test "a ballast that can't be saved holds up a draught too" {
   with_server(() => {
-    _ = set_out_by("ann", "CONFIRM river 500 0")
+    _ = set_out("ann", curved_table, "CONFIRM river 500 0")
     set_disk_fault(:full)
     expect send("ann", "BALLAST 100").starts_with("ERR down: ")
     expect send("ann", "DRAUGHT 2") == refusal_for_doubt("BALLAST")
@@ -1182,7 +1132,7 @@ test "a ballast that can't be saved holds up a draught too" {
 
 test "beside a refusal, a changed ballast is asked for as CARGO, and only a cargo ends its doubt" {
   with_server(() => {
-    code = set_out_by("ann", "CONFIRM river 500 100\nDRAUGHT 2\nBALLAST 0")
+    code = set_out("ann", curved_table, "CONFIRM river 500 100\nDRAUGHT 2\nBALLAST 0")
     expect_dialogue("ann", [
       ("BALLAST 1OO\nADVICE", wait_for_resending("zandhaven", "CARGO and BALLAST")),
       ("BALLAST 100", "OK WAIT at zandhaven: {ballast_changed}"),
@@ -1200,7 +1150,7 @@ test "beside a refusal, a changed ballast is asked for as CARGO, and only a carg
 
 test "a cargo that's refused after the ballast changed keeps its place, and is asked for once" {
   with_server(() => {
-    _ = set_out_by("ann", "CONFIRM river 500 100\nDRAUGHT 2\nBALLAST 0")
+    _ = set_out("ann", curved_table, "CONFIRM river 500 100\nDRAUGHT 2\nBALLAST 0")
     for line in ["LEVEL kanaal 0,5", "CARGO 5OO"] { expect send("ann", line).starts_with("ERR ") }
     expect_dialogue("ann", [
       ("ADVICE", wait_for_resending("zandhaven", "CARGO and LEVEL kanaal")),
@@ -1212,8 +1162,8 @@ test "a cargo that's refused after the ballast changed keeps its place, and is a
 
 test "a draught is remembered when its own voyage is resumed, and forgotten when another is" {
   with_server(() => {
-    own = set_out_by("ann", "CONFIRM river 500 100")
-    other = set_out_by("bo", "CONFIRM river 500 100")
+    own = set_out("ann", curved_table, "CONFIRM river 500 100")
+    other = set_out("bo", curved_table, "CONFIRM river 500 100")
     expect_dialogue("ann", [
       ("DRAUGHT 2\nRESUME {own}\nBALLAST 0", "OK WAIT at zandhaven: {ballast_changed}"),
       ("BALLAST 100\nDRAUGHT 2\nRESUME {other}\nRESUME {own}\nBALLAST 0", "OK GO to molenkade"),
@@ -1223,7 +1173,7 @@ test "a draught is remembered when its own voyage is resumed, and forgotten when
 
 test "a draught's berth and ballast are the saved ones, whichever connection reported them" {
   with_server(() => {
-    _ = send("mate", "RESUME {set_out_by("ann", "CONFIRM river 500 0")}\nBALLAST 100")
+    _ = send("mate", "RESUME {set_out("ann", curved_table, "CONFIRM river 500 0")}\nBALLAST 100")
     expect last_line(send("ann", "DRAUGHT 2\nBALLAST 100")) == "OK GO to molenkade"
     expect last_line(send("mate", "BALLAST 0\nAT molenkade")) == "OK GO to graanwerf"
     expect last_line(send("ann", "BALLAST 50")) == "OK GO to graanwerf"
@@ -1235,14 +1185,9 @@ test "a draught's berth and ballast are the saved ones, whichever connection rep
 
 // ## Refused corrections in an inquiry
 
-fn refusal_for_doubt(figures: Str) -> Text {
-  "ERR doubt: a report was refused, so send {figures} again"
-}
-
 test "a refused correction holds up RANGE, PLAN and CONFIRM until it's accepted" {
   with_server(() => {
-    enter_inquiry("ann")
-    _ = send("ann", samples.curved_table)
+    enter_inquiry("ann", curved_table)
     for line in ["MARGINS 0,5 0,5", "LEVEL bovenrijn 5,5"] {
       expect send("ann", line).starts_with("ERR usage: ")
     }
@@ -1260,7 +1205,7 @@ test "a refused correction holds up RANGE, PLAN and CONFIRM until it's accepted"
 
 test "a refused level counts only while the selected voyage has its gauge" {
   with_server(() => {
-    enter_inquiry("ann")
+    enter_inquiry("ann", straight_table)
     expect send("ann", "LEVEL molenwaal 2,2").starts_with("ERR usage: ")
     _ = send("ann", "VOYAGE zandhaven-oudestad\nLEVEL stad 0.5")
     expect first_line(send("ann", "RANGE")).starts_with("town: from ")
@@ -1272,8 +1217,7 @@ test "a refused level counts only while the selected voyage has its gauge" {
 
 test "a refused part of the boat counts on any voyage, and so does a level that named no gauge" {
   with_server(() => {
-    enter_inquiry("ann")
-    _ = send("ann", samples.curved_table)
+    enter_inquiry("ann", curved_table)
     for line in ["TANKS 1OO", "LEVEL bovenrjin 5"] { expect send("ann", line).starts_with("ERR ") }
     expect send("ann", "SHOW").contains("\n  tanks: 200 t\n")
 
@@ -1289,14 +1233,14 @@ test "a refused part of the boat counts on any voyage, and so does a level that 
 
 test "an inquiry's doubts end with it, and a refused boat leaves none under way" {
   with_server(() => {
-    code = set_out("mate")
-    enter_inquiry("ann")
+    code = set_out("mate", straight_table)
+    enter_inquiry("ann", straight_table)
     _ = send("ann", "TANKS 2OO\nLEVEL kanaal 0,5")
     expect last_line(send("ann", "RESUME {code}")) == "OK GO to molenkade"
     expect last_line(send("ann", "MARGINS 0.5 0.5\nHULL 67\nADVICE")) == "OK GO to molenkade"
 
     _ = send("ann", "FINISH")
-    enter_inquiry("ann")
+    enter_inquiry("ann", straight_table)
     _ = send("ann", "LEVEL kanaal 0,5\nVOYAGE zandhaven-oudestad\nLEVEL stad 0.5")
     expect last_line(send("ann", "CONFIRM town 500 0")).starts_with("OK GO to oudestad")
   })
@@ -1308,7 +1252,7 @@ const unknown_command = "ERR unknown: HELP lists the commands"
 
 test "an unknown line with a digit in it could be any figure, and one without leaves no doubt" {
   with_server(() => {
-    _ = set_out_by("ann", "CONFIRM river 600 0\nAT molenkade\nLEVEL molenwaal 2.2")
+    _ = set_out("ann", curved_table, "CONFIRM river 600 0\nAT molenkade\nLEVEL molenwaal 2.2")
     expect_dialogue("ann", [
       ("ADVCE", unknown_command),
       ("ADVICE", "OK GO to graanwerf"),
@@ -1327,7 +1271,7 @@ const still_to_unload = "ERR load: 150 t is still to be unloaded at graanwerf, s
 
 test "a report that doesn't show half of the unloading gone is refused, and the unloading stays" {
   with_server(() => {
-    _ = set_out_by("ann", "UNLOAD graanwerf 150\nCONFIRM river 250 0\nAT graanwerf")
+    _ = set_out("ann", curved_table, "UNLOAD graanwerf 150\nCONFIRM river 250 0\nAT graanwerf")
     for line in ["DRAUGHT 1.121", "CARGO 250", "CARGO 175.001"] {
       expect send("ann", line) == still_to_unload
     }
@@ -1345,13 +1289,13 @@ test "a report that doesn't show half of the unloading gone is refused, and the 
 
 test "that refusal comes after the others, and leaves the cargo in doubt as they do" {
   with_server(() => {
-    _ = set_out_by("ann", "UNLOAD graanwerf 150\nCONFIRM river 250 0\nAT graanwerf")
+    _ = set_out("ann", curved_table, "UNLOAD graanwerf 150\nCONFIRM river 250 0\nAT graanwerf")
     expect_dialogue("ann", [
       ("CARGO 1001", "ERR load: the loading table ends at 1000 t"),
       ("DRAUGHT 2.7", outside_table),
     ])
 
-    _ = set_out_by("bo", "UNLOAD graanwerf 150\nCONFIRM river 250 0\nAT graanwerf")
+    _ = set_out("bo", curved_table, "UNLOAD graanwerf 150\nCONFIRM river 250 0\nAT graanwerf")
     expect_dialogue("bo", [
       ("CARGO 251", still_to_unload),
       ("UNLOAD graanwerf 0", wait_for_resending("graanwerf", "CARGO")),
@@ -1361,7 +1305,7 @@ test "that refusal comes after the others, and leaves the cargo in doubt as they
 
 test "unloading that a draught has settled by mistake comes back only by UNLOAD" {
   with_server(() => {
-    _ = set_out_by("ann", "UNLOAD graanwerf 150\nCONFIRM river 250 100\nAT graanwerf")
+    _ = set_out("ann", curved_table, "UNLOAD graanwerf 150\nCONFIRM river 250 100\nAT graanwerf")
     _ = send("ann", "DRAUGHT 1.121\nBALLAST 0")
     expect_dialogue("ann", [
       ("DRAUGHT 1.121", "OK GO to veendorp, lower the wheelhouse for kerkbrug"),
@@ -1379,7 +1323,7 @@ test "unloading that a draught has settled by mistake comes back only by UNLOAD"
 
 test "two connections that report the unloading at once are both answered" {
   with_server(() => {
-    code = set_out_by("ann", "UNLOAD graanwerf 150\nCONFIRM river 700 0\nAT graanwerf")
+    code = set_out("ann", curved_table, "UNLOAD graanwerf 150\nCONFIRM river 700 0\nAT graanwerf")
     _ = send("mate", "RESUME {code}")
     (first, second) = simulate(only: [], () => {
       tasks.all(
@@ -1402,7 +1346,7 @@ fn call_with(lines: [Text]) -> Text {
 }
 
 fn try_to_set_out() -> Text {
-  call_with(samples.boat_lines + samples.voyage_lines + ["CONFIRM river 700 0"])
+  call_with(inquiry_lines(straight_table) + ["CONFIRM river 700 0"])
 }
 
 // A scene can't show that an address is known again by a new process, so test/run.py does.
@@ -1438,13 +1382,11 @@ test "an address can have just 500 voyages open, however the server is stopped a
 
 // ## Who can reach a voyage
 
-const no_such_code = "ERR code: no voyage has that code, or it has ended"
-
 fn hash_of(code: Str) -> Text { codec.hex(sha256.sha256(code)) }
 
 test "a code that's nearly right is refused just as any other is" {
   with_server(() => {
-    code = set_out("ann")
+    code = set_out("ann", straight_table)
     expect code.size == 32
 
     var guesses: List<Text> = [code[1..], code[..31], "{code}0", "0{code}", hash_of(code)]
@@ -1463,7 +1405,7 @@ test "a code that's nearly right is refused just as any other is" {
 test "a code is given once, and is never saved or logged" {
   with_server(() => {
     since = checkpoint()
-    code = set_out("ann")
+    code = set_out("ann", straight_table)
     expect not send("mate", "RESUME {code}\nSHOW\nADVICE\nBALLAST 20\nRESUME").contains(code)
 
     set_disk_fault(:full)
@@ -1481,7 +1423,7 @@ fn try_everything(connection: Str) -> Text {
   asking: List<Text> = ["HELP", "VOYAGES", "SHOW", "ADVICE", "RANGE", "PLAN river 500 0"]
   reporting: List<Text> = ["LEVEL molenwaal 2", "UNLOAD graanwerf 9", "AT molenkade", "CARGO 400"]
   commands = asking + reporting + ["BALLAST 5", "DRAUGHT 1.5", "DIVERT canal", "SHOW", "FINISH"]
-  setting_out = samples.boat_lines + samples.voyage_lines + ["CONFIRM river 500 0"]
+  setting_out = inquiry_lines(straight_table) + ["CONFIRM river 500 0"]
   lines = commands + setting_out + commands + ["RESUME {"0".repeat(32)}"]
   expect Verb.all.all(verb => {
     verb is :quit or lines.any(line => line.cut(' ').0 == verb.name.upper_ascii())
@@ -1495,7 +1437,7 @@ fn try_everything(connection: Str) -> Text {
 test "a stranger is told the same whether or not another voyage is open, and can't change it" {
   with_server(() => {
     alone = try_everything("first")
-    _ = set_out("ann")
+    _ = set_out("ann", straight_table)
     _ = send("ann", "UNLOAD graanwerf 123\nLEVEL molenwaal 2.987\nBALLAST 45")
     before = send("ann", "SHOW\nADVICE")
 
@@ -1527,7 +1469,7 @@ test "each connection sees and changes just the voyage whose code it has" (actio
         :confirm(caller) => if held.has(caller.name) {
           expect send(caller.name, "CONFIRM river 700 0").starts_with("ERR mode: ")
         } else {
-          enter_inquiry(caller.name)
+          enter_inquiry(caller.name, straight_table)
           cargo = 500 + voyages.size
           code = code_in(send(caller.name, "CONFIRM river {cargo} 0")) else panic("not confirmed")
           held[caller.name] = voyages.size

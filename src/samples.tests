@@ -50,9 +50,12 @@ pub fn water(low: Reading, high: Reading) -> Levels {
   levels
 }
 
+// That barge's loading table.
+pub const straight_table: Text = "TABLE 0.6=0 2.6=1000"
+
 // The lines that enter that barge.
 pub const boat_lines: List<Text> = [
-  "TABLE 0.6=0 2.6=1000",
+  straight_table,
   "HULL 67 8.2",
   "HEIGHT 6.5 4.5",
   "TANKS 200",
@@ -70,6 +73,11 @@ pub const voyage_lines: List<Text> = [
   "LEVEL veenmeer -0.4",
   "LEVEL kanaal 1",
 ]
+
+// The lines that enter the barge with this loading table, and then that voyage.
+pub fn inquiry_lines(loading_table: Str) -> List<Text> {
+  [Text(loading_table)] + boat_lines[1..] + voyage_lines
+}
 
 pub fn sample_chart() -> Chart {
   chart_file.parse(chart_text.utf8_lossy()) catch _ { panic("the sample chart has a mistake") }
