@@ -80,9 +80,10 @@ test "a load is confirmed only inside its range, and with every level known" {
     expect send("ann", "ADVICE").starts_with("ERR mode: ")
 
     _ = send("ann", "LEVEL veenmeer unknown")
-    expect send("ann", "CONFIRM river 500 0")
-      == "ERR unsafe: river: no range: the level at veenmeer is unknown"
-    expect last_line(send("ann", "CONFIRM canal 500 0")) == "OK GO to sluiskade"
+    expect_dialogue("ann", [
+      ("CONFIRM river 500 0", "ERR unsafe: river: no range: the level at veenmeer is unknown"),
+      ("CONFIRM canal 500 0", "OK GO to sluiskade"),
+    ])
   })
 }
 
@@ -131,8 +132,10 @@ test "a voyage takes reports, keeps its boat and margins fixed, and ends" {
       expect send("ann", line).starts_with("ERR mode: ")
     }
 
-    expect last_line(send("ann", "LEVEL bovenrijn 6")) == "OK WAIT at zandhaven"
-    expect send("ann", "BALLAST 201") == "ERR load: the tanks hold 200 t"
+    expect_dialogue("ann", [
+      ("LEVEL bovenrijn 6", "OK WAIT at zandhaven"),
+      ("BALLAST 201", "ERR load: the tanks hold 200 t"),
+    ])
     expect send("ann", "SHOW").contains("  level at bovenrijn: 6.00 m\n")
     expect last_line(send("ann", "AT veendorp")).starts_with("OK ARRIVED at veendorp")
     expect last_line(send("ann", "FINISH")).starts_with("OK next: TABLE")
@@ -273,14 +276,17 @@ test "a boat whose route is cut short at its berth isn't told that it has arrive
     write_file("chart.txt", lines.join("\n"))
     start([])
 
-    expect last_line(send("later", "RESUME {code}")) == chart_has_changed
-    expect last_line(send("later", "AT molenkade")) == chart_has_changed
+    expect_dialogue("later", [
+      ("RESUME {code}", chart_has_changed),
+      ("AT molenkade", chart_has_changed),
+    ])
 
     write_file("chart.txt", samples.chart_text)
     start([])
-    expect last_line(send("at-last", "RESUME {code}")) == "OK GO to graanwerf"
-    expect last_line(send("at-last", "AT veendorp"))
-      == "OK ARRIVED at veendorp, and FINISH ends the voyage"
+    expect_dialogue("at-last", [
+      ("RESUME {code}", "OK GO to graanwerf"),
+      ("AT veendorp", "OK ARRIVED at veendorp, and FINISH ends the voyage"),
+    ])
   })
 }
 
@@ -299,9 +305,10 @@ test "a boat under way is told when a corrected chart leaves it no level to wait
 
     stop = "at graanwerf: no level will open the leg to veendorp"
     expect last_line(answer) == "OK GO to molenkade; then stop {stop}"
-    expect last_line(send("later", "LEVEL molenwaal 2.2"))
-      == "OK GO to molenkade; then wait at molenkade, stop {stop}"
-    expect last_line(send("later", "AT graanwerf")) == "OK STOP {stop}"
+    expect_dialogue("later", [
+      ("LEVEL molenwaal 2.2", "OK GO to molenkade; then wait at molenkade, stop {stop}"),
+      ("AT graanwerf", "OK STOP {stop}"),
+    ])
   })
 }
 
@@ -471,11 +478,12 @@ test "each figure in doubt is asked for once, oldest first" {
       expect send("ann", line).starts_with("ERR ")
     }
 
-    expect last_line(send("ann", "LEVEL molenwaal 3"))
-      == wait_for_resending("zandhaven", "LEVEL bovenrijn and BALLAST")
-    expect last_line(send("ann", "LEVEL bovenrijn 5.4")) == "OK WAIT at zandhaven"
-    expect last_line(send("ann", "LEVEL bovenrijn 7")) == wait_for_resending("zandhaven", "BALLAST")
-    expect last_line(send("ann", "BALLAST 0")) == "OK GO to molenkade"
+    expect_dialogue("ann", [
+      ("LEVEL molenwaal 3", wait_for_resending("zandhaven", "LEVEL bovenrijn and BALLAST")),
+      ("LEVEL bovenrijn 5.4", "OK WAIT at zandhaven"),
+      ("LEVEL bovenrijn 7", wait_for_resending("zandhaven", "BALLAST")),
+      ("BALLAST 0", "OK GO to molenkade"),
+    ])
   })
 }
 
@@ -509,9 +517,10 @@ test "a refused level leaves no doubt on a voyage with no gauges, where none cou
     start([])
     _ = send("ann", (samples.boat_lines + ["VOYAGE open", "CONFIRM water 700 0"]).join("\n"))
     expect send("ann", each("LEVEL g 0", "LEVEL")).starts_with("ERR ")
-    expect last_line(send("ann", "ADVICE")) == "OK GO to b"
-    expect last_line(send("ann", "LEVL g 0\nADVICE"))
-      == wait_for_resending("a", "BALLAST and CARGO")
+    expect_dialogue("ann", [
+      ("ADVICE", "OK GO to b"),
+      ("LEVL g 0\nADVICE", wait_for_resending("a", "BALLAST and CARGO")),
+    ])
   })
 }
 
@@ -714,26 +723,26 @@ test "PLAN tries a load on the rest of any route, and the advice stays as it was
         graanwerf to veendorp: cargo 600 t, keep ballast between 0 t and 192 t, lower the wheelhouse for kerkbrug
       OK this cargo keeps your margins only if you adjust ballast at molenkade
       """
-    expect last_line(send("ann", "PLAN river 700 0")) == "OK this load can't go that way now"
-    expect last_line(send("ann", "PLAN link 700 0")) == "OK this load keeps your margins"
-    expect send("ann", "PLAN canal 700 0") == "ERR load: canal doesn't call at molenkade"
-    expect last_line(send("ann", "ADVICE")) == "OK WAIT at molenkade"
+    expect_dialogue("ann", [
+      ("PLAN river 700 0", "OK this load can't go that way now"),
+      ("PLAN link 700 0", "OK this load keeps your margins"),
+      ("PLAN canal 700 0", "ERR load: canal doesn't call at molenkade"),
+      ("ADVICE", "OK WAIT at molenkade"),
+    ])
   })
 }
 
 test "PLAN under way refuses what it does in an inquiry, and leaves no doubt" {
   with_linked_server(() => {
     _ = set_out("ann", curved_table, "UNLOAD graanwerf 150\nCONFIRM river 700 0\nAT molenkade")
-    for (line, refusal) in [
-      ("PLAN town 700 0", "name: town isn't a route of this voyage"),
-      ("PLAN canal 2000 0", "load: canal doesn't call at molenkade"),
-      ("PLAN link 2000 0", "load: link doesn't call at graanwerf to unload"),
-      ("PLAN river 1000.001 0", "load: the loading table ends at 1000 t"),
-      ("PLAN river 700 201", "load: the tanks hold 200 t"),
-      ("PLAN river 149 0", "load: 150 t to unload is more than 149 t of cargo"),
-    ] {
-      expect send("ann", line) == "ERR {refusal}"
-    }
+    expect_dialogue("ann", [
+      ("PLAN town 700 0", "ERR name: town isn't a route of this voyage"),
+      ("PLAN canal 2000 0", "ERR load: canal doesn't call at molenkade"),
+      ("PLAN link 2000 0", "ERR load: link doesn't call at graanwerf to unload"),
+      ("PLAN river 1000.001 0", "ERR load: the loading table ends at 1000 t"),
+      ("PLAN river 700 201", "ERR load: the tanks hold 200 t"),
+      ("PLAN river 149 0", "ERR load: 150 t to unload is more than 149 t of cargo"),
+    ])
 
     expect last_line(send("ann", "ADVICE")) == "OK GO to graanwerf"
   })
@@ -744,8 +753,7 @@ test "replanning is refused for a lost voyage, then for a boat that has arrived,
     line = each("RANGE", "PLAN link 600 100", "DIVERT link", "DIVERT river", "DIVERT sea")
     code =
       set_out("ann", curved_table, "CONFIRM river 700 0\nLEVEL kanaal 0,5\nCARGO\nLEVEL stad 0")
-    expect send("ann", line)
-      == "ERR doubt: a report was refused, so send LEVEL kanaal and CARGO and LEVEL again"
+    expect send("ann", line) == refusal_for_doubt("LEVEL kanaal and CARGO and LEVEL")
 
     _ = send("ann", "AT veendorp")
     expect send("ann", line) == "ERR mode: the boat has arrived"
@@ -787,8 +795,10 @@ test "DIVERT moves the voyage for every connection, and is kept" {
       == ["  now on route link"] + timeless_lines(send("mate", "ADVICE"))
     expect last_line(answer)
       == "OK ADJUST: pump out ballast to between 0 t and 196 t, and report BALLAST"
-    expect last_line(send("mate", "BALLAST 0")) == "OK GO to sluiskade"
-    expect send("mate", "AT graanwerf") == "ERR name: graanwerf isn't a berth on this route"
+    expect_dialogue("mate", [
+      ("BALLAST 0", "OK GO to sluiskade"),
+      ("AT graanwerf", "ERR name: graanwerf isn't a berth on this route"),
+    ])
 
     power_loss()
     start([])
@@ -806,15 +816,18 @@ test "a refused DIVERT holds the boat back until one is accepted" {
     _ = set_out("ann", curved_table, "CONFIRM river 700 0\nAT molenkade")
     expect send("ann", "LEVEL kanaal 0,5").starts_with("ERR usage: ")
     for line in ["RANGE", "DIVERT link", "RANGE"] {
-      expect send("ann", line) == "ERR doubt: a report was refused, so send LEVEL kanaal again"
+      expect send("ann", line) == refusal_for_doubt("LEVEL kanaal")
     }
 
-    expect last_line(send("ann", "ADVICE"))
-      == wait_for_resending("molenkade", "LEVEL kanaal and DIVERT")
-    expect last_line(send("ann", "LEVEL kanaal 0.5")) == wait_for_resending("molenkade", "DIVERT")
-    expect send("ann", "DIVERT link")
-      == "ERR unsafe: link: from 0 t (empty hold leaving molenkade) to 636 t (depth at oostsluis); lighten by 64 t"
-    expect last_line(send("ann", "DIVERT river")) == "OK GO to graanwerf"
+    expect_dialogue("ann", [
+      ("ADVICE", wait_for_resending("molenkade", "LEVEL kanaal and DIVERT")),
+      ("LEVEL kanaal 0.5", wait_for_resending("molenkade", "DIVERT")),
+      (
+        "DIVERT link",
+        "ERR unsafe: link: from 0 t (empty hold leaving molenkade) to 636 t (depth at oostsluis); lighten by 64 t",
+      ),
+      ("DIVERT river", "OK GO to graanwerf"),
+    ])
   })
 }
 
@@ -837,14 +850,12 @@ test "DIVERT needs a route of the voyage, with every level ahead on it known" {
     _ = set_out("ann", curved_table, "CONFIRM river 700 0\nAT molenkade")
     expect send("ann", "SHOW").contains("\n  level at kanaal: 1.00 m\n")
     expect last_line(send("ann", "LEVEL kanaal unknown")) == "OK GO to graanwerf"
-    for (line, refusal) in [
-      ("DIVERT link", "unsafe: link: no range: the level at kanaal is unknown"),
-      ("DIVERT canal", "unsafe: canal: no range: it doesn't call at molenkade"),
-      ("DIVERT sea", "name: sea isn't a route of this voyage"),
-      ("LEVEL stad 0.5", "name: stad isn't a gauge on this voyage, and SHOW lists them"),
-    ] {
-      expect send("ann", line) == "ERR {refusal}"
-    }
+    expect_dialogue("ann", [
+      ("DIVERT link", "ERR unsafe: link: no range: the level at kanaal is unknown"),
+      ("DIVERT canal", "ERR unsafe: canal: no range: it doesn't call at molenkade"),
+      ("DIVERT sea", "ERR name: sea isn't a route of this voyage"),
+      ("LEVEL stad 0.5", "ERR name: stad isn't a gauge on this voyage, and SHOW lists them"),
+    ])
   })
 }
 
@@ -857,15 +868,18 @@ test "a boat whose route has left the chart can give up its unloading, and go an
     start([])
 
     _ = send("later", "RESUME {code}")
-    expect send("later", "DIVERT link")
-      == "ERR unsafe: link: no range: it doesn't call at graanwerf to unload"
-    expect send("later", "DIVERT river") == "ERR name: river isn't a route of this voyage"
+    expect_dialogue("later", [
+      ("DIVERT link", "ERR unsafe: link: no range: it doesn't call at graanwerf to unload"),
+      ("DIVERT river", "ERR name: river isn't a route of this voyage"),
+    ])
     for line in ["UNLOAD graanwerf 0", "LEVEL kanaal 1.1"] {
       expect last_line(send("later", line)) == chart_has_changed
     }
 
-    expect last_line(send("later", "PLAN link 700 0")) == "OK this load keeps your margins"
-    expect last_line(send("later", "DIVERT link")) == "OK GO to sluiskade"
+    expect_dialogue("later", [
+      ("PLAN link 700 0", "OK this load keeps your margins"),
+      ("DIVERT link", "OK GO to sluiskade"),
+    ])
   })
 }
 
@@ -993,16 +1007,19 @@ test "a draught is taken with the route lost, and its own refusals come before a
     code = set_out("ann", curved_table, "CONFIRM river 500 200")
     write_file("chart.txt", samples.chart_text.replace(" river ", " other "))
     start([])
-    expect last_line(send("later", "RESUME {code}\nDRAUGHT 2")) == chart_has_changed
-    expect last_line(send("later", "SHOW"))
-      == "OK at zandhaven with 488 t of cargo and 200 t of ballast"
+    expect_dialogue("later", [
+      ("RESUME {code}\nDRAUGHT 2", chart_has_changed),
+      ("SHOW", "OK at zandhaven with 488 t of cargo and 200 t of ballast"),
+    ])
 
     write_file("chart.txt", samples.chart_text.replace("zandhaven-veendorp", "other"))
     start([])
     _ = send("at-last", "RESUME {code}")
-    expect send("at-last", "DRAUGHT 3") == outside_table
-    expect send("at-last", "DRAUGHT 1") == "ERR load: 192 t on board is less than 200 t of ballast"
-    expect send("at-last", "DRAUGHT 2") == "ERR name: the chart no longer has this route"
+    expect_dialogue("at-last", [
+      ("DRAUGHT 3", outside_table),
+      ("DRAUGHT 1", "ERR load: 192 t on board is less than 200 t of ballast"),
+      ("DRAUGHT 2", "ERR name: the chart no longer has this route"),
+    ])
   })
 }
 
@@ -1011,8 +1028,10 @@ test "a refused DRAUGHT leaves the cargo in doubt, and either report of it ends 
     _ = set_out("ann", curved_table, "UNLOAD graanwerf 150\nCONFIRM river 500 100")
     refused = each("DRAUGHT 1,9", "DRAUGHT 190", "DRAUGHT 0.7", "DRAUGHT 1", "CARGO 1100")
     expect send("ann", refused).starts_with("ERR ")
-    expect last_line(send("ann", "BALLAST 100")) == wait_for_resending("zandhaven", "CARGO")
-    expect send("ann", "RANGE") == "ERR doubt: a report was refused, so send CARGO again"
+    expect_dialogue("ann", [
+      ("BALLAST 100", wait_for_resending("zandhaven", "CARGO")),
+      ("RANGE", refusal_for_doubt("CARGO")),
+    ])
     expect last_line(send("ann", each("DRAUGHT 2", "CARGO 588"))) == "OK GO to molenkade"
   })
 }
@@ -1085,7 +1104,7 @@ test "a draught is refused while the ballast is in doubt, and is then asked for 
     _ = set_out("ann", curved_table, "CONFIRM river 100 0\nAT graanwerf")
     expect send("ann", "BALLAST 1OO").starts_with("ERR usage: ")
     expect_dialogue("ann", [
-      ("DRAUGHT 1", "ERR doubt: a report was refused, so send BALLAST again"),
+      ("DRAUGHT 1", refusal_for_doubt("BALLAST")),
       ("BALLAST 100", wait_for_resending("graanwerf", "CARGO")),
       ("DRAUGHT 1", "OK ADJUST: take in ballast to between 148 t and 200 t, and report BALLAST"),
       ("BALLAST 150", "OK WAIT at graanwerf: {ballast_changed}"),
@@ -1110,7 +1129,7 @@ test "while the ballast is in doubt, any draught asks for just that, and changes
     _ = set_out("ann", curved_table, "CONFIRM river 500 0\nLEVEL kanaal 0,5\nBALLAST 1OO")
     saved = stored_rows()
     for line in ["DRAUGHT 2", "DRAUGHT 190", "DRAUGHT 2"] {
-      expect send("ann", line) == "ERR doubt: a report was refused, so send BALLAST again"
+      expect send("ann", line) == refusal_for_doubt("BALLAST")
     }
 
     expect send("ann", "DRAUGHT 1,9").starts_with("ERR usage: ") and stored_rows() == saved
@@ -1142,7 +1161,7 @@ test "beside a refusal, a changed ballast is asked for as CARGO, and only a carg
       ("ADVICE", wait_for_resending("molenkade", "CARGO and DIVERT")),
       ("RANGE", "ERR doubt: {ballast_changed}"),
       ("CARGO 5OO\nADVICE", wait_for_resending("molenkade", "CARGO and DIVERT")),
-      ("RANGE", "ERR doubt: a report was refused, so send CARGO again"),
+      ("RANGE", refusal_for_doubt("CARGO")),
       ("CARGO 500\nDIVERT river", "OK GO to graanwerf"),
     ])
   })
@@ -1197,9 +1216,13 @@ test "a refused correction holds up RANGE, PLAN and CONFIRM until it's accepted"
     }
 
     _ = send("ann", "MARGINS 0.5 0.5\nLEVEL bovenrijn 7")
-    expect send("ann", "CONFIRM river 790 0")
-      == "ERR unsafe: river: from 136 t (headroom at kerkbrug) to 636 t (depth at veengat)"
-    expect last_line(send("ann", "CONFIRM river 600 0")) == "OK GO to molenkade"
+    expect_dialogue("ann", [
+      (
+        "CONFIRM river 790 0",
+        "ERR unsafe: river: from 136 t (headroom at kerkbrug) to 636 t (depth at veengat)",
+      ),
+      ("CONFIRM river 600 0", "OK GO to molenkade"),
+    ])
   })
 }
 
@@ -1236,8 +1259,10 @@ test "an inquiry's doubts end with it, and a refused boat leaves none under way"
     code = set_out("mate", straight_table)
     enter_inquiry("ann", straight_table)
     _ = send("ann", "TANKS 2OO\nLEVEL kanaal 0,5")
-    expect last_line(send("ann", "RESUME {code}")) == "OK GO to molenkade"
-    expect last_line(send("ann", "MARGINS 0.5 0.5\nHULL 67\nADVICE")) == "OK GO to molenkade"
+    expect_dialogue("ann", [
+      ("RESUME {code}", "OK GO to molenkade"),
+      ("MARGINS 0.5 0.5\nHULL 67\nADVICE", "OK GO to molenkade"),
+    ])
 
     _ = send("ann", "FINISH")
     enter_inquiry("ann", straight_table)
@@ -1287,7 +1312,7 @@ test "a report that doesn't show half of the unloading gone is refused, and the 
   })
 }
 
-test "that refusal comes after the others, and leaves the cargo in doubt as they do" {
+test "unloading that isn't done is a cargo's last refusal, and leaves the cargo in doubt" {
   with_server(() => {
     _ = set_out("ann", curved_table, "UNLOAD graanwerf 150\nCONFIRM river 250 0\nAT graanwerf")
     expect_dialogue("ann", [
