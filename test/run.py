@@ -1,16 +1,16 @@
 #!/usr/bin/env python3
-"""Tries the built server on real sockets: a bad chart, the longest line on a very long route,
-many skippers at once, a quota across a kill and a shutdown, a chart of many voyages, a voyage of many
-routes, and idle connections in little memory. The test runner sets PROGRAM and PORT."""
+"""Tries the built server on real sockets, with the largest inputs and with real restarts.
+
+The trials are listed at the end. The test runner sets PROGRAM and PORT."""
 import os
 import re
 import socket
 import subprocess
 from concurrent.futures import ThreadPoolExecutor
+from contextlib import contextmanager
 from itertools import combinations
 
 PORT = int(os.environ["PORT"])
-COMMAND = [os.environ["PROGRAM"], "--listen", f"127.0.0.1:{PORT}", "--chart", "test.chart"]
 LEGS, GAUGES, MAX_LINE, MAX_PER_ADDRESS, HARBOURS, DETOURS = 200, 100, 8192, 500, 30, 100
 FULL = "ERR full: too many voyages are open, and FINISH ends one"
 
@@ -32,9 +32,29 @@ class Skipper:
         return self.read()
 
 
-def write_chart(text):
+def command_for(chart, data, port=PORT):
     with open("test.chart", "w") as file:
-        file.write(text)
+        file.write(chart)
+    options = ["--listen", f"127.0.0.1:{port}", "--chart", "test.chart"]
+    return [os.environ["PROGRAM"], *options] + (["--data", data] if data else [])
+
+
+@contextmanager
+def server(chart, data=None, **settings):
+    """Runs the server while the block lasts, and then kills it."""
+    command, env = command_for(chart, data), os.environ | settings
+    process = subprocess.Popen(command, env=env, stdout=subprocess.PIPE, text=True)
+    try:
+        assert process.stdout.readline().startswith("listening on")
+        yield process
+    finally:
+        process.kill()
+        process.wait()
+
+
+def failed_start(chart, data=None, port=PORT):
+    command = command_for(chart, data, port)
+    return subprocess.run(command, capture_output=True, text=True, timeout=30)
 
 
 def long_chart():
@@ -81,13 +101,6 @@ def longest_table():
     return line
 
 
-def start(*options, **settings):
-    command, env = COMMAND + list(options), os.environ | settings
-    server = subprocess.Popen(command, env=env, stdout=subprocess.PIPE, text=True)
-    assert server.stdout.readline().startswith("listening on")
-    return server
-
-
 def inquire(address="127.0.0.1"):
     skipper = Skipper(address)
     lines = [longest_table(), "HULL 67 8.2", "HEIGHT 6.5 4.5", "TANKS 100", "MARGINS 0.3 0.2"]
@@ -100,90 +113,94 @@ def doubt(figures):
     return f"ERR doubt: a report was refused, so send {' and '.join(figures)} again"
 
 
-def confirm(_):
+def confirm():
     skipper = inquire()
     limits = skipper.send("RANGE")[0]
     assert limits == "  river: from 50 t (headroom at o0-0) to 700 t (depth at o150-3)", limits
     return skipper.send("CONFIRM river 700 0")[0]
 
 
-write_chart("berth a b\nbridge x gauge=g level=0 depth=3 hedroom=4\n")
-refused = subprocess.run(COMMAND, capture_output=True, text=True, timeout=30)
-assert refused.returncode == 2 and 'line 2: "there' in refused.stderr, refused
+def a_mistake_in_the_chart_stops_the_server():
+    refused = failed_start("berth a b\nbridge x gauge=g level=0 depth=3 hedroom=4\n")
+    assert refused.returncode == 2 and 'line 2: "there' in refused.stderr, refused
 
-write_chart(long_chart().replace(" o199-9 b200", " b200"))
-refused = subprocess.run(COMMAND, capture_output=True, text=True, timeout=30)
-assert refused.returncode == 2, refused
-message = refused.stderr.splitlines()[0]  # A test's build adds a trace below it.
-assert message == "error: test.chart, line 2001: o199-9 is on no route", refused
+    refused = failed_start(long_chart().replace(" o199-9 b200", " b200"))
+    assert refused.returncode == 2, refused
+    message = refused.stderr.splitlines()[0]  # A test's build adds a trace below it.
+    assert message == "error: test.chart, line 2001: o199-9 is on no route", refused
 
-write_chart(long_chart())
-server = start()
-try:
-    skipper = inquire()
-    verdict = skipper.send("PLAN river 700 50")[-1]
-    assert verdict.startswith("OK this cargo keeps your margins only if you adjust ballast at b150,")
-    skipper.send("HEIGHT 9")
-    plan = skipper.send("PLAN river 700 50")
-    assert sum(line.endswith("can't be sailed at any level") for line in plan) == LEGS
-    assert plan[301].endswith("at o150-3 to the underside of o150-0, and there is 6.70 m"), plan[301]
 
+def a_second_server_leaves_the_first_its_data():
+    with server(long_chart(), "shared"):
+        refused = failed_start(long_chart(), "shared", PORT + 1)
+        assert refused.returncode == 3, refused
+        assert "RESUME" in confirm()
+
+
+def a_plan_covers_a_very_long_route():
+    with server(long_chart(), "plans"):
+        skipper = inquire()
+        verdict = skipper.send("PLAN river 700 50")[-1]
+        adjust = "OK this cargo keeps your margins only if you adjust ballast at b150,"
+        assert verdict.startswith(adjust), verdict
+
+        skipper.send("HEIGHT 9")
+        plan = skipper.send("PLAN river 700 50")
+        assert sum(line.endswith("can't be sailed at any level") for line in plan) == LEGS
+        gap = "at o150-3 to the underside of o150-0, and there is 6.70 m"
+        assert plan[301].endswith(gap), plan[301]
+
+
+def fill_quota():
+    """Confirms a few voyages too many, 50 at a time, and returns one of the codes."""
     with ThreadPoolExecutor(50) as pool:
-        answers = list(pool.map(confirm, range(MAX_PER_ADDRESS + 5)))
+        answers = list(pool.map(lambda _: confirm(), range(MAX_PER_ADDRESS + 5)))
     codes = set(re.findall(r"RESUME (\w+)", "\n".join(answers)))
     assert len(codes) == MAX_PER_ADDRESS
     assert sum(answer.startswith("ERR full") for answer in answers) == 5
+    return codes.pop()
 
-    code = codes.pop()
-    skipper = Skipper()
-    skipper.send(f"RESUME {code}")
-    advice = skipper.send("LEVEL g50 -0.001 0")[-1]
-    assert advice.startswith("OK GO to b1") and advice.endswith("; then wait at b150"), advice
 
-    for i in range(GAUGES):
-        assert skipper.send(f"LEVEL g{i} ".ljust(MAX_LINE, "x"))[-1].startswith("ERR usage")
-    figures = " and ".join(f"LEVEL g{i}" for i in range(GAUGES))
-    held = skipper.send("ADVICE")[-1]
-    assert held == f"OK WAIT at b0: a report was refused, so send {figures} again", held
+def voyages_and_their_quota_outlast_a_restart_and_doubts_dont():
+    # This one saves in the default folder, so that's tried too.
+    with server(long_chart()):
+        code = fill_quota()
+        skipper = Skipper()
+        skipper.send(f"RESUME {code}")
+        advice = skipper.send("LEVEL g50 -0.001 0")[-1]
+        assert advice.startswith("OK GO to b1") and advice.endswith("; then wait at b150"), advice
 
-    server.kill()
-    server.wait()
-    server = start()
-    assert Skipper().send(f"RESUME {code}")[-1] == advice
-    assert confirm(None) == FULL
+        for i in range(GAUGES):
+            assert skipper.send(f"LEVEL g{i} ".ljust(MAX_LINE, "x"))[-1].startswith("ERR usage")
+        figures = " and ".join(f"LEVEL g{i}" for i in range(GAUGES))
+        held = skipper.send("ADVICE")[-1]
+        assert held == f"OK WAIT at b0: a report was refused, so send {figures} again", held
 
-    server.terminate()
-    assert server.wait(30) == 0
-    server = start()
-    assert confirm(None) == FULL
-    assert inquire("127.0.0.2").send("CONFIRM river 700 0")[-1].startswith("OK GO to b1")
+    with server(long_chart()) as after_kill:
+        assert Skipper().send(f"RESUME {code}")[-1] == advice
+        assert confirm() == FULL
+        after_kill.terminate()
+        assert after_kill.wait(30) == 0
 
-    skipper = Skipper("127.0.0.2")
-    skipper.send(f"RESUME {code}")
-    skipper.send("FINISH")
-    assert "RESUME" in confirm(None) and confirm(None) == FULL
-finally:
-    server.kill()
-    server.wait()
+    with server(long_chart()):
+        assert confirm() == FULL
+        assert inquire("127.0.0.2").send("CONFIRM river 700 0")[-1].startswith("OK GO to b1")
 
-write_chart(network_chart())
-server = start("--data", "network")
-try:
-    listed = Skipper().send("VOYAGES")
-    assert listed[-1] == "OK 870 voyages" and len(listed) == 871, listed[-1]
+        skipper = Skipper("127.0.0.2")
+        skipper.send(f"RESUME {code}")
+        skipper.send("FINISH")
+        assert "RESUME" in confirm() and confirm() == FULL
 
-    second = [COMMAND[0], "--listen", f"127.0.0.1:{PORT + 1}", *COMMAND[3:], "--data", "network"]
-    refused = subprocess.run(second, capture_output=True, text=True, timeout=60)
-    assert refused.returncode == 3, refused
-    assert Skipper().send("VOYAGES") == listed
-finally:
-    server.kill()
-    server.wait()
 
-write_chart(detours_chart())
-server = start("--data", "detours")
-try:
-    skipper, last = inquire(), DETOURS - 1
+def a_chart_of_many_voyages_is_listed():
+    with server(network_chart(), "network"):
+        listed = Skipper().send("VOYAGES")
+        assert listed[-1] == "OK 870 voyages" and len(listed) == 871, listed[-1]
+
+
+def lighten_and_divert(skipper):
+    """Takes the last of the detours, and returns the reply to that DIVERT."""
+    last = DETOURS - 1
     for line in ["CONFIRM river 700 0", "AT b1", f"LEVEL side-{last} 0"]:
         assert skipper.send(line)[-1].startswith("OK GO"), line
     assert sum("level at" in line for line in skipper.send("SHOW")) == GAUGES + DETOURS
@@ -198,39 +215,57 @@ try:
     assert skipper.send("CARGO 600")[-1].endswith("so send DIVERT again")
     answer = skipper.send(f"DIVERT detour-{last}")
     assert answer[0] == f"  now on route detour-{last}" and answer[-1].startswith("OK GO to b2,")
+    return answer
 
-    outside = "ERR load: the loading table runs from 0.60 m to 2.198 m"
-    assert skipper.send("DRAUGHT 1000".ljust(MAX_LINE)) == [outside]
-    assert skipper.send("ADVICE")[-1].endswith("so send CARGO again")
-    assert skipper.send("DRAUGHT 2.198")[0] == "  a draught of 2.198 m is 799 t on board"
-    assert skipper.send("DRAUGHT 1.801")[0] == "  a draught of 1.801 m is 600.5 t on board"
-    assert skipper.send("RANGE")[-2].endswith("; lighten by 0.5 t")
-    assert skipper.send("DRAUGHT 1.8")[1:-2] == answer[1:-2]
 
-    changed = "the ballast changed after your draught, so send DRAUGHT or CARGO"
-    assert skipper.send("BALLAST 1")[-1] == f"OK WAIT at b1: {changed}"
-    assert skipper.send("DRAFT ".ljust(MAX_LINE, "1"))[-1].startswith("ERR unknown")
-    assert skipper.send("RANGE") == [doubt(["CARGO", "BALLAST", "LEVEL"])]
+def a_voyage_of_many_routes_diverts_and_takes_draughts():
+    with server(detours_chart(), "detours"):
+        skipper = inquire()
+        diverted = lighten_and_divert(skipper)
 
-    skipper = inquire()
-    levels = [f"LEVEL g{i}" for i in range(GAUGES)] + [f"LEVEL side-{i}" for i in range(DETOURS)]
-    figures = ["TABLE", "HULL", "HEIGHT", "TANKS", "MARGINS"] + levels
-    for figure in figures:
-        assert skipper.send(f"{figure} ".ljust(MAX_LINE, "x"))[-1].startswith("ERR usage")
-    for line in ["RANGE", "PLAN river 700 0", "CONFIRM river 700 0"]:
-        assert skipper.send(line) == [doubt(figures)], line
-finally:
-    server.kill()
-    server.wait()
+        outside = "ERR load: the loading table runs from 0.60 m to 2.198 m"
+        assert skipper.send("DRAUGHT 1000".ljust(MAX_LINE)) == [outside]
+        assert skipper.send("ADVICE")[-1].endswith("so send CARGO again")
+        assert skipper.send("DRAUGHT 2.198")[0] == "  a draught of 2.198 m is 799 t on board"
+        assert skipper.send("DRAUGHT 1.801")[0] == "  a draught of 1.801 m is 600.5 t on board"
+        assert skipper.send("RANGE")[-2].endswith("; lighten by 0.5 t")
+        assert skipper.send("DRAUGHT 1.8")[1:-2] == diverted[1:-2]
 
-# These connections fit in the listener's slots, so they have to leave room for a skipper.
-write_chart(long_chart())
-server = start("--data", "crowded", STET_MEMORY="64M")
-try:
-    idlers = [Skipper() for _ in range(300)]
-    for idler in idlers:
-        assert idler.send("VOYAGE long")[-1].startswith("OK")
-    assert "RESUME" in confirm(None)
-finally:
-    server.kill()
-    server.wait()
+        changed = "the ballast changed after your draught, so send DRAUGHT or CARGO"
+        assert skipper.send("BALLAST 1")[-1] == f"OK WAIT at b1: {changed}"
+        assert skipper.send("DRAFT ".ljust(MAX_LINE, "1"))[-1].startswith("ERR unknown")
+        assert skipper.send("RANGE") == [doubt(["CARGO", "BALLAST", "LEVEL"])]
+
+
+def an_inquiry_asks_again_for_every_figure_of_many_routes():
+    with server(detours_chart(), "doubts"):
+        skipper = inquire()
+        gauges = [f"g{i}" for i in range(GAUGES)] + [f"side-{i}" for i in range(DETOURS)]
+        figures = ["TABLE", "HULL", "HEIGHT", "TANKS", "MARGINS"] + [f"LEVEL {g}" for g in gauges]
+        for figure in figures:
+            assert skipper.send(f"{figure} ".ljust(MAX_LINE, "x"))[-1].startswith("ERR usage")
+        for line in ["RANGE", "PLAN river 700 0", "CONFIRM river 700 0"]:
+            assert skipper.send(line) == [doubt(figures)], line
+
+
+def idle_connections_leave_room_in_little_memory():
+    # These connections fit in the listener's slots, so they have to leave room for a skipper.
+    with server(long_chart(), "crowded", STET_MEMORY="64M"):
+        idlers = [Skipper() for _ in range(300)]
+        for idler in idlers:
+            assert idler.send("VOYAGE long")[-1].startswith("OK")
+        assert "RESUME" in confirm()
+
+
+for trial in [
+    a_mistake_in_the_chart_stops_the_server,
+    a_second_server_leaves_the_first_its_data,
+    a_plan_covers_a_very_long_route,
+    voyages_and_their_quota_outlast_a_restart_and_doubts_dont,
+    a_chart_of_many_voyages_is_listed,
+    a_voyage_of_many_routes_diverts_and_takes_draughts,
+    an_inquiry_asks_again_for_every_figure_of_many_routes,
+    idle_connections_leave_room_in_little_memory,
+]:
+    print(trial.__name__, flush=True)
+    trial()
